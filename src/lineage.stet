@@ -1,0 +1,56 @@
+// Which files were made from which, and how far the damage from the bad ones reaches.
+//
+// Files are numbered so that each comes after its inputs. That rules out cycles, and lets one pass
+// over the files trace the damage.
+
+// A counter file or a result.
+pub data File {
+  path: Text,
+  stage: Size? = none,      // the stage that makes it, or none for a counter file
+  inputs: List<Size> = [],  // the numbers of the files that it was made from
+  is_present: Bool = true,  // false if it's only known from a note
+  is_bad: Bool = false,     // one of the faulty counter files
+}
+
+pub data Lineage { files: List<File> }
+  where every number, file in files {
+    every input in file.inputs { input < number }
+  }
+
+// Whether a file is bad, or descends from one that is.
+pub spec fn Lineage.is_damaged(self, number: Int) -> Bool {
+  decreases max(number, 0)
+
+  0 <= number < @files.size
+    and (@files[number].is_bad or any input in @files[number].inputs { @is_damaged(input) })
+}
+
+// Returns a flag for each file, which is set if it's bad or descends from a bad file.
+pub fn Lineage.trace_damage(self) -> List<Bool> {
+  claim result.size == @files.size
+  claim every number in 0..@files.size { result[number] == @is_damaged(number) }
+
+  var damaged = List<Bool>()
+  for number, file in @files {
+    invariant damaged.size == number
+    invariant every earlier in 0..number { damaged[earlier] == @is_damaged(earlier) }
+
+    damaged.push(file.is_bad or file.inputs.any(input => damaged[input]))
+  }
+
+  damaged
+}
+
+// Whether each file in `chain` is an input of the next.
+pub spec fn Lineage.is_chain(self, chain: [Size]) -> Bool {
+  (every number in chain { number < @files.size })
+    and every at in 1..chain.size { @files[chain[at]].inputs.has(chain[at - 1]) }
+}
+
+// No chain of merges, however long, hides a bad file.
+pub proof fn damage_follows_every_chain(lineage: Lineage, chain: [Size]) {
+  require chain.size > 0, lineage.is_chain(chain), lineage.files[chain[0]].is_bad
+  claim lineage.is_damaged(chain[chain.size - 1])
+
+  if chain.size > 1 { damage_follows_every_chain(lineage, chain[..chain.size - 1]) }
+}

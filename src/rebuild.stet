@@ -1,0 +1,220 @@
+// Works backward from the damage, to find what can be rebuilt and the inputs that that needs.
+import ./lineage { Lineage }
+
+pub type Fate =
+  | intact       // It's healthy and still there.
+  | rebuildable  // It's damaged or gone, and can be made again from all of its healthy inputs.
+  | all_bad      // It's a bad file, or was made from nothing else. Rebuilds do without it.
+  | lost         // It's a healthy file that's gone for good, or can't be made again without one.
+
+// An input that goes back into a stage's queue.
+pub data Requeue { stage: Size, file: Size }
+
+// The lists have an item for each file of the lineage.
+pub data Rebuild {
+  is_damaged: List<Bool>,
+  fates: List<Fate>,
+  is_rebuilt: List<Bool>,
+  requeues: Set<Requeue>,
+}
+
+pub spec fn is_intact(lineage: Lineage, number: Int) -> Bool {
+  0 <= number < lineage.files.size
+    and lineage.files[number].is_present
+    and not lineage.is_damaged(number)
+}
+
+pub spec fn is_all_bad(lineage: Lineage, number: Int) -> Bool {
+  decreases max(number, 0)
+
+  if not (0 <= number < lineage.files.size) { return false }
+  file = lineage.files[number]
+  file.is_bad
+    or (file.inputs.size > 0 and every input in file.inputs { is_all_bad(lineage, input) })
+}
+
+pub spec fn is_lost(lineage: Lineage, number: Int) -> Bool {
+  decreases max(number, 0)
+
+  if not (0 <= number < lineage.files.size) { return false }
+  file = lineage.files[number]
+  not file.is_bad
+    and not is_intact(lineage, number)
+    and (file.inputs.size == 0 or any input in file.inputs { is_lost(lineage, input) })
+}
+
+pub spec fn is_rebuildable(lineage: Lineage, number: Int) -> Bool {
+  not is_intact(lineage, number)
+    and not is_all_bad(lineage, number)
+    and not is_lost(lineage, number)
+}
+
+// Whether a file is an input of a result that's flagged in `is_rebuilt`.
+pub spec fn feeds_a_rebuild(lineage: Lineage, is_rebuilt: [Bool], number: Int) -> Bool {
+  any at, file in lineage.files {
+    is_rebuilt.get(at) == true and any input in file.inputs { input == number }
+  }
+}
+
+// Whether a result that's flagged in `is_rebuilt` is made by that stage, from that file.
+pub spec fn is_asked_for(lineage: Lineage, is_rebuilt: [Bool], requeue: Requeue) -> Bool {
+  any at, file in lineage.files {
+    is_rebuilt.get(at) == true and file.stage == requeue.stage and file.inputs.has(requeue.file)
+  }
+}
+
+pub fn Rebuild.of(lineage: Lineage) -> Rebuild {
+  claim result.is_damaged.size == lineage.files.size
+  claim result.fates.size == lineage.files.size
+  claim result.is_rebuilt.size == lineage.files.size
+  claim every number, is_damaged in result.is_damaged { is_damaged == lineage.is_damaged(number) }
+  claim every number, fate in result.fates { is_fate_of(lineage, number, fate) }
+
+  // What's damaged is rebuilt if it can be. A healthy result only is if it's gone and is needed.
+  claim every number, is_rebuilt in result.is_rebuilt {
+    is_rebuilt
+      == (is_rebuildable(lineage, number)
+        and (lineage.is_damaged(number) or feeds_a_rebuild(lineage, result.is_rebuilt, number)))
+  }
+
+  // A stage gets back just the intact inputs of what it rebuilds.
+  claim every requeue: Requeue {
+    result.requeues.has(requeue)
+      == (is_intact(lineage, requeue.file) and is_asked_for(lineage, result.is_rebuilt, requeue))
+  }
+
+  // Bad data never goes back in.
+  claim every requeue in result.requeues { not lineage.is_damaged(requeue.file) }
+
+  // No rebuild silently lacks healthy data: each input is requeued, rebuilt first or wholly bad.
+  claim every number, file in lineage.files {
+    if result.is_rebuilt[number] and file.stage is some(stage) {
+      every input in file.inputs {
+        result.requeues.has(Requeue { stage, file: input })
+          or result.is_rebuilt[input]
+          or is_all_bad(lineage, input)
+      }
+    }
+  }
+
+  is_damaged = lineage.trace_damage()
+  fates = decide_fates(lineage, is_damaged)
+  is_rebuilt = choose_rebuilds(lineage, is_damaged, fates)
+  requeues = gather_inputs(lineage, fates, is_rebuilt)
+  Rebuild { is_damaged, fates, is_rebuilt, requeues }
+}
+
+pub spec fn is_fate_of(lineage: Lineage, number: Int, fate: Fate) -> Bool {
+  (fate is :intact) == is_intact(lineage, number)
+    and (fate is :all_bad) == is_all_bad(lineage, number)
+    and (fate is :lost) == is_lost(lineage, number)
+}
+
+proof fn all_bad_is_damaged(lineage: Lineage, number: Size) {
+  require number < lineage.files.size
+  claim if is_all_bad(lineage, number) {
+    lineage.is_damaged(number) and not is_lost(lineage, number)
+  }
+
+  decreases number
+
+  inputs = lineage.files[number].inputs
+  prove every input in inputs {
+    if is_all_bad(lineage, input) { lineage.is_damaged(input) and not is_lost(lineage, input) }
+  } by {
+    all_bad_is_damaged(lineage, input)
+  }
+
+  prove if inputs.size > 0 and is_all_bad(lineage, inputs[0]) { lineage.is_damaged(inputs[0]) }
+}
+
+fn decide_fates(lineage: Lineage, is_damaged: [Bool]) -> List<Fate> {
+  proved require is_damaged.size == lineage.files.size
+  proved require every number, flag in is_damaged { flag == lineage.is_damaged(number) }
+  claim result.size == lineage.files.size
+  claim every number, fate in result { is_fate_of(lineage, number, fate) }
+
+  var fates = List<Fate>()
+  for number, file in lineage.files {
+    invariant fates.size == number
+    invariant every earlier, fate in fates { is_fate_of(lineage, earlier, fate) }
+
+    proof all_bad_is_damaged(lineage, number)
+    fates.push(
+      if file.is_bad {
+        :all_bad
+      } else if file.is_present and not is_damaged[number] {
+        :intact
+      } else if file.inputs.is_empty() or file.inputs.any(input => fates[input] is :lost) {
+        :lost
+      } else if file.inputs.all(input => fates[input] is :all_bad) {
+        :all_bad
+      } else {
+        :rebuildable
+      }
+    )
+  }
+
+  fates
+}
+
+fn choose_rebuilds(lineage: Lineage, is_damaged: [Bool], fates: [Fate]) -> List<Bool> {
+  proved require is_damaged.size == lineage.files.size, fates.size == lineage.files.size
+  claim result.size == lineage.files.size
+  claim every number, flag in result {
+    flag
+      == (fates[number] is :rebuildable
+        and (is_damaged[number] or feeds_a_rebuild(lineage, result, number)))
+  }
+
+  var is_rebuilt = List.filled(lineage.files.size, false)
+  var is_needed = List.filled(lineage.files.size, false)
+  for number, file in reverse lineage.files {
+    invariant is_rebuilt.size == lineage.files.size and is_needed.size == lineage.files.size
+    invariant every at, flag in is_needed { flag == feeds_a_rebuild(lineage, is_rebuilt, at) }
+    invariant every at, flag in is_rebuilt {
+      flag == (at >= number and fates[at] is :rebuildable and (is_damaged[at] or is_needed[at]))
+    }
+
+    if fates[number] is :rebuildable and (is_damaged[number] or is_needed[number]) {
+      is_rebuilt[number] = true
+      for input in file.inputs { is_needed[input] = true }
+    }
+  }
+
+  is_rebuilt
+}
+
+fn gather_inputs(lineage: Lineage, fates: [Fate], is_rebuilt: [Bool]) -> Set<Requeue> {
+  proved require fates.size == lineage.files.size, is_rebuilt.size == lineage.files.size
+  claim every requeue: Requeue {
+    result.has(requeue)
+      == (fates.get(requeue.file) == :intact and is_asked_for(lineage, is_rebuilt, requeue))
+  }
+
+  var requeues = Set<Requeue>()
+  for number, file in lineage.files {
+    invariant every requeue: Requeue {
+      requeues.has(requeue)
+        == (fates.get(requeue.file) == :intact
+          and is_asked_for(lineage, is_rebuilt[..number], requeue))
+    }
+
+    if is_rebuilt[number] and file.stage is some(stage) {
+      spec earlier = requeues
+      for at, input in file.inputs {
+        invariant every requeue: Requeue {
+          requeues.has(requeue)
+            == (earlier.has(requeue)
+              or (fates.get(requeue.file) == :intact
+                and requeue.stage == stage
+                and file.inputs[..at].has(requeue.file)))
+        }
+
+        if fates[input] is :intact { _ = requeues.add(Requeue { stage, file: input }) }
+      }
+    }
+  }
+
+  requeues
+}

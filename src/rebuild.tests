@@ -1,0 +1,58 @@
+import ./lineage { File }
+
+fn bad() -> File { File { path: "bad", is_bad: true } }
+fn healthy() -> File { File { path: "healthy" } }
+fn made(stage: Size, take inputs: List<Size>) -> File { File { path: "result", stage, inputs } }
+fn gone(take file: File) -> File { File { ..file, is_present: false } }
+
+fn rebuild_of(take files: List<File>) -> Rebuild { Rebuild.of(Lineage { files }) }
+
+// Each requeue as a stage and a file.
+fn Rebuild.pairs(self) -> List<(Int, Int)> {
+  @requeues.map(requeue => (Int(requeue.stage), Int(requeue.file))).sorted()
+}
+
+test "each stage gets its healthy inputs back, and not those that are rebuilt" {
+  rebuild =
+    rebuild_of([bad(), healthy(), healthy(), made(0, [0, 1]), made(0, [2]), made(1, [3, 4])])
+  expect rebuild.is_rebuilt == [false, false, false, true, false, true]
+  expect rebuild.pairs() == [(0, 1), (1, 4)]
+}
+
+test "a shared input is requeued once for each stage" {
+  rebuild = rebuild_of([bad(), healthy(), made(0, [0, 1, 1]), made(0, [1, 0]), made(1, [0, 1])])
+  expect rebuild.pairs() == [(0, 1), (1, 1)]
+}
+
+test "a result of bad files alone is dropped, and the next stage does without it" {
+  rebuild = rebuild_of([bad(), healthy(), made(0, [0]), made(1, [2, 1])])
+  expect rebuild.fates == [:all_bad, :intact, :all_bad, :rebuildable]
+  expect rebuild.pairs() == [(1, 1)]
+}
+
+test "a healthy input that's gone stops every rebuild that depends on it" {
+  rebuild = rebuild_of([bad(), gone(healthy()), healthy(), made(0, [0, 1, 2]), made(1, [3, 2])])
+  expect rebuild.fates[3..] == [:lost, :lost]
+  expect rebuild.requeues.is_empty()
+}
+
+test "a bad file that's gone stops no rebuild" {
+  expect rebuild_of([gone(bad()), healthy(), made(0, [0, 1])]).pairs() == [(0, 1)]
+}
+
+test "a healthy result that's gone is made again, but only if it's needed" {
+  rebuild = rebuild_of([
+    bad(),
+    healthy(),
+    healthy(),
+    gone(made(0, [1])),
+    gone(made(0, [2])),
+    made(1, [0, 3]),
+  ])
+  expect rebuild.is_rebuilt == [false, false, false, true, false, true]
+  expect rebuild.pairs() == [(0, 1)]
+}
+
+test "an intact result is used as it is, even if its own inputs are gone" {
+  expect rebuild_of([bad(), gone(healthy()), made(0, [1]), made(1, [0, 2])]).pairs() == [(1, 2)]
+}

@@ -1,0 +1,71 @@
+// Reads the node and the period from a counter file's name, in the form of 3GPP TS 32.432:
+//
+//     A20270107.0600+0100-0615+0100_enb042.xml
+//     TYPE DATE.TIME-[DATE.]TIME[_-JOB]_NODE[_-_COUNT][.EXTENSION]
+import time
+
+pub data CounterName { node: Str, start: Moment, end: Moment }
+
+// A node's name may have dots in it, so only these count as extensions.
+const extensions: [Str] = [
+  "xml", "csv", "json", "txt", "asn1", "bin", "gz", "bz2", "xz", "zst", "zip",
+]
+
+const date_size = 8  // 20270107
+const time_size = 9  // 0600+0100
+
+// Returns none if the name has another form.
+pub fn parse(name: Str) -> CounterName? {
+  (stamp, some(rest)) = name.cut('_') else return none
+  if stamp.get(0) is not some('A'..='D') { return none }
+  (start, end) = try parse_period(stamp.bytes[1..])
+  after_job = if rest.starts_with("-") { try rest.cut('_').1 } else { rest }
+  node = without_extensions(after_job.cut_text("_-_").0)
+  if node.is_empty() { none } else { CounterName { node, start, end } }
+}
+
+fn without_extensions(name: Str) -> Str {
+  var stem = name
+  while stem.cut_last('.') is (before, some(extension)) and extensions.has(extension) {
+    stem = before
+  }
+
+  stem
+}
+
+fn parse_period(text: [u8]) -> (Moment, Moment)? {
+  (date, some(times)) = text.cut('.') else return none
+  if times.get(time_size) != '-' { return none }
+  start = try parse_moment(date, times[..time_size])
+  end = match times[time_size + 1..].cut('.') {
+    (end_date, some(end_time)) => try parse_moment(end_date, end_time)
+    (end_time, none) => {
+      // With no date of its own, a period such as 2345-0000 ends on the next day.
+      same_day = try parse_moment(date, end_time)
+      if same_day > start { same_day } else { same_day + 24h }
+    }
+  }
+
+  if start < end { (start, end) } else { none }
+}
+
+fn parse_moment(date: [u8], clock: [u8]) -> Moment? {
+  if date.size != date_size or clock.size != time_size { return none }
+  day = try time.Date.of(try digits(date[..4]), try digits(date[4..6]), try digits(date[6..]))
+  local = day.start_of_day() + try parse_hours_and_minutes(clock[..4])
+  offset = try parse_hours_and_minutes(clock[5..])
+  match clock[4] {
+    '+' => local - offset
+    '-' => local + offset
+    else => none
+  }
+}
+
+// Reads 0000 to 2400.
+fn parse_hours_and_minutes(text: [u8]) -> Duration? {
+  number = try digits(text)
+  if number > 2400 or number % 100 >= 60 { return none }
+  1h * (number / 100) + 1m * (number % 100)
+}
+
+fn digits(text: [u8]) -> Int? { Int.of(try text.parse_digits(10)) }

@@ -1,0 +1,41 @@
+import time
+
+fn at(clock: Str) -> Moment {
+  time.parse("2027-01-07T{clock}:00Z") else panic("a valid time")
+}
+
+fn morning() -> Fault {
+  Fault { incident: Incident { node: "n1", from: at("06:00"), to: at("12:00") } }
+}
+
+fn verdict(start: Str, end: Str, node: Str) -> Verdict {
+  morning().judge("raw/A20270107.{start}+0000-{end}+0000_{node}.xml")
+}
+
+test "a file is bad if any of its period is in the incident" {
+  expect verdict("0600", "0615", "n1") == :bad
+  expect verdict("1145", "1200", "n1") == :bad
+  expect verdict("0530", "0630", "n1") == :bad
+  expect verdict("0000", "0000", "n1") == :bad
+}
+
+test "a file that only touches the incident is healthy" {
+  expect verdict("0545", "0600", "n1") == :healthy
+  expect verdict("1200", "1215", "n1") == :healthy
+}
+
+test "another node's file is healthy, even if its name is alike" {
+  expect verdict("0600", "0615", each("n2", "n10", "nn1")) == :healthy
+  expect morning().judge(each("raw/cells.csv", "raw/n10.csv")) == :healthy
+}
+
+test "a file that may be the node's isn't taken for healthy" {
+  expect verdict("0600", "0615", "MeContext=n1_stats") == :unclear
+  expect morning().judge(each("raw/n1-0600.csv", "raw/n1/0600.csv")) == :unclear
+}
+
+test "a file can be named as bad" {
+  fault = Fault { ..morning(), files: Set.of(["raw/n1-0600.csv"]) }
+  expect fault.judge("raw/n1-0600.csv") == :bad
+  expect Fault { ..fault, incident: none }.judge("raw/n1-0700.csv") == :healthy
+}

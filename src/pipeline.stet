@@ -1,0 +1,93 @@
+// What a pipeline's folders hold at one moment.
+import io
+import json { Json }
+import ./layout { Layout, PlainPath }
+import ./refusal { Refusal }
+
+// What a stage writes beside each result.
+pub data Note { inputs: List<PlainPath>, sent_to: List<Text> = [] }
+
+Note is Json
+
+// A copy of `input` that's waiting in a stage's queue.
+pub data Queued { stage: Size, input: Text }
+
+pub data Pipeline {
+  layout: Layout,
+  files: Set<Text> = Set(),        // the counter files and results that are there
+  notes: Map<Text, Note> = Map(),  // by the path of the result, which may be gone
+  markers: Set<Text> = Set(),
+  queued: Set<Queued> = Set(),
+}
+
+// Reads the names of all the files, and the notes. It fails on anything that it can't read, since
+// that could hide some of the damage.
+pub fn Pipeline.survey(root: io.Folder) -> Pipeline {
+  folders = layout.parse(root.read(layout.file_name))
+  var pipeline = Pipeline { layout: folders }
+  for name in list_files(root, folders.counters) {
+    _ = pipeline.files.add("{folders.counters}/{name}")
+  }
+
+  for number, stage in folders.stages {
+    for name in list_files(root, stage.results) {
+      path = "{stage.results}/{name}"
+      match path.strip_suffix(layout.note_suffix) {
+        some(result_path) => pipeline.notes[result_path] = read_note(root, folders, result_path)
+        none => _ = pipeline.files.add(path)
+      }
+    }
+
+    for name in list_files(root, stage.markers) {
+      _ = pipeline.markers.add("{stage.markers}/{name}")
+    }
+
+    for input in list_files(root, stage.queue) {
+      _ = pipeline.queued.add(Queued { stage: number, input })
+    }
+  }
+
+  pipeline
+}
+
+fn read_note(root: io.Folder, folders: Layout, result_path: Str) -> Note {
+  path = layout.note_of(result_path)
+  if folders.maker_of(result_path) is none {
+    fail Refusal { reason: "{path} can't be a result's note" }
+  }
+
+  note = json.decode<Note>(root.read(path)) catch json.Error(e) {
+    fail Refusal { reason: "{path}: {e}" }
+  }
+
+  if note.inputs.first_where(input => not folders.can_be_input(input)) is some(input) {
+    fail Refusal { reason: "{path}: {input} is neither a counter file nor a result" }
+  }
+
+  note
+}
+
+// Returns the files anywhere below `folder` that aren't hidden, relative to it.
+fn list_files(root: io.Folder, folder: Str) -> List<Text> {
+  disk = root.stat()?.device
+  if root.stat(folder) is some(stat) and stat.device != disk { fail on_another_disk(folder) }
+
+  var names = List<Text>()
+  for entry in root.walk(folder, below => not is_hidden(below)) {
+    if is_hidden(entry.name) { continue }
+    match entry.stat.kind {
+      :file => names.push(entry.name)
+      :folder => if entry.stat.device != disk { fail on_another_disk("{folder}/{entry.name}") }
+      else => fail Refusal { reason: "{folder}/{entry.name} is a link or a special file" }
+    }
+  }
+
+  names
+}
+
+fn is_hidden(path: Str) -> Bool { path.starts_with(".") or path.contains("/.") }
+
+// A recall moves files by renaming them, which can't cross disks.
+fn on_another_disk(folder: Str) -> Refusal {
+  Refusal { reason: "{folder} isn't on the same disk as {layout.file_name}" }
+}

@@ -1,0 +1,136 @@
+// Turns the damage and the rebuild into the files to move, and the names to tell the operator.
+import ./fault { Fault }
+import ./layout
+import ./lineage { File, Lineage }
+import ./linking { Untraced }
+import ./pipeline { Pipeline, Queued }
+import ./rebuild { Fate, Rebuild }
+
+// What's taken out of the pipeline, in the safe order. Waiting copies go first, so that the damage
+// stops spreading. No marker outlasts its result, and no result is left without its note.
+pub table Withdrawal | title: Str {
+  queued_copies      | "Pull from the queues"
+  markers            | "Clear completion markers"
+  results            | "Withdraw results"
+  notes              | "Withdraw their notes"
+  counter_files      | "Withdraw bad counter files"
+}
+
+// A healthy input, and the path in a stage's queue that it's copied to.
+pub data Delivery { input: Text, stage: Size, entry: Text }
+
+// An input that a rebuild would have to do without.
+pub data Gap { input: Text, is_damaged: Bool }
+
+pub type Outlook = rebuilt | all_bad | lacks(List<Gap>)
+
+pub data DamagedResult { path: Text, outlook: Outlook, sent_to: List<Text> }
+
+pub data Plan {
+  bad_files: List<Text>,
+  damaged: List<DamagedResult>,
+  remade: List<Text>,  // healthy results that are gone, and that a rebuild needs
+  untraced: List<Untraced>,
+  withdrawals: Map<Withdrawal, List<Text>>,
+  deliveries: List<Delivery>,
+  already_waiting: List<Delivery>,
+}
+
+pub fn Plan.of(pipeline: Pipeline, fault: Fault) -> Plan {
+  lineage = linking.link(pipeline, fault)
+  rebuild = Rebuild.of(lineage)
+  damaged = damaged_results(pipeline, lineage, rebuild)
+  bad_files = lineage.files.filter(file => file.is_bad).map(file => file.path).sorted()
+  remade = remade_results(lineage, rebuild)
+  needed = needed_deliveries(pipeline, lineage, rebuild)
+  damaged_paths = damaged.map(each => each.path)
+  Plan {
+    bad_files,
+    damaged,
+    remade,
+    untraced: linking.find_untraced(pipeline, fault, lineage),
+    withdrawals: Map.of(
+      Withdrawal.all,
+      kind => (
+        kind,
+        match kind {
+          :queued_copies => queued_copies_of(pipeline, Set.of(bad_files + damaged_paths))
+          :markers => markers_of(pipeline, damaged_paths + remade)
+          :results => damaged_paths.filter(path => pipeline.files.has(path))
+          :notes => damaged_paths.map(path => layout.note_of(path))
+          :counter_files => bad_files.filter(path => pipeline.files.has(path))
+        },
+      ),
+    ),
+    deliveries: needed.filter(delivery => not delivery.is_waiting(pipeline)),
+    already_waiting: needed.filter(delivery => delivery.is_waiting(pipeline)),
+  }
+}
+
+fn damaged_results(pipeline: Pipeline, lineage: Lineage, rebuild: Rebuild) -> List<DamagedResult> {
+  var damaged = List<DamagedResult>()
+  for number, file in lineage.files {
+    if rebuild.is_damaged[number] and not file.is_bad {
+      note = pipeline.notes.get(file.path) else panic("damage is only traced through notes")
+      outlook = outlook_of(lineage, rebuild, number)
+      damaged.push(DamagedResult { path: file.path, outlook, sent_to: note.sent_to })
+    }
+  }
+
+  damaged.sorted_by(each => each.path[..])
+}
+
+fn outlook_of(lineage: Lineage, rebuild: Rebuild, number: Size) -> Outlook {
+  match rebuild.fates[number] {
+    :rebuildable => :rebuilt
+    :all_bad => :all_bad
+    :intact => panic("a damaged result isn't intact")
+    :lost => {
+      lost = Set.of(lineage.files[number].inputs).filter(input => rebuild.fates[input] is :lost)
+      :lacks(lost.map(input => Gap {
+        input: lineage.files[input].path,
+        is_damaged: rebuild.is_damaged[input],
+      }))
+    }
+  }
+}
+
+fn remade_results(lineage: Lineage, rebuild: Rebuild) -> List<Text> {
+  var remade = List<Text>()
+  for number, file in lineage.files {
+    if rebuild.is_rebuilt[number] and not rebuild.is_damaged[number] { remade.push(file.path) }
+  }
+
+  remade.sorted()
+}
+
+// Later stages come first, so that their healthy inputs are waiting before a rebuilt one arrives.
+fn needed_deliveries(pipeline: Pipeline, lineage: Lineage, rebuild: Rebuild) -> List<Delivery> {
+  deliveries = rebuild.requeues.map(requeue => {
+    input = lineage.files[requeue.file].path
+    entry = pipeline.layout.stages[requeue.stage].queue_entry_of(input)
+    Delivery { input, stage: requeue.stage, entry }
+  })
+
+  deliveries.sorted_by(delivery => (-delivery.stage, delivery.input[..]))
+}
+
+fn Delivery.is_waiting(self, pipeline: Pipeline) -> Bool {
+  pipeline.queued.has(Queued { stage: @stage, input: @input })
+}
+
+fn queued_copies_of(pipeline: Pipeline, inputs: Set<Text>) -> List<Text> {
+  pipeline.queued
+    .filter(queued => inputs.has(queued.input))
+    .map(queued => pipeline.layout.stages[queued.stage].queue_entry_of(queued.input))
+    .sorted()
+}
+
+fn markers_of(pipeline: Pipeline, results: [Text]) -> List<Text> {
+  markers = results.map(path => {
+    stage = pipeline.layout.maker_of(path) else panic("only a result has a marker")
+    pipeline.layout.stages[stage].marker_of(path)
+  })
+
+  markers.filter(marker => pipeline.markers.has(marker)).sorted()
+}

@@ -1,0 +1,72 @@
+import ./layout { Layout, Stage }
+import ./pipeline { Note }
+
+// raw/bad and raw/a make hour/1, raw/b makes hour/2, and those two make day/1, which was sent on.
+fn sample() -> Pipeline {
+  stages = ["hour", "day"].map(name => Stage {
+    name,
+    queue: "q/{name}",
+    results: name,
+    markers: "ok/{name}",
+  })
+
+  Pipeline {
+    layout: Layout { counters: "raw", stages },
+    files: Set.of(["raw/bad", "raw/a", "raw/b", "hour/1", "hour/2", "day/1"]),
+    notes: Map.of_pairs([
+      ("hour/1", Note { inputs: ["raw/bad", "raw/a"] }),
+      ("hour/2", Note { inputs: ["raw/b"], sent_to: ["archive"] }),
+      ("day/1", Note { inputs: ["hour/1", "hour/2"], sent_to: ["billing"] }),
+    ]),
+    markers: Set.of(["ok/hour/1.done", "ok/hour/2.done", "ok/day/1.done"]),
+  }
+}
+
+fn plan_for(pipeline: Pipeline) -> Plan { Plan.of(pipeline, Fault { files: Set.of(["raw/bad"]) }) }
+fn Plan.entries(self) -> List<Text> { @deliveries.map(delivery => delivery.entry) }
+
+test "the damage is withdrawn, and the last stage's inputs are requeued first" {
+  plan = plan_for(sample())
+  expect plan.withdrawals[:markers] == ["ok/day/1.done", "ok/hour/1.done"]
+  expect plan.withdrawals[:results] == ["day/1", "hour/1"]
+  expect plan.withdrawals[:notes] == ["day/1.note.json", "hour/1.note.json"]
+  expect plan.withdrawals[:counter_files] == ["raw/bad"]
+  expect plan.entries() == ["q/day/hour/2", "q/hour/raw/a"]
+  expect plan.damaged == [
+    DamagedResult { path: "day/1", outlook: :rebuilt, sent_to: ["billing"] },
+    DamagedResult { path: "hour/1", outlook: :rebuilt, sent_to: [] },
+  ]
+}
+
+test "damaged copies leave the queues, and a healthy one isn't requeued beside itself" {
+  var pipeline = sample()
+  pipeline.queued.extend([
+    Queued { stage: 0, input: "raw/bad" },
+    Queued { stage: 0, input: "raw/a" },
+    Queued { stage: 1, input: "hour/1" },
+  ])
+  plan = plan_for(pipeline)
+  expect plan.withdrawals[:queued_copies] == ["q/day/hour/1", "q/hour/raw/bad"]
+  expect plan.entries() == ["q/day/hour/2"]
+  expect plan.already_waiting.map(delivery => delivery.entry) == ["q/hour/raw/a"]
+}
+
+test "a healthy result that's made again loses its marker, but keeps its note" {
+  var pipeline = sample()
+  _ = pipeline.files.swap_remove("hour/2")
+  plan = plan_for(pipeline)
+  expect plan.remade == ["hour/2"]
+  expect plan.withdrawals[:markers].has("ok/hour/2.done")
+  expect not plan.withdrawals[:notes].has("hour/2.note.json")
+  expect plan.entries() == ["q/hour/raw/a", "q/hour/raw/b"]
+}
+
+test "a result that can't be rebuilt is still withdrawn, and says what it lacks" {
+  var pipeline = sample()
+  _ = pipeline.files.swap_remove("raw/a")
+  plan = plan_for(pipeline)
+  expect plan.withdrawals[:results] == ["day/1", "hour/1"]
+  expect plan.deliveries.is_empty()
+  expect plan.damaged[0].outlook == :lacks([Gap { input: "hour/1", is_damaged: true }])
+  expect plan.damaged[1].outlook == :lacks([Gap { input: "raw/a", is_damaged: false }])
+}

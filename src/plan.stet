@@ -31,9 +31,23 @@ pub data Plan {
   damaged: List<DamagedResult>,
   remade: List<Text>,  // healthy results that are gone, and that a rebuild needs
   untraced: List<Untraced>,
-  withdrawals: Map<Withdrawal, List<Text>>,
+  queued_copies: List<Text>,
+  markers: List<Text>,
+  results: List<Text>,
+  notes: List<Text>,
+  counter_files: List<Text>,
   deliveries: List<Delivery>,
   already_waiting: List<Delivery>,
+}
+
+pub fn Plan.to_withdraw(self, kind: Withdrawal) -> [Text] {
+  match kind {
+    :queued_copies => @queued_copies
+    :markers => @markers
+    :results => @results
+    :notes => @notes
+    :counter_files => @counter_files
+  }
 }
 
 pub fn Plan.of(pipeline: Pipeline, fault: Fault) -> Plan {
@@ -49,19 +63,11 @@ pub fn Plan.of(pipeline: Pipeline, fault: Fault) -> Plan {
     damaged,
     remade,
     untraced: linking.find_untraced(pipeline, fault, lineage),
-    withdrawals: Map.of(
-      Withdrawal.all,
-      kind => (
-        kind,
-        match kind {
-          :queued_copies => queued_copies_of(pipeline, Set.of(bad_files + damaged_paths))
-          :markers => markers_of(pipeline, damaged_paths + remade)
-          :results => damaged_paths.filter(path => pipeline.files.has(path))
-          :notes => damaged_paths.map(path => layout.note_of(path))
-          :counter_files => bad_files.filter(path => pipeline.files.has(path))
-        },
-      ),
-    ),
+    queued_copies: queued_copies_of(pipeline, Set.of(bad_files + damaged_paths)),
+    markers: markers_of(pipeline, damaged_paths + remade),
+    results: damaged_paths.filter(path => pipeline.files.has(path)),
+    notes: damaged_paths.map(path => layout.note_of(path)),
+    counter_files: bad_files.filter(path => pipeline.files.has(path)),
     deliveries: needed.filter(delivery => not delivery.is_waiting(pipeline)),
     already_waiting: needed.filter(delivery => delivery.is_waiting(pipeline)),
   }

@@ -27,10 +27,10 @@ fn Plan.entries(self) -> List<Text> { @deliveries.map(delivery => delivery.entry
 
 test "the damage is withdrawn, and the last stage's inputs are requeued first" {
   plan = plan_for(sample())
-  expect plan.withdrawals[:markers] == ["ok/day/1.done", "ok/hour/1.done"]
-  expect plan.withdrawals[:results] == ["day/1", "hour/1"]
-  expect plan.withdrawals[:notes] == ["day/1.note.json", "hour/1.note.json"]
-  expect plan.withdrawals[:counter_files] == ["raw/bad"]
+  expect plan.markers == ["ok/day/1.done", "ok/hour/1.done"]
+  expect plan.results == ["day/1", "hour/1"]
+  expect plan.notes == ["day/1.note.json", "hour/1.note.json"]
+  expect plan.counter_files == ["raw/bad"]
   expect plan.entries() == ["q/day/hour/2", "q/hour/raw/a"]
   expect plan.damaged == [
     DamagedResult { path: "day/1", outlook: :rebuilt, sent_to: ["billing"] },
@@ -46,7 +46,7 @@ test "damaged copies leave the queues, and a healthy one isn't requeued beside i
     Queued { stage: 1, input: "hour/1" },
   ])
   plan = plan_for(pipeline)
-  expect plan.withdrawals[:queued_copies] == ["q/day/hour/1", "q/hour/raw/bad"]
+  expect plan.queued_copies == ["q/day/hour/1", "q/hour/raw/bad"]
   expect plan.entries() == ["q/day/hour/2"]
   expect plan.already_waiting.map(delivery => delivery.entry) == ["q/hour/raw/a"]
 }
@@ -56,8 +56,8 @@ test "a healthy result that's made again loses its marker, but keeps its note" {
   _ = pipeline.files.swap_remove("hour/2")
   plan = plan_for(pipeline)
   expect plan.remade == ["hour/2"]
-  expect plan.withdrawals[:markers].has("ok/hour/2.done")
-  expect not plan.withdrawals[:notes].has("hour/2.note.json")
+  expect plan.markers.has("ok/hour/2.done")
+  expect not plan.notes.has("hour/2.note.json")
   expect plan.entries() == ["q/hour/raw/a", "q/hour/raw/b"]
 }
 
@@ -65,7 +65,7 @@ test "a result that can't be rebuilt is still withdrawn, and says what it lacks"
   var pipeline = sample()
   _ = pipeline.files.swap_remove("raw/a")
   plan = plan_for(pipeline)
-  expect plan.withdrawals[:results] == ["day/1", "hour/1"]
+  expect plan.results == ["day/1", "hour/1"]
   expect plan.deliveries.is_empty()
   expect plan.damaged[0].outlook == :lacks([Gap { input: "hour/1", is_damaged: true }])
   expect plan.damaged[1].outlook == :lacks([Gap { input: "raw/a", is_damaged: false }])

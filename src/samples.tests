@@ -1,0 +1,58 @@
+// A small pipeline on a simulated machine, for the tests that run the whole program.
+import json
+import server/scenarios { main_host, write_file }
+
+pub const bad_file = "raw/A20270107.0600+0000-0615+0000_n1.xml"
+pub const incident = "--node n1 --from 2027-01-07T06:00:00Z --to 2027-01-07T12:00:00Z"
+
+// Makes the empty pipeline p, whose stage s has the folders q/s, s and ok/s.
+pub fn make_pipeline(stages: [Text]) {
+  entries = stages.map(name => {
+    json.object()
+      .put("name", name)
+      .put("queue", "q/{name}")
+      .put("results", name)
+      .put("markers", "ok/{name}")
+      .finish()
+  })
+
+  write_file("p/pipeline.json", `{"counters": "raw", "stages": [` + entries.join(",") + `]}`)
+  write_file("p/raw/.keep", "")
+  for name in stages {
+    for folder in ["q/{name}", "{name}", "ok/{name}"] { write_file("p/{folder}/.keep", "") }
+  }
+}
+
+// Each file holds its own path, so a test can tell where a copy came from.
+pub fn add_file(path: Str) { write_file("p/{path}", path) }
+
+pub fn add_result(path: Str, inputs: List<Text>, sent_to: List<Text> = []) {
+  add_file(path)
+  add_file("ok/{path}.done")
+  write_file(
+    "p/{path}.note.json",
+    "\{\"inputs\": {json.encode(inputs)}, \"sent_to\": {json.encode(sent_to)}}",
+  )
+}
+
+// The bad file and raw/a make hour/1, which is still in the next queue. raw/b makes hour/2, and the
+// two hours make day/1.
+pub fn make_sample() {
+  make_pipeline(["hour", "day"])
+  for path in [bad_file, "raw/a", "raw/b", "q/day/hour/1"] { add_file(path) }
+  add_result("hour/1", [bad_file, "raw/a"])
+  add_result("hour/2", ["raw/b"])
+  add_result("day/1", ["hour/1", "hour/2"], sent_to: ["billing", "regulator"])
+}
+
+// Every file in the pipeline's folder, hidden or not, with its contents.
+pub fn all_files() -> Map<Text, Text> {
+  main_host().edit_disk(disk => {
+    var files = Map<Text, Text>()
+    for path, contents in disk.files {
+      if path.strip_prefix("p/") is some(below) { files[below] = contents.utf8_lossy() }
+    }
+
+    files
+  })
+}

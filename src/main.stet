@@ -8,14 +8,16 @@ import ./fault { Fault, Incident }
 // Pulls everything that was made from bad counter files out of a pipeline's folders, and requeues
 // the healthy inputs that are needed to rebuild it.
 type Command =
-  | plan(Selection)  // preview a recall, and change nothing
+  | plan(Selection)   // preview a recall, and change nothing
+  | apply(Selection)  // show the same preview, and carry it out
 
 data Selection {
-  pipeline: cli.File,  // the folder that has pipeline.json
-  files: List<Text>,   // a bad counter file, by its path inside that folder
-  node: Text?,         // the node that sent bad counters
-  from: Moment?,       // when they began, as in 2027-01-07T06:00:00Z
-  to: Moment?,         // when they were right again
+  pipeline: cli.File,    // the folder that has pipeline.json
+  files: List<Text>,     // a bad counter file, by its path inside that folder
+  node: Text?,           // the node that sent bad counters
+  from: Moment?,         // when they began, as in 2027-01-07T06:00:00Z
+  to: Moment?,           // when they were right again
+  allow_untraced: Bool,  // apply even if some files can't be traced, taking them for healthy
 }
   where (node is none) == (from is none) and (from is none) == (to is none),
     "--node, --from and --to go together",
@@ -42,6 +44,8 @@ fn Selection.fault(self) -> Fault { Fault { incident: @incident(), files: Set.of
 fn run(command: Command) {
   match command {
     :plan(selection) => commands.preview(selection.pipeline.path(), selection.fault())
+    :apply(selection) =>
+      commands.apply(selection.pipeline.path(), selection.fault(), selection.allow_untraced)
   }
 }
 

@@ -1,6 +1,8 @@
 // These tests run the real main on a simulated machine.
-import server/scenarios { CommandResult, remove_file, run_command, write_file }
-import ./samples { add_file, add_result, all_files, bad_file, incident }
+import server/scenarios {
+  CommandResult, check_concurrent, main_host, read_file, remove_file, run_command,
+}
+import ./samples { add_file, add_result, all_files, bad_file, incident, live_files }
 
 fn with_sample(scene: fn()) {
   scenarios.run(main, autostart: false, () => {
@@ -113,4 +115,76 @@ test "a wrong command line exits with 2" with scenarios {
     )
     expect run_command(arguments).exit_code == 2
   })
+}
+
+test "applying does what the preview says, and keeps what it withdraws" with scenarios {
+  with_sample(() => {
+    var expected = all_files()
+    for path in [
+      "q/day/hour/1",
+      "ok/day/1.done",
+      "ok/hour/1.done",
+      "day/1",
+      "hour/1",
+      "day/1.note.json",
+      "hour/1.note.json",
+      bad_file,
+    ] {
+      expected[".recall/1/withdrawn/{path}"] =
+        expected.swap_remove(path) else panic("it's in the sample")
+    }
+
+    expected["q/day/hour/2"] = "hour/2"
+    expected["q/hour/raw/a"] = "raw/a"
+    expected[".recall/1/report.txt"] = "{sample_report}\n"
+
+    expect run_command("apply p {incident}") == CommandResult {
+      stdout: "{sample_report}\n\nDone. The report and the withdrawn files are in .recall/1.\n",
+    }
+
+    expect all_files() == expected
+  })
+}
+
+test "a second recall pulls what the first one requeued, if that turns out bad" with scenarios {
+  with_sample(() => {
+    expect run_command("apply p {incident}").exit_code == 0
+    expect run_command("apply p raw/a").exit_code == 0
+    expect read_file("p/q/hour/raw/a") is none
+    expect read_file("p/.recall/2/withdrawn/q/hour/raw/a") == "raw/a"
+    expect read_file("p/q/day/hour/2") == "hour/2"
+  })
+}
+
+test "files that can't be traced stop a recall, unless they're allowed" with scenarios {
+  with_sample(() => {
+    add_file("day/bare")
+    before = all_files()
+    refused = run_command("apply p {incident}")
+    expect refused.exit_code == 1 and refused.stderr.contains("--allow-untraced")
+    expect refused.stdout.contains("day/bare: it has no note")
+    expect all_files() == before
+
+    expect run_command("apply p {incident} --allow-untraced").exit_code == 0
+    expect read_file("p/day/bare") is not none and read_file("p/day/1") is none
+  })
+}
+
+test "an input that can't be copied stops a recall before anything moves" with scenarios {
+  with_sample(() => {
+    before = live_files()
+    main_host().edit_disk(disk => disk.denied = ["p/raw/a"])
+    expect run_command("apply p {incident}").exit_code == 1
+    expect live_files() == before
+  })
+}
+
+test "two commands at once act as if one ran after the other" with scenarios {
+  set_time_limit(120s)
+  (first, second) = each(
+    ("apply p raw/a", "apply p raw/b"),
+    ("apply p raw/a", "plan p raw/b"),
+    ("plan p raw/b", "apply p raw/a"),
+  )
+  with_sample(() => check_concurrent(first, second))
 }

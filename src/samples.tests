@@ -56,3 +56,10 @@ pub fn all_files() -> Map<Text, Text> {
     files
   })
 }
+
+// The same, without the recalls' own folder.
+pub fn live_files() -> Map<Text, Text> {
+  var files = all_files()
+  files.retain((path, _) => not path.starts_with(".recall/"))
+  files
+}

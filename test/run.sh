@@ -16,3 +16,14 @@ expect_line 'Bad counter files (24)'
 expect_line 'Step 3. Withdraw results (8)'
 expect_line 'Step 6. Requeue healthy inputs (43)'
 expect_line '  out/daily/2027-01-07.csv: sent to billing'
+
+"$PROGRAM" apply p $incident > report
+expect_line 'Done. The report and the withdrawn files are in .recall/1.'
+test "$(find p/queue -type f | wc -l)" = 43
+cmp p/queue/daily/out/regional/south.csv p/out/regional/south.csv
+test ! -e p/out/daily/2027-01-07.csv
+
+# Putting the withdrawn files back and emptying the queues restores the pipeline exactly.
+cp -R p/.recall/1/withdrawn/. p
+rm -r p/.recall p/queue/*/*
+diff -r before p

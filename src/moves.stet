@@ -1,0 +1,69 @@
+// Moves a pipeline's files. Each function's work is on the disk when it returns, so the order of
+// the calls holds even if the power fails.
+import io
+import ./plan { Delivery }
+
+// Copies of the inputs wait here, under the paths that they'll have in the queues.
+const staging = ".recall/staged"
+
+// Copies each input to where one rename can put it in its queue.
+pub fn stage_copies(root: io.Folder, deliveries: [Delivery]) {
+  root.remove_tree(staging)
+  if deliveries.is_empty() { return }
+
+  make_parents(root, deliveries.map(delivery => "{staging}/{delivery.entry}"))
+  for delivery in deliveries {
+    root.copy_file(delivery.input, "{staging}/{delivery.entry}", durable: false)
+  }
+
+  root.sync_tree(staging)
+}
+
+// Moves files out of the pipeline, to the same paths below `archive`.
+pub fn withdraw(root: io.Folder, paths: [Text], archive: Str) {
+  archived = paths.map(path => "{archive}/{path}")
+  make_parents(root, archived)
+  for at, path in paths { root.rename_new(path, archived[at], durable: false) }
+  sync_parents(root, archived + paths)
+}
+
+// Moves the staged copies into the queues, in order.
+pub fn requeue(root: io.Folder, entries: [Text]) {
+  make_parents(root, entries)
+  for entry in entries {
+    // If the name is taken, the pipeline has queued that input itself.
+    root.rename_new(
+      "{staging}/{entry}",
+      entry,
+      durable: false,
+    ) catch io.Error { reason: :exists, .. } {}
+  }
+
+  sync_parents(root, entries)
+  root.remove_tree(staging)
+}
+
+fn make_parents(root: io.Folder, paths: [Text]) {
+  for folder in folders_above(paths) {
+    if not folder.is_empty() { root.make_folders(folder, durable: false) }
+  }
+
+  sync_parents(root, paths)
+}
+
+// One sync for each folder is far quicker than one for each file.
+fn sync_parents(root: io.Folder, paths: [Text]) { root.sync_all(folders_above(paths)) }
+
+// Returns each folder on the way to any of these paths, once. The root is "".
+fn folders_above(paths: [Text]) -> List<Text> {
+  var folders = Set<Text>()
+  for path in paths {
+    var rest = path[..]
+    while rest.cut_last('/') is (parent, some(_)) and folders.add(parent) { rest = parent }
+    _ = folders.add("")
+  }
+
+  folders.keys()
+}
+
+expect folders_above(["a/b/c", "a/d", "e"]) == ["a/b", "a", ""]

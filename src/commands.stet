@@ -2,42 +2,120 @@
 import io
 import ./fault { Fault }
 import ./moves
-import ./pipeline { Pipeline }
+import ./pipeline { Note, Pipeline }
 import ./plan { Plan, Withdrawal }
-import ./records
+import ./records { Record }
 import ./refusal { Refusal }
 import ./report
+
+// What's left to do about a fault.
+type Work =
+  | recall(number: Int, plan: Plan, notes: Map<Text, Note>)
+  | requeue(number: Int, entries: List<Text>)
+  | nothing(number: Int)
 
 pub fn preview(folder: Path, fault: Fault) {
   root = io.Folder.open_to_read(folder)
   _lock = root.lock(shared: true)
-  plan = Plan.of(Pipeline.survey(root), fault)
-  check_matches(plan, fault)
-  io.write_stdout("{report.describe(plan)}\nThis is a preview. Nothing was changed.\n")
+  work = find_work(root, fault, records.latest(root))
+  io.write_stdout("{describe(work)}\nThis is a preview. Nothing was changed.\n")
 }
 
 pub fn apply(folder: Path, fault: Fault, allow_untraced: Bool) {
   root = io.Folder.open_to_edit(folder)
   _lock = root.lock()
-  plan = Plan.of(Pipeline.survey(root), fault)
-  check_matches(plan, fault)
-  description = report.describe(plan)
-  io.write_stdout("{description}\n")
-  if not plan.untraced.is_empty() and not allow_untraced {
+  latest = records.latest(root)
+  work = find_work(root, fault, latest)
+  io.write_stdout("{describe(work)}\n")
+  if work is :recall(_, plan, _) and not plan.untraced.is_empty() and not allow_untraced {
     fail Refusal {
-      reason: "nothing was changed, since some files can't be traced. To take them for healthy, add --allow-untraced",
+      reason: "nothing was changed, since some files can't be traced. "
+        + "To take them for healthy, add --allow-untraced",
     }
   }
 
+  if latest is some(record) { record.sync_its_work(root) }
+  number = perform(root, fault, work) catch e {
+    fail Refusal {
+      reason: "{e.unquoted()}. The recall isn't finished. Keep the stages paused, and run this again",
+    }
+  }
+
+  io.write_stdout("Done. The report is {records.report_of(number)}.\n")
+}
+
+// Returns the recall's number.
+fn perform(root: io.Folder, fault: Fault, work: Work) -> Int {
+  match work {
+    :recall(number, plan, notes) => {
+      carry_out(root, number, fault, plan, notes)
+      number
+    }
+    :requeue(number, entries) => {
+      finish(root, number, fault, entries)
+      number
+    }
+    :nothing(number) => number
+  }
+}
+
+fn carry_out(root: io.Folder, number: Int, fault: Fault, plan: Plan, notes: Map<Text, Note>) {
   // Copying comes first, so that a full disk or an unreadable input shows before anything moves.
   moves.stage_copies(root, plan.deliveries)
-  number = records.begin(root, description)
+  records.save_report(root, number, report.describe(plan))
+  records.save_progress(root, number, fault, :withdrawing(notes))
   for kind in Withdrawal.all {
     moves.withdraw(root, plan.to_withdraw(kind), records.archive_of(number))
   }
 
-  moves.requeue(root, plan.deliveries.map(delivery => delivery.entry))
-  io.write_stdout("Done. The report and the withdrawn files are in {records.folder_of(number)}.\n")
+  entries = plan.deliveries.map(delivery => delivery.entry)
+  records.save_progress(root, number, fault, :requeueing(entries))
+  finish(root, number, fault, entries)
+}
+
+fn finish(root: io.Folder, number: Int, fault: Fault, entries: [Text]) {
+  moves.requeue(root, entries)
+  records.save_progress(root, number, fault, :finished)
+}
+
+fn find_work(root: io.Folder, fault: Fault, latest: Record?) -> Work {
+  var remembered: Map<Text, Note>? = none
+  if latest is some(Record { number, journal }) {
+    if journal.progress is not :finished and journal.fault != fault {
+      fail Refusal {
+        reason: "recall {number} was cut short. To finish it, apply {journal.fault.arguments()}",
+      }
+    }
+
+    match journal.progress {
+      :withdrawing(notes) => remembered = notes
+      :requeueing(entries) => return :requeue(number, entries)
+      :finished => {}
+    }
+  }
+
+  // Planning again, and not replaying the old plan, also catches what the stages made meanwhile.
+  var pipeline = Pipeline.survey(root)
+  if remembered is some(notes) { pipeline.remember(notes) }
+  plan = Plan.of(pipeline, fault)
+  if remembered is none {
+    if latest is some(record) and record.journal.fault == fault and plan.bad_files.is_empty() {
+      return :nothing(record.number)
+    }
+
+    check_matches(plan, fault)
+  }
+
+  notes = Map.of(plan.damaged, each => (each.path, pipeline.notes[each.path]))
+  :recall((latest?.number else 0) + 1, plan, notes)
+}
+
+fn describe(work: Work) -> Text {
+  match work {
+    :recall(_, plan, _) => report.describe(plan)
+    :requeue(number, _) => "Recall {number} was cut short, and only has its requeueing to finish.\n"
+    :nothing(number) => "Recall {number} has already withdrawn these files.\n"
+  }
 }
 
 // A mistyped name mustn't pass for a recall that found no damage.

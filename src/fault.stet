@@ -1,10 +1,22 @@
 // What the operator reports as faulty, and which counter files that covers.
+import shlex
+import time
 import ./counter_name
 
 // A time during which one node's counters were wrong. It includes `from`, but not `to`.
 pub data Incident { node: Text, from: Moment, to: Moment }
 
 pub data Fault { incident: Incident? = none, files: Set<Text> = Set() }
+
+// The words of a command line that selects this fault.
+pub fn Fault.arguments(self) -> Text {
+  var words = @files.keys()
+  if @incident is some(Incident { node, from, to }) {
+    words.extend(["--node", node, "--from", time.format(from), "--to", time.format(to)])
+  }
+
+  shlex.join(words.map(word => word[..]))
+}
 
 pub type Verdict =
   | healthy

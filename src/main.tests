@@ -138,11 +138,23 @@ test "applying does what the preview says, and keeps what it withdraws" with sce
     expected["q/hour/raw/a"] = "raw/a"
     expected[".recall/1/report.txt"] = "{sample_report}\n"
 
-    expect run_command("apply p {incident}") == CommandResult {
-      stdout: "{sample_report}\n\nDone. The report and the withdrawn files are in .recall/1.\n",
-    }
+    expect run_command("apply p {incident}")
+      == CommandResult { stdout: "{sample_report}\n\nDone. The report is .recall/1/report.txt.\n" }
 
+    expected[".recall/1/journal.json"] =
+      read_file("p/.recall/1/journal.json") else panic("no journal")
     expect all_files() == expected
+  })
+}
+
+test "applying again requeues nothing more" with scenarios {
+  with_sample(() => {
+    expect run_command("apply p {incident}").exit_code == 0
+    remove_file("p/q/hour/raw/a")
+    before = all_files()
+    again = run_command("apply p {incident}")
+    expect again.exit_code == 0 and again.stdout.starts_with("Recall 1 has already withdrawn")
+    expect all_files() == before
   })
 }
 

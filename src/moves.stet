@@ -27,19 +27,20 @@ pub fn withdraw(root: io.Folder, paths: [Text], archive: Str) {
   sync_parents(root, archived + paths)
 }
 
-// Moves the staged copies into the queues, in order.
+// Moves the staged copies into the queues, in order. A copy that's no longer staged was delivered
+// by an earlier run, so none is delivered twice, even if a stage has consumed it since.
 pub fn requeue(root: io.Folder, entries: [Text]) {
   make_parents(root, entries)
   for entry in entries {
+    staged = "{staging}/{entry}"
+    if not root.exists(staged) { continue }
+
     // If the name is taken, the pipeline has queued that input itself.
-    root.rename_new(
-      "{staging}/{entry}",
-      entry,
-      durable: false,
-    ) catch io.Error { reason: :exists, .. } {}
+    root.rename_new(staged, entry, durable: false) catch io.Error { reason: :exists, .. } {}
   }
 
-  sync_parents(root, entries)
+  // Until both ends are synced, a power cut could bring back a staged copy that was delivered.
+  sync_parents(root, entries + entries.map(entry => "{staging}/{entry}"))
   root.remove_tree(staging)
 }
 

@@ -16,6 +16,7 @@ pub data Pipeline {
   layout: Layout,
   files: Set<Text> = Set(),        // the counter files and results that are there
   notes: Map<Text, Note> = Map(),  // by the path of the result, which may be gone
+  note_files: Set<Text> = Set(),   // a remembered note may no longer have one
   markers: Set<Text> = Set(),
   queued: Set<Queued> = Set(),
 }
@@ -33,7 +34,10 @@ pub fn Pipeline.survey(root: io.Folder) -> Pipeline {
     for name in list_files(root, stage.results) {
       path = "{stage.results}/{name}"
       match path.strip_suffix(layout.note_suffix) {
-        some(result_path) => pipeline.notes[result_path] = read_note(root, folders, result_path)
+        some(result_path) => {
+          pipeline.notes[result_path] = read_note(root, folders, result_path)
+          _ = pipeline.note_files.add(path)
+        }
         none => _ = pipeline.files.add(path)
       }
     }
@@ -48,6 +52,23 @@ pub fn Pipeline.survey(root: io.Folder) -> Pipeline {
   }
 
   pipeline
+}
+
+// Adds the notes that an unfinished recall saved. If a stage has written one of them again since,
+// perhaps from just a few inputs, what both versions say counts.
+pub fn Pipeline.remember(edit self, saved: Map<Text, Note>) {
+  for path, earlier in saved {
+    if @layout.maker_of(path) is none
+        or not earlier.inputs.all(input => @layout.can_be_input(input)) {
+      fail Refusal {
+        reason: "{layout.file_name} has changed since a recall of {path} was cut short",
+      }
+    }
+
+    edit note = @notes.get_or_insert(path, Note { inputs: [] })
+    note.inputs = Set.of(earlier.inputs + note.inputs).keys()
+    note.sent_to = Set.of(earlier.sent_to + note.sent_to).keys()
+  }
 }
 
 fn read_note(root: io.Folder, folders: Layout, result_path: Str) -> Note {

@@ -66,7 +66,9 @@ pub fn Plan.of(pipeline: Pipeline, fault: Fault) -> Plan {
     queued_copies: queued_copies_of(pipeline, Set.of(bad_files + damaged_paths)),
     markers: markers_of(pipeline, damaged_paths + remade),
     results: damaged_paths.filter(path => pipeline.files.has(path)),
-    notes: damaged_paths.map(path => layout.note_of(path)),
+    notes: damaged_paths
+      .map(path => layout.note_of(path))
+      .filter(note => pipeline.note_files.has(note)),
     counter_files: bad_files.filter(path => pipeline.files.has(path)),
     deliveries: needed.filter(delivery => not delivery.is_waiting(pipeline)),
     already_waiting: needed.filter(delivery => delivery.is_waiting(pipeline)),

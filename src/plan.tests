@@ -18,6 +18,7 @@ fn sample() -> Pipeline {
       ("hour/2", Note { inputs: ["raw/b"], sent_to: ["archive"] }),
       ("day/1", Note { inputs: ["hour/1", "hour/2"], sent_to: ["billing"] }),
     ]),
+    note_files: Set.of(["hour/1.note.json", "hour/2.note.json", "day/1.note.json"]),
     markers: Set.of(["ok/hour/1.done", "ok/hour/2.done", "ok/day/1.done"]),
   }
 }

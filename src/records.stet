@@ -1,22 +1,56 @@
-// What each recall leaves in its numbered folder below .recall.
+// What each recall leaves in its numbered folder below .recall. Only the latest one's journal
+// counts: a recall that was cut short while withdrawing is taken over by the next number.
 import io
+import json { Json }
+import ./fault { Fault }
+import ./pipeline { Note }
+import ./refusal { Refusal }
 
 const records = ".recall"
 
-pub fn folder_of(number: Int) -> Text { "{records}/{number}" }
+pub type Progress =
+  // The damaged results' notes are kept here, since the damage can't be traced again without them.
+  | withdrawing(notes: Map<Text, Note>)
+  // All the bad data is out. These queue entries are each either staged or delivered.
+  | requeueing(entries: List<Text>)
+  | finished
+
+pub data Journal { fault: Fault, progress: Progress }
+
+Journal is Json { is_saved = true }
+
+pub data Record { number: Int, journal: Journal }
+
+fn folder_of(number: Int) -> Text { "{records}/{number}" }
 pub fn archive_of(number: Int) -> Text { "{folder_of(number)}/withdrawn" }
 pub fn report_of(number: Int) -> Text { "{folder_of(number)}/report.txt" }
+fn journal_of(number: Int) -> Text { "{folder_of(number)}/journal.json" }
 
-// The numbers that have folders, highest first.
-fn numbers(root: io.Folder) -> List<Int> {
-  names = root.list_names(records) catch io.Error { reason: :missing, .. } { return [] }
-  names.filter_map(name => u32.of(try name.to_u64())).map(n => Int(n)).sorted().reversed()
+// Returns the latest recall. One that has no journal moved nothing, so it's passed over.
+pub fn latest(root: io.Folder) -> Record? {
+  names = root.list_names(records) catch io.Error { reason: :missing, .. } { return none }
+  numbers = names.filter_map(name => name.to_int()).sorted()
+  for number in reverse numbers {
+    path = journal_of(number)
+    contents = root.read(path) catch io.Error { reason: :missing, .. } { continue }
+    journal = json.decode<Journal>(contents) catch e { fail Refusal { reason: "{path}: {e}" } }
+    return Record { number, journal }
+  }
+
+  none
 }
 
-// Makes the folder for a new recall, and returns its number.
-pub fn begin(root: io.Folder, report: Str) -> Int {
-  number = (numbers(root).first() else 0) + 1
+// A run that was killed may have left changes that look done, but aren't on the disk yet.
+pub fn Record.sync_its_work(self, root: io.Folder) {
+  if @journal.progress is :finished { root.sync(folder_of(@number)) } else { root.sync_tree() }
+}
+
+pub fn save_report(root: io.Folder, number: Int, report: Str) {
+  root.make_folders(records)
   root.make_folders(folder_of(number))
   root.save(report_of(number), report)
-  number
+}
+
+pub fn save_progress(root: io.Folder, number: Int, fault: Fault, take progress: Progress) {
+  root.save(journal_of(number), json.encode(Journal { fault, progress }))
 }

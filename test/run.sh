@@ -18,7 +18,7 @@ expect_line 'Step 6. Requeue healthy inputs (43)'
 expect_line '  out/daily/2027-01-07.csv: sent to billing'
 
 "$PROGRAM" apply p $incident > report
-expect_line 'Done. The report and the withdrawn files are in .recall/1.'
+expect_line 'Done. The report is .recall/1/report.txt.'
 test "$(find p/queue -type f | wc -l)" = 43
 cmp p/queue/daily/out/regional/south.csv p/out/regional/south.csv
 test ! -e p/out/daily/2027-01-07.csv

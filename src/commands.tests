@@ -1,0 +1,141 @@
+// Recalls that are cut short, by the real main on a simulated machine.
+import server/scenarios { main_host, power_loss, read_file, remove_file, run_command }
+import ./main as program
+import ./samples { add_file, add_result, all_files, bad_file, incident, live_files }
+
+const damaged: List<Text> = ["q/day/hour/1", "hour/1", "day/1", bad_file]
+const requeued: List<Text> = ["q/day/hour/2", "q/hour/raw/a"]
+
+fn with_sample(scene: fn()) {
+  scenarios.run(program.main, autostart: false, () => {
+    samples.make_sample()
+    scene()
+  })
+}
+
+fn is_live(path: Str) -> Bool { read_file("p/{path}") is not none }
+
+// Checks what has to hold at every moment of a recall.
+fn expect_safe(before: Map<Text, Text>) {
+  files = all_files()
+  for path, contents in before {
+    places = [
+      path,
+      ".recall/1/withdrawn/{path}",
+      ".recall/2/withdrawn/{path}",
+      ".recall/3/withdrawn/{path}",
+    ]
+    expect places.any(place => files.get(place) == contents)
+  }
+
+  for path in ["hour/1", "day/1"] {
+    if is_live("ok/{path}.done") { expect is_live(path) }
+    if is_live(path) { expect is_live("{path}.note.json") }
+  }
+
+  if requeued.any(entry => is_live(entry)) { expect not damaged.any(path => is_live(path)) }
+}
+
+// What the pipeline holds once the sample's recall is over, and the requeued inputs are consumed.
+fn survivors(before: Map<Text, Text>) -> Map<Text, Text> {
+  var files = copy before
+  files.retain(
+    (path, _) => path != bad_file and not path.contains("hour/1") and not path.contains("day/1")
+  )
+  files
+}
+
+// Plays the stages taking their requeued inputs, and returns what those held.
+fn consume_requeued() -> List<Text> {
+  contents = requeued.filter_map(entry => read_file("p/{entry}"))
+  for entry in requeued {
+    if is_live(entry) { remove_file("p/{entry}") }
+  }
+
+  contents
+}
+
+// Applies the recall again. `consumed` is what the stages took before that.
+fn expect_finishes(before: Map<Text, Text>, consumed: List<Text>) {
+  expect run_command("apply p {incident}").exit_code == 0
+  power_loss()
+  expect_safe(before)
+  expect (consumed + consume_requeued()).sorted() == ["hour/2", "raw/a"]
+  expect live_files() == survivors(before)
+}
+
+test "after a kill, a recall is safe, and finishing it requeues each input once" with scenarios {
+  set_time_limit(120s)
+  with_sample(() => {
+    before = all_files()
+    _ = simulate(only: [:crash], () => run_command("apply p {incident}"))
+    expect_safe(before)
+    expect_finishes(before, consume_requeued())
+  })
+}
+
+test "the same holds after a power cut or a failing disk" with scenarios {
+  set_time_limit(120s)
+  with_sample(() => {
+    before = all_files()
+    first = simulate(() => run_command("apply p {incident}"))
+    expect_safe(before)
+
+    // A power cut can leave a moved file under both of its names. If a stage consumed it then, no
+    // program could tell that it had been delivered, so in that one case the stages stay paused.
+    is_half_moved = requeued.any(entry => is_live(entry) and is_live(".recall/staged/{entry}"))
+    if first.exit_code == 0 {
+      expect requeued.all(entry => is_live(entry)) and not is_half_moved
+    }
+
+    expect_finishes(before, if is_half_moved { [] } else { consume_requeued() })
+  })
+}
+
+test "a recall that fails twice is still safe, and can be finished" with scenarios {
+  set_time_limit(120s)
+  with_sample(() => {
+    before = all_files()
+    cut_short_at(".recall/1/withdrawn/hour")
+    _ = simulate(() => run_command("apply p {incident}"))
+    expect_safe(before)
+    expect_finishes(before, [])
+  })
+}
+
+// Runs the sample's recall, which fails when it reaches `path`.
+fn cut_short_at(path: Str) {
+  main_host().edit_disk(disk => disk.denied = ["p/{path}"])
+  failed = run_command("apply p {incident}")
+  expect failed.exit_code == 1 and failed.stderr.contains("The recall isn't finished.")
+  main_host().edit_disk(disk => disk.denied = [])
+}
+
+test "an unfinished recall keeps others out" with scenarios {
+  with_sample(() => {
+    cut_short_at(".recall/1/withdrawn/raw")
+    before = all_files()
+    refused = run_command("{each("plan", "apply")} p raw/b")
+    expect refused.exit_code == 1
+    expect refused.stderr
+      == "recall: recall 1 was cut short. To finish it, apply "
+        + "--node n1 --from 2027-01-07T06:00:00.000Z --to 2027-01-07T12:00:00.000Z\n"
+    expect all_files() == before
+  })
+}
+
+test "a resumed recall still knows what it withdrew, and catches what was made meanwhile"
+    with scenarios {
+  with_sample(() => {
+    cut_short_at(".recall/1/withdrawn/raw")
+    expect not is_live("day/1.note.json")
+    add_result("day/late", ["hour/1"])
+    add_file("raw/c")
+    add_result("hour/1", ["raw/c"])
+
+    resumed = run_command("apply p {incident}")
+    expect resumed.exit_code == 0 and resumed.stdout.contains("day/1: sent to billing")
+    expect not is_live("day/late") and not is_live("hour/1") and not is_live(bad_file)
+    expect is_live("q/hour/raw/a") and is_live("q/hour/raw/c") and is_live("q/day/hour/2")
+  })
+}

@@ -1,0 +1,125 @@
+// Compares whole recalls of random pipelines with a slow model that's written from the spec: both
+// what the report lists, and what the folders hold afterward.
+import random
+import server/scenarios { remove_file, run_command }
+import ./main as program
+import ./plan { Withdrawal }
+import ./samples { add_file, add_result, live_files }
+
+const stages: List<Text> = ["hour", "region", "day"]
+
+// A counter file has no inputs. A result's path begins with its stage.
+data Item { inputs: List<Text>, is_bad: Bool, is_present: Bool, is_sent: Bool }
+data World { items: Map<Text, Item> }
+
+fn stage_of(path: Str) -> Str { path.cut('/').0 }
+
+// Makes a random pipeline on the machine. A result's inputs are any of the items before it.
+fn make_world(seed: u32) -> World {
+  var rng = random.new(seed), items = Map<Text, Item>()
+  samples.make_pipeline(stages)
+  for number in 0..14 {
+    is_counter = number < 6
+    path = "{if is_counter { "raw" } else { stages[rng.below(3)][..] }}/{rng.below(2)}/{number}"
+    earlier = items.keys()
+    item = Item {
+      inputs: List.filled_by(
+        if is_counter { 0 } else { 1 + rng.below(3) },
+        _ => earlier[rng.below(number)],
+      ),
+      is_bad: number == 0 or (is_counter and rng.below(5) == 0),
+      is_present: number == 0 or rng.below(5) > 0,
+      is_sent: not is_counter and rng.below(4) == 0,
+    }
+
+    if is_counter {
+      add_file(path)
+    } else {
+      add_result(path, item.inputs, if item.is_sent { ["bank"] } else { [] })
+    }
+
+    if not item.is_present { remove_file("p/{path}") }
+    if not is_counter and rng.below(5) == 0 { remove_file("p/ok/{path}.done") }
+
+    // A bad file has to be known somewhere, or naming it would be refused.
+    if rng.below(4) == 0 or (item.is_bad and not item.is_present) {
+      add_file("q/{stages[rng.below(3)]}/{path}")
+    }
+
+    items[path] = item
+  }
+
+  World { items }
+}
+
+// The counter files that a file was made from, or the file itself if it's one.
+fn World.origins(self, path: Str) -> List<Text> {
+  inputs = @items[path].inputs
+  if inputs.is_empty() { [path] } else { inputs.flat_map(input => @origins(input)) }
+}
+
+fn World.is_tainted(self, path: Str) -> Bool { @origins(path).any(origin => @items[origin].is_bad) }
+
+fn World.has_good_data(self, path: Str) -> Bool {
+  @origins(path).any(origin => not @items[origin].is_bad)
+}
+
+fn World.is_usable(self, path: Str) -> Bool { @items[path].is_present and not @is_tainted(path) }
+
+// Whether all the good data in a file can still be had.
+fn World.is_recoverable(self, path: Str) -> Bool {
+  if @is_usable(path) or not @has_good_data(path) { return true }
+  inputs = @items[path].inputs
+  not inputs.is_empty() and inputs.all(input => @is_recoverable(input))
+}
+
+// Changes `files` so that the pipeline will make this result again.
+fn World.ask_for(self, path: Str, edit files: Map<Text, Text>) {
+  _ = files.swap_remove("ok/{path}.done")
+  for input in @items[path].inputs {
+    if @is_usable(input) {
+      _ = files.get_or_insert("q/{stage_of(path)}/{input}", input)
+    } else if @has_good_data(input) {
+      @ask_for(input, edit files)
+    }
+  }
+}
+
+// The paths that a section of the report lists.
+fn listed(report: Str, title: Str) -> List<Text> {
+  (_, some(rest)) = report.cut_text("{title} (") else panic("the report has that section")
+  lines = rest.cut_text("\n\n").0.lines()
+  lines[1..].map(line => "{line.trim().cut(':').0}")
+}
+
+test "a recall agrees with the model, and with its own preview" (seed: u32) with scenarios {
+  scenarios.run(program.main, autostart: false, () => {
+    world = make_world(seed)
+    before = live_files()
+    var expected = copy before, unrebuildable = List<Text>(), sent = List<Text>()
+    for path, item in world.items {
+      if not world.is_tainted(path) { continue }
+      for each in [path, "{path}.note.json", "ok/{path}.done"] { _ = expected.swap_remove(each) }
+      for stage in stages { _ = expected.swap_remove("q/{stage}/{path}") }
+      if item.is_sent { sent.push(path) }
+      if world.has_good_data(path) and world.is_recoverable(path) {
+        world.ask_for(path, edit expected)
+      } else if not item.is_bad {
+        unrebuildable.push(path)
+      }
+    }
+
+    bad_files = world.items.keys().filter(path => world.items[path].is_bad).join(" ")
+    preview = run_command("plan p {bad_files}").stdout
+    expect live_files() == before
+    expect listed(preview, "Can't be rebuilt") == unrebuildable.sorted()
+    expect listed(preview, "Already sent elsewhere") == sent.sorted()
+
+    expect run_command("apply p {bad_files}").exit_code == 0
+    expect live_files() == expected
+    expect Withdrawal.all.flat_map(kind => listed(preview, kind.title)).sorted()
+      == before.keys().filter(path => not expected.has(path)).sorted()
+    expect listed(preview, "Requeue healthy inputs").sorted()
+      == expected.keys().filter(path => not before.has(path)).sorted()
+  })
+}

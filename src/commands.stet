@@ -15,6 +15,8 @@ type Work =
   | nothing(number: Int)
 
 pub fn preview(folder: Path, fault: Fault) {
+  claim never uses files except [files.read, io.Folder.lock]
+
   root = io.Folder.open_to_read(folder)
   _lock = root.lock(shared: true)
   work = find_work(root, fault, records.latest(root))
@@ -60,6 +62,18 @@ fn perform(root: io.Folder, fault: Fault, work: Work) -> Int {
 }
 
 fn carry_out(root: io.Folder, number: Int, fault: Fault, plan: Plan, notes: Map<Text, Note>) {
+  // Nothing is withdrawn until the recall could be finished after a crash.
+  claim before moves.withdraw(_, _, _) {
+    moves.stage_copies returned _ and records.save_progress returned _
+  }
+
+  // Nothing is requeued until every kind of file has been withdrawn.
+  claim before moves.requeue(_, _) {
+    every kind: Withdrawal {
+      any moves.withdraw(_, paths, _) returned _ { paths == plan.to_withdraw(kind) }
+    }
+  }
+
   // Copying comes first, so that a full disk or an unreadable input shows before anything moves.
   moves.stage_copies(root, plan.deliveries)
   records.save_report(root, number, report.describe(plan))

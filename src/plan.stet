@@ -1,10 +1,10 @@
 // Turns the damage and the rebuild into the files to move, and the names to tell the operator.
 import ./fault { Fault }
 import ./layout
-import ./lineage { File, Lineage }
+import ./lineage { Lineage }
 import ./linking { Untraced }
 import ./pipeline { Pipeline, Queued }
-import ./rebuild { Fate, Rebuild }
+import ./rebuild { Rebuild, is_intact }
 
 // What's taken out of the pipeline, in the safe order. Waiting copies go first, so that the damage
 // stops spreading. No marker outlasts its result, and no result is left without its note.
@@ -52,6 +52,35 @@ pub fn Plan.to_withdraw(self, kind: Withdrawal) -> [Text] {
 
 pub fn Plan.of(pipeline: Pipeline, fault: Fault) -> Plan {
   lineage = linking.link(pipeline, fault)
+  plan_for_lineage(pipeline, lineage, linking.find_untraced(pipeline, fault, lineage))
+}
+
+spec fn names_a_damaged_result(lineage: Lineage, path: Str) -> Bool {
+  any number, file in lineage.files {
+    file.path == path and lineage.is_damaged(number) and not file.is_bad
+  }
+}
+
+spec fn names_an_intact_file(lineage: Lineage, path: Str) -> Bool {
+  any number, file in lineage.files { file.path == path and is_intact(lineage, number) }
+}
+
+fn plan_for_lineage(pipeline: Pipeline, lineage: Lineage, take untraced: List<Untraced>) -> Plan {
+  // Every result that descends from a bad file is withdrawn, and no other.
+  claim every number, file in lineage.files {
+    if lineage.is_damaged(number) and not file.is_bad and pipeline.files.has(file.path) {
+      result.results.has(file.path)
+    }
+  }
+
+  claim every path in result.results { names_a_damaged_result(lineage, path) }
+
+  // Only healthy files are requeued, and never beside a copy that's already waiting.
+  claim every delivery in result.deliveries {
+    names_an_intact_file(lineage, delivery.input)
+      and not pipeline.queued.has(Queued { stage: delivery.stage, input: delivery.input })
+  }
+
   rebuild = Rebuild.of(lineage)
   damaged = damaged_results(pipeline, lineage, rebuild)
   bad_files = lineage.files.filter(file => file.is_bad).map(file => file.path).sorted()
@@ -62,7 +91,7 @@ pub fn Plan.of(pipeline: Pipeline, fault: Fault) -> Plan {
     bad_files,
     damaged,
     remade,
-    untraced: linking.find_untraced(pipeline, fault, lineage),
+    untraced,
     queued_copies: queued_copies_of(pipeline, Set.of(bad_files + damaged_paths)),
     markers: markers_of(pipeline, damaged_paths + remade),
     results: damaged_paths.filter(path => pipeline.files.has(path)),
@@ -76,6 +105,15 @@ pub fn Plan.of(pipeline: Pipeline, fault: Fault) -> Plan {
 }
 
 fn damaged_results(pipeline: Pipeline, lineage: Lineage, rebuild: Rebuild) -> List<DamagedResult> {
+  proved require rebuild.is_damaged.size == lineage.files.size
+  proved require every number, flag in rebuild.is_damaged { flag == lineage.is_damaged(number) }
+  claim every each in result { names_a_damaged_result(lineage, each.path) }
+  claim every number, file in lineage.files {
+    if lineage.is_damaged(number) and not file.is_bad {
+      any each in result { each.path == file.path }
+    }
+  }
+
   var damaged = List<DamagedResult>()
   for number, file in lineage.files {
     if rebuild.is_damaged[number] and not file.is_bad {
@@ -114,6 +152,9 @@ fn remade_results(lineage: Lineage, rebuild: Rebuild) -> List<Text> {
 
 // Later stages come first, so that their healthy inputs are waiting before a rebuilt one arrives.
 fn needed_deliveries(pipeline: Pipeline, lineage: Lineage, rebuild: Rebuild) -> List<Delivery> {
+  proved require every requeue in rebuild.requeues { is_intact(lineage, requeue.file) }
+  claim every delivery in result { names_an_intact_file(lineage, delivery.input) }
+
   deliveries = rebuild.requeues.map(requeue => {
     input = lineage.files[requeue.file].path
     entry = pipeline.layout.stages[requeue.stage].queue_entry_of(input)

@@ -1,5 +1,5 @@
 // Recalls that are cut short, by the real main on a simulated machine.
-import server/scenarios { main_host, power_loss, read_file, remove_file, run_command }
+import server/scenarios { main_host, power_loss, read_file, remove_file, run_command, write_file }
 import ./main as program
 import ./samples { add_file, add_result, all_files, bad_file, incident, live_files }
 
@@ -137,5 +137,35 @@ test "a resumed recall still knows what it withdrew, and catches what was made m
     expect resumed.exit_code == 0 and resumed.stdout.contains("day/1: sent to billing")
     expect not is_live("day/late") and not is_live("hour/1") and not is_live(bad_file)
     expect is_live("q/hour/raw/a") and is_live("q/hour/raw/c") and is_live("q/day/hour/2")
+  })
+}
+
+test "an input that the pipeline has queued meanwhile is left as it is" with scenarios {
+  with_sample(() => {
+    cut_short_at("q/hour/raw")
+    write_file("p/q/hour/raw/a", "the pipeline's copy")
+    expect run_command("plan p {incident}").stdout.contains("only has its requeueing to finish")
+    expect run_command("apply p {incident}").exit_code == 0
+    expect consume_requeued() == ["hour/2", "the pipeline's copy"]
+  })
+}
+
+test "a recall isn't resumed from a damaged journal, or in another layout" with scenarios {
+  with_sample(() => {
+    cut_short_at(".recall/1/withdrawn/raw")
+    is_journal_damaged = each(true, false)
+    if is_journal_damaged {
+      write_file("p/.recall/1/journal.json", "[")
+    } else {
+      samples.make_pipeline(["hour"])
+    }
+
+    before = all_files()
+    refused = run_command("apply p {incident}")
+    expect refused.exit_code == 1
+    expect refused.stderr.contains(
+      if is_journal_damaged { "journal.json" } else { "pipeline.json has changed" }
+    )
+    expect all_files() == before
   })
 }

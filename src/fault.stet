@@ -25,6 +25,7 @@ pub type Verdict =
 
 pub fn Fault.judge(self, path: Str) -> Verdict {
   claim if @files.has(path) { result is :bad }
+  claim if @incident is none and not @files.has(path) { result is :healthy }
 
   if @files.has(path) { return :bad }
   incident = @incident else return :healthy

@@ -20,3 +20,22 @@
 6. A preview changes nothing, and applying does just what the preview says.
 7. A recall that's cut short loses no file and can be finished. No marker outlasts its withdrawn
    result, and nothing is requeued until all the bad data is out.
+
+## Other rules
+- A FILE that isn't a known counter file, or a node and time that match none, is refused. Repeating
+  the latest recall succeeds and does nothing, unless matching files have arrived since. Those are
+  recalled, even if they're corrected ones.
+- A recall is refused for a note that can't be read or that lists something other than a counter
+  file or a result, a cycle of notes, a link or a special file, and a folder that's missing,
+  overlaps another or is on another disk. `--allow-untraced` doesn't change that.
+- Files and folders whose names begin with a dot are ignored, and a note may not list one.
+- `--to` is the first moment that isn't affected. Times need a zone, and a node's name must match exactly.
+- A damaged result that was already deleted is still rebuilt, and still listed if it was sent.
+- A copy in a queue doesn't stand in for an input that's gone from its own folder.
+- A recall only knows the results that have notes. One that an earlier recall withdrew, and that the
+  pipeline hasn't rebuilt yet, isn't listed again.
+- A recall that's cut short before it requeues is planned again under the next number, so its
+  withdrawn files may be in two folders of `.recall`.
+- If stages run before an interrupted recall is finished, finishing it still delivers nothing twice,
+  except after a power cut that left a moved file under both of its names.
+- `.recall` is never tidied. It may be deleted when no recall is unfinished.

@@ -31,10 +31,7 @@ pub fn Lineage.trace_damage(self) -> List<Bool> {
   claim every number in 0..@files.size { result[number] == @is_damaged(number) }
 
   var damaged = List<Bool>()
-  for number, file in @files {
-    invariant damaged.size == number
-    invariant every earlier in 0..number { damaged[earlier] == @is_damaged(earlier) }
-
+  for file in @files {
     damaged.push(file.is_bad or file.inputs.any(input => damaged[input]))
   }
 

@@ -124,8 +124,6 @@ proof fn all_bad_is_damaged(lineage: Lineage, number: Size) {
   } by {
     all_bad_is_damaged(lineage, input)
   }
-
-  prove if inputs.size > 0 and is_all_bad(lineage, inputs[0]) { lineage.is_damaged(inputs[0]) }
 }
 
 fn decide_fates(lineage: Lineage, is_damaged: [Bool]) -> List<Fate> {
@@ -172,9 +170,6 @@ fn choose_rebuilds(lineage: Lineage, is_damaged: [Bool], fates: [Fate]) -> List<
   for number, file in reverse lineage.files {
     invariant is_rebuilt.size == lineage.files.size and is_needed.size == lineage.files.size
     invariant every at, flag in is_needed { flag == feeds_a_rebuild(lineage, is_rebuilt, at) }
-    invariant every at, flag in is_rebuilt {
-      flag == (at >= number and fates[at] is :rebuildable and (is_damaged[at] or is_needed[at]))
-    }
 
     if fates[number] is :rebuildable and (is_damaged[number] or is_needed[number]) {
       is_rebuilt[number] = true

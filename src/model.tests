@@ -8,26 +8,95 @@ import ./samples { add_file, add_result, live_files }
 
 const stages: List<Text> = ["hour", "region", "day"]
 
+// How the command line picks the bad files.
+type Choice = by_name | by_time | by_both
+
+// Whole minutes since 2027-01-07 began in UTC. It includes `start`, but not `end`.
+data Period { start: Int, end: Int }
+
 // A counter file has no inputs. A result's path begins with its stage.
 data Item { inputs: List<Text>, is_bad: Bool, is_present: Bool, is_sent: Bool }
-data World { items: Map<Text, Item> }
+data World { items: Map<Text, Item>, arguments: Text }
 
 fn stage_of(path: Str) -> Str { path.cut('/').0 }
 
+// Periods are near midnight, and begin and end on a quarter of an hour, so they often just touch.
+fn random_period(edit rng: random.Rng) -> Period {
+  start = 23 * 60 + 15 * rng.below(6)
+  Period { start, end: start + 15 * (1 + rng.below(3)) }
+}
+
+fn Period.shares_a_minute(self, other: Period) -> Bool {
+  for minute in @start..@end {
+    if other.start <= minute < other.end { return true }
+  }
+
+  false
+}
+
+// A minute as a clock in some zone shows it, such as ("08", "01", "30", "+01", "00").
+fn in_random_zone(edit rng: random.Rng, minute: Int) -> (Text, Text, Text, Text, Text) {
+  offset = [0, 60, 330, -210][rng.below(4)]
+  local = minute + offset
+  (
+    (7 + local / 1440).zero_pad(2),
+    (local / 60 % 24).zero_pad(2),
+    (local % 60).zero_pad(2),
+    "{if offset < 0 { "-" } else { "+" }}{(offset.abs() / 60).zero_pad(2)}",
+    (offset.abs() % 60).zero_pad(2),
+  )
+}
+
+fn time_argument(edit rng: random.Rng, minute: Int) -> Text {
+  (day, hours, minutes, zone_hours, zone_minutes) = in_random_zone(edit rng, minute)
+  "2027-01-{day}T{hours}:{minutes}:00{zone_hours}:{zone_minutes}"
+}
+
+fn counter_name(edit rng: random.Rng, node: Str, period: Period, number: Int) -> Text {
+  stamps = [period.start, period.end].map(minute => {
+    (day, hours, minutes, zone_hours, zone_minutes) = in_random_zone(edit rng, minute)
+    "202701{day}.{hours}{minutes}{zone_hours}{zone_minutes}"
+  })
+
+  "C{stamps[0]}-{stamps[1]}_{node}_-_{number}.xml"
+}
+
 // Makes a random pipeline on the machine. A result's inputs are any of the items before it.
-fn make_world(seed: u32) -> World {
-  var rng = random.new(seed), items = Map<Text, Item>()
+// The first counter file is always bad, and with both ways of choosing, the second is too.
+fn make_world(seed: u32, choice: Choice) -> World {
+  var rng = random.new(seed), items = Map<Text, Item>(), arguments = List<Text>()
   samples.make_pipeline(stages)
+  incident = random_period(edit rng)
+  if choice is not :by_name {
+    arguments.push("--node n1 --from {time_argument(edit rng, incident.start)}")
+    arguments.push("--to {time_argument(edit rng, incident.end)}")
+  }
+
   for number in 0..14 {
     is_counter = number < 6
-    path = "{if is_counter { "raw" } else { stages[rng.below(3)][..] }}/{rng.below(2)}/{number}"
+    node = if number == 0 { "n1" } else { ["n1", "n1", "n10", "n2"][rng.below(4)] }
+    period = if number == 0 { incident } else { random_period(edit rng) }
+    path = if is_counter {
+      "raw/{rng.below(2)}/{counter_name(edit rng, node, period, number)}"
+    } else {
+      "{stages[rng.below(3)]}/{rng.below(2)}/{number}"
+    }
+
+    is_in_incident = choice is not :by_name and node == "n1" and period.shares_a_minute(incident)
+    is_named = is_counter and match choice {
+      :by_name => number == 0 or rng.below(5) == 0
+      :by_time => false
+      :by_both => number == 1
+    }
+
+    if is_named { arguments.push(path) }
     earlier = items.keys()
     item = Item {
       inputs: List.filled_by(
         if is_counter { 0 } else { 1 + rng.below(3) },
         _ => earlier[rng.below(number)],
       ),
-      is_bad: number == 0 or (is_counter and rng.below(5) == 0),
+      is_bad: is_counter and (is_named or is_in_incident),
       is_present: number == 0 or rng.below(5) > 0,
       is_sent: not is_counter and rng.below(4) == 0,
     }
@@ -49,7 +118,7 @@ fn make_world(seed: u32) -> World {
     items[path] = item
   }
 
-  World { items }
+  World { items, arguments: arguments.join(" ") }
 }
 
 // The counter files that a file was made from, or the file itself if it's one.
@@ -92,9 +161,10 @@ fn listed(report: Str, title: Str) -> List<Text> {
   lines[1..].map(line => "{line.trim().cut(':').0}")
 }
 
-test "a recall agrees with the model, and with its own preview" (seed: u32) with scenarios {
+test "a recall agrees with the model, and with its own preview" (seed: u32, choice: Choice)
+    with scenarios {
   scenarios.run(program.main, autostart: false, () => {
-    world = make_world(seed)
+    world = make_world(seed, choice)
     before = live_files()
     var expected = copy before, unrebuildable = List<Text>(), sent = List<Text>()
     for path, item in world.items {
@@ -109,13 +179,14 @@ test "a recall agrees with the model, and with its own preview" (seed: u32) with
       }
     }
 
-    bad_files = world.items.keys().filter(path => world.items[path].is_bad).join(" ")
-    preview = run_command("plan p {bad_files}").stdout
+    bad_files = world.items.keys().filter(path => world.items[path].is_bad)
+    preview = run_command("plan p {world.arguments}").stdout
     expect live_files() == before
+    expect listed(preview, "Bad counter files") == bad_files.sorted()
     expect listed(preview, "Can't be rebuilt") == unrebuildable.sorted()
     expect listed(preview, "Already sent elsewhere") == sent.sorted()
 
-    expect run_command("apply p {bad_files}").exit_code == 0
+    expect run_command("apply p {world.arguments}").exit_code == 0
     expect live_files() == expected
     expect Withdrawal.all.flat_map(kind => listed(preview, kind.title)).sorted()
       == before.keys().filter(path => not expected.has(path)).sorted()

@@ -1,10 +1,10 @@
 // Compares whole recalls of random pipelines with a slow model that's written from the spec: both
-// what the report lists, and what the folders hold afterward.
+// what the report lists, and what the folders hold afterward, even if the recall is cut short.
 import random
-import server/scenarios { remove_file, run_command }
+import server/scenarios { power_loss, read_file, remove_file, run_command }
 import ./main as program
 import ./plan { Withdrawal }
-import ./samples { add_file, add_result, live_files }
+import ./samples { add_file, add_result, all_files, live_files }
 
 const stages: List<Text> = ["hour", "region", "day"]
 
@@ -154,6 +154,30 @@ fn World.ask_for(self, path: Str, edit files: Map<Text, Text>) {
   }
 }
 
+// What a recall should leave in the folders, and the results that it should list.
+data Outcome { files: Map<Text, Text>, unrebuildable: List<Text>, sent: List<Text> }
+
+fn World.recall(self, before: Map<Text, Text>) -> Outcome {
+  var files = copy before, unrebuildable = List<Text>(), sent = List<Text>()
+  for path, item in @items {
+    if not @is_tainted(path) { continue }
+    for each in [path, "{path}.note.json", "ok/{path}.done"] { _ = files.swap_remove(each) }
+    for stage in stages { _ = files.swap_remove("q/{stage}/{path}") }
+    if item.is_sent { sent.push(path) }
+    if @has_good_data(path) and @is_recoverable(path) {
+      @ask_for(path, edit files)
+    } else if not item.is_bad {
+      unrebuildable.push(path)
+    }
+  }
+
+  Outcome { files, unrebuildable: unrebuildable.sorted(), sent: sent.sorted() }
+}
+
+fn paths_only_in(files: Map<Text, Text>, others: Map<Text, Text>) -> List<Text> {
+  files.keys().filter(path => not others.has(path)).sorted()
+}
+
 // The paths that a section of the report lists.
 fn listed(report: Str, title: Str) -> List<Text> {
   (_, some(rest)) = report.cut_text("{title} (") else panic("the report has that section")
@@ -166,31 +190,93 @@ test "a recall agrees with the model, and with its own preview" (seed: u32, choi
   scenarios.run(program.main, autostart: false, () => {
     world = make_world(seed, choice)
     before = live_files()
-    var expected = copy before, unrebuildable = List<Text>(), sent = List<Text>()
-    for path, item in world.items {
-      if not world.is_tainted(path) { continue }
-      for each in [path, "{path}.note.json", "ok/{path}.done"] { _ = expected.swap_remove(each) }
-      for stage in stages { _ = expected.swap_remove("q/{stage}/{path}") }
-      if item.is_sent { sent.push(path) }
-      if world.has_good_data(path) and world.is_recoverable(path) {
-        world.ask_for(path, edit expected)
-      } else if not item.is_bad {
-        unrebuildable.push(path)
-      }
-    }
+    expected = world.recall(before)
 
     bad_files = world.items.keys().filter(path => world.items[path].is_bad)
     preview = run_command("plan p {world.arguments}").stdout
     expect live_files() == before
     expect listed(preview, "Bad counter files") == bad_files.sorted()
-    expect listed(preview, "Can't be rebuilt") == unrebuildable.sorted()
-    expect listed(preview, "Already sent elsewhere") == sent.sorted()
+    expect listed(preview, "Can't be rebuilt") == expected.unrebuildable
+    expect listed(preview, "Already sent elsewhere") == expected.sent
 
     expect run_command("apply p {world.arguments}").exit_code == 0
-    expect live_files() == expected
+    expect live_files() == expected.files
     expect Withdrawal.all.flat_map(kind => listed(preview, kind.title)).sorted()
-      == before.keys().filter(path => not expected.has(path)).sorted()
+      == paths_only_in(before, expected.files)
     expect listed(preview, "Requeue healthy inputs").sorted()
-      == expected.keys().filter(path => not before.has(path)).sorted()
+      == paths_only_in(expected.files, before)
+  })
+}
+
+// The step of README.md that takes a file out.
+fn step_of(path: Str) -> Int {
+  match stage_of(path) {
+    "q" => 1
+    "ok" => 2
+    "raw" => 5
+    else => if path.ends_with(".note.json") { 4 } else { 3 }
+  }
+}
+
+// Checks what has to hold at every moment of a recall from `before` to `after`.
+fn expect_safe(before: Map<Text, Text>, after: Map<Text, Text>) {
+  files = all_files()
+  var steps_begun: List<Int> = [0], steps_left: List<Int> = [6]
+  for path, contents in before {
+    if after.has(path) {
+      expect files.get(path) == contents
+    } else if files.has(path) {
+      expect files[path] == contents
+      steps_left.push(step_of(path))
+    } else {
+      expect [1, 2].any(number => files.get(".recall/{number}/withdrawn/{path}") == contents)
+      steps_begun.push(step_of(path))
+    }
+  }
+
+  live = live_files()
+  for path in paths_only_in(live, before) {
+    expect after.get(path) == live[path]
+    steps_begun.push(6)
+  }
+
+  expect steps_begun.all(begun => steps_left.all(left => begun <= left))
+}
+
+// Cuts a recall short, lets the stages take what it requeued, and finishes it.
+fn expect_survives_a_fault(world: World) {
+  before = live_files()
+  expected = world.recall(before)
+  command = "apply p {world.arguments}"
+  _ = simulate(() => run_command(command))
+  expect_safe(before, expected.files)
+
+  // If a stage consumed a file that a power cut had left under both names, no program could tell
+  // that it had been delivered. So that one file stays in its queue.
+  consumed = paths_only_in(live_files(), before)
+    .filter(entry => read_file("p/.recall/staged/{entry}") is none)
+  for entry in consumed { remove_file("p/{entry}") }
+
+  finished = run_command(command)
+  expect finished.exit_code == 0
+  power_loss()
+  expect_safe(before, expected.files)
+  expect paths_only_in(expected.files, live_files()) == consumed
+  expect paths_only_in(live_files(), expected.files).is_empty()
+
+  // The report that the operator is sent to still names what the first run withdrew.
+  path = finished.stdout.cut_text("Done. The report is ").1?.trim_suffix(".\n")
+  report = read_file("p/{path else panic("it names its report")}") else panic("it's there")
+  expect listed(report, "Can't be rebuilt") == expected.unrebuildable
+  expect listed(report, "Already sent elsewhere") == expected.sent
+}
+
+test "a recall of any pipeline survives a kill, a power cut or a failing disk" (
+  seed: u32,
+  choice: Choice,
+) with scenarios {
+  set_time_limit(120s)
+  scenarios.run(program.main, autostart: false, () => {
+    expect_survives_a_fault(make_world(seed, choice))
   })
 }

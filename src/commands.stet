@@ -24,6 +24,23 @@ pub fn preview(folder: Path, fault: Fault) {
 }
 
 pub fn apply(folder: Path, fault: Fault, allow_untraced: Bool) {
+  // What's withdrawn comes from a plan for this fault, which traced every file or was let off.
+  claim before carry_out(_, _, _, plan, _) {
+    (allow_untraced or plan.untraced.is_empty())
+      and any Plan.of(_, given) returned planned {
+        identical(given, fault) and identical(planned, plan)
+      }
+  }
+
+  // The operator has been shown that very plan.
+  claim before carry_out(_, _, _, plan, _) {
+    any report.describe(shown) returned text {
+      identical(shown, plan) and io.write_stdout("{text}\n") returned _
+    }
+  }
+
+  claim never uses moves.withdraw except [carry_out]
+
   root = io.Folder.open_to_edit(folder)
   _lock = root.lock()
   latest = records.latest(root)
@@ -61,26 +78,46 @@ fn perform(root: io.Folder, fault: Fault, work: Work) -> Int {
   }
 }
 
+spec fn has_withdrawn(kind: Withdrawal) -> Bool { moves.withdraw(kind: kind) returned _ }
+
 fn carry_out(root: io.Folder, number: Int, fault: Fault, plan: Plan, notes: Map<Text, Note>) {
   // Nothing is withdrawn until the recall could be finished after a crash.
-  claim before moves.withdraw(_, _, _) {
+  claim before moves.withdraw(_, _, _, _) {
     moves.stage_copies returned _ and records.save_progress returned _
+  }
+
+  // The steps keep their safe order. This spells it out, so reordering the table would break it.
+  claim before moves.withdraw(_, _, kind, _) {
+    match kind {
+      :queued_copies => true
+      :markers => has_withdrawn(:queued_copies)
+      :results => has_withdrawn(:markers)
+      :notes => has_withdrawn(:results)
+      :counter_files => has_withdrawn(:notes)
+    }
   }
 
   // Nothing is requeued until every kind of file has been withdrawn.
   claim before moves.requeue(_, _) {
-    every kind: Withdrawal {
-      any moves.withdraw(_, paths, _) returned _ { paths == plan.to_withdraw(kind) }
-    }
+    every kind: Withdrawal { has_withdrawn(kind) }
   }
+
+  // Nor does the journal let a later run skip to the requeueing.
+  claim before records.save_progress(_, _, _, progress) {
+    progress is :withdrawing(_) or every kind: Withdrawal { has_withdrawn(kind) }
+  }
+
+  // Each step works from this plan, and none is left out.
+  claim before moves.stage_copies(_, deliveries) { deliveries == plan.deliveries }
+  claim before moves.withdraw(_, given, _, _) { identical(given, plan) }
+  claim before moves.requeue(_, entries) { entries == plan.deliveries.map(each => each.entry) }
+  claim if succeeds { moves.requeue returned _ }
 
   // Copying comes first, so that a full disk or an unreadable input shows before anything moves.
   moves.stage_copies(root, plan.deliveries)
   records.save_report(root, number, report.describe(plan))
   records.save_progress(root, number, fault, :withdrawing(notes))
-  for kind in Withdrawal.all {
-    moves.withdraw(root, plan.to_withdraw(kind), records.archive_of(number))
-  }
+  for kind in Withdrawal.all { moves.withdraw(root, plan, kind, records.archive_of(number)) }
 
   entries = plan.deliveries.map(delivery => delivery.entry)
   records.save_progress(root, number, fault, :requeueing(entries))

@@ -1,13 +1,28 @@
 // Moves a pipeline's files. Each function's work is on the disk when it returns, so the order of
 // the calls holds even if the power fails.
 import io
-import ./plan { Delivery }
+import ./plan { Delivery, Plan, Withdrawal }
 
 // Copies of the inputs wait here, under the paths that they'll have in the queues.
 const staging = ".recall/staged"
 
 // Copies each input to where one rename can put it in its queue.
 pub fn stage_copies(root: io.Folder, deliveries: [Delivery]) {
+  // Each staged copy is of its own input, and none is left out.
+  claim before io.Folder.copy_file(_, from, to, _) {
+    any delivery in deliveries {
+      from == delivery.input and to == "{staging}/{delivery.entry}"
+    }
+  }
+
+  claim if succeeds {
+    every delivery in deliveries {
+      any io.Folder.copy_file(_, from, to, _) returned _ {
+        from == delivery.input and to == "{staging}/{delivery.entry}"
+      }
+    }
+  }
+
   root.remove_tree(staging)
   if deliveries.is_empty() { return }
 
@@ -19,8 +34,25 @@ pub fn stage_copies(root: io.Folder, deliveries: [Delivery]) {
   root.sync_tree(staging)
 }
 
-// Moves files out of the pipeline, to the same paths below `archive`.
-pub fn withdraw(root: io.Folder, paths: [Text], archive: Str) {
+// Moves one kind of the plan's files out of the pipeline, to the same paths below `archive`.
+pub fn withdraw(root: io.Folder, plan: Plan, kind: Withdrawal, archive: Str) {
+  // It moves all of those files and no others, and can't delete or overwrite one.
+  claim before io.Folder.rename_new(_, from, to, _, _) {
+    plan.to_withdraw(kind).has(from) and to == "{archive}/{from}"
+  }
+
+  claim if succeeds {
+    every path in plan.to_withdraw(kind) { io.Folder.rename_new(from: path) returned _ }
+  }
+
+  claim never uses files except [io.Folder.rename_new, io.Folder.make_folders, io.Folder.sync_all]
+
+  // A sync follows the last move.
+  claim if succeeds {
+    after io.Folder.rename_new returned _ { io.Folder.sync_all returned _ }
+  }
+
+  paths = plan.to_withdraw(kind)
   archived = paths.map(path => "{archive}/{path}")
   make_parents(root, archived)
   for at, path in paths { root.rename_new(path, archived[at], durable: false) }
@@ -30,6 +62,11 @@ pub fn withdraw(root: io.Folder, paths: [Text], archive: Str) {
 // Moves the staged copies into the queues, in order. A copy that's no longer staged was delivered
 // by an earlier run, so none is delivered twice, even if a stage has consumed it since.
 pub fn requeue(root: io.Folder, entries: [Text]) {
+  // Only an entry's own staged copy is moved to it.
+  claim before io.Folder.rename_new(_, from, to, _, _) {
+    entries.has(to) and from == "{staging}/{to}"
+  }
+
   make_parents(root, entries)
   for entry in entries {
     staged = "{staging}/{entry}"

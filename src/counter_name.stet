@@ -16,6 +16,8 @@ const time_size = 9  // 0600+0100
 
 // Returns none if the name has another form.
 pub fn parse(name: Str) -> CounterName? {
+  claim if result is some(counter) { counter.start < counter.end }
+
   (stamp, some(rest)) = name.cut('_') else return none
   if stamp.get(0) is not some('A'..='D') { return none }
   (start, end) = try parse_period(stamp.bytes[1..])

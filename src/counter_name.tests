@@ -19,6 +19,27 @@ test "a period can end as the clocks go back" {
   expect describe("A20271031.0245+0200-0200+0100_n1") == "n1 2027-10-31T00:45 2027-10-31T01:00"
 }
 
+type Minute = Int where 0 <= it < 1440
+type Offset = Int where -720 <= it <= 840
+
+fn hours_and_minutes(minutes: Int) -> Text {
+  "{(minutes / 60).zero_pad(2)}{(minutes % 60).zero_pad(2)}"
+}
+
+test "any period of up to a day reads back, in any zone" (
+  start: Minute,
+  extra: Minute,
+  offset: Offset,
+) {
+  end = start + 1 + extra
+  zone = "{if offset < 0 { "-" } else { "+" }}{hours_and_minutes(offset.abs())}"
+  name = "A20280229.{hours_and_minutes(start)}{zone}-{hours_and_minutes(end % 1440)}{zone}_n1.xml"
+  midnight = time.parse("2028-02-29T00:00:00Z") else panic("a valid time")
+  parsed = parse(name) else panic("it's in the standard form")
+  expect parsed.start == midnight + 1m * (start - offset)
+  expect parsed.end == midnight + 1m * (end - offset)
+}
+
 test "the job, the count and the extensions aren't part of the node" {
   name = "A20270107.0600+0000-0615+0000{each("", "_-7")}_rnc_1.north{each("", "_-_2")}"
   expect parse("{name}{each("", ".csv", ".xml.gz")}")?.node == "rnc_1.north"

@@ -23,14 +23,32 @@ pub type Verdict =
   | bad
   | unclear  // Its path mentions the node, but doesn't settle whether it's from the incident.
 
+// Whether the file's name says that it's from that node, and that some moment of its period is in
+// the incident.
+pub spec fn Incident.covers(self, path: Str) -> Bool {
+  counter_name.parse(name_of(path)) is some(counter)
+    and counter.node == @node
+    and @overlaps(counter.start, counter.end)
+}
+
+pub spec fn Fault.covers(self, path: Str) -> Bool {
+  @files.has(path) or (@incident is some(incident) and incident.covers(path))
+}
+
 pub fn Fault.judge(self, path: Str) -> Verdict {
+  claim (result is :bad) == @covers(path)
   claim if @files.has(path) { result is :bad }
   claim if @incident is none and not @files.has(path) { result is :healthy }
 
+  // A file that mentions the node only passes for healthy if its name gives another time.
+  claim if @incident is some(incident) and result is :healthy and mentions(path, incident.node) {
+    counter_name.parse(name_of(path)) is some(counter)
+      and (counter.end <= incident.from or incident.to <= counter.start)
+  }
+
   if @files.has(path) { return :bad }
   incident = @incident else return :healthy
-  (folder, name) = path.cut_last('/')
-  if counter_name.parse(name else folder) is some(counter) {
+  if counter_name.parse(name_of(path)) is some(counter) {
     if not incident.overlaps(counter.start, counter.end) { return :healthy }
     if counter.node == incident.node { return :bad }
   }
@@ -38,8 +56,27 @@ pub fn Fault.judge(self, path: Str) -> Verdict {
   if mentions(path, incident.node) { :unclear } else { :healthy }
 }
 
+// The last part of a path.
+fn name_of(path: Str) -> Str {
+  claim not result.has('/') and (result == path or path.ends_with("/{result}"))
+
+  (folder, name) = path.cut_last('/')
+  name else folder
+}
+
 // A file is bad even if only a part of its period is.
-fn Incident.overlaps(self, start: Moment, end: Moment) -> Bool { start < @to and @from < end }
+fn Incident.overlaps(self, start: Moment, end: Moment) -> Bool {
+  claim if @from < @to and start < end {
+    result == any moment: Moment { start <= moment < end and @from <= moment < @to }
+  }
+
+  spec first = if start < @from { @from } else { start }
+  prove if @from < @to and start < end and start < @to and @from < end {
+    start <= first < end and @from <= first < @to
+  }
+
+  start < @to and @from < end
+}
 
 // Whether `word` is in `text` with no letter or digit next to it, so n1 isn't found in n10.
 fn mentions(text: [u8], word: [u8]) -> Bool {

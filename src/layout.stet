@@ -21,13 +21,20 @@ pub data Layout { counters: PlainPath, stages: List<Stage> }
 Layout is Json
 
 pub fn parse(contents: [u8]) -> Layout {
+  // No folder is the same as another, or inside one.
+  claim if succeeds { are_all_apart(result.folders()) }
+
   layout = json.decode_strict<Layout>(contents) catch e {
     fail Refusal { reason: "{file_name}: {e}" }
   }
 
   folders = layout.folders()
   for at, folder in folders {
-    for other in folders[..at] {
+    invariant are_all_apart(folders[..at])
+
+    for earlier, other in folders[..at] {
+      invariant every done in 0..earlier { are_apart(folder, folders[done]) }
+
       if folder == other or is_inside(folder, other) or is_inside(other, folder) {
         fail Refusal { reason: "{file_name}: the folders {other} and {folder} overlap" }
       }
@@ -37,7 +44,19 @@ pub fn parse(contents: [u8]) -> Layout {
   layout
 }
 
+spec fn are_all_apart(folders: [Text]) -> Bool {
+  every at in 0..folders.size {
+    every earlier in 0..at { are_apart(folders[at], folders[earlier]) }
+  }
+}
+
+spec fn are_apart(folder: Str, other: Str) -> Bool {
+  folder != other and not is_inside(folder, other) and not is_inside(other, folder)
+}
+
 fn is_inside(path: Str, folder: Str) -> Bool {
+  claim result == path.starts_with("{folder}/")
+
   path.strip_prefix(folder) is some(rest) and rest.starts_with("/")
 }
 
@@ -51,6 +70,14 @@ pub fn Layout.is_counter(self, path: Str) -> Bool { is_inside(path, @counters) }
 
 // Returns the number of the stage that makes this result, or none if it isn't a result.
 pub fn Layout.maker_of(self, path: Str) -> Size? {
+  claim if result is some(number) {
+    number < @stages.size and is_inside(path, @stages[number].results)
+  }
+
+  claim (result is none)
+    == (path.ends_with(".note.json")
+      or every stage in @stages { not is_inside(path, stage.results) })
+
   if path.ends_with(note_suffix) { return none }
   @stages.find_where(stage => is_inside(path, stage.results))
 }

@@ -14,12 +14,52 @@ pub table Doubt  | explanation: Str {
 
 pub data Untraced { path: Text, doubt: Doubt }
 
+pub spec fn has_path(files: [File], path: Str) -> Bool {
+  any file in files { file.path == path }
+}
+
+// Whether `file` is as the folders and the fault say, and has just the inputs that its note gives.
+pub spec fn is_true_to(pipeline: Pipeline, fault: Fault, files: [File], file: File) -> Bool {
+  file.stage == pipeline.layout.maker_of(file.path)
+    and file.is_present == pipeline.files.has(file.path)
+    and file.is_bad == (file.stage is none and fault.covers(file.path))
+    and match pipeline.notes.get(file.path) {
+      some(note) => are_numbers_of(files, file.inputs, note.inputs)
+      none => file.inputs.size == 0
+    }
+}
+
+pub spec fn are_numbers_of(files: [File], numbers: [Size], paths: [Text]) -> Bool {
+  numbers.size == paths.size
+    and every at, number in numbers { number < files.size and files[number].path == paths[at] }
+}
+
 // The lineage has every counter file and result that's there, that has a note, or that a note or a
 // queue mentions.
 pub fn link(pipeline: Pipeline, fault: Fault) -> Lineage {
+  claim if succeeds {
+    every file in result.files { is_true_to(pipeline, fault, result.files, file) }
+  }
+
+  // Nothing is known about the order that the graph library returns, so these rest on checks below.
+  claim if succeeds { result.files.all_distinct(file => file.path) }
+  claim if succeeds {
+    (every path in pipeline.files { has_path(result.files, path) })
+      and (every path, _ in pipeline.notes { has_path(result.files, path) })
+      and every queued in pipeline.queued {
+        if pipeline.layout.can_be_input(queued.input) { has_path(result.files, queued.input) }
+      }
+  }
+
   paths = inputs_first(pipeline)
   var numbers = Map<Text, Size>(), files = List<File>()
   for number, path in paths {
+    invariant files.size == number
+    invariant every known, at in numbers { at < files.size and files[at].path == known }
+    invariant every at, file in files { numbers.get(file.path) == at }
+    invariant every file in files { is_true_to(pipeline, fault, files, file) }
+
+    if numbers.has(path) { panic("the order has each path once") }
     stage = pipeline.layout.maker_of(path)
     files.push(File {
       path,
@@ -32,7 +72,16 @@ pub fn link(pipeline: Pipeline, fault: Fault) -> Lineage {
     numbers[path] = number
   }
 
+  if not numbers_everything(pipeline, numbers) { panic("the order leaves out no path") }
   Lineage { files }
+}
+
+fn numbers_everything(pipeline: Pipeline, numbers: Map<Text, Size>) -> Bool {
+  pipeline.files.all(path => numbers.has(path))
+    and pipeline.notes.all((path, _) => numbers.has(path))
+    and pipeline.queued.all(
+      queued => numbers.has(queued.input) or not pipeline.layout.can_be_input(queued.input)
+    )
 }
 
 fn inputs_of(pipeline: Pipeline, path: Str) -> [Text] {
@@ -60,6 +109,27 @@ fn inputs_first(pipeline: Pipeline) -> List<Text> {
 }
 
 pub fn find_untraced(pipeline: Pipeline, fault: Fault, lineage: Lineage) -> List<Untraced> {
+  // Whatever could hide damage is listed.
+  claim every file in lineage.files {
+    if file.stage is not none and not pipeline.notes.has(file.path) {
+      result.has(Untraced { path: file.path, doubt: :no_note })
+    }
+  }
+
+  claim every file in lineage.files {
+    if file.stage is none and fault.judge(file.path) is :unclear {
+      result.has(Untraced { path: file.path, doubt: :unclear_name })
+    }
+  }
+
+  claim every queued in pipeline.queued {
+    if not pipeline.layout.can_be_input(queued.input) {
+      any each in result {
+        each.doubt is :stray_in_queue and each.path.ends_with(queued.input)
+      }
+    }
+  }
+
   var untraced = List<Untraced>()
   for file in lineage.files {
     if file.stage is not none and not pipeline.notes.has(file.path) {

@@ -4,7 +4,8 @@ import ./layout
 import ./lineage { Lineage }
 import ./linking { Untraced }
 import ./pipeline { Pipeline, Queued }
-import ./rebuild { Rebuild, is_intact }
+import ./plan_rules as rules
+import ./rebuild { Rebuild, Requeue, is_asked_for, is_intact }
 
 // What's taken out of the pipeline, in the safe order. Waiting copies go first, so that the damage
 // stops spreading. No marker outlasts its result, and no result is left without its note.
@@ -51,14 +52,12 @@ pub fn Plan.to_withdraw(self, kind: Withdrawal) -> [Text] {
 }
 
 pub fn Plan.of(pipeline: Pipeline, fault: Fault) -> Plan {
+  claim if succeeds {
+    if linking.link(pipeline, fault) returns lineage { rules.is_right(result, pipeline, lineage) }
+  }
+
   lineage = linking.link(pipeline, fault)
   plan_for_lineage(pipeline, lineage, linking.find_untraced(pipeline, fault, lineage))
-}
-
-spec fn names_a_damaged_result(lineage: Lineage, path: Str) -> Bool {
-  any number, file in lineage.files {
-    file.path == path and lineage.is_damaged(number) and not file.is_bad
-  }
 }
 
 spec fn names_an_intact_file(lineage: Lineage, path: Str) -> Bool {
@@ -66,14 +65,9 @@ spec fn names_an_intact_file(lineage: Lineage, path: Str) -> Bool {
 }
 
 fn plan_for_lineage(pipeline: Pipeline, lineage: Lineage, take untraced: List<Untraced>) -> Plan {
-  // Every result that descends from a bad file is withdrawn, and no other.
-  claim every number, file in lineage.files {
-    if lineage.is_damaged(number) and not file.is_bad and pipeline.files.has(file.path) {
-      result.results.has(file.path)
-    }
-  }
-
-  claim every path in result.results { names_a_damaged_result(lineage, path) }
+  proved require lineage.files.all_distinct(file => file.path)
+  claim rules.withdraws_just_the_damage(result, pipeline, lineage)
+  claim rules.requeues_just_whats_needed(result, pipeline, lineage)
 
   // Only healthy files are requeued, and never beside a copy that's already waiting.
   claim every delivery in result.deliveries {
@@ -107,7 +101,7 @@ fn plan_for_lineage(pipeline: Pipeline, lineage: Lineage, take untraced: List<Un
 fn damaged_results(pipeline: Pipeline, lineage: Lineage, rebuild: Rebuild) -> List<DamagedResult> {
   proved require rebuild.is_damaged.size == lineage.files.size
   proved require every number, flag in rebuild.is_damaged { flag == lineage.is_damaged(number) }
-  claim every each in result { names_a_damaged_result(lineage, each.path) }
+  claim every each in result { rules.names_a_damaged_result(lineage, each.path) }
   claim every number, file in lineage.files {
     if lineage.is_damaged(number) and not file.is_bad {
       any each in result { each.path == file.path }
@@ -152,14 +146,35 @@ fn remade_results(lineage: Lineage, rebuild: Rebuild) -> List<Text> {
 
 // Later stages come first, so that their healthy inputs are waiting before a rebuilt one arrives.
 fn needed_deliveries(pipeline: Pipeline, lineage: Lineage, rebuild: Rebuild) -> List<Delivery> {
-  proved require every requeue in rebuild.requeues { is_intact(lineage, requeue.file) }
+  proved require lineage.files.all_distinct(file => file.path)
+  proved require rebuild.is_right_for(lineage)
   claim every delivery in result { names_an_intact_file(lineage, delivery.input) }
+  claim every delivery in result { rules.is_right_delivery(pipeline, lineage, delivery) }
+  claim rules.delivers_each_once(result)
+  claim every stage: Size, input: Text {
+    if rules.is_needed(lineage, stage, input) { rules.delivers(result, stage, input) }
+  }
 
   deliveries = rebuild.requeues.map(requeue => {
     input = lineage.files[requeue.file].path
     entry = pipeline.layout.stages[requeue.stage].queue_entry_of(input)
     Delivery { input, stage: requeue.stage, entry }
   })
+
+  prove every requeue in rebuild.requeues {
+    rules.delivers(deliveries, requeue.stage, lineage.files[requeue.file].path)
+  }
+
+  prove every stage: Size, input: Text {
+    if rules.is_needed(lineage, stage, input) { rules.delivers(deliveries, stage, input) }
+  } by {
+    prove every file: Size {
+      if is_intact(lineage, file)
+          and is_asked_for(lineage, rebuild.is_rebuilt, Requeue { stage, file }) {
+        rules.delivers(deliveries, stage, lineage.files[file].path)
+      }
+    }
+  }
 
   deliveries.sorted_by(delivery => (-delivery.stage, delivery.input[..]))
 }

@@ -49,6 +49,17 @@ pub spec fn is_rebuildable(lineage: Lineage, number: Int) -> Bool {
     and not is_lost(lineage, number)
 }
 
+// What's damaged is rebuilt if it can be. A healthy result only is if it's gone and is needed.
+pub spec fn is_to_rebuild(lineage: Lineage, number: Int) -> Bool {
+  decreases max(lineage.files.size - number, 0)
+
+  0 <= number < lineage.files.size
+    and is_rebuildable(lineage, number)
+    and (lineage.is_damaged(number) or any later in number + 1..lineage.files.size {
+      lineage.files[later].inputs.has(number) and is_to_rebuild(lineage, later)
+    })
+}
+
 // Whether a file is an input of a result that's flagged in `is_rebuilt`.
 pub spec fn feeds_a_rebuild(lineage: Lineage, is_rebuilt: [Bool], number: Int) -> Bool {
   any at, file in lineage.files {
@@ -63,6 +74,21 @@ pub spec fn is_asked_for(lineage: Lineage, is_rebuilt: [Bool], requeue: Requeue)
   }
 }
 
+// All that a plan relies on.
+pub spec fn Rebuild.is_right_for(self, lineage: Lineage) -> Bool {
+  size = lineage.files.size
+  @is_damaged.size == size
+    and @fates.size == size
+    and @is_rebuilt.size == size
+    and (every number, flag in @is_damaged { flag == lineage.is_damaged(number) })
+    and (every number, fate in @fates { is_fate_of(lineage, number, fate) })
+    and (every number, flag in @is_rebuilt { flag == is_to_rebuild(lineage, number) })
+    and every requeue: Requeue {
+      @requeues.has(requeue)
+        == (is_intact(lineage, requeue.file) and is_asked_for(lineage, @is_rebuilt, requeue))
+    }
+}
+
 pub fn Rebuild.of(lineage: Lineage) -> Rebuild {
   claim result.is_damaged.size == lineage.files.size
   claim result.fates.size == lineage.files.size
@@ -75,6 +101,10 @@ pub fn Rebuild.of(lineage: Lineage) -> Rebuild {
     is_rebuilt
       == (is_rebuildable(lineage, number)
         and (lineage.is_damaged(number) or feeds_a_rebuild(lineage, result.is_rebuilt, number)))
+  }
+
+  claim every number, is_rebuilt in result.is_rebuilt {
+    is_rebuilt == is_to_rebuild(lineage, number)
   }
 
   // A stage gets back just the intact inputs of what it rebuilds.
@@ -100,6 +130,7 @@ pub fn Rebuild.of(lineage: Lineage) -> Rebuild {
   is_damaged = lineage.trace_damage()
   fates = decide_fates(lineage, is_damaged)
   is_rebuilt = choose_rebuilds(lineage, is_damaged, fates)
+  proof rebuilds_are_settled(lineage, is_rebuilt, 0)
   requeues = gather_inputs(lineage, fates, is_rebuilt)
   Rebuild { is_damaged, fates, is_rebuilt, requeues }
 }
@@ -123,6 +154,27 @@ proof fn all_bad_is_damaged(lineage: Lineage, number: Size) {
     if is_all_bad(lineage, input) { lineage.is_damaged(input) and not is_lost(lineage, input) }
   } by {
     all_bad_is_damaged(lineage, input)
+  }
+}
+
+// Only one choice of rebuilds meets the rule, since each depends on later files alone.
+proof fn rebuilds_are_settled(lineage: Lineage, is_rebuilt: [Bool], first: Int) {
+  require is_rebuilt.size == lineage.files.size, first >= 0
+  require every number, flag in is_rebuilt {
+    flag
+      == (is_rebuildable(lineage, number)
+        and (lineage.is_damaged(number) or feeds_a_rebuild(lineage, is_rebuilt, number)))
+  }
+
+  claim every number in first..is_rebuilt.size {
+    is_rebuilt[number] == is_to_rebuild(lineage, number)
+  }
+
+  decreases max(is_rebuilt.size - first, 0)
+
+  if first < is_rebuilt.size {
+    rebuilds_are_settled(lineage, is_rebuilt, first + 1)
+    prove is_rebuilt[first] == is_to_rebuild(lineage, first)
   }
 }
 

@@ -1,0 +1,63 @@
+// What makes a plan right, for claims to use. None of this is built.
+import ./lineage { Lineage }
+import ./pipeline { Pipeline, Queued }
+import ./plan { Delivery, Plan }
+import ./rebuild { is_intact, is_to_rebuild }
+
+pub spec fn is_right(plan: Plan, pipeline: Pipeline, lineage: Lineage) -> Bool {
+  withdraws_just_the_damage(plan, pipeline, lineage)
+    and requeues_just_whats_needed(plan, pipeline, lineage)
+}
+
+pub spec fn names_a_damaged_result(lineage: Lineage, path: Str) -> Bool {
+  any number, file in lineage.files {
+    file.path == path and lineage.is_damaged(number) and not file.is_bad
+  }
+}
+
+// Every result that descends from a bad file is withdrawn, and no other.
+pub spec fn withdraws_just_the_damage(plan: Plan, pipeline: Pipeline, lineage: Lineage) -> Bool {
+  (every number, file in lineage.files {
+    if lineage.is_damaged(number) and not file.is_bad and pipeline.files.has(file.path) {
+      plan.results.has(file.path)
+    }
+  }) and every path in plan.results { names_a_damaged_result(lineage, path) }
+}
+
+// Whether `input` is healthy and there, and that stage has to rebuild something from it.
+pub spec fn is_needed(lineage: Lineage, stage: Int, input: Str) -> Bool {
+  any number, file in lineage.files {
+    is_to_rebuild(lineage, number) and file.stage == stage and any each in file.inputs {
+      is_intact(lineage, each) and lineage.files[each].path == input
+    }
+  }
+}
+
+// Whether it's a needed input, on its way to the queue of the stage that needs it.
+pub spec fn is_right_delivery(pipeline: Pipeline, lineage: Lineage, delivery: Delivery) -> Bool {
+  is_needed(lineage, delivery.stage, delivery.input)
+    and pipeline.layout.stages.get(delivery.stage) is some(stage)
+    and delivery.entry == "{stage.queue}/{delivery.input}"
+}
+
+pub spec fn delivers(deliveries: [Delivery], stage: Int, input: Str) -> Bool {
+  any delivery in deliveries { delivery.stage == stage and delivery.input == input }
+}
+
+pub spec fn delivers_each_once(deliveries: [Delivery]) -> Bool {
+  deliveries.all_distinct(delivery => (delivery.stage, delivery.input))
+}
+
+// A stage gets each input that it needs once, unless a copy is already waiting, and nothing else.
+pub spec fn requeues_just_whats_needed(plan: Plan, pipeline: Pipeline, lineage: Lineage) -> Bool {
+  (every delivery in plan.deliveries {
+    is_right_delivery(pipeline, lineage, delivery)
+      and not pipeline.queued.has(Queued { stage: delivery.stage, input: delivery.input })
+  })
+    and delivers_each_once(plan.deliveries)
+    and every stage: Size, input: Text {
+      if is_needed(lineage, stage, input) {
+        delivers(plan.deliveries, stage, input) or pipeline.queued.has(Queued { stage, input })
+      }
+    }
+}

@@ -68,6 +68,7 @@ fn plan_for_lineage(pipeline: Pipeline, lineage: Lineage, take untraced: List<Un
   proved require lineage.files.all_distinct(file => file.path)
   claim rules.withdraws_just_the_damage(result, pipeline, lineage)
   claim rules.requeues_just_whats_needed(result, pipeline, lineage)
+  claim rules.lists_the_damage(result.damaged, pipeline, lineage)
 
   // Only healthy files are requeued, and never beside a copy that's already waiting.
   claim every delivery in result.deliveries {
@@ -99,8 +100,8 @@ fn plan_for_lineage(pipeline: Pipeline, lineage: Lineage, take untraced: List<Un
 }
 
 fn damaged_results(pipeline: Pipeline, lineage: Lineage, rebuild: Rebuild) -> List<DamagedResult> {
-  proved require rebuild.is_damaged.size == lineage.files.size
-  proved require every number, flag in rebuild.is_damaged { flag == lineage.is_damaged(number) }
+  proved require rebuild.is_right_for(lineage)
+  claim rules.lists_the_damage(result, pipeline, lineage)
   claim every each in result { rules.names_a_damaged_result(lineage, each.path) }
   claim every number, file in lineage.files {
     if lineage.is_damaged(number) and not file.is_bad {
@@ -110,6 +111,16 @@ fn damaged_results(pipeline: Pipeline, lineage: Lineage, rebuild: Rebuild) -> Li
 
   var damaged = List<DamagedResult>()
   for number, file in lineage.files {
+    invariant every earlier in 0..number {
+      if rules.is_damaged_result(lineage, earlier) {
+        any listed in damaged { rules.describes(pipeline, lineage, earlier, listed) }
+      }
+    }
+
+    invariant every listed in damaged {
+      any earlier in 0..number { rules.describes(pipeline, lineage, earlier, listed) }
+    }
+
     if rebuild.is_damaged[number] and not file.is_bad {
       note = pipeline.notes.get(file.path) else panic("damage is only traced through notes")
       outlook = outlook_of(lineage, rebuild, number)
@@ -121,6 +132,9 @@ fn damaged_results(pipeline: Pipeline, lineage: Lineage, rebuild: Rebuild) -> Li
 }
 
 fn outlook_of(lineage: Lineage, rebuild: Rebuild, number: Size) -> Outlook {
+  proved require rebuild.is_right_for(lineage), lineage.is_damaged(number)
+  claim rules.is_outlook_of(lineage, number, result)
+
   match rebuild.fates[number] {
     :rebuildable => :rebuilt
     :all_bad => :all_bad

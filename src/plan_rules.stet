@@ -1,12 +1,17 @@
 // What makes a plan right, for claims to use. None of this is built.
-import ./lineage { Lineage }
+import ./lineage { File, Lineage }
 import ./pipeline { Pipeline, Queued }
-import ./plan { Delivery, Plan }
-import ./rebuild { is_intact, is_to_rebuild }
+import ./plan { DamagedResult, Delivery, Gap, Outlook, Plan }
+import ./rebuild { is_all_bad, is_intact, is_lost, is_to_rebuild }
 
 pub spec fn is_right(plan: Plan, pipeline: Pipeline, lineage: Lineage) -> Bool {
   withdraws_just_the_damage(plan, pipeline, lineage)
     and requeues_just_whats_needed(plan, pipeline, lineage)
+    and lists_the_damage(plan.damaged, pipeline, lineage)
+}
+
+pub spec fn is_damaged_result(lineage: Lineage, number: Int) -> Bool {
+  lineage.is_damaged(number) and not lineage.files[number].is_bad
 }
 
 pub spec fn names_a_damaged_result(lineage: Lineage, path: Str) -> Bool {
@@ -59,5 +64,61 @@ pub spec fn requeues_just_whats_needed(plan: Plan, pipeline: Pipeline, lineage: 
       if is_needed(lineage, stage, input) {
         delivers(plan.deliveries, stage, input) or pipeline.queued.has(Queued { stage, input })
       }
+    }
+}
+
+// Whether the gaps are just the file's inputs that can't be had.
+pub spec fn are_gaps_of(lineage: Lineage, file: File, gaps: [Gap]) -> Bool {
+  (every gap in gaps {
+    any input in file.inputs {
+      is_lost(lineage, input)
+        and gap.input == lineage.files[input].path
+        and gap.is_damaged == lineage.is_damaged(input)
+    }
+  })
+    and every input in file.inputs {
+      if is_lost(lineage, input) {
+        any gap in gaps { gap.input == lineage.files[input].path }
+      }
+    }
+}
+
+pub spec fn is_outlook_of(lineage: Lineage, number: Int, outlook: Outlook) -> Bool {
+  0 <= number < lineage.files.size
+    and (outlook is :rebuilt) == is_to_rebuild(lineage, number)
+    and match outlook {
+      :rebuilt => true
+      :all_bad => is_all_bad(lineage, number)
+      :lacks(gaps) => is_lost(lineage, number) and are_gaps_of(lineage, lineage.files[number], gaps)
+    }
+}
+
+// Whether `listed` gives that file's name, whether it will be rebuilt, and where it was sent.
+pub spec fn describes(
+  pipeline: Pipeline,
+  lineage: Lineage,
+  number: Int,
+  listed: DamagedResult,
+) -> Bool {
+  is_damaged_result(lineage, number)
+    and listed.path == lineage.files[number].path
+    and is_outlook_of(lineage, number, listed.outlook)
+    and pipeline.notes.get(listed.path) is some(note)
+    and listed.sent_to == note.sent_to
+}
+
+// Every damaged result is listed truly, even if it's gone, and nothing else is.
+pub spec fn lists_the_damage(
+  damaged: [DamagedResult],
+  pipeline: Pipeline,
+  lineage: Lineage,
+) -> Bool {
+  (every number in 0..lineage.files.size {
+    if is_damaged_result(lineage, number) {
+      any listed in damaged { describes(pipeline, lineage, number, listed) }
+    }
+  })
+    and every listed in damaged {
+      any number in 0..lineage.files.size { describes(pipeline, lineage, number, listed) }
     }
 }

@@ -69,6 +69,10 @@ fn plan_for_lineage(pipeline: Pipeline, lineage: Lineage, take untraced: List<Un
   claim rules.withdraws_just_the_damage(result, pipeline, lineage)
   claim rules.requeues_just_whats_needed(result, pipeline, lineage)
   claim rules.lists_the_damage(result.damaged, pipeline, lineage)
+  claim rules.withdraws_the_bad_files(result, pipeline, lineage)
+  claim rules.withdraws_their_notes(result, pipeline, lineage)
+  claim rules.pulls_the_damaged_copies(result, pipeline, lineage)
+  claim rules.clears_just_their_markers(result, pipeline, lineage)
 
   // Only healthy files are requeued, and never beside a copy that's already waiting.
   claim every delivery in result.deliveries {
@@ -82,6 +86,15 @@ fn plan_for_lineage(pipeline: Pipeline, lineage: Lineage, take untraced: List<Un
   remade = remade_results(lineage, rebuild)
   needed = needed_deliveries(pipeline, lineage, rebuild)
   damaged_paths = damaged.map(each => each.path)
+  prove every path: Text {
+    damaged_paths.has(path) == rules.names_a_damaged_result(lineage, path)
+  }
+
+  prove every path: Text { bad_files.has(path) == rules.names_a_bad_file(lineage, path) }
+  prove every path: Text {
+    (bad_files + damaged_paths).has(path) == rules.names_a_damaged_file(lineage, path)
+  }
+
   Plan {
     bad_files,
     damaged,
@@ -90,9 +103,7 @@ fn plan_for_lineage(pipeline: Pipeline, lineage: Lineage, take untraced: List<Un
     queued_copies: queued_copies_of(pipeline, Set.of(bad_files + damaged_paths)),
     markers: markers_of(pipeline, damaged_paths + remade),
     results: damaged_paths.filter(path => pipeline.files.has(path)),
-    notes: damaged_paths
-      .map(path => layout.note_of(path))
-      .filter(note => pipeline.note_files.has(note)),
+    notes: notes_of(pipeline, damaged_paths),
     counter_files: bad_files.filter(path => pipeline.files.has(path)),
     deliveries: needed.filter(delivery => not delivery.is_waiting(pipeline)),
     already_waiting: needed.filter(delivery => delivery.is_waiting(pipeline)),
@@ -150,6 +161,11 @@ fn outlook_of(lineage: Lineage, rebuild: Rebuild, number: Size) -> Outlook {
 }
 
 fn remade_results(lineage: Lineage, rebuild: Rebuild) -> List<Text> {
+  proved require rebuild.is_right_for(lineage)
+  claim every path: Text {
+    result.has(path) == rules.names_a_remade_result(lineage, path)
+  }
+
   var remade = List<Text>()
   for number, file in lineage.files {
     if rebuild.is_rebuilt[number] and not rebuild.is_damaged[number] { remade.push(file.path) }
@@ -198,6 +214,18 @@ fn Delivery.is_waiting(self, pipeline: Pipeline) -> Bool {
 }
 
 fn queued_copies_of(pipeline: Pipeline, inputs: Set<Text>) -> List<Text> {
+  claim every queued in pipeline.queued {
+    if inputs.has(queued.input) {
+      any entry in result { rules.is_entry_of(pipeline, queued, entry) }
+    }
+  }
+
+  claim every entry in result {
+    any queued in pipeline.queued {
+      inputs.has(queued.input) and rules.is_entry_of(pipeline, queued, entry)
+    }
+  }
+
   pipeline.queued
     .filter(queued => inputs.has(queued.input))
     .map(queued => pipeline.layout.stages[queued.stage].queue_entry_of(queued.input))
@@ -205,10 +233,25 @@ fn queued_copies_of(pipeline: Pipeline, inputs: Set<Text>) -> List<Text> {
 }
 
 fn markers_of(pipeline: Pipeline, results: [Text]) -> List<Text> {
+  claim every marker: Text {
+    result.has(marker)
+      == (pipeline.markers.has(marker)
+        and any path in results { rules.is_marker_of(pipeline, path, marker) })
+  }
+
   markers = results.map(path => {
     stage = pipeline.layout.maker_of(path) else panic("only a result has a marker")
     pipeline.layout.stages[stage].marker_of(path)
   })
 
   markers.filter(marker => pipeline.markers.has(marker)).sorted()
+}
+
+fn notes_of(pipeline: Pipeline, results: [Text]) -> List<Text> {
+  claim every note: Text {
+    result.has(note)
+      == (pipeline.note_files.has(note) and any path in results { rules.is_note_of(path, note) })
+  }
+
+  results.map(path => layout.note_of(path)).filter(note => pipeline.note_files.has(note))
 }

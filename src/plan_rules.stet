@@ -8,6 +8,10 @@ pub spec fn is_right(plan: Plan, pipeline: Pipeline, lineage: Lineage) -> Bool {
   withdraws_just_the_damage(plan, pipeline, lineage)
     and requeues_just_whats_needed(plan, pipeline, lineage)
     and lists_the_damage(plan.damaged, pipeline, lineage)
+    and withdraws_the_bad_files(plan, pipeline, lineage)
+    and withdraws_their_notes(plan, pipeline, lineage)
+    and pulls_the_damaged_copies(plan, pipeline, lineage)
+    and clears_just_their_markers(plan, pipeline, lineage)
 }
 
 pub spec fn is_damaged_result(lineage: Lineage, number: Int) -> Bool {
@@ -120,5 +124,81 @@ pub spec fn lists_the_damage(
   })
     and every listed in damaged {
       any number in 0..lineage.files.size { describes(pipeline, lineage, number, listed) }
+    }
+}
+
+pub spec fn names_a_bad_file(lineage: Lineage, path: Str) -> Bool {
+  any file in lineage.files { file.path == path and file.is_bad }
+}
+
+// The bad files are all listed, and those that are still there are withdrawn.
+pub spec fn withdraws_the_bad_files(plan: Plan, pipeline: Pipeline, lineage: Lineage) -> Bool {
+  every path: Text {
+    plan.bad_files.has(path) == names_a_bad_file(lineage, path)
+      and plan.counter_files.has(path)
+        == (names_a_bad_file(lineage, path) and pipeline.files.has(path))
+  }
+}
+
+pub spec fn is_note_of(result_path: Str, note: Str) -> Bool { note == "{result_path}.note.json" }
+
+// The notes of the damaged results are withdrawn, and no others.
+pub spec fn withdraws_their_notes(plan: Plan, pipeline: Pipeline, lineage: Lineage) -> Bool {
+  every note: Text {
+    plan.notes.has(note)
+      == (pipeline.note_files.has(note) and any path: Text {
+        names_a_damaged_result(lineage, path) and is_note_of(path, note)
+      })
+  }
+}
+
+pub spec fn is_entry_of(pipeline: Pipeline, queued: Queued, entry: Str) -> Bool {
+  pipeline.layout.stages.get(queued.stage) is some(stage)
+    and entry == "{stage.queue}/{queued.input}"
+}
+
+pub spec fn names_a_damaged_file(lineage: Lineage, path: Str) -> Bool {
+  any number, file in lineage.files { file.path == path and lineage.is_damaged(number) }
+}
+
+// Every waiting copy of a bad file or a damaged result is pulled, and no other.
+pub spec fn pulls_the_damaged_copies(plan: Plan, pipeline: Pipeline, lineage: Lineage) -> Bool {
+  (every queued in pipeline.queued {
+    if names_a_damaged_file(lineage, queued.input) {
+      any entry in plan.queued_copies { is_entry_of(pipeline, queued, entry) }
+    }
+  })
+    and every entry in plan.queued_copies {
+      any queued in pipeline.queued {
+        names_a_damaged_file(lineage, queued.input) and is_entry_of(pipeline, queued, entry)
+      }
+    }
+}
+
+// Whether it's a healthy result that's gone, and that has to be made again.
+pub spec fn names_a_remade_result(lineage: Lineage, path: Str) -> Bool {
+  any number, file in lineage.files {
+    file.path == path and is_to_rebuild(lineage, number) and not lineage.is_damaged(number)
+  }
+}
+
+pub spec fn is_marker_of(pipeline: Pipeline, result_path: Str, marker: Str) -> Bool {
+  pipeline.layout.maker_of(result_path) is some(number)
+    and pipeline.layout.stages.get(number) is some(stage)
+    and result_path.strip_prefix(stage.results) is some(below)
+    and marker == "{stage.markers}{below}.done"
+}
+
+// A marker is cleared just if its result is damaged or has to be made again.
+pub spec fn clears_just_their_markers(plan: Plan, pipeline: Pipeline, lineage: Lineage) -> Bool {
+  (every path: Text {
+    plan.remade.has(path) == names_a_remade_result(lineage, path)
+  })
+    and every marker: Text {
+      plan.markers.has(marker)
+        == (pipeline.markers.has(marker) and any path: Text {
+          (names_a_damaged_result(lineage, path) or names_a_remade_result(lineage, path))
+            and is_marker_of(pipeline, path, marker)
+        })
     }
 }

@@ -52,12 +52,30 @@ pub fn Plan.to_withdraw(self, kind: Withdrawal) -> [Text] {
 }
 
 pub fn Plan.of(pipeline: Pipeline, fault: Fault) -> Plan {
-  claim if succeeds {
-    if linking.link(pipeline, fault) returns lineage { rules.is_right(result, pipeline, lineage) }
+  claim if linking.link(pipeline, fault) returns lineage {
+    succeeds and rules.is_right(result, pipeline, lineage)
   }
 
+  // The harms that must never happen, in terms of the folders and notes alone.
+  claim if succeeds { rules.leaves_no_damage(result, pipeline, fault) }
+  claim if succeeds { rules.withdraws_nothing_unrelated(result, pipeline, fault) }
+  claim if succeeds { rules.requeues_nothing_bad(result, pipeline, fault) }
+  claim if succeeds { rules.leaves_no_stale_marker(result, pipeline) }
+  claim if succeeds { rules.trusts_no_result_without_a_note(result, pipeline) }
+
   lineage = linking.link(pipeline, fault)
-  plan_for_lineage(pipeline, lineage, linking.find_untraced(pipeline, fault, lineage))
+  plan = plan_for_lineage(pipeline, lineage, linking.find_untraced(pipeline, fault, lineage))
+  prove every number, file in lineage.files {
+    if lineage.is_damaged(number) { rules.is_recalled(plan, pipeline, fault, file.path) }
+  }
+
+  prove every number, file in lineage.files {
+    if rules.is_damaged_result(lineage, number) {
+      rules.has_a_recalled_input(plan, pipeline, fault, file.path)
+    }
+  }
+
+  plan
 }
 
 spec fn names_an_intact_file(lineage: Lineage, path: Str) -> Bool {
@@ -66,6 +84,7 @@ spec fn names_an_intact_file(lineage: Lineage, path: Str) -> Bool {
 
 fn plan_for_lineage(pipeline: Pipeline, lineage: Lineage, take untraced: List<Untraced>) -> Plan {
   proved require lineage.files.all_distinct(file => file.path)
+  claim result.untraced == untraced
   claim rules.withdraws_just_the_damage(result, pipeline, lineage)
   claim rules.requeues_just_whats_needed(result, pipeline, lineage)
   claim rules.lists_the_damage(result.damaged, pipeline, lineage)

@@ -1,5 +1,7 @@
 // What makes a plan right, for claims to use. None of this is built.
+import ./fault { Fault }
 import ./lineage { File, Lineage }
+import ./linking { Untraced }
 import ./pipeline { Pipeline, Queued }
 import ./plan { DamagedResult, Delivery, Gap, Outlook, Plan }
 import ./rebuild { is_all_bad, is_intact, is_lost, is_to_rebuild }
@@ -201,4 +203,63 @@ pub spec fn clears_just_their_markers(plan: Plan, pipeline: Pipeline, lineage: L
             and is_marker_of(pipeline, path, marker)
         })
     }
+}
+
+// The rest are about harm. They don't mention the lineage, so a mistake in it can't hide from them.
+
+pub spec fn is_faulty(pipeline: Pipeline, fault: Fault, path: Str) -> Bool {
+  pipeline.layout.maker_of(path) is none and fault.covers(path)
+}
+
+pub spec fn is_recalled(plan: Plan, pipeline: Pipeline, fault: Fault, path: Str) -> Bool {
+  is_faulty(pipeline, fault, path) or any listed in plan.damaged { listed.path == path }
+}
+
+// Whatever was made from a recalled file is recalled too, and nothing that's recalled stays.
+pub spec fn leaves_no_damage(plan: Plan, pipeline: Pipeline, fault: Fault) -> Bool {
+  (every path, note in pipeline.notes {
+    every input in note.inputs {
+      if is_recalled(plan, pipeline, fault, input) { is_recalled(plan, pipeline, fault, path) }
+    }
+  })
+    and every path in pipeline.files {
+      if is_recalled(plan, pipeline, fault, path) {
+        plan.results.has(path) or plan.counter_files.has(path)
+      }
+    }
+}
+
+pub spec fn has_a_recalled_input(plan: Plan, pipeline: Pipeline, fault: Fault, path: Str) -> Bool {
+  pipeline.notes.get(path) is some(note)
+    and any input in note.inputs { is_recalled(plan, pipeline, fault, input) }
+}
+
+pub spec fn withdraws_nothing_unrelated(plan: Plan, pipeline: Pipeline, fault: Fault) -> Bool {
+  (every path in plan.counter_files { is_faulty(pipeline, fault, path) })
+    and (every path in plan.results {
+      any listed in plan.damaged { listed.path == path }
+    })
+    and every listed in plan.damaged { has_a_recalled_input(plan, pipeline, fault, listed.path) }
+}
+
+pub spec fn requeues_nothing_bad(plan: Plan, pipeline: Pipeline, fault: Fault) -> Bool {
+  every delivery in plan.deliveries {
+    pipeline.files.has(delivery.input) and not is_recalled(plan, pipeline, fault, delivery.input)
+  }
+}
+
+pub spec fn leaves_no_stale_marker(plan: Plan, pipeline: Pipeline) -> Bool {
+  every path in plan.results {
+    every marker in pipeline.markers {
+      if is_marker_of(pipeline, path, marker) { plan.markers.has(marker) }
+    }
+  }
+}
+
+pub spec fn trusts_no_result_without_a_note(plan: Plan, pipeline: Pipeline) -> Bool {
+  every path in pipeline.files {
+    if pipeline.layout.maker_of(path) is not none and not pipeline.notes.has(path) {
+      plan.untraced.has(Untraced { path, doubt: :no_note })
+    }
+  }
 }

@@ -4,6 +4,21 @@ import printf
 import ./plan { DamagedResult, Gap, Plan, Withdrawal }
 
 pub fn describe(plan: Plan) -> Text {
+  claim result.contains(section("Can't be rebuilt", unrebuildable_lines(plan)))
+  claim result.contains(section("Already sent elsewhere", sent_lines(plan)))
+
+  // It shows every file that will be moved, under its step.
+  claim every at, kind in Withdrawal.all {
+    result.contains(section("Step {at + 1}. {kind.title}", plan.to_withdraw(kind)))
+  }
+
+  claim result.contains(
+    section(
+      "Step {Withdrawal.all.size + 1}. Requeue healthy inputs",
+      plan.deliveries.map(delivery => delivery.entry),
+    )
+  )
+
   var text = ""
   add_section(edit text, "Bad counter files", plan.bad_files)
   for at, kind in Withdrawal.all {
@@ -21,12 +36,8 @@ pub fn describe(plan: Plan) -> Text {
   rebuilt = plan.damaged.filter(each => each.outlook is :rebuilt).map(each => each.path)
   remade = plan.remade.map(path => "{path}: healthy, but gone, and a rebuild needs it")
   add_section(edit text, "For the pipeline to rebuild", rebuilt + remade)
-  add_section(edit text, "Can't be rebuilt", plan.damaged.filter_map(each => why_not_rebuilt(each)))
-  add_section(
-    edit text,
-    "Already sent elsewhere",
-    plan.damaged.filter_map(each => where_sent(each)),
-  )
+  add_section(edit text, "Can't be rebuilt", unrebuildable_lines(plan))
+  add_section(edit text, "Already sent elsewhere", sent_lines(plan))
 
   untraced = plan.untraced.map(each => "{each.path}: {each.doubt.explanation}")
   if not untraced.is_empty() { add_section(edit text, "Can't be traced", untraced) }
@@ -34,14 +45,83 @@ pub fn describe(plan: Plan) -> Text {
   text
 }
 
-// Names come from other programs, so none may add a line or drive the terminal.
 fn add_section(edit text: Text, title: Str, lines: [Text]) {
+  claim text.contains(section(title, lines))
+  claim every part: Text {
+    if (old text).contains(part) { text.contains(part) }
+  }
+
   if not text.is_empty() { text.add("\n") }
-  text.add("{title} ({lines.size})\n")
-  for line in lines { text.add("  {printf.replace_control_chars(line)}\n") }
+  append(edit text, section(title, lines))
+}
+
+fn section(title: Str, lines: [Text]) -> Text {
+  claim result.starts_with(title)
+  claim every line in lines { result.contains("  {printf.replace_control_chars(line)}\n") }
+
+  var text = "{title} ({lines.size})\n"
+  for at, line in lines {
+    invariant text.starts_with(title)
+    invariant every done in lines[..at] {
+      text.contains("  {printf.replace_control_chars(done)}\n")
+    }
+
+    // Names come from other programs, so none may add a line or drive the terminal.
+    append(edit text, "  {printf.replace_control_chars(line)}\n")
+  }
+
+  text
+}
+
+fn append(edit text: Text, more: Str) {
+  claim text == old text + more
+  claim text.contains(more)
+  claim every part: Text {
+    if (old text).contains(part) { text.contains(part) }
+  }
+
+  spec before = text
+  text.add(more)
+  prove appears_at(text, more, before.size)
+  prove every part: Text, at: Int {
+    if appears_at(before, part, at) { appears_at(text, part, at) }
+  }
+}
+
+spec fn names(line: Str, damaged: DamagedResult) -> Bool { line.starts_with("{damaged.path}: ") }
+
+fn unrebuildable_lines(plan: Plan) -> List<Text> {
+  claim every each in plan.damaged {
+    if each.outlook is not :rebuilt {
+      any line in result { names(line, each) }
+    }
+  }
+
+  claim every line in result {
+    any each in plan.damaged { each.outlook is not :rebuilt and names(line, each) }
+  }
+
+  plan.damaged.filter_map(each => why_not_rebuilt(each))
+}
+
+fn sent_lines(plan: Plan) -> List<Text> {
+  claim every each in plan.damaged {
+    if each.sent_to.size > 0 {
+      any line in result { names(line, each) }
+    }
+  }
+
+  claim every line in result {
+    any each in plan.damaged { each.sent_to.size > 0 and names(line, each) }
+  }
+
+  plan.damaged.filter_map(each => where_sent(each))
 }
 
 fn why_not_rebuilt(damaged: DamagedResult) -> Text? {
+  claim (result is none) == (damaged.outlook is :rebuilt)
+  claim if result is some(line) { names(line, damaged) }
+
   match damaged.outlook {
     :rebuilt => none
     :all_bad => "{damaged.path}: it was made from bad data alone"
@@ -54,6 +134,9 @@ fn describe_gap(gap: Gap) -> Text {
 }
 
 fn where_sent(damaged: DamagedResult) -> Text? {
+  claim (result is none) == damaged.sent_to.is_empty()
+  claim if result is some(line) { names(line, damaged) }
+
   if damaged.sent_to.is_empty() { return none }
   "{damaged.path}: sent to {damaged.sent_to.join(", ")}"
 }

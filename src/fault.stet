@@ -70,11 +70,6 @@ fn Incident.overlaps(self, start: Moment, end: Moment) -> Bool {
     result == any moment: Moment { start <= moment < end and @from <= moment < @to }
   }
 
-  spec first = if start < @from { @from } else { start }
-  prove if @from < @to and start < end and start < @to and @from < end {
-    start <= first < end and @from <= first < @to
-  }
-
   start < @to and @from < end
 }
 

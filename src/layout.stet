@@ -30,11 +30,7 @@ pub fn parse(contents: [u8]) -> Layout {
 
   folders = layout.folders()
   for at, folder in folders {
-    invariant are_all_apart(folders[..at])
-
-    for earlier, other in folders[..at] {
-      invariant every done in 0..earlier { are_apart(folder, folders[done]) }
-
+    for other in folders[..at] {
       if folder == other or is_inside(folder, other) or is_inside(other, folder) {
         fail Refusal { reason: "{file_name}: the folders {other} and {folder} overlap" }
       }

@@ -172,10 +172,7 @@ proof fn rebuilds_are_settled(lineage: Lineage, is_rebuilt: [Bool], first: Int) 
 
   decreases max(is_rebuilt.size - first, 0)
 
-  if first < is_rebuilt.size {
-    rebuilds_are_settled(lineage, is_rebuilt, first + 1)
-    prove is_rebuilt[first] == is_to_rebuild(lineage, first)
-  }
+  if first < is_rebuilt.size { rebuilds_are_settled(lineage, is_rebuilt, first + 1) }
 }
 
 fn decide_fates(lineage: Lineage, is_damaged: [Bool]) -> List<Fate> {
@@ -220,7 +217,6 @@ fn choose_rebuilds(lineage: Lineage, is_damaged: [Bool], fates: [Fate]) -> List<
   var is_rebuilt = List.filled(lineage.files.size, false)
   var is_needed = List.filled(lineage.files.size, false)
   for number, file in reverse lineage.files {
-    invariant is_rebuilt.size == lineage.files.size and is_needed.size == lineage.files.size
     invariant every at, flag in is_needed { flag == feeds_a_rebuild(lineage, is_rebuilt, at) }
 
     if fates[number] is :rebuildable and (is_damaged[number] or is_needed[number]) {

@@ -60,12 +60,7 @@ fn section(title: Str, lines: [Text]) -> Text {
   claim every line in lines { result.contains("  {printf.replace_control_chars(line)}\n") }
 
   var text = "{title} ({lines.size})\n"
-  for at, line in lines {
-    invariant text.starts_with(title)
-    invariant every done in lines[..at] {
-      text.contains("  {printf.replace_control_chars(done)}\n")
-    }
-
+  for line in lines {
     // Names come from other programs, so none may add a line or drive the terminal.
     append(edit text, "  {printf.replace_control_chars(line)}\n")
   }
@@ -80,12 +75,7 @@ fn append(edit text: Text, more: Str) {
     if (old text).contains(part) { text.contains(part) }
   }
 
-  spec before = text
   text.add(more)
-  prove appears_at(text, more, before.size)
-  prove every part: Text, at: Int {
-    if appears_at(before, part, at) { appears_at(text, part, at) }
-  }
 }
 
 spec fn names(line: Str, damaged: DamagedResult) -> Bool { line.starts_with("{damaged.path}: ") }

@@ -140,6 +140,15 @@ test "a resumed recall still knows what it withdrew, and catches what was made m
   })
 }
 
+test "a resumed recall lists the recipients of both versions of a result" with scenarios {
+  with_sample(() => {
+    cut_short_at(".recall/1/withdrawn/raw")
+    add_result("day/1", ["hour/2"], sent_to: ["billing", "press"])
+    expect run_command("apply p {incident}").stdout
+      .contains("day/1: sent to billing, regulator, press\n")
+  })
+}
+
 test "an input that the pipeline has queued meanwhile is left as it is" with scenarios {
   with_sample(() => {
     cut_short_at("q/hour/raw")

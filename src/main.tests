@@ -158,6 +158,34 @@ test "applying again requeues nothing more" with scenarios {
   })
 }
 
+test "applying again recalls the matching files that have arrived since" with scenarios {
+  with_sample(() => {
+    expect run_command("apply p {incident}").exit_code == 0
+    late = "raw/A20270107.0615+0000-0630+0000_n1.xml"
+    add_file(late)
+    expect run_command("apply p {incident}").exit_code == 0
+    expect read_file("p/{late}") is none and read_file("p/.recall/2/withdrawn/{late}") == late
+  })
+}
+
+test "a mistyped name doesn't pass for a repeat of the latest recall" with scenarios {
+  with_sample(() => {
+    expect run_command("apply p {incident}").exit_code == 0
+    expect run_command("apply p raw/typo") == refusal("raw/typo isn't one of the counter files")
+  })
+}
+
+test "recalls keep their own folders after the ninth" with scenarios {
+  with_sample(() => {
+    for number in 1..=11 {
+      path = "raw/extra{number}"
+      add_file(path)
+      expect run_command("apply p {path}").exit_code == 0
+      expect read_file("p/.recall/{number}/withdrawn/{path}") == path
+    }
+  })
+}
+
 test "a second recall pulls what the first one requeued, if that turns out bad" with scenarios {
   with_sample(() => {
     expect run_command("apply p {incident}").exit_code == 0

@@ -54,10 +54,38 @@ pub fn Pipeline.survey(root: io.Folder) -> Pipeline {
   pipeline
 }
 
+// Whether a note gives all the inputs and recipients that `other` does.
+spec fn Note.includes(self, other: Note) -> Bool {
+  (every input in other.inputs { @inputs.has(input) })
+    and every recipient in other.sent_to { @sent_to.has(recipient) }
+}
+
+spec fn includes(notes: Map<Text, Note>, path: Str, other: Note) -> Bool {
+  notes.get(path) is some(note) and note.includes(other)
+}
+
+fn Note.merge(edit self, earlier: Note) {
+  claim @includes(earlier) and @includes(old self)
+
+  @inputs = Set.of(earlier.inputs + @inputs).keys()
+  @sent_to = Set.of(earlier.sent_to + @sent_to).keys()
+}
+
 // Adds the notes that an unfinished recall saved. If a stage has written one of them again since,
 // perhaps from just a few inputs, what both versions say counts.
 pub fn Pipeline.remember(edit self, saved: Map<Text, Note>) {
+  claim if succeeds {
+    every path, note in saved { includes(@notes, path, note) }
+  }
+
+  claim if succeeds {
+    every path, note in old @notes { includes(@notes, path, note) }
+  }
+
   for path, earlier in saved {
+    invariant every known, note in old @notes { includes(@notes, known, note) }
+    invariant every known, note in saved { _rest.has(known) or includes(@notes, known, note) }
+
     if @layout.maker_of(path) is none
         or not earlier.inputs.all(input => @layout.can_be_input(input)) {
       fail Refusal {
@@ -65,9 +93,7 @@ pub fn Pipeline.remember(edit self, saved: Map<Text, Note>) {
       }
     }
 
-    edit note = @notes.get_or_insert(path, Note { inputs: [] })
-    note.inputs = Set.of(earlier.inputs + note.inputs).keys()
-    note.sent_to = Set.of(earlier.sent_to + note.sent_to).keys()
+    @notes.get_or_insert(path, Note { inputs: [] }).merge(earlier)
   }
 }
 

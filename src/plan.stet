@@ -56,6 +56,10 @@ pub fn Plan.of(pipeline: Pipeline, fault: Fault) -> Plan {
     succeeds and rules.is_right(result, pipeline, lineage)
   }
 
+  claim if linking.link(pipeline, fault) returns lineage {
+    succeeds and result.untraced == linking.find_untraced(pipeline, fault, lineage)
+  }
+
   // The harms that must never happen, in terms of the folders and notes alone.
   claim if succeeds { rules.leaves_no_damage(result, pipeline, fault) }
   claim if succeeds { rules.withdraws_nothing_unrelated(result, pipeline, fault) }

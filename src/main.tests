@@ -196,6 +196,20 @@ test "a second recall pulls what the first one requeued, if that turns out bad" 
   })
 }
 
+test "a second recall lists the results that the first withdrew and that aren't rebuilt yet"
+    with scenarios {
+  with_sample(() => {
+    expect run_command("apply p {incident}").exit_code == 0
+    expect run_command("apply p raw/a").stdout.contains("""
+      Can't be rebuilt (1)
+        hour/1: it was made from bad data alone
+
+      Already sent elsewhere (1)
+        day/1: sent to billing, regulator
+      """)
+  })
+}
+
 test "files that can't be traced stop a recall, unless they're allowed" with scenarios {
   with_sample(() => {
     add_file("day/bare")

@@ -208,6 +208,42 @@ test "a recall agrees with the model, and with its own preview" (seed: u32, choi
   })
 }
 
+// The healthy counter files that are there, or that some result was made from.
+fn World.healthy_counters(self) -> List<Text> {
+  @items.keys().filter(path => {
+    item = @items[path]
+    item.inputs.is_empty()
+      and not item.is_bad
+      and (item.is_present or @items.any((_, other) => other.inputs.has(path)))
+  })
+}
+
+// The model keeps the whole history, so it doesn't matter to it what earlier recalls took away.
+test "each of several recalls before a rebuild lists all that its own bad file went into" (
+  seed: u32,
+  choice: Choice,
+  picks: [u8; 2],
+) with scenarios {
+  scenarios.run(program.main, autostart: false, () => {
+    var world = make_world(seed, choice)
+    expect run_command("apply p {world.arguments}").exit_code == 0
+    for pick in picks {
+      healthy = world.healthy_counters()
+      if healthy.is_empty() { return }
+      culprit = healthy[Int(pick) % healthy.size]
+      world.items[culprit].is_bad = true
+      expected = world.recall(live_files())
+
+      report = run_command("apply p {culprit}").stdout
+      expect listed(report, "Can't be rebuilt")
+        == expected.unrebuildable.filter(path => world.origins(path).has(culprit))
+      expect listed(report, "Already sent elsewhere")
+        == expected.sent.filter(path => world.origins(path).has(culprit))
+      expect live_files() == expected.files
+    }
+  })
+}
+
 // The step of README.md that takes a file out.
 fn step_of(path: Str) -> Int {
   match stage_of(path) {

@@ -32,10 +32,13 @@
 - `--to` is the first moment that isn't affected. Times need a zone, and a node's name must match exactly.
 - A damaged result that was already deleted is still rebuilt, and still listed if it was sent.
 - A copy in a queue doesn't stand in for an input that's gone from its own folder.
-- A recall only knows the results that have notes. One that an earlier recall withdrew, and that the
-  pipeline hasn't rebuilt yet, isn't listed again.
+- A result that an earlier recall withdrew, and that the pipeline hasn't rebuilt yet, counts as a
+  deleted one whose note gives its healthy inputs. So a later recall lists it again if one of those
+  turns out bad. If it turns up in a folder, a queue or a note with no note of its own, it can't be
+  traced.
 - A recall that's cut short before it requeues is planned again under the next number, so its
   withdrawn files may be in two folders of `.recall`.
 - If stages run before an interrupted recall is finished, finishing it still delivers nothing twice,
   except after a power cut that left a moved file under both of its names.
-- `.recall` is never tidied. It may be deleted when no recall is unfinished.
+- `.recall` is never tidied. It may be deleted when no recall is unfinished, but later recalls then
+  don't know the results that are still to be rebuilt.

@@ -2,6 +2,7 @@
 import io
 import ./fault { Fault }
 import ./moves
+import ./outstanding { Outstanding }
 import ./pipeline { Note, Pipeline }
 import ./plan { Plan, Withdrawal }
 import ./records { Record }
@@ -10,7 +11,7 @@ import ./report
 
 // What's left to do about a fault.
 type Work =
-  | recall(number: Int, plan: Plan, notes: Map<Text, Note>)
+  | recall(number: Int, plan: Plan, notes: Map<Text, Note>, outstanding: Outstanding)
   | requeue(number: Int, entries: List<Text>)
   | nothing(number: Int)
 
@@ -25,7 +26,7 @@ pub fn preview(folder: Path, fault: Fault) {
 
 pub fn apply(folder: Path, fault: Fault, allow_untraced: Bool) {
   // What's withdrawn comes from a plan for this fault, which traced every file or was let off.
-  claim before carry_out(_, _, _, plan, _) {
+  claim before carry_out(_, _, _, plan, _, _) {
     (allow_untraced or plan.untraced.is_empty())
       and any Plan.of(_, given) returned planned {
         identical(given, fault) and identical(planned, plan)
@@ -33,7 +34,7 @@ pub fn apply(folder: Path, fault: Fault, allow_untraced: Bool) {
   }
 
   // The operator has been shown that very plan.
-  claim before carry_out(_, _, _, plan, _) {
+  claim before carry_out(_, _, _, plan, _, _) {
     any report.describe(shown) returned text {
       identical(shown, plan) and io.write_stdout("{text}\n") returned _
     }
@@ -46,7 +47,7 @@ pub fn apply(folder: Path, fault: Fault, allow_untraced: Bool) {
   latest = records.latest(root)
   work = find_work(root, fault, latest)
   io.write_stdout("{describe(work)}\n")
-  if work is :recall(_, plan, _) and not plan.untraced.is_empty() and not allow_untraced {
+  if work is :recall(_, plan, _, _) and not plan.untraced.is_empty() and not allow_untraced {
     fail Refusal {
       reason: "nothing was changed, since some files can't be traced. "
         + "To take them for healthy, add --allow-untraced",
@@ -66,8 +67,8 @@ pub fn apply(folder: Path, fault: Fault, allow_untraced: Bool) {
 // Returns the recall's number.
 fn perform(root: io.Folder, fault: Fault, work: Work) -> Int {
   match work {
-    :recall(number, plan, notes) => {
-      carry_out(root, number, fault, plan, notes)
+    :recall(number, plan, notes, outstanding) => {
+      carry_out(root, number, fault, plan, notes, outstanding)
       number
     }
     :requeue(number, entries) => {
@@ -80,11 +81,21 @@ fn perform(root: io.Folder, fault: Fault, work: Work) -> Int {
 
 spec fn has_withdrawn(kind: Withdrawal) -> Bool { moves.withdraw(kind: kind) returned _ }
 
-fn carry_out(root: io.Folder, number: Int, fault: Fault, plan: Plan, notes: Map<Text, Note>) {
+fn carry_out(
+  root: io.Folder,
+  number: Int,
+  fault: Fault,
+  plan: Plan,
+  notes: Map<Text, Note>,
+  outstanding: Outstanding,
+) {
   // Nothing is withdrawn until the recall could be finished after a crash.
   claim before moves.withdraw(_, _, _, _) {
     moves.stage_copies returned _ and records.save_progress returned _
   }
+
+  // Once there's a journal, later recalls take what's outstanding from this one alone.
+  claim before records.save_progress(_, _, _, _) { records.save_outstanding returned _ }
 
   // The steps keep their safe order. This spells it out, so reordering the table would break it.
   claim before moves.withdraw(_, _, kind, _) {
@@ -116,6 +127,7 @@ fn carry_out(root: io.Folder, number: Int, fault: Fault, plan: Plan, notes: Map<
   // Copying comes first, so that a full disk or an unreadable input shows before anything moves.
   moves.stage_copies(root, plan.deliveries)
   records.save_report(root, number, report.describe(plan))
+  records.save_outstanding(root, number, outstanding)
   records.save_progress(root, number, fault, :withdrawing(notes))
   for kind in Withdrawal.all { moves.withdraw(root, plan, kind, records.archive_of(number)) }
 
@@ -147,6 +159,7 @@ fn find_work(root: io.Folder, fault: Fault, latest: Record?) -> Work {
 
   // Planning again, and not replaying the old plan, also catches what the stages made meanwhile.
   var pipeline = Pipeline.survey(root)
+  if latest is some(record) { record.read_outstanding(root).add_to(edit pipeline) }
   if remembered is some(notes) { pipeline.remember(notes) }
   plan = Plan.of(pipeline, fault)
   if remembered is none {
@@ -158,12 +171,12 @@ fn find_work(root: io.Folder, fault: Fault, latest: Record?) -> Work {
   }
 
   notes = Map.of(plan.damaged, each => (each.path, pipeline.notes[each.path]))
-  :recall((latest?.number else 0) + 1, plan, notes)
+  :recall((latest?.number else 0) + 1, plan, notes, Outstanding.after(plan, pipeline))
 }
 
 fn describe(work: Work) -> Text {
   match work {
-    :recall(_, plan, _) => report.describe(plan)
+    :recall(_, plan, _, _) => report.describe(plan)
     :requeue(number, _) => "Recall {number} was cut short, and only has its requeueing to finish.\n"
     :nothing(number) => "Recall {number} has already withdrawn these files.\n"
   }

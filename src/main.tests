@@ -141,8 +141,10 @@ test "applying does what the preview says, and keeps what it withdraws" with sce
     expect run_command("apply p {incident}")
       == CommandResult { stdout: "{sample_report}\n\nDone. The report is .recall/1/report.txt.\n" }
 
-    expected[".recall/1/journal.json"] =
-      read_file("p/.recall/1/journal.json") else panic("no journal")
+    for path in [".recall/1/journal.json", ".recall/1/outstanding.json"] {
+      expected[path] = read_file("p/{path}") else panic("the recall saved it")
+    }
+
     expect all_files() == expected
   })
 }

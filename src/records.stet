@@ -3,6 +3,7 @@
 import io
 import json { Json }
 import ./fault { Fault }
+import ./outstanding { Outstanding }
 import ./pipeline { Note }
 import ./refusal { Refusal }
 
@@ -25,6 +26,7 @@ fn folder_of(number: Int) -> Text { "{records}/{number}" }
 pub fn archive_of(number: Int) -> Text { "{folder_of(number)}/withdrawn" }
 pub fn report_of(number: Int) -> Text { "{folder_of(number)}/report.txt" }
 fn journal_of(number: Int) -> Text { "{folder_of(number)}/journal.json" }
+fn outstanding_of(number: Int) -> Text { "{folder_of(number)}/outstanding.json" }
 
 // Returns the latest recall. One that has no journal moved nothing, so it's passed over.
 pub fn latest(root: io.Folder) -> Record? {
@@ -40,6 +42,13 @@ pub fn latest(root: io.Folder) -> Record? {
   none
 }
 
+// A recall that an earlier version made has no such file.
+pub fn Record.read_outstanding(self, root: io.Folder) -> Outstanding {
+  path = outstanding_of(@number)
+  contents = root.read(path) catch io.Error { reason: :missing, .. } { return Outstanding {} }
+  json.decode_saved<Outstanding>(contents) catch e { fail Refusal { reason: "{path}: {e}" } }
+}
+
 // A run that was killed may have left changes that look done, but aren't on the disk yet.
 pub fn Record.sync_its_work(self, root: io.Folder) {
   if @journal.progress is :finished { root.sync(folder_of(@number)) } else { root.sync_tree() }
@@ -49,6 +58,10 @@ pub fn save_report(root: io.Folder, number: Int, report: Str) {
   root.make_folders(records)
   root.make_folders(folder_of(number))
   root.save(report_of(number), report)
+}
+
+pub fn save_outstanding(root: io.Folder, number: Int, outstanding: Outstanding) {
+  root.save(outstanding_of(number), json.encode(outstanding))
 }
 
 pub fn save_progress(root: io.Folder, number: Int, fault: Fault, take progress: Progress) {

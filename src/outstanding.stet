@@ -1,0 +1,57 @@
+// The results that recalls have withdrawn, and that the pipeline hasn't made again. Their notes
+// left with them, so each recall hands those on to the next.
+import json { Json }
+import ./layout
+import ./pipeline { Note, Pipeline }
+import ./plan { Plan }
+
+// The notes give just the inputs that a rebuild would use.
+pub data Outstanding { notes: Map<Text, Note> = Map() }
+
+pub Outstanding is Json { is_saved = true }
+
+// What will be outstanding once the plan has been carried out.
+pub fn Outstanding.after(plan: Plan, pipeline: Pipeline) -> Outstanding {
+  damaged = Set.of(plan.damaged.map(each => each.path))
+  all_bad = Set.of(
+    plan.bad_files + plan.damaged.filter(each => each.outlook is :all_bad).map(each => each.path)
+  )
+
+  var notes = Map<Text, Note>()
+  for path, note in pipeline.notes {
+    keeps_its_note = pipeline.note_files.has(layout.note_of(path)) and not damaged.has(path)
+    if keeps_its_note or all_bad.has(path) { continue }
+    notes[path] = Note { ..note, inputs: note.inputs.filter(input => not all_bad.has(input)) }
+  }
+
+  Outstanding { notes }
+}
+
+// Adds these results to the pipeline, as ones that are gone. One that its folders mention again is
+// left as they have it: it's either been rebuilt, or it may be the damaged version and is in doubt.
+pub fn Outstanding.add_to(self, edit pipeline: Pipeline) {
+  mentioned = mentioned_results(pipeline)
+  for path, note in @notes {
+    if mentioned.has(path) or pipeline.layout.maker_of(path) is none { continue }
+    pipeline.notes[path] = note
+
+    // An input that has since been deleted along with its note is gone for good, and hides nothing.
+    for input in note.inputs {
+      if pipeline.layout.maker_of(input) is not none and not mentioned.has(input) {
+        _ = pipeline.notes.get_or_insert(input, Note { inputs: [] })
+      }
+    }
+  }
+}
+
+// The results that are there, have a note, are listed in one or are waiting in a queue.
+fn mentioned_results(pipeline: Pipeline) -> Set<Text> {
+  var results = pipeline.files.filter(path => not pipeline.layout.is_counter(path))
+  for queued in pipeline.queued { _ = results.add(queued.input) }
+  for path, note in pipeline.notes {
+    _ = results.add(path)
+    results.extend(note.inputs.filter(input => not pipeline.layout.is_counter(input)))
+  }
+
+  results
+}

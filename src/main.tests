@@ -170,6 +170,20 @@ test "applying again recalls the matching files that have arrived since" with sc
   })
 }
 
+test "applying again doesn't take a damaged result that came late for healthy" with scenarios {
+  with_sample(() => {
+    expect run_command("apply p {incident}").exit_code == 0
+    add_result("day/late", ["hour/1"])
+    before = all_files()
+    doubt = "Can't be traced (1)\n  hour/1: it has no note\n"
+    expect run_command("plan p {incident}").stdout.contains(doubt)
+    refused = run_command("apply p {incident}")
+    expect refused.exit_code == 1 and refused.stdout.contains(doubt)
+    expect run_command("apply p {incident} --allow-untraced").exit_code == 0
+    expect all_files() == before
+  })
+}
+
 test "a mistyped name doesn't pass for a repeat of the latest recall" with scenarios {
   with_sample(() => {
     expect run_command("apply p {incident}").exit_code == 0

@@ -33,6 +33,11 @@ pub fn apply(folder: Path, fault: Fault, allow_untraced: Bool) {
       }
   }
 
+  // Nor does it succeed in spite of a doubt when there's nothing to withdraw.
+  claim if succeeds {
+    every Plan.of(_, _) returned planned { allow_untraced or planned.untraced.is_empty() }
+  }
+
   // The operator has been shown that very plan.
   claim before carry_out(_, _, _, plan, _, _) {
     any report.describe(shown) returned text {

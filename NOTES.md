@@ -24,7 +24,7 @@
 ## Other rules
 - A FILE that isn't a known counter file, or a node and time that match none, is refused. Repeating
   the latest recall succeeds and does nothing, unless matching files have arrived since. Those are
-  recalled, even if they're corrected ones.
+  recalled, even if they're corrected ones. Files that can't be traced stop a repeat too.
 - A recall is refused for a note that can't be read or that lists something other than a counter
   file or a result, a cycle of notes, a link or a special file, and a folder that's missing,
   overlaps another or is on another disk. `--allow-untraced` doesn't change that.

@@ -1,6 +1,7 @@
 // What each command does with a pipeline's folder.
 import io
 import ./fault { Fault }
+import ./linking { Untraced }
 import ./moves
 import ./outstanding { Outstanding }
 import ./pipeline { Note, Pipeline }
@@ -13,7 +14,15 @@ import ./report
 type Work =
   | recall(number: Int, plan: Plan, notes: Map<Text, Note>, outstanding: Outstanding)
   | requeue(number: Int, entries: List<Text>)
-  | nothing(number: Int)
+  | nothing(number: Int, untraced: List<Untraced>)
+
+fn Work.has_untraced(self) -> Bool {
+  match self {
+    :recall(_, plan, _, _) => not plan.untraced.is_empty()
+    :requeue(_, _) => false
+    :nothing(_, untraced) => not untraced.is_empty()
+  }
+}
 
 pub fn preview(folder: Path, fault: Fault) {
   claim never uses files except [files.read, io.Folder.lock]
@@ -52,7 +61,7 @@ pub fn apply(folder: Path, fault: Fault, allow_untraced: Bool) {
   latest = records.latest(root)
   work = find_work(root, fault, latest)
   io.write_stdout("{describe(work)}\n")
-  if work is :recall(_, plan, _, _) and not plan.untraced.is_empty() and not allow_untraced {
+  if work.has_untraced() and not allow_untraced {
     fail Refusal {
       reason: "nothing was changed, since some files can't be traced. "
         + "To take them for healthy, add --allow-untraced",
@@ -80,7 +89,7 @@ fn perform(root: io.Folder, fault: Fault, work: Work) -> Int {
       finish(root, number, fault, entries)
       number
     }
-    :nothing(number) => number
+    :nothing(number, _) => number
   }
 }
 
@@ -169,7 +178,7 @@ fn find_work(root: io.Folder, fault: Fault, latest: Record?) -> Work {
   plan = Plan.of(pipeline, fault)
   if remembered is none {
     if latest is some(record) and record.journal.fault == fault and plan.bad_files.is_empty() {
-      return :nothing(record.number)
+      return :nothing(record.number, plan.untraced)
     }
 
     check_matches(plan, fault)
@@ -183,7 +192,7 @@ fn describe(work: Work) -> Text {
   match work {
     :recall(_, plan, _, _) => report.describe(plan)
     :requeue(number, _) => "Recall {number} was cut short, and only has its requeueing to finish.\n"
-    :nothing(number) => "Recall {number} has already withdrawn these files.\n"
+    :nothing(number, untraced) => report.describe_repeat(number, untraced)
   }
 }
 

@@ -1,6 +1,7 @@
 // Words a plan for the operator. What needs their attention comes last, where a long list of
 // requeued files can't push it off the screen.
 import printf
+import ./linking { Untraced }
 import ./plan { DamagedResult, Gap, Plan, Withdrawal }
 
 pub fn describe(plan: Plan) -> Text {
@@ -38,11 +39,25 @@ pub fn describe(plan: Plan) -> Text {
   add_section(edit text, "For the pipeline to rebuild", rebuilt + remade)
   add_section(edit text, "Can't be rebuilt", unrebuildable_lines(plan))
   add_section(edit text, "Already sent elsewhere", sent_lines(plan))
-
-  untraced = plan.untraced.map(each => "{each.path}: {each.doubt.explanation}")
-  if not untraced.is_empty() { add_section(edit text, "Can't be traced", untraced) }
+  if not plan.untraced.is_empty() { add_untraced(edit text, plan.untraced) }
 
   text
+}
+
+// Words a recall that's run again, and finds no more bad files.
+pub fn describe_repeat(number: Int, untraced: [Untraced]) -> Text {
+  var text = "Recall {number} has already withdrawn these files.\n"
+  if not untraced.is_empty() { add_untraced(edit text, untraced) }
+  text
+}
+
+fn add_untraced(edit text: Text, untraced: [Untraced]) {
+  claim every part: Text {
+    if (old text).contains(part) { text.contains(part) }
+  }
+
+  lines = untraced.map(each => "{each.path}: {each.doubt.explanation}")
+  add_section(edit text, "Can't be traced", lines)
 }
 
 fn add_section(edit text: Text, title: Str, lines: [Text]) {

@@ -170,6 +170,16 @@ test "applying again recalls the matching files that have arrived since" with sc
   })
 }
 
+test "applying again recalls a late file, though the named ones are gone" with scenarios {
+  with_sample(() => {
+    command = "apply p raw/b {incident}"
+    expect run_command(command).exit_code == 0
+    add_file(bad_file)
+    expect run_command(command).stderr == ""
+    expect read_file("p/.recall/2/withdrawn/{bad_file}") == bad_file
+  })
+}
+
 test "applying again doesn't take a damaged result that came late for healthy" with scenarios {
   with_sample(() => {
     expect run_command("apply p {incident}").exit_code == 0

@@ -121,6 +121,8 @@ fn make_world(seed: u32, choice: Choice) -> World {
   World { items, arguments: arguments.join(" ") }
 }
 
+fn World.bad_files(self) -> List<Text> { @items.keys().filter(path => @items[path].is_bad) }
+
 // The counter files that a file was made from, or the file itself if it's one.
 fn World.origins(self, path: Str) -> List<Text> {
   inputs = @items[path].inputs
@@ -192,10 +194,9 @@ test "a recall agrees with the model, and with its own preview" (seed: u32, choi
     before = live_files()
     expected = world.recall(before)
 
-    bad_files = world.items.keys().filter(path => world.items[path].is_bad)
     preview = run_command("plan p {world.arguments}").stdout
     expect live_files() == before
-    expect listed(preview, "Bad counter files") == bad_files.sorted()
+    expect listed(preview, "Bad counter files") == world.bad_files().sorted()
     expect listed(preview, "Can't be rebuilt") == expected.unrebuildable
     expect listed(preview, "Already sent elsewhere") == expected.sent
 
@@ -205,6 +206,24 @@ test "a recall agrees with the model, and with its own preview" (seed: u32, choi
       == paths_only_in(before, expected.files)
     expect listed(preview, "Requeue healthy inputs").sorted()
       == paths_only_in(expected.files, before)
+  })
+}
+
+test "a repeat withdraws whichever bad files have come again, and nothing else" (
+  seed: u32,
+  choice: Choice,
+  comes_again: [Bool; 6],
+) with scenarios {
+  scenarios.run(program.main, autostart: false, () => {
+    world = make_world(seed, choice)
+    expect run_command("apply p {world.arguments}").exit_code == 0
+    expected = live_files()
+    for at, path in world.bad_files() {
+      if comes_again[at] { add_file(path) }
+    }
+
+    expect run_command("apply p {world.arguments}").exit_code == 0
+    expect live_files() == expected
   })
 }
 

@@ -176,11 +176,12 @@ fn find_work(root: io.Folder, fault: Fault, latest: Record?) -> Work {
   if latest is some(record) { record.read_outstanding(root).add_to(edit pipeline) }
   if remembered is some(notes) { pipeline.remember(notes) }
   plan = Plan.of(pipeline, fault)
-  if remembered is none {
-    if latest is some(record) and record.journal.fault == fault and plan.bad_files.is_empty() {
+  if latest is some(record) and record.journal.fault == fault {
+    // This fault matched when it was first recalled, and its files may be gone since.
+    if remembered is none and plan.bad_files.is_empty() {
       return :nothing(record.number, plan.untraced)
     }
-
+  } else {
     check_matches(plan, fault)
   }
 

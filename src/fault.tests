@@ -39,3 +39,9 @@ test "a file can be named as bad" {
   expect fault.judge("raw/n1-0600.csv") == :bad
   expect Fault { ..fault, incident: none }.judge("raw/n1-0700.csv") == :healthy
 }
+
+test "a whole day's file isn't taken for healthy on the day that the clocks go back" {
+  from = time.parse("2027-10-31T20:00:00+01:00") else panic("a valid time")
+  evening = Fault { incident: Incident { node: "n1", from, to: from + 6h } }
+  expect evening.judge("raw/A20271031.0000+0200-0000+0100_n1.xml") != :healthy
+}

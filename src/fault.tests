@@ -45,3 +45,39 @@ test "a whole day's file isn't taken for healthy on the day that the clocks go b
   evening = Fault { incident: Incident { node: "n1", from, to: from + 6h } }
   expect evening.judge("raw/A20271031.0000+0200-0000+0100_n1.xml") != :healthy
 }
+
+type QuarterHour = Int where 0 <= it < 96
+type ClockChange = Int where -1 <= it <= 1
+
+// Minutes since midnight, as a name gives them.
+fn clock_of(minutes: Int, zone_hours: Int) -> Text {
+  "{(minutes / 60 % 24).zero_pad(2)}{(minutes % 60).zero_pad(2)}+{zone_hours.zero_pad(2)}00"
+}
+
+test "a file is never misjudged, whatever its period and however the clocks change during it" (
+  quarter: QuarterHour,
+  change: ClockChange,
+  probe: u8,
+) {
+  // Periods are counted from midnight. A short one keeps its length when the clocks change, and a
+  // long one keeps its times of day.
+  length = each(15, 60, 720, 1440)
+  start = quarter * 15 / length * length
+  elapsed = if length <= 60 { length } else { length - 60 * change }
+  end = start + elapsed + 60 * change
+  if end < 0 { return }  // No zone's clocks go back between 00:00 and 01:00.
+  path = "raw/A20270107.{clock_of(start, 2)}-{clock_of(end, 2 + change)}_n1.xml"
+
+  // The incident is a quarter of an hour, from a little before the period to well after it.
+  minute = 15 * (Int(probe) % 112 - 4)
+  from = at("00:00") - 2h + 1m * (start + minute)
+  judged = Fault { incident: Incident { node: "n1", from, to: from + 15m } }.judge(path)
+
+  // An hour and a day can have the same name, and only then may there be doubt.
+  is_shared = path.contains("0000+0200-0000+0100")
+  if is_shared and 60 <= minute < 1500 {
+    expect judged == :unclear
+  } else {
+    expect judged == if 0 <= minute < elapsed { :bad } else { :healthy }
+  }
+}

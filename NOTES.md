@@ -30,6 +30,9 @@
   overlaps another or is on another disk. `--allow-untraced` doesn't change that.
 - Files and folders whose names begin with a dot are ignored, and a note may not list one.
 - `--to` is the first moment that isn't affected. Times need a zone, and a node's name must match exactly.
+- When the clocks go back, a period such as `0000+0200-0000+0100` may be an hour or a whole day. The
+  node's file is bad if the incident touches that hour, and can't be traced if it only touches the
+  rest of the day.
 - A damaged result that was already deleted is still rebuilt, and still listed if it was sent.
 - A copy in a queue doesn't stand in for an input that's gone from its own folder.
 - A result that an earlier recall withdrew, and that the pipeline hasn't rebuilt yet, counts as a

@@ -4,7 +4,12 @@
 //     TYPE DATE.TIME-[DATE.]TIME[_-JOB]_NODE[_-_COUNT][.EXTENSION]
 import time
 
-pub data CounterName { node: Str, start: Moment, end: Moment }
+pub data CounterName {
+  node: Str,
+  start: Moment,
+  end: Moment,
+  latest_end: Moment,  // after `end` only if the name can be read in two ways
+}
 
 // A node's name may have dots in it, so only these count as extensions.
 const extensions: [Str] = [
@@ -16,14 +21,14 @@ const time_size = 9  // 0600+0100
 
 // Returns none if the name has another form.
 pub fn parse(name: Str) -> CounterName? {
-  claim if result is some(counter) { counter.start < counter.end }
+  claim if result is some(counter) { counter.start < counter.end <= counter.latest_end }
 
   (stamp, some(rest)) = name.cut('_') else return none
   if stamp.get(0) is not some('A'..='D') { return none }
-  (start, end) = try parse_period(stamp.bytes[1..])
+  (start, end, latest_end) = try parse_period(stamp.bytes[1..])
   after_job = if rest.starts_with("-") { try rest.cut('_').1 } else { rest }
   node = without_extensions(after_job.cut_text("_-_").0)
-  if node.is_empty() { none } else { CounterName { node, start, end } }
+  if node.is_empty() { none } else { CounterName { node, start, end, latest_end } }
 }
 
 fn without_extensions(name: Str) -> Str {
@@ -35,11 +40,13 @@ fn without_extensions(name: Str) -> Str {
   stem
 }
 
-fn parse_period(text: [u8]) -> (Moment, Moment)? {
+// Returns the start, the end and the latest end.
+fn parse_period(text: [u8]) -> (Moment, Moment, Moment)? {
   (date, some(times)) = text.cut('.') else return none
   if times.get(time_size) != '-' { return none }
   start = try parse_moment(date, times[..time_size])
-  end = match times[time_size + 1..].cut('.') {
+  ending = times[time_size + 1..]
+  end = match ending.cut('.') {
     (end_date, some(end_time)) => try parse_moment(end_date, end_time)
     (end_time, none) => {
       // With no date of its own, a period such as 2345-0000 ends on the next day.
@@ -48,7 +55,13 @@ fn parse_period(text: [u8]) -> (Moment, Moment)? {
     }
   }
 
-  if start < end { (start, end) } else { none }
+  if end <= start { return none }
+
+  // When the clocks go back, 0000+0200-0000+0100 is either an hour, or a day of 25 hours.
+  // No zone's clocks change by more than two hours.
+  is_midnight_to_midnight =
+    times.starts_with("0000") and ending.size == time_size and ending.starts_with("0000")
+  (start, end, if is_midnight_to_midnight and end - start <= 2h { end + 24h } else { end })
 }
 
 fn parse_moment(date: [u8], clock: [u8]) -> Moment? {

@@ -43,14 +43,16 @@ pub fn Fault.judge(self, path: Str) -> Verdict {
   // A file that mentions the node only passes for healthy if its name gives another time.
   claim if @incident is some(incident) and result is :healthy and mentions(path, incident.node) {
     counter_name.parse(name_of(path)) is some(counter)
-      and (counter.end <= incident.from or incident.to <= counter.start)
+      and (counter.latest_end <= incident.from or incident.to <= counter.start)
   }
 
   if @files.has(path) { return :bad }
   incident = @incident else return :healthy
   if counter_name.parse(name_of(path)) is some(counter) {
-    if not incident.overlaps(counter.start, counter.end) { return :healthy }
-    if counter.node == incident.node { return :bad }
+    if not incident.overlaps(counter.start, counter.latest_end) { return :healthy }
+    if counter.node == incident.node and incident.overlaps(counter.start, counter.end) {
+      return :bad
+    }
   }
 
   if mentions(path, incident.node) { :unclear } else { :healthy }

@@ -8,7 +8,7 @@ import ./refusal { Refusal }
 // Why there's no telling whether a file holds bad data.
 pub table Doubt  | explanation: Str {
   no_note        | "it has no note"
-  unclear_name   | "it mentions the node, but not in the standard form"
+  unclear_name   | "it mentions the node, but its name doesn't settle whether it's bad"
   stray_in_queue | "it isn't named after a counter file or a result"
 }
 

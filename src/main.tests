@@ -103,6 +103,17 @@ test "a selection that matches nothing is refused" with scenarios {
   })
 }
 
+test "a selection that only matches an unclear name points to it" with scenarios {
+  with_sample(() => {
+    day = "raw/A20270107.0000+0200-0000+0100_n2.xml"
+    add_file(day)
+    expect run_command("plan p {incident.replace("n1", "n2")}") == refusal(
+      "no counter file is named for n2 at that time, but {day} may be. "
+        + "If it's bad, name it as a FILE instead"
+    )
+  })
+}
+
 test "a wrong command line exits with 2" with scenarios {
   with_sample(() => {
     arguments = each(

@@ -159,6 +159,19 @@ test "an input that the pipeline has queued meanwhile is left as it is" with sce
   })
 }
 
+test "a folder in the place of a queue entry doesn't pass for the input" with scenarios {
+  with_sample(() => {
+    write_file("p/q/hour/raw/a/.keep", "")
+    failed = run_command("apply p {incident}")
+    expect failed.exit_code == 1 and failed.stderr.contains("q/hour/raw/a")
+
+    remove_file("p/q/hour/raw/a/.keep")
+    _ = main_host().edit_disk(disk => disk.folders.swap_remove("p/q/hour/raw/a"))
+    expect run_command("apply p {incident}").exit_code == 0
+    expect consume_requeued() == ["hour/2", "raw/a"]
+  })
+}
+
 test "a recall isn't resumed from a damaged journal, or in another layout" with scenarios {
   with_sample(() => {
     cut_short_at(".recall/1/withdrawn/raw")

@@ -67,6 +67,15 @@ pub fn requeue(root: io.Folder, entries: [Text]) {
     entries.has(to) and from == "{staging}/{to}"
   }
 
+  // No staged copy is thrown away unless its queue has a file in that place.
+  claim if succeeds {
+    every entry in entries {
+      io.Folder.exists(path: "{staging}/{entry}") returned false
+        or io.Folder.rename_new(to: entry) returned _
+        or any io.Folder.stat(_, path) returned found { path == entry and found?.kind == :file }
+    }
+  }
+
   make_parents(root, entries)
   for entry in entries {
     staged = "{staging}/{entry}"

@@ -43,5 +43,7 @@
   withdrawn files may be in two folders of `.recall`.
 - If stages run before an interrupted recall is finished, finishing it still delivers nothing twice,
   except after a power cut that left a moved file under both of its names.
+- If a folder is in the place of an input in its queue, the recall stops unfinished until that's
+  removed.
 - `.recall` is never tidied. It may be deleted when no recall is unfinished, but later recalls then
   don't know the results that are still to be rebuilt.

@@ -81,8 +81,10 @@ pub fn requeue(root: io.Folder, entries: [Text]) {
     staged = "{staging}/{entry}"
     if not root.exists(staged) { continue }
 
-    // If the name is taken, the pipeline has queued that input itself.
-    root.rename_new(staged, entry, durable: false) catch io.Error { reason: :exists, .. } {}
+    root.rename_new(staged, entry, durable: false) catch io.Error { reason: :exists, .. } {
+      // If it's a file, the pipeline has queued that input itself.
+      if root.stat(entry)?.kind != :file { fail root.error(entry, :not_file) }
+    }
   }
 
   // Until both ends are synced, a power cut could bring back a staged copy that was delivered.

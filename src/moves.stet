@@ -59,6 +59,12 @@ pub fn withdraw(root: io.Folder, plan: Plan, kind: Withdrawal, archive: Str) {
   sync_parents(root, archived + paths)
 }
 
+spec fn is_settled(entry: Str) -> Bool {
+  io.Folder.exists(path: "{staging}/{entry}") returned false
+    or io.Folder.rename_new(to: entry) returned _
+    or any io.Folder.stat(_, path) returned found { path == entry and found?.kind == :file }
+}
+
 // Moves the staged copies into the queues, in order. A copy that's no longer staged was delivered
 // by an earlier run, so none is delivered twice, even if a stage has consumed it since.
 pub fn requeue(root: io.Folder, entries: [Text]) {
@@ -67,13 +73,13 @@ pub fn requeue(root: io.Folder, entries: [Text]) {
     entries.has(to) and from == "{staging}/{to}"
   }
 
-  // No staged copy is thrown away unless its queue has a file in that place.
+  // No staged copy is thrown away, or left behind, unless its queue has a file in that place.
+  claim before io.Folder.remove_tree(_, _, _) {
+    every entry in entries { is_settled(entry) }
+  }
+
   claim if succeeds {
-    every entry in entries {
-      io.Folder.exists(path: "{staging}/{entry}") returned false
-        or io.Folder.rename_new(to: entry) returned _
-        or any io.Folder.stat(_, path) returned found { path == entry and found?.kind == :file }
-    }
+    every entry in entries { is_settled(entry) }
   }
 
   make_parents(root, entries)

@@ -163,7 +163,7 @@ test "a folder in the place of a queue entry doesn't pass for the input" with sc
   with_sample(() => {
     write_file("p/q/hour/raw/a/.keep", "")
     failed = run_command("apply p {incident}")
-    expect failed.exit_code == 1 and failed.stderr.contains("q/hour/raw/a")
+    expect failed.exit_code == 1 and failed.stderr.contains("q/hour/raw/a: it's a folder")
 
     remove_file("p/q/hour/raw/a/.keep")
     _ = main_host().edit_disk(disk => disk.folders.swap_remove("p/q/hour/raw/a"))

@@ -89,7 +89,11 @@ pub fn requeue(root: io.Folder, entries: [Text]) {
 
     root.rename_new(staged, entry, durable: false) catch io.Error { reason: :exists, .. } {
       // If it's a file, the pipeline has queued that input itself.
-      if root.stat(entry)?.kind != :file { fail root.error(entry, :not_file) }
+      match root.stat(entry)?.kind {
+        some(:file) => {}
+        some(:folder) => fail root.error(entry, :is_folder)
+        else => fail root.error(entry, :not_file)
+      }
     }
   }
 

@@ -10,6 +10,22 @@
 - **Should a result that can't be rebuilt keep its marker?** Here it doesn't, since a marker says
   that the result is there. So a stage that builds from whatever it has, without waiting for all of
   its inputs, could later make a partial one.
+- **Should repeating a recall withdraw corrected files?** Here it does, since they're named just like
+  the bad ones. They're kept in `.recall`, but whatever was made from them is recalled too. The
+  alternative is to pass over a file whose contents differ from the withdrawn one's.
+- **Should a copy in a queue stand in for an input that's gone from its own folder?** Here it
+  doesn't. The result is listed as impossible to rebuild and its other inputs aren't requeued,
+  though all of its healthy data is at hand.
+- **Should an input that's restored after a recall bring its result back?** Here repeating the recall
+  does nothing, so restore whatever `plan` calls gone before you apply.
+- **Can a node's counters be in a file that doesn't bear its exact name?** Here a file that names
+  another sender (such as a type B file that a manager wrote for many nodes), no sender, or the node
+  in other capitals is healthy, with no warning. The alternative is to call those untraced.
+- **How far should notes be trusted?** Here a field that isn't known is skipped, so a stage that writes
+  `sentTo` has its results taken for unsent. And a FILE that was renamed or compressed after it was
+  merged matches no note, so it's withdrawn alone. Both could be refused instead.
+- **Can the stages really be paused?** Here they must be. Notes give names and not versions, so a result
+  that's made late from a withdrawn input can't be told from a healthy one once that input is rebuilt.
 
 ## Rules that must always hold
 1. Every result that descends from a bad file is withdrawn, however many stages away it is.
@@ -24,7 +40,7 @@
 ## Other rules
 - A FILE that isn't a known counter file, or a node and time that match none, is refused. Repeating
   the latest recall succeeds and does nothing, unless matching files have arrived since. Those are
-  recalled, even if they're corrected ones. Files that can't be traced stop a repeat too.
+  recalled. Files that can't be traced stop a repeat too.
 - A recall is refused for a note that can't be read or that lists something other than a counter
   file or a result, a cycle of notes, a link or a special file, and a folder that's missing,
   overlaps another or is on another disk. `--allow-untraced` doesn't change that.
@@ -34,7 +50,6 @@
   node's file is bad if the incident touches that hour, and can't be traced if it only touches the
   rest of the day.
 - A damaged result that was already deleted is still rebuilt, and still listed if it was sent.
-- A copy in a queue doesn't stand in for an input that's gone from its own folder.
 - A result that an earlier recall withdrew, and that the pipeline hasn't rebuilt yet, counts as a
   deleted one whose note gives its healthy inputs. So a later recall lists it again if one of those
   turns out bad. If it turns up in a folder, a queue or a note with no note of its own, it can't be

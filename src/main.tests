@@ -261,6 +261,60 @@ test "files that can't be traced stop a recall, unless they're allowed" with sce
   })
 }
 
+test "a file that's been compressed is recalled under either name" with scenarios {
+  with_sample(() => {
+    remove_file("p/{bad_file}")
+    add_file("{bad_file}.gz")
+    report = sample_report
+      .replace("Bad counter files (1)\n", "Bad counter files (2)\n  {bad_file}\n")
+      .replace("{bad_file}\n\n", "{bad_file}.gz\n\n")
+    expect run_command("apply p {bad_file}{each(".gz", "")}")
+      == CommandResult { stdout: "{report}\n\nDone. The report is .recall/1/report.txt.\n" }
+  })
+}
+
+test "a FILE's compressed copies are bad, but not a file with another extension" with scenarios {
+  with_sample(() => {
+    for path in ["raw/a.xz", "q/hour/raw/a.gz", "raw/a.xml"] { add_file(path) }
+    report = run_command("plan p raw/a").stdout
+    expect report.starts_with("""
+      Bad counter files (3)
+        raw/a
+        raw/a.gz
+        raw/a.xz
+
+      Step 1. Pull from the queues (2)
+        q/day/hour/1
+        q/hour/raw/a.gz
+      """)
+    expect report.contains("Withdraw bad counter files (2)\n  raw/a\n  raw/a.xz\n")
+    expect run_command("plan p raw/a.zip") == refusal("raw/a.zip isn't one of the counter files")
+  })
+}
+
+test "a FILE that nothing mentions stops a recall, but not its repeat" with scenarios {
+  with_sample(() => {
+    remove_file("p/raw/a")
+    expected = live_files()
+    add_file("raw/old/a")
+    before = all_files()
+    refused = run_command("apply p raw/old/a")
+    expect refused.exit_code == 1 and refused.stderr.contains("can't be traced")
+    expect refused.stdout.contains("""
+      Can't be traced (1)
+        raw/old/a: no note or queue mentions it, so it may have been renamed
+      """)
+    expect all_files() == before
+
+    expect run_command("apply p raw/old/a --allow-untraced").exit_code == 0
+    expect live_files() == expected
+
+    add_file("raw/old/a")
+    expect run_command("apply p raw/old/a").exit_code == 0
+    expect live_files() == expected
+  })
+}
+
 test "an input that can't be copied stops a recall before anything moves" with scenarios {
   with_sample(() => {
     before = live_files()

@@ -31,14 +31,29 @@ pub spec fn Incident.covers(self, path: Str) -> Bool {
     and @overlaps(counter.start, counter.end)
 }
 
+// What's left of a path once one final suffix of a compressed file is taken off.
+pub spec fn stem_of(path: Str) -> Str {
+  path.strip_suffix(".gz")
+    else path.strip_suffix(".bz2")
+    else path.strip_suffix(".xz")
+    else path.strip_suffix(".zst")
+    else path.strip_suffix(".zip")
+    else path
+}
+
+// Whether a FILE names this file, as it is or compressed in some other way.
+pub spec fn Fault.names(self, path: Str) -> Bool {
+  any file in @files { stem_of(file) == stem_of(path) }
+}
+
 pub spec fn Fault.covers(self, path: Str) -> Bool {
-  @files.has(path) or (@incident is some(incident) and incident.covers(path))
+  @names(path) or (@incident is some(incident) and incident.covers(path))
 }
 
 pub fn Fault.judge(self, path: Str) -> Verdict {
   claim (result is :bad) == @covers(path)
   claim if @files.has(path) { result is :bad }
-  claim if @incident is none and not @files.has(path) { result is :healthy }
+  claim if @incident is none and not @names(path) { result is :healthy }
 
   // A file that mentions the node only passes for healthy if its name gives another time.
   claim if @incident is some(incident) and result is :healthy and mentions(path, incident.node) {

@@ -15,7 +15,15 @@ type Choice = by_name | by_time | by_both
 data Period { start: Int, end: Int }
 
 // A counter file has no inputs. A result's path begins with its stage.
-data Item { inputs: List<Text>, is_bad: Bool, is_present: Bool, is_sent: Bool }
+data Item {
+  names: List<Text> = [],  // all the paths of a counter file, compressed or not
+  inputs: List<Text> = [],
+  is_named: Bool = false,
+  is_bad: Bool = false,
+  is_present: Bool,
+  is_sent: Bool = false,
+}
+
 data World { items: Map<Text, Item>, arguments: Text }
 
 fn stage_of(path: Str) -> Str { path.cut('/').0 }
@@ -61,64 +69,101 @@ fn counter_name(edit rng: random.Rng, node: Str, period: Period, number: Int) ->
   "C{stamps[0]}-{stamps[1]}_{node}_-_{number}.xml"
 }
 
+// One or two of the paths that a file may have, as it's compressed or unpacked.
+fn random_names(edit rng: random.Rng, path: Str) -> List<Text> {
+  var names = ["", ".gz", ".bz2", ".xz", ".zst", ".zip"].map(suffix => "{path}{suffix}")
+  if rng.below(2) == 0 { rng.shuffle(edit names) }
+  names.truncate(if rng.below(3) == 0 { 2 } else { 1 })
+  names
+}
+
 // Makes a random pipeline on the machine. A result's inputs are any of the items before it.
 // The first counter file is always bad, and with both ways of choosing, the second is too.
 fn make_world(seed: u32, choice: Choice) -> World {
   var rng = random.new(seed), items = Map<Text, Item>(), arguments = List<Text>()
-  samples.make_pipeline(stages)
   incident = random_period(edit rng)
   if choice is not :by_name {
     arguments.push("--node n1 --from {time_argument(edit rng, incident.start)}")
     arguments.push("--to {time_argument(edit rng, incident.end)}")
   }
 
-  for number in 0..14 {
-    is_counter = number < 6
+  for number in 0..6 {
     node = if number == 0 { "n1" } else { ["n1", "n1", "n10", "n2"][rng.below(4)] }
     period = if number == 0 { incident } else { random_period(edit rng) }
-    path = if is_counter {
-      "raw/{rng.below(2)}/{counter_name(edit rng, node, period, number)}"
-    } else {
-      "{stages[rng.below(3)]}/{rng.below(2)}/{number}"
-    }
-
+    original = "raw/{rng.below(2)}/{counter_name(edit rng, node, period, number)}"
     is_in_incident = choice is not :by_name and node == "n1" and period.shares_a_minute(incident)
-    is_named = is_counter and match choice {
+    is_chosen = match choice {
       :by_name => number == 0 or rng.below(5) == 0
       :by_time => false
       :by_both => number == 1
     }
 
-    if is_named { arguments.push(path) }
-    earlier = items.keys()
-    item = Item {
-      inputs: List.filled_by(
-        if is_counter { 0 } else { 1 + rng.below(3) },
-        _ => earlier[rng.below(number)],
-      ),
-      is_bad: is_counter and (is_named or is_in_incident),
-      is_present: number == 0 or rng.below(5) > 0,
-      is_sent: not is_counter and rng.below(4) == 0,
+    names = random_names(edit rng, original)
+    if is_chosen { arguments.push(names[0]) }
+    for at, path in names {
+      items[path] = Item {
+        names,
+        is_named: is_chosen and at == 0,
+        is_bad: is_chosen or is_in_incident,
+        is_present: items.is_empty() or rng.below(5) > 0,
+      }
     }
+  }
 
-    if is_counter {
+  for number in 6..14 {
+    earlier = items.keys()
+    path = "{stages[rng.below(3)]}/{rng.below(2)}/{number}"
+    items[path] = Item {
+      inputs: List.filled_by(1 + rng.below(3), _ => earlier[rng.below(earlier.size)]),
+      is_present: rng.below(5) > 0,
+      is_sent: rng.below(4) == 0,
+    }
+  }
+
+  world = World { items, arguments: arguments.join(" ") }
+  world.write_files(edit rng)
+  world
+}
+
+fn World.write_files(self, edit rng: random.Rng) {
+  samples.make_pipeline(stages)
+  for path, item in @items {
+    if item.inputs.is_empty() {
       add_file(path)
     } else {
       add_result(path, item.inputs, if item.is_sent { ["bank"] } else { [] })
+      if rng.below(5) == 0 { remove_file("p/ok/{path}.done") }
     }
 
     if not item.is_present { remove_file("p/{path}") }
-    if not is_counter and rng.below(5) == 0 { remove_file("p/ok/{path}.done") }
 
     // A bad file has to be known somewhere, or naming it would be refused.
-    if rng.below(4) == 0 or (item.is_bad and not item.is_present) {
+    if rng.below(4) == 0 or (item.is_bad and not item.is_present and not @is_merged(path)) {
       add_file("q/{stages[rng.below(3)]}/{path}")
     }
-
-    items[path] = item
   }
+}
 
-  World { items, arguments: arguments.join(" ") }
+fn World.is_merged(self, path: Str) -> Bool { @items.any((_, item) => item.inputs.has(path)) }
+
+fn World.may_be_renamed(self, path: Str, files: Map<Text, Text>) -> Bool {
+  @items[path].names.all(name => {
+    not @is_merged(name) and not stages.any(stage => files.has("q/{stage}/{name}"))
+  })
+}
+
+// The files that the first recall can't trace.
+fn World.doubts(self, files: Map<Text, Text>) -> List<Text> {
+  @items.keys().filter(path => @items[path].is_named and @may_be_renamed(path, files)).sorted()
+}
+
+fn apply_command(arguments: Str, is_in_doubt: Bool) -> Text {
+  "apply p {arguments}{if is_in_doubt { " --allow-untraced" } else { "" }}"
+}
+
+// The command that carries out the first recall.
+fn World.command(self) -> Text {
+  apply_command(@arguments, not @doubts(live_files()).is_empty())
 }
 
 fn World.bad_files(self) -> List<Text> { @items.keys().filter(path => @items[path].is_bad) }
@@ -200,7 +245,14 @@ test "a recall agrees with the model, and with its own preview" (seed: u32, choi
     expect listed(preview, "Can't be rebuilt") == expected.unrebuildable
     expect listed(preview, "Already sent elsewhere") == expected.sent
 
-    expect run_command("apply p {world.arguments}").exit_code == 0
+    doubts = world.doubts(before)
+    if not doubts.is_empty() {
+      expect listed(preview, "Can't be traced") == doubts
+      expect run_command("apply p {world.arguments}").exit_code == 1
+      expect all_files() == before
+    }
+
+    expect run_command(world.command()).exit_code == 0
     expect live_files() == expected.files
     expect Withdrawal.all.flat_map(kind => listed(preview, kind.title)).sorted()
       == paths_only_in(before, expected.files)
@@ -212,11 +264,11 @@ test "a recall agrees with the model, and with its own preview" (seed: u32, choi
 test "a repeat withdraws whichever bad files have come again, and nothing else" (
   seed: u32,
   choice: Choice,
-  comes_again: [Bool; 6],
+  comes_again: [Bool; 12],
 ) with scenarios {
   scenarios.run(program.main, autostart: false, () => {
     world = make_world(seed, choice)
-    expect run_command("apply p {world.arguments}").exit_code == 0
+    expect run_command(world.command()).exit_code == 0
     expected = live_files()
     for at, path in world.bad_files() {
       if comes_again[at] { add_file(path) }
@@ -231,9 +283,7 @@ test "a repeat withdraws whichever bad files have come again, and nothing else" 
 fn World.healthy_counters(self) -> List<Text> {
   @items.keys().filter(path => {
     item = @items[path]
-    item.inputs.is_empty()
-      and not item.is_bad
-      and (item.is_present or @items.any((_, other) => other.inputs.has(path)))
+    item.inputs.is_empty() and not item.is_bad and (item.is_present or @is_merged(path))
   })
 }
 
@@ -245,19 +295,21 @@ test "each of several recalls before a rebuild lists all that its own bad file w
 ) with scenarios {
   scenarios.run(program.main, autostart: false, () => {
     var world = make_world(seed, choice)
-    expect run_command("apply p {world.arguments}").exit_code == 0
+    expect run_command(world.command()).exit_code == 0
     for pick in picks {
       healthy = world.healthy_counters()
       if healthy.is_empty() { return }
       culprit = healthy[Int(pick) % healthy.size]
-      world.items[culprit].is_bad = true
+      names = Set.of(world.items[culprit].names)
+      for name in names { world.items[name].is_bad = true }
       expected = world.recall(live_files())
 
-      report = run_command("apply p {culprit}").stdout
+      report =
+        run_command(apply_command(culprit, world.may_be_renamed(culprit, live_files()))).stdout
       expect listed(report, "Can't be rebuilt")
-        == expected.unrebuildable.filter(path => world.origins(path).has(culprit))
+        == expected.unrebuildable.filter(path => Set.of(world.origins(path)).has_any(names))
       expect listed(report, "Already sent elsewhere")
-        == expected.sent.filter(path => world.origins(path).has(culprit))
+        == expected.sent.filter(path => Set.of(world.origins(path)).has_any(names))
       expect live_files() == expected.files
     }
   })
@@ -302,7 +354,7 @@ fn expect_safe(before: Map<Text, Text>, after: Map<Text, Text>) {
 fn expect_survives_a_fault(world: World) {
   before = live_files()
   expected = world.recall(before)
-  command = "apply p {world.arguments}"
+  command = world.command()
   _ = simulate(() => run_command(command))
   expect_safe(before, expected.files)
 

@@ -22,8 +22,7 @@
   another sender (such as a type B file that a manager wrote for many nodes), no sender, or the node
   in other capitals is healthy, with no warning. The alternative is to call those untraced.
 - **How far should notes be trusted?** Here a field that isn't known is skipped, so a stage that writes
-  `sentTo` has its results taken for unsent. And a FILE that was renamed or compressed after it was
-  merged matches no note, so it's withdrawn alone. Both could be refused instead.
+  `sentTo` has its results taken for unsent. It could be refused instead.
 - **Can the stages really be paused?** Here they must be. Notes give names and not versions, so a result
   that's made late from a withdrawn input can't be told from a healthy one once that input is rebuilt.
 
@@ -36,11 +35,13 @@
 6. A preview changes nothing, and applying does just what the preview says.
 7. A recall that's cut short loses no file and can be finished. No marker outlasts its withdrawn
    result, and nothing is requeued until all the bad data is out.
+8. Naming a bad file recalls everything made from it, whether or not it has been compressed since.
 
 ## Other rules
 - A FILE that isn't a known counter file, or a node and time that match none, is refused. Repeating
   the latest recall succeeds and does nothing, unless matching files have arrived since. Those are
   recalled. Files that can't be traced stop a repeat too.
+- A FILE that no note or queue mentions isn't in doubt when the latest recall is finished or repeated.
 - A recall is refused for a note that can't be read or that lists something other than a counter
   file or a result, a cycle of notes, a link or a special file, and a folder that's missing,
   overlaps another or is on another disk. `--allow-untraced` doesn't change that.

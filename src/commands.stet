@@ -37,14 +37,14 @@ pub fn apply(folder: Path, fault: Fault, allow_untraced: Bool) {
   // What's withdrawn comes from a plan for this fault, which traced every file or was let off.
   claim before carry_out(_, _, _, plan, _, _) {
     (allow_untraced or plan.untraced.is_empty())
-      and any Plan.of(_, given) returned planned {
+      and any Plan.of(_, given, _) returned planned {
         identical(given, fault) and identical(planned, plan)
       }
   }
 
   // Nor does it succeed in spite of a doubt when there's nothing to withdraw.
   claim if succeeds {
-    every Plan.of(_, _) returned planned { allow_untraced or planned.untraced.is_empty() }
+    every Plan.of(_, _, _) returned planned { allow_untraced or planned.untraced.is_empty() }
   }
 
   // The operator has been shown that very plan.
@@ -64,7 +64,7 @@ pub fn apply(folder: Path, fault: Fault, allow_untraced: Bool) {
   if work.has_untraced() and not allow_untraced {
     fail Refusal {
       reason: "nothing was changed, since some files can't be traced. "
-        + "To take them for healthy, add --allow-untraced",
+        + "To take them for healthy, add --allow-untraced. A FILE is withdrawn even so",
     }
   }
 
@@ -175,8 +175,9 @@ fn find_work(root: io.Folder, fault: Fault, latest: Record?) -> Work {
   var pipeline = Pipeline.survey(root)
   if latest is some(record) { record.read_outstanding(root).add_to(edit pipeline) }
   if remembered is some(notes) { pipeline.remember(notes) }
-  plan = Plan.of(pipeline, fault)
-  if latest is some(record) and record.journal.fault == fault {
+  is_rerun = latest?.journal.fault == fault
+  plan = Plan.of(pipeline, fault, is_rerun)
+  if latest is some(record) and is_rerun {
     // This fault matched when it was first recalled, and its files may be gone since.
     if remembered is none and plan.bad_files.is_empty() {
       return :nothing(record.number, plan.untraced)

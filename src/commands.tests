@@ -103,10 +103,10 @@ test "a recall that fails twice is still safe, and can be finished" with scenari
   })
 }
 
-// Runs the sample's recall, which fails when it reaches `path`.
-fn cut_short_at(path: Str) {
+// Runs a recall, which fails when it reaches `path`.
+fn cut_short_at(path: Str, selection: Str = incident) {
   main_host().edit_disk(disk => disk.denied = ["p/{path}"])
-  failed = run_command("apply p {incident}")
+  failed = run_command("apply p {selection}")
   expect failed.exit_code == 1 and failed.stderr.contains("The recall isn't finished.")
   main_host().edit_disk(disk => disk.denied = [])
 }
@@ -137,6 +137,16 @@ test "a resumed recall still knows what it withdrew, and catches what was made m
     expect resumed.exit_code == 0 and resumed.stdout.contains("day/1: sent to billing")
     expect not is_live("day/late") and not is_live("hour/1") and not is_live(bad_file)
     expect is_live("q/hour/raw/a") and is_live("q/hour/raw/c") and is_live("q/day/hour/2")
+  })
+}
+
+test "a resumed recall doesn't doubt a FILE whose only mention it has pulled" with scenarios {
+  with_sample(() => {
+    for path in ["raw/c.gz", "q/hour/raw/c"] { add_file(path) }
+    cut_short_at(".recall/1/withdrawn/raw", selection: "raw/c.gz")
+    expect not is_live("q/hour/raw/c")
+    expect run_command("apply p raw/c.gz").exit_code == 0
+    expect not is_live("raw/c.gz")
   })
 }
 

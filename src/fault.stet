@@ -33,6 +33,8 @@ pub spec fn Incident.covers(self, path: Str) -> Bool {
 
 // What's left of a path once one final suffix of a compressed file is taken off.
 pub spec fn stem_of(path: Str) -> Str {
+  opaque
+
   path.strip_suffix(".gz")
     else path.strip_suffix(".bz2")
     else path.strip_suffix(".xz")
@@ -47,6 +49,8 @@ pub spec fn Fault.names(self, path: Str) -> Bool {
 }
 
 pub spec fn Fault.covers(self, path: Str) -> Bool {
+  opaque
+
   @names(path) or (@incident is some(incident) and incident.covers(path))
 }
 
@@ -61,7 +65,7 @@ pub fn Fault.judge(self, path: Str) -> Verdict {
       and (counter.latest_end <= incident.from or incident.to <= counter.start)
   }
 
-  if @files.has(path) { return :bad }
+  if @has_a_name_of(path) { return :bad }
   incident = @incident else return :healthy
   if counter_name.parse(name_of(path)) is some(counter) {
     if not incident.overlaps(counter.start, counter.latest_end) { return :healthy }
@@ -71,6 +75,28 @@ pub fn Fault.judge(self, path: Str) -> Verdict {
   }
 
   if mentions(path, incident.node) { :unclear } else { :healthy }
+}
+
+// Looking each name up takes no longer for thousands of FILEs than for one.
+fn Fault.has_a_name_of(self, path: Str) -> Bool {
+  claim result == @names(path)
+
+  if @files.is_empty() { return false }
+  stem = uncompressed(path)
+  (@files.has(stem) and uncompressed(stem) == stem)
+    or compressed_suffixes.any(suffix => @files.has(stem + suffix))
+}
+
+const compressed_suffixes: [Str] = [".gz", ".bz2", ".xz", ".zst", ".zip"]
+
+pub fn uncompressed(path: Str) -> Str {
+  claim result == stem_of(path)
+
+  for suffix in compressed_suffixes {
+    if path.strip_suffix(suffix) is some(stem) { return stem }
+  }
+
+  path
 }
 
 // The last part of a path.

@@ -40,6 +40,14 @@ test "a file can be named as bad" {
   expect Fault { ..fault, incident: none }.judge("raw/n1-0700.csv") == :healthy
 }
 
+test "just one final suffix is taken off each name" {
+  fault = Fault { files: Set.of([each("raw/a", "raw/a.gz")]) }
+  expect fault.judge("raw/a{each("", ".gz", ".bz2", ".xz", ".zst", ".zip")}") == :bad
+  expect fault.judge(each("raw/a.gz.gz", "raw/a.GZ", "raw/a.gz.csv", "raw/b/a", "raw/agz"))
+    == :healthy
+  expect Fault { files: Set.of(["raw/a.zip.gz"]) }.judge("raw/a.zip") == :healthy
+}
+
 test "a whole day's file isn't taken for healthy on the day that the clocks go back" {
   from = time.parse("2027-10-31T20:00:00+01:00") else panic("a valid time")
   evening = Fault { incident: Incident { node: "n1", from, to: from + 6h } }

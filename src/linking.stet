@@ -1,6 +1,6 @@
 // Links a pipeline's files into a lineage by their notes, and finds those that can't be traced.
 import graph
-import ./fault { Fault }
+import ./fault { Fault, stem_of, uncompressed }
 import ./lineage { File, Lineage }
 import ./pipeline { Pipeline }
 import ./refusal { Refusal }
@@ -10,6 +10,7 @@ pub table Doubt  | explanation: Str {
   no_note        | "it has no note"
   unclear_name   | "it mentions the node, but its name doesn't settle whether it's bad"
   stray_in_queue | "it isn't named after a counter file or a result"
+  maybe_renamed  | "no note or queue mentions it, so it may have been renamed"
 }
 
 pub data Untraced { path: Text, doubt: Doubt }
@@ -108,7 +109,14 @@ fn inputs_first(pipeline: Pipeline) -> List<Text> {
   }
 }
 
-pub fn find_untraced(pipeline: Pipeline, fault: Fault, lineage: Lineage) -> List<Untraced> {
+// `is_rerun` is set when the latest recall is being finished or repeated. That recall may have
+// taken away the very notes and queue entries that mentioned its FILEs.
+pub fn find_untraced(
+  pipeline: Pipeline,
+  fault: Fault,
+  lineage: Lineage,
+  is_rerun: Bool,
+) -> List<Untraced> {
   // Whatever could hide damage is listed.
   claim every file in lineage.files {
     if file.stage is not none and not pipeline.notes.has(file.path) {
@@ -130,8 +138,21 @@ pub fn find_untraced(pipeline: Pipeline, fault: Fault, lineage: Lineage) -> List
     }
   }
 
-  var untraced = List<Untraced>()
-  for file in lineage.files {
+  claim every path in fault.files {
+    if not is_rerun and not is_mentioned(pipeline, stem_of(path)) {
+      result.has(Untraced { path, doubt: :maybe_renamed })
+    }
+  }
+
+  renamed = if is_rerun { [] } else { unmentioned(pipeline, fault.files.keys()) }
+  var untraced = renamed.map(path => Untraced { path, doubt: :maybe_renamed })
+  for at, file in lineage.files {
+    invariant every earlier in lineage.files[..at] {
+      if earlier.stage is none and fault.judge(earlier.path) is :unclear {
+        untraced.has(Untraced { path: earlier.path, doubt: :unclear_name })
+      }
+    }
+
     if file.stage is not none and not pipeline.notes.has(file.path) {
       untraced.push(Untraced { path: file.path, doubt: :no_note })
     } else if file.stage is none and fault.judge(file.path) is :unclear {
@@ -147,4 +168,44 @@ pub fn find_untraced(pipeline: Pipeline, fault: Fault, lineage: Lineage) -> List
   }
 
   untraced.sorted_by(each => each.path[..])
+}
+
+pub spec fn has_stem(paths: [Text], stem: Str) -> Bool {
+  any path in paths { stem_of(path) == stem }
+}
+
+// Whether a note lists, or a queue holds, a file with this stem.
+pub spec fn is_mentioned(pipeline: Pipeline, stem: Str) -> Bool {
+  (any _, note in pipeline.notes { has_stem(note.inputs, stem) })
+    or any queued in pipeline.queued { stem_of(queued.input) == stem }
+}
+
+fn unmentioned(pipeline: Pipeline, paths: [Text]) -> List<Text> {
+  claim every path: Text {
+    result.has(path) == (paths.has(path) and not is_mentioned(pipeline, stem_of(path)))
+  }
+
+  stems = paths.map(path => "{uncompressed(path)}")
+  var unseen = Set.of(stems)
+  for _, note in pipeline.notes {
+    invariant every stem: Text {
+      unseen.has(stem)
+        == (stems.has(stem) and every path, each in pipeline.notes {
+          _rest.has(path) or not has_stem(each.inputs, stem)
+        })
+    }
+
+    cross_off(edit unseen, note.inputs)
+  }
+
+  cross_off(edit unseen, pipeline.queued.map(queued => queued.input))
+  paths.filter(path => unseen.has(uncompressed(path)))
+}
+
+fn cross_off(edit stems: Set<Text>, paths: [Text]) {
+  claim every stem: Text {
+    stems.has(stem) == ((old stems).has(stem) and not has_stem(paths, stem))
+  }
+
+  for path in paths { _ = stems.swap_remove(uncompressed(path)) }
 }

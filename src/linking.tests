@@ -40,7 +40,7 @@ test "whatever could hide damage is found" {
   )
   _ = pipeline.queued.add(Queued { stage: 0, input: "flat.xml" })
   fault = Fault { incident: Incident { node: "n1", from: Moment.epoch(), to: Moment.epoch() + 6h } }
-  expect find_untraced(pipeline, fault, link(pipeline, fault)) == [
+  expect find_untraced(pipeline, fault, link(pipeline, fault), is_rerun: false) == [
     Untraced { path: "in/flat.xml", doubt: :stray_in_queue },
     Untraced { path: "out/bare", doubt: :no_note },
     Untraced { path: "out/forgotten", doubt: :no_note },

@@ -17,7 +17,7 @@ data Selection {
   node: Text?,           // the node that sent bad counters
   from: Moment?,         // when they began, as in 2027-01-07T06:00:00Z
   to: Moment?,           // when they were right again
-  allow_untraced: Bool,  // apply even if some files can't be traced, taking them for healthy
+  allow_untraced: Bool,  // take files that can't be traced for healthy, unless they're FILEs
 }
   where (node is none) == (from is none) and (from is none) == (to is none),
     "--node, --from and --to go together",

@@ -217,6 +217,7 @@ test "recalls keep their own folders after the ninth" with scenarios {
     for number in 1..=11 {
       path = "raw/extra{number}"
       add_file(path)
+      add_file("q/hour/{path}")
       expect run_command("apply p {path}").exit_code == 0
       expect read_file("p/.recall/{number}/withdrawn/{path}") == path
     }

@@ -51,13 +51,13 @@ pub fn Plan.to_withdraw(self, kind: Withdrawal) -> [Text] {
   }
 }
 
-pub fn Plan.of(pipeline: Pipeline, fault: Fault) -> Plan {
+pub fn Plan.of(pipeline: Pipeline, fault: Fault, is_rerun: Bool) -> Plan {
   claim if linking.link(pipeline, fault) returns lineage {
     succeeds and rules.is_right(result, pipeline, lineage)
   }
 
   claim if linking.link(pipeline, fault) returns lineage {
-    succeeds and result.untraced == linking.find_untraced(pipeline, fault, lineage)
+    succeeds and result.untraced == linking.find_untraced(pipeline, fault, lineage, is_rerun)
   }
 
   // The harms that must never happen, in terms of the folders and notes alone.
@@ -68,9 +68,10 @@ pub fn Plan.of(pipeline: Pipeline, fault: Fault) -> Plan {
   claim if succeeds { rules.trusts_no_result_without_a_note(result, pipeline) }
 
   lineage = linking.link(pipeline, fault)
-  plan = plan_for_lineage(pipeline, lineage, linking.find_untraced(pipeline, fault, lineage))
+  plan =
+    plan_for_lineage(pipeline, lineage, linking.find_untraced(pipeline, fault, lineage, is_rerun))
   prove every number, file in lineage.files {
-    if lineage.is_damaged(number) { rules.is_recalled(plan, pipeline, fault, file.path) }
+    lineage.is_damaged(number) == rules.is_recalled(plan, pipeline, fault, file.path)
   }
 
   prove every number, file in lineage.files {

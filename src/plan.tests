@@ -23,7 +23,10 @@ fn sample() -> Pipeline {
   }
 }
 
-fn plan_for(pipeline: Pipeline) -> Plan { Plan.of(pipeline, Fault { files: Set.of(["raw/bad"]) }) }
+fn plan_for(pipeline: Pipeline) -> Plan {
+  Plan.of(pipeline, Fault { files: Set.of(["raw/bad"]) }, is_rerun: false)
+}
+
 fn Plan.entries(self) -> List<Text> { @deliveries.map(delivery => delivery.entry) }
 
 test "the damage is withdrawn, and the last stage's inputs are requeued first" {

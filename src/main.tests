@@ -316,6 +316,34 @@ test "a FILE that nothing mentions stops a recall, but not its repeat" with scen
   })
 }
 
+test "files that may hold the node's counters stop a recall" with scenarios {
+  with_sample(() => {
+    for name in [
+      "A20270107.0600+0000-0615+0000_N10.csv",
+      "A20270107.0615+0000-0630+0000_N1.csv",
+      "B20270107.0630+0000-0645+0000_mgr.xml",
+      "A20270107.0645+0000-0700+0000.xml",
+      "A20270107.1200+0000-1215+0000_N1.csv",
+      "B20270107.1200+0000-1215+0000_mgr.xml",
+      "A20270107.0545+0000-0600+0000.xml",
+      "sites.csv",
+    ] {
+      add_file("raw/{name}")
+    }
+
+    before = all_files()
+    refused = run_command("apply p {incident}")
+    expect refused.exit_code == 1 and refused.stderr.contains("can't be traced")
+    expect refused.stdout
+      == "{sample_report}\n\nCan't be traced (3)\n"
+        + "  raw/A20270107.0615+0000-0630+0000_N1.csv: "
+        + "it mentions the node, but its name doesn't settle whether it's bad\n"
+        + "  raw/A20270107.0645+0000-0700+0000.xml: it may hold the node's counters\n"
+        + "  raw/B20270107.0630+0000-0645+0000_mgr.xml: it may hold the node's counters\n\n"
+    expect all_files() == before
+  })
+}
+
 test "an input that can't be copied stops a recall before anything moves" with scenarios {
   with_sample(() => {
     before = live_files()

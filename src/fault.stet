@@ -21,7 +21,8 @@ pub fn Fault.arguments(self) -> Text {
 pub type Verdict =
   | healthy
   | bad
-  | unclear  // Its path mentions the node, but doesn't settle whether it's from the incident.
+  | unclear       // Its path mentions the node, but doesn't settle whether it's from the incident.
+  | unattributed  // It may be from that time, and its name doesn't say which nodes it covers.
 
 // Whether the file's name says that it's from that node, and that some moment of its period is in
 // the incident.

@@ -34,6 +34,37 @@ test "a file that may be the node's isn't taken for healthy" {
   expect morning().judge(each("raw/n1-0600.csv", "raw/n1/0600.csv")) == :unclear
 }
 
+test "a standard name from the time of the incident is only healthy if it's one other node's" {
+  kind = each("A", "B", "C", "D")
+  sender = each("", "node1", "NODE1", "nOde1", "node10", "NODE10", "mgr")
+  (start, end, touches) = each(
+    ("0545", "0600", false),
+    ("0545", "0601", true),
+    ("1159", "1215", true),
+    ("1200", "1215", false),
+  )
+  period = "20270107.{start}+0000-{if kind is "C" | "D" { "20270107." } else { "" }}{end}+0000"
+  sender_part = if sender.is_empty() { "{each("", "_")}" } else { "_{sender}" }
+  ending = "{each("", "_-_2")}{each("", ".xml", ".csv.gz")}"
+  path = "raw/{kind}{period}{each("", "_-7")}{sender_part}{ending}"
+
+  node = each("node1", "NODE1")
+  expected: Verdict = if not touches {
+    :healthy
+  } else if sender == node {
+    :bad
+  } else if sender is "node1" | "NODE1" | "nOde1" {
+    :unclear
+  } else if sender.is_empty() or kind is "B" | "D" {
+    :unattributed
+  } else {
+    :healthy
+  }
+
+  expect Fault { incident: Incident { node, from: at("06:00"), to: at("12:00") } }.judge(path)
+    == expected
+}
+
 test "a file can be named as bad" {
   fault = Fault { ..morning(), files: Set.of(["raw/n1-0600.csv"]) }
   expect fault.judge("raw/n1-0600.csv") == :bad

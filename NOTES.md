@@ -18,9 +18,6 @@
   though all of its healthy data is at hand.
 - **Should an input that's restored after a recall bring its result back?** Here repeating the recall
   does nothing, so restore whatever `plan` calls gone before you apply.
-- **Can a node's counters be in a file that doesn't bear its exact name?** Here a file that names
-  another sender (such as a type B file that a manager wrote for many nodes), no sender, or the node
-  in other capitals is healthy, with no warning. The alternative is to call those untraced.
 - **How far should notes be trusted?** Here a field that isn't known is skipped, so a stage that writes
   `sentTo` has its results taken for unsent. It could be refused instead.
 - **Can the stages really be paused?** Here they must be. Notes give names and not versions, so a result
@@ -46,7 +43,9 @@
   file or a result, a cycle of notes, a link or a special file, and a folder that's missing,
   overlaps another or is on another disk. `--allow-untraced` doesn't change that.
 - Files and folders whose names begin with a dot are ignored, and a note may not list one.
-- `--to` is the first moment that isn't affected. Times need a zone, and a node's name must match exactly.
+- `--to` is the first moment that isn't affected. Times need a zone, and a file is only bad if it
+  has the node's exact name.
+- A file that names no sender, and whose path mentions the node, can't be traced whatever its period.
 - When the clocks go back, a period such as `0000+0200-0000+0100` may be an hour or a whole day. The
   node's file is bad if the incident touches that hour, and can't be traced if it only touches the
   rest of the day.

@@ -211,7 +211,8 @@ fn check_matches(plan: Plan, fault: Fault) {
     by_time = Fault { incident }
     if not plan.bad_files.any(path => by_time.judge(path) is :bad) {
       var reason = "no counter file is named for {incident.node} at that time"
-      if plan.untraced.first_where(each => each.doubt is :unclear_name) is some(unclear) {
+      if plan.untraced.first_where(each => each.doubt is :unclear_name | :unattributed)
+          is some(unclear) {
         reason.add(", but {unclear.path} may be. If it's bad, name it as a FILE instead")
       }
 

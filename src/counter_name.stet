@@ -1,11 +1,12 @@
 // Reads the node and the period from a counter file's name, in the form of 3GPP TS 32.432:
 //
 //     A20270107.0600+0100-0615+0100_enb042.xml
-//     TYPE DATE.TIME-[DATE.]TIME[_-JOB]_NODE[_-_COUNT][.EXTENSION]
+//     TYPE DATE.TIME-[DATE.]TIME[_-JOB][_NODE][_-_COUNT][.EXTENSION]
 import time
 
 pub data CounterName {
-  node: Str,
+  node: Str?,               // none if it names no sender
+  is_for_many_nodes: Bool,  // of type B or D
   start: Moment,
   end: Moment,
   latest_end: Moment,  // after `end` only if the name can be read in two ways
@@ -18,17 +19,27 @@ const extensions: [Str] = [
 
 const date_size = 8  // 20270107
 const time_size = 9  // 0600+0100
+const ending_at = "A20270107.0600+0100-".size
 
 // Returns none if the name has another form.
 pub fn parse(name: Str) -> CounterName? {
   claim if result is some(counter) { counter.start < counter.end <= counter.latest_end }
 
-  (stamp, some(rest)) = name.cut('_') else return none
-  if stamp.get(0) is not some('A'..='D') { return none }
-  (start, end, latest_end) = try parse_period(stamp.bytes[1..])
-  after_job = if rest.starts_with("-") { try rest.cut('_').1 } else { rest }
-  node = without_extensions(after_job.cut_text("_-_").0)
-  if node.is_empty() { none } else { CounterName { node, start, end, latest_end } }
+  kind = try name.get(0)
+  if kind is not 'A'..='D' { return none }
+  has_end_date = name.get(ending_at + date_size) == '.'
+  period_end = ending_at + time_size + if has_end_date { date_size + 1 } else { 0 }
+  (start, end, latest_end) = try parse_period(try name.slice(1, period_end))
+  node = parse_sender(try name.slice(period_end, name.size))
+  CounterName { node, is_for_many_nodes: kind is 'B' | 'D', start, end, latest_end }
+}
+
+// Reads what follows the period.
+fn parse_sender(text: Str) -> Str? {
+  fields = try text.cut_text("_-_").0.strip_prefix("_")
+  after_job = if fields.starts_with("-") { try fields.cut('_').1 } else { fields }
+  if after_job.is_empty() or after_job.starts_with(".") { return none }
+  without_extensions(after_job)
 }
 
 fn without_extensions(name: Str) -> Str {

@@ -1,6 +1,6 @@
 fn describe(name: Str) -> Text {
   parsed = parse(name) else return "unreadable"
-  "{parsed.node} {time.format(parsed.start)[..16]} {time.format(parsed.end)[..16]}"
+  "{parsed.node else "nobody"} {time.format(parsed.start)[..16]} {time.format(parsed.end)[..16]}"
 }
 
 test "a period is read in UTC" {
@@ -45,12 +45,17 @@ test "the job, the count and the extensions aren't part of the node" {
   expect parse("{name}{each("", ".csv", ".xml.gz")}")?.node == "rnc_1.north"
 }
 
+test "a name with no sender still gives its period" {
+  rest = "{each("", "_", "_-7", "_-_2", "_-7_-_2")}{each("", ".xml", ".dat")}"
+  expect describe("A20270107.0600+0000-0615+0000{rest}")
+    == "nobody 2027-01-07T06:00 2027-01-07T06:15"
+}
+
 test "a name in another form isn't read" {
   name = each(
     "",
     "cells.csv",
     "_n1",
-    "A20270107.0600+0000-0615+0000_.xml",
     "E20270107.0600+0000-0615+0000_n1",
     "A20270230.0600+0000-0615+0000_n1",
     "A20270107.0660+0000-0715+0000_n1",

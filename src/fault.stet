@@ -66,16 +66,30 @@ pub fn Fault.judge(self, path: Str) -> Verdict {
       and (counter.latest_end <= incident.from or incident.to <= counter.start)
   }
 
+  // A file from that time only passes for healthy if its name gives it to one other node.
+  claim if @incident is some(incident)
+      and counter_name.parse(name_of(path)) is some(counter)
+      and incident.overlaps(counter.start, counter.latest_end)
+      and result is :healthy {
+    counter.node is not none and not counter.is_for_many_nodes and not mentions(path, incident.node)
+  }
+
   if @has_a_name_of(path) { return :bad }
   incident = @incident else return :healthy
+  var unless_mentioned = Verdict.healthy
   if counter_name.parse(name_of(path)) is some(counter) {
-    if not incident.overlaps(counter.start, counter.latest_end) { return :healthy }
-    if counter.node == incident.node and incident.overlaps(counter.start, counter.end) {
-      return :bad
+    may_touch = incident.overlaps(counter.start, counter.latest_end)
+    if counter.node is some(node) {
+      if not may_touch { return :healthy }
+      if node == incident.node and incident.overlaps(counter.start, counter.end) { return :bad }
+    }
+
+    if may_touch and (counter.node is none or counter.is_for_many_nodes) {
+      unless_mentioned = :unattributed
     }
   }
 
-  if mentions(path, incident.node) { :unclear } else { :healthy }
+  if mentions(path, incident.node) { :unclear } else { unless_mentioned }
 }
 
 // Looking each name up takes no longer for thousands of FILEs than for one.
@@ -118,9 +132,10 @@ fn Incident.overlaps(self, start: Moment, end: Moment) -> Bool {
 }
 
 // Whether `word` is in `text` with no letter or digit next to it, so n1 isn't found in n10.
+// The capitals A to Z match their small letters.
 fn mentions(text: [u8], word: [u8]) -> Bool {
   for at in 0..text.size {
-    if text[at..].starts_with(word)
+    if text[at..].first_items(word.size).equals_no_case_ascii(word)
         and not is_letter_or_digit(text.get(at - 1))
         and not is_letter_or_digit(text.get(at + word.size)) {
       return true

@@ -31,7 +31,8 @@ test "another node's file is healthy, even if its name is alike" {
 
 test "a file that may be the node's isn't taken for healthy" {
   expect verdict("0600", "0615", "MeContext=n1_stats") == :unclear
-  expect morning().judge(each("raw/n1-0600.csv", "raw/n1/0600.csv")) == :unclear
+  expect morning().judge(each("raw/n1-0600.csv", "raw/n1/0600.csv", "raw/N1")) == :unclear
+  expect morning().judge("raw/n1/A20270107.0100+0000-0115+0000.xml") == :unclear
 }
 
 test "a standard name from the time of the incident is only healthy if it's one other node's" {
@@ -63,6 +64,12 @@ test "a standard name from the time of the incident is only healthy if it's one 
 
   expect Fault { incident: Incident { node, from: at("06:00"), to: at("12:00") } }.judge(path)
     == expected
+}
+
+test "only the capitals A to Z are ignored" {
+  fault = Fault { incident: Incident { node: "malmö", from: at("06:00"), to: at("12:00") } }
+  expect fault.judge("raw/MALMö.csv") == :unclear
+  expect fault.judge("raw/MALMÖ.csv") == :healthy
 }
 
 test "a file can be named as bad" {

@@ -1,6 +1,6 @@
 // Links a pipeline's files into a lineage by their notes, and finds those that can't be traced.
 import graph
-import ./fault { Fault, stem_of, uncompressed }
+import ./fault { Fault, Verdict, stem_of, uncompressed }
 import ./lineage { File, Lineage }
 import ./pipeline { Pipeline }
 import ./refusal { Refusal }
@@ -9,11 +9,18 @@ import ./refusal { Refusal }
 pub table Doubt  | explanation: Str {
   no_note        | "it has no note"
   unclear_name   | "it mentions the node, but its name doesn't settle whether it's bad"
+  unattributed   | "it may hold the node's counters"
   stray_in_queue | "it isn't named after a counter file or a result"
   maybe_renamed  | "no note or queue mentions it, so it may have been renamed"
 }
 
 pub data Untraced { path: Text, doubt: Doubt }
+
+pub table doubt_of(verdict: Verdict) -> Doubt? {
+  :healthy or :bad => none
+  :unclear         => :unclear_name
+  :unattributed    => :unattributed
+}
 
 pub spec fn has_path(files: [File], path: Str) -> Bool {
   any file in files { file.path == path }
@@ -125,8 +132,8 @@ pub fn find_untraced(
   }
 
   claim every file in lineage.files {
-    if file.stage is none and fault.judge(file.path) is :unclear {
-      result.has(Untraced { path: file.path, doubt: :unclear_name })
+    if file.stage is none and doubt_of(fault.judge(file.path)) is some(doubt) {
+      result.has(Untraced { path: file.path, doubt })
     }
   }
 
@@ -148,15 +155,15 @@ pub fn find_untraced(
   var untraced = renamed.map(path => Untraced { path, doubt: :maybe_renamed })
   for at, file in lineage.files {
     invariant every earlier in lineage.files[..at] {
-      if earlier.stage is none and fault.judge(earlier.path) is :unclear {
-        untraced.has(Untraced { path: earlier.path, doubt: :unclear_name })
+      if earlier.stage is none and doubt_of(fault.judge(earlier.path)) is some(doubt) {
+        untraced.has(Untraced { path: earlier.path, doubt })
       }
     }
 
     if file.stage is not none and not pipeline.notes.has(file.path) {
       untraced.push(Untraced { path: file.path, doubt: :no_note })
-    } else if file.stage is none and fault.judge(file.path) is :unclear {
-      untraced.push(Untraced { path: file.path, doubt: :unclear_name })
+    } else if file.stage is none and doubt_of(fault.judge(file.path)) is some(doubt) {
+      untraced.push(Untraced { path: file.path, doubt })
     }
   }
 

@@ -105,7 +105,10 @@ test "a selection that matches nothing is refused" with scenarios {
 
 test "a selection that only matches an unclear name points to it" with scenarios {
   with_sample(() => {
-    day = "raw/A20270107.0000+0200-0000+0100_n2.xml"
+    day = each(
+      "raw/A20270107.0000+0200-0000+0100_n2.xml",
+      "raw/B20270107.0000+0000-0000+0000_mgr.xml",
+    )
     add_file(day)
     expect run_command("plan p {incident.replace("n1", "n2")}") == refusal(
       "no counter file is named for n2 at that time, but {day} may be. "

@@ -1,6 +1,6 @@
 // These tests run the real main on a simulated machine.
 import server/scenarios {
-  CommandResult, check_concurrent, main_host, read_file, remove_file, run_command,
+  CommandResult, check_concurrent, main_host, read_file, remove_file, run_command, write_file,
 }
 import ./samples { add_file, add_result, all_files, bad_file, incident, live_files }
 
@@ -343,6 +343,16 @@ test "files that may hold the node's counters stop a recall" with scenarios {
         + "it mentions the node, but its name doesn't settle whether it's bad\n"
         + "  raw/A20270107.0645+0000-0700+0000.xml: it may hold the node's counters\n"
         + "  raw/B20270107.0630+0000-0645+0000_mgr.xml: it may hold the node's counters\n\n"
+    expect all_files() == before
+  })
+}
+
+test "a note that misspells sent_to is refused" with scenarios {
+  with_sample(() => {
+    write_file("p/day/1.note.json", `{"inputs": ["hour/1", "hour/2"], "sentTo": ["billing"]}`)
+    before = all_files()
+    expect run_command("{each("plan", "apply", "apply --allow-untraced")} p {incident}")
+      == refusal(`day/1.note.json: the field "sentTo" must be spelled sent_to`)
     expect all_files() == before
   })
 }

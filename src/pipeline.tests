@@ -44,6 +44,50 @@ test "a note that can't be understood stops the survey" {
   expect complaint().starts_with("out/h.note.json: ")
 }
 
+fn save_note_with(members: Str) { io.save("p/out/h.note.json", "\{\"inputs\": [], {members}}") }
+
+table Separator | text: Str {
+  underscore    | "_"
+  hyphen        | "-"
+  space         | " "
+}
+
+test "however sent_to is spelled, its recipients are read or the note is refused" (
+  is_capital: [Bool; 6],
+  gaps: [List<Separator>; 7],
+) {
+  fillers = gaps.map(gap => gap.map(separator => separator.text).join(""))
+  var field = copy fillers[0]
+  for at, letter in ["s", "e", "n", "t", "t", "o"] {
+    field.add(if is_capital[at] { letter.upper_ascii() } else { letter })
+    field.add(fillers[at + 1])
+  }
+
+  save_note_with("\"{field}\": [\"billing\"]")
+  if field == "sent_to" {
+    expect survey().notes["out/h"].sent_to == ["billing"]
+  } else {
+    expect complaint() == "out/h.note.json: the field \"{field}\" must be spelled sent_to"
+  }
+}
+
+test "a misspelling is refused whatever it holds, and whatever is beside it" {
+  save_note_with(each(`"sentTo": null`, `"sent_to": ["a"], "sentTo": []`, `"sent\u0054o": 1`))
+  expect complaint() == `out/h.note.json: the field "sentTo" must be spelled sent_to`
+}
+
+test "other unknown fields are skipped" {
+  save_note_with(
+    each(
+      `"sent.to": ["a"], "sent_too": ["a"], "resent_to": ["a"]`,
+      `"extra": {"sentTo": ["a"]}, "remark": "sentTo"`,
+      `"rows": 1, "rows": 2`,
+      "\"deep\": {"[".repeat(120)}{"]".repeat(120)}",
+    )
+  )
+  expect survey().notes["out/h"] == Note { inputs: [] }
+}
+
 test "a note of a note stops the survey" {
   io.save("p/out/h.note.json.note.json", `{"inputs": []}`)
   expect complaint() == "out/h.note.json.note.json can't be a result's note"

@@ -18,8 +18,6 @@
   though all of its healthy data is at hand.
 - **Should an input that's restored after a recall bring its result back?** Here repeating the recall
   does nothing, so restore whatever `plan` calls gone before you apply.
-- **How far should notes be trusted?** Here a field that isn't known is skipped, so a stage that writes
-  `sentTo` has its results taken for unsent. It could be refused instead.
 - **Can the stages really be paused?** Here they must be. Notes give names and not versions, so a result
   that's made late from a withdrawn input can't be told from a healthy one once that input is rebuilt.
 

@@ -103,8 +103,13 @@ fn read_note(root: io.Folder, folders: Layout, result_path: Str) -> Note {
     fail Refusal { reason: "{path} can't be a result's note" }
   }
 
-  note = json.decode<Note>(root.read(path)) catch json.Error(e) {
+  contents = root.read(path)
+  (note, fields) = (json.decode<Note>(contents), field_names(contents)) catch e {
     fail Refusal { reason: "{path}: {e}" }
+  }
+
+  if fields.first_where(name => misspells_sent_to(name)) is some(name) {
+    fail Refusal { reason: "{path}: the field \"{name}\" must be spelled sent_to" }
   }
 
   if note.inputs.first_where(input => not folders.can_be_input(input)) is some(input) {
@@ -112,6 +117,19 @@ fn read_note(root: io.Folder, folders: Layout, result_path: Str) -> Note {
   }
 
   note
+}
+
+// A field that's skipped may be repeated, or nested to any depth.
+fn field_names(contents: [u8]) -> List<Text> {
+  document =
+    json.parse_with(contents, json.Options { allow_duplicates: true, keep_deeper_raw: true })
+  document.root().entries().map(member => "{member.name}")
+}
+
+// Skipping such a field would pass a sent result off as unsent.
+fn misspells_sent_to(name: Str) -> Bool {
+  name != "sent_to"
+    and name.bytes.filter(byte => byte is not '_' | '-' | ' ').equals_no_case_ascii("sentto")
 }
 
 // Returns the files anywhere below `folder` that aren't hidden, relative to it.

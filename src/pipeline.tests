@@ -63,6 +63,7 @@ test "however sent_to is spelled, its recipients are read or the note is refused
     field.add(fillers[at + 1])
   }
 
+  if each(false, true) { field = "sent_to" }  // It's too rare to be drawn.
   save_note_with("\"{field}\": [\"billing\"]")
   if field == "sent_to" {
     expect survey().notes["out/h"].sent_to == ["billing"]

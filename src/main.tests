@@ -357,6 +357,37 @@ test "a note that misspells sent_to is refused" with scenarios {
   })
 }
 
+test "an input that only survives in its stage's queue is at hand" with scenarios {
+  with_sample(() => {
+    for path in ["raw/a", "hour/2"] { remove_file("p/{path}") }
+    for path in ["q/hour/raw/a", "q/day/hour/2"] { add_file(path) }
+    applied = run_command("apply p {incident}")
+    expect applied.exit_code == 0
+    expect applied.stdout.contains("""
+      Step 6. Requeue healthy inputs (0)
+
+      Needed, but already in the queue (2)
+        q/day/hour/2
+        q/hour/raw/a
+
+      For the pipeline to rebuild (2)
+        day/1
+        hour/1
+
+      Can't be rebuilt (0)
+      """)
+    expect read_file("p/ok/hour/2.done") is not none
+  })
+}
+
+test "a copy in another stage's queue isn't at hand" with scenarios {
+  with_sample(() => {
+    remove_file("p/raw/a")
+    add_file("q/day/raw/a")
+    expect run_command("plan p {incident}").stdout.contains("hour/1: it needs raw/a (gone)\n")
+  })
+}
+
 test "an input that can't be copied stops a recall before anything moves" with scenarios {
   with_sample(() => {
     before = live_files()

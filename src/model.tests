@@ -135,7 +135,12 @@ fn World.write_files(self, edit rng: random.Rng) {
       if rng.below(5) == 0 { remove_file("p/ok/{path}.done") }
     }
 
-    if not item.is_present { remove_file("p/{path}") }
+    if not item.is_present {
+      remove_file("p/{path}")
+      for stage in stages {
+        if rng.below(3) == 0 { add_file("q/{stage}/{path}") }
+      }
+    }
 
     // A bad file has to be known somewhere, or naming it would be refused.
     if rng.below(4) == 0 or (item.is_bad and not item.is_present and not @is_merged(path)) {
@@ -180,45 +185,59 @@ fn World.has_good_data(self, path: Str) -> Bool {
   @origins(path).any(origin => not @items[origin].is_bad)
 }
 
-fn World.is_usable(self, path: Str) -> Bool { @items[path].is_present and not @is_tainted(path) }
-
-// Whether all the good data in a file can still be had.
-fn World.is_recoverable(self, path: Str) -> Bool {
-  if @is_usable(path) or not @has_good_data(path) { return true }
-  inputs = @items[path].inputs
-  not inputs.is_empty() and inputs.all(input => @is_recoverable(input))
+fn World.is_at_hand(self, path: Str, stage: Str, files: Map<Text, Text>) -> Bool {
+  not @is_tainted(path) and (@items[path].is_present or files.has("q/{stage}/{path}"))
 }
 
-// Changes `files` so that the pipeline will make this result again.
-fn World.ask_for(self, path: Str, edit files: Map<Text, Text>) {
+// Whether a result's stage can still get all the good data that went into it.
+fn World.is_recoverable(self, path: Str, files: Map<Text, Text>) -> Bool {
+  inputs = @items[path].inputs
+  not inputs.is_empty() and inputs.all(input => {
+    not @has_good_data(input)
+      or @is_at_hand(input, stage_of(path), files)
+      or @is_recoverable(input, files)
+  })
+}
+
+// Changes `files` so that the pipeline will make this result again, and adds the queue entries that
+// that takes to `needed`.
+fn World.ask_for(self, path: Str, edit files: Map<Text, Text>, edit needed: Set<Text>) {
   _ = files.swap_remove("ok/{path}.done")
   for input in @items[path].inputs {
-    if @is_usable(input) {
-      _ = files.get_or_insert("q/{stage_of(path)}/{input}", input)
+    if @is_at_hand(input, stage_of(path), files) {
+      entry = "q/{stage_of(path)}/{input}"
+      _ = files.get_or_insert(entry, input)
+      _ = needed.add(entry)
     } else if @has_good_data(input) {
-      @ask_for(input, edit files)
+      @ask_for(input, edit files, edit needed)
     }
   }
 }
 
-// What a recall should leave in the folders, and the results that it should list.
-data Outcome { files: Map<Text, Text>, unrebuildable: List<Text>, sent: List<Text> }
+// What a recall should leave in the folders, and the names that it should list.
+data Outcome {
+  files: Map<Text, Text>,
+  unrebuildable: List<Text>,
+  sent: List<Text>,
+  waiting: List<Text>,
+}
 
 fn World.recall(self, before: Map<Text, Text>) -> Outcome {
-  var files = copy before, unrebuildable = List<Text>(), sent = List<Text>()
+  var files = copy before, unrebuildable = List<Text>(), sent = List<Text>(), needed = Set<Text>()
   for path, item in @items {
     if not @is_tainted(path) { continue }
     for each in [path, "{path}.note.json", "ok/{path}.done"] { _ = files.swap_remove(each) }
     for stage in stages { _ = files.swap_remove("q/{stage}/{path}") }
     if item.is_sent { sent.push(path) }
-    if @has_good_data(path) and @is_recoverable(path) {
-      @ask_for(path, edit files)
+    if @has_good_data(path) and @is_recoverable(path, before) {
+      @ask_for(path, edit files, edit needed)
     } else if not item.is_bad {
       unrebuildable.push(path)
     }
   }
 
-  Outcome { files, unrebuildable: unrebuildable.sorted(), sent: sent.sorted() }
+  waiting = needed.keys().filter(entry => before.has(entry)).sorted()
+  Outcome { files, unrebuildable: unrebuildable.sorted(), sent: sent.sorted(), waiting }
 }
 
 fn paths_only_in(files: Map<Text, Text>, others: Map<Text, Text>) -> List<Text> {
@@ -244,6 +263,11 @@ test "a recall agrees with the model, and with its own preview" (seed: u32, choi
     expect listed(preview, "Bad counter files") == world.bad_files().sorted()
     expect listed(preview, "Can't be rebuilt") == expected.unrebuildable
     expect listed(preview, "Already sent elsewhere") == expected.sent
+    if expected.waiting.is_empty() {
+      expect not preview.contains("already in the queue")
+    } else {
+      expect listed(preview, "Needed, but already in the queue").sorted() == expected.waiting
+    }
 
     doubts = world.doubts(before)
     if not doubts.is_empty() {

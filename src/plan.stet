@@ -66,6 +66,8 @@ pub fn Plan.of(pipeline: Pipeline, fault: Fault, is_rerun: Bool) -> Plan {
   claim if succeeds { rules.requeues_nothing_bad(result, pipeline, fault) }
   claim if succeeds { rules.leaves_no_stale_marker(result, pipeline) }
   claim if succeeds { rules.trusts_no_result_without_a_note(result, pipeline) }
+  claim if succeeds { rules.lacks_nothing_at_hand(result, pipeline, fault) }
+  claim if succeeds { rules.counts_on_no_bad_copy(result, pipeline, fault) }
 
   lineage = linking.link(pipeline, fault)
   plan =

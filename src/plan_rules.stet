@@ -263,3 +263,35 @@ pub spec fn trusts_no_result_without_a_note(plan: Plan, pipeline: Pipeline) -> B
     }
   }
 }
+
+// Whether `input` is healthy, and is in its own folder or in the queue of the stage that makes
+// `path`.
+pub spec fn can_go_into(
+  plan: Plan,
+  pipeline: Pipeline,
+  fault: Fault,
+  input: Text,
+  path: Str,
+) -> Bool {
+  not is_recalled(plan, pipeline, fault, input)
+    and (pipeline.files.has(input)
+      or (pipeline.layout.maker_of(path) is some(stage)
+        and pipeline.queued.has(Queued { stage, input })))
+}
+
+pub spec fn lacks_nothing_at_hand(plan: Plan, pipeline: Pipeline, fault: Fault) -> Bool {
+  every listed in plan.damaged {
+    if listed.outlook is :lacks(gaps) {
+      every gap in gaps {
+        not can_go_into(plan, pipeline, fault, gap.input, listed.path)
+      }
+    }
+  }
+}
+
+pub spec fn counts_on_no_bad_copy(plan: Plan, pipeline: Pipeline, fault: Fault) -> Bool {
+  every delivery in plan.already_waiting {
+    pipeline.queued.has(Queued { stage: delivery.stage, input: delivery.input })
+      and not is_recalled(plan, pipeline, fault, delivery.input)
+  }
+}

@@ -13,9 +13,6 @@
 - **Should repeating a recall withdraw corrected files?** Here it does, since they're named just like
   the bad ones. They're kept in `.recall`, but whatever was made from them is recalled too. The
   alternative is to pass over a file whose contents differ from the withdrawn one's.
-- **Should a copy in a queue stand in for an input that's gone from its own folder?** Here it
-  doesn't. The result is listed as impossible to rebuild and its other inputs aren't requeued,
-  though all of its healthy data is at hand.
 - **Should an input that's restored after a recall bring its result back?** Here repeating the recall
   does nothing, so restore whatever `plan` calls gone before you apply.
 - **Can the stages really be paused?** Here they must be. Notes give names and not versions, so a result
@@ -31,6 +28,8 @@
 7. A recall that's cut short loses no file and can be finished. No marker outlasts its withdrawn
    result, and nothing is requeued until all the bad data is out.
 8. Naming a bad file recalls everything made from it, whether or not it has been compressed since.
+9. A damaged result with healthy data is rebuilt whenever all of that data is at hand for the stages
+   that need it. A waiting copy of anything bad or damaged never counts.
 
 ## Other rules
 - A FILE that isn't a known counter file, or a node and time that match none, is refused. Repeating

@@ -6,10 +6,15 @@
 // A counter file or a result.
 pub data File {
   path: Text,
-  stage: Size? = none,      // the stage that makes it, or none for a counter file
-  inputs: List<Size> = [],  // the numbers of the files that it was made from
-  is_present: Bool = true,  // false if it's only known from a note
-  is_bad: Bool = false,     // one of the faulty counter files
+  stage: Size? = none,            // the stage that makes it, or none for a counter file
+  inputs: List<Size> = [],        // the numbers of the files that it was made from
+  is_present: Bool = true,        // false if it's only known from a note or a queue
+  is_bad: Bool = false,           // one of the faulty counter files
+  survives_for: List<Size> = [],  // if it's gone, the stages whose queues still hold a copy
+}
+
+pub fn File.is_there_for(self, stage: Size?) -> Bool {
+  @is_present or (stage is some(number) and @survives_for.has(number))
 }
 
 pub data Lineage { files: List<File> }

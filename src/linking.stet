@@ -2,7 +2,7 @@
 import graph
 import ./fault { Fault, Verdict, stem_of, uncompressed }
 import ./lineage { File, Lineage }
-import ./pipeline { Pipeline }
+import ./pipeline { Pipeline, Queued }
 import ./refusal { Refusal }
 
 // Why there's no telling whether a file holds bad data.
@@ -30,11 +30,22 @@ pub spec fn has_path(files: [File], path: Str) -> Bool {
 pub spec fn is_true_to(pipeline: Pipeline, fault: Fault, files: [File], file: File) -> Bool {
   file.stage == pipeline.layout.maker_of(file.path)
     and file.is_present == pipeline.files.has(file.path)
+    and are_last_holders(pipeline, file.path, file.survives_for)
     and file.is_bad == (file.stage is none and fault.covers(file.path))
     and match pipeline.notes.get(file.path) {
       some(note) => are_numbers_of(files, file.inputs, note.inputs)
       none => file.inputs.size == 0
     }
+}
+
+// Whether these are just the stages whose queues hold a file that's gone from its own folder.
+pub spec fn are_last_holders(pipeline: Pipeline, path: Text, stages: [Size]) -> Bool {
+  every stage: Size {
+    stages.has(stage)
+      == (stage < pipeline.layout.stages.size
+        and not pipeline.files.has(path)
+        and pipeline.queued.has(Queued { stage, input: path }))
+  }
 }
 
 pub spec fn are_numbers_of(files: [File], numbers: [Size], paths: [Text]) -> Bool {
@@ -75,6 +86,7 @@ pub fn link(pipeline: Pipeline, fault: Fault) -> Lineage {
       inputs: inputs_of(pipeline, path).map(input => numbers[input]),
       is_present: pipeline.files.has(path),
       is_bad: stage is none and fault.judge(path) is :bad,
+      survives_for: last_holders(pipeline, path),
     })
 
     numbers[path] = number
@@ -95,6 +107,18 @@ fn numbers_everything(pipeline: Pipeline, numbers: Map<Text, Size>) -> Bool {
 fn inputs_of(pipeline: Pipeline, path: Str) -> [Text] {
   note = pipeline.notes.get(path) else return []
   note.inputs
+}
+
+fn last_holders(pipeline: Pipeline, path: Text) -> List<Size> {
+  claim are_last_holders(pipeline, path, result)
+
+  if pipeline.files.has(path) { return [] }
+  var stages = List<Size>()
+  for stage, _ in pipeline.layout.stages {
+    if pipeline.queued.has(Queued { stage, input: path }) { stages.push(stage) }
+  }
+
+  stages
 }
 
 fn inputs_first(pipeline: Pipeline) -> List<Text> {

@@ -18,7 +18,7 @@ test "files come after their inputs, including those that only a note or a queue
     File { path: "raw/x", is_present: false, is_bad: true },
     File { path: "out/b", stage: 0, inputs: [0], is_present: false },
     File { path: "out/a", stage: 0, inputs: [1] },
-    File { path: "raw/y", is_present: false },
+    File { path: "raw/y", is_present: false, survives_for: [0] },
   ]
 }
 

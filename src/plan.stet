@@ -1,11 +1,11 @@
 // Turns the damage and the rebuild into the files to move, and the names to tell the operator.
 import ./fault { Fault }
 import ./layout
-import ./lineage { Lineage }
+import ./lineage { File, Lineage }
 import ./linking { Untraced }
 import ./pipeline { Pipeline, Queued }
 import ./plan_rules as rules
-import ./rebuild { Rebuild, Requeue, is_asked_for, is_intact }
+import ./rebuild { Rebuild, Requeue, can_use, is_asked_for, is_at_hand, is_intact }
 
 // What's taken out of the pipeline, in the safe order. Waiting copies go first, so that the damage
 // stops spreading. No marker outlasts its result, and no result is left without its note.
@@ -82,6 +82,14 @@ pub fn Plan.of(pipeline: Pipeline, fault: Fault, is_rerun: Bool) -> Plan {
     }
   }
 
+  prove every file in lineage.files {
+    every input in file.inputs {
+      if rules.can_go_into(plan, pipeline, fault, lineage.files[input].path, file.path) {
+        is_at_hand(lineage, input, file.stage)
+      }
+    }
+  }
+
   plan
 }
 
@@ -91,9 +99,14 @@ spec fn names_an_intact_file(lineage: Lineage, path: Str) -> Bool {
 
 fn plan_for_lineage(pipeline: Pipeline, lineage: Lineage, take untraced: List<Untraced>) -> Plan {
   proved require lineage.files.all_distinct(file => file.path)
+  proved require every file in lineage.files {
+    linking.are_last_holders(pipeline, file.path, file.survives_for)
+  }
+
   claim result.untraced == untraced
   claim rules.withdraws_just_the_damage(result, pipeline, lineage)
   claim rules.requeues_just_whats_needed(result, pipeline, lineage)
+  claim rules.lists_whats_waiting(result, pipeline, lineage)
   claim rules.lists_the_damage(result.damaged, pipeline, lineage)
   claim rules.withdraws_the_bad_files(result, pipeline, lineage)
   claim rules.withdraws_their_notes(result, pipeline, lineage)
@@ -176,14 +189,20 @@ fn outlook_of(lineage: Lineage, rebuild: Rebuild, number: Size) -> Outlook {
     :rebuildable => :rebuilt
     :all_bad => :all_bad
     :intact => panic("a damaged result isn't intact")
-    :lost => {
-      lost = Set.of(lineage.files[number].inputs).filter(input => rebuild.fates[input] is :lost)
-      :lacks(lost.map(input => Gap {
-        input: lineage.files[input].path,
-        is_damaged: rebuild.is_damaged[input],
-      }))
-    }
+    :lost => :lacks(gaps_of(lineage, rebuild, lineage.files[number]))
   }
+}
+
+fn gaps_of(lineage: Lineage, rebuild: Rebuild, file: File) -> List<Gap> {
+  proved require rebuild.is_right_for(lineage)
+  claim rules.are_gaps_of(lineage, file, result)
+
+  lost = file.inputs.filter(input => {
+    rebuild.fates[input] is :lost and not can_use(lineage, rebuild.is_damaged, input, file.stage)
+  })
+
+  Set.of(lost)
+    .map(input => Gap { input: lineage.files[input].path, is_damaged: rebuild.is_damaged[input] })
 }
 
 fn remade_results(lineage: Lineage, rebuild: Rebuild) -> List<Text> {
@@ -204,7 +223,6 @@ fn remade_results(lineage: Lineage, rebuild: Rebuild) -> List<Text> {
 fn needed_deliveries(pipeline: Pipeline, lineage: Lineage, rebuild: Rebuild) -> List<Delivery> {
   proved require lineage.files.all_distinct(file => file.path)
   proved require rebuild.is_right_for(lineage)
-  claim every delivery in result { names_an_intact_file(lineage, delivery.input) }
   claim every delivery in result { rules.is_right_delivery(pipeline, lineage, delivery) }
   claim rules.delivers_each_once(result)
   claim every stage: Size, input: Text {
@@ -225,7 +243,7 @@ fn needed_deliveries(pipeline: Pipeline, lineage: Lineage, rebuild: Rebuild) -> 
     if rules.is_needed(lineage, stage, input) { rules.delivers(deliveries, stage, input) }
   } by {
     prove every file: Size {
-      if is_intact(lineage, file)
+      if is_at_hand(lineage, file, stage)
           and is_asked_for(lineage, rebuild.is_rebuilt, Requeue { stage, file }) {
         rules.delivers(deliveries, stage, lineage.files[file].path)
       }

@@ -4,11 +4,12 @@ import ./lineage { File, Lineage }
 import ./linking { Untraced }
 import ./pipeline { Pipeline, Queued }
 import ./plan { DamagedResult, Delivery, Gap, Outlook, Plan }
-import ./rebuild { is_all_bad, is_intact, is_lost, is_to_rebuild }
+import ./rebuild { is_all_bad, is_at_hand, is_lost, is_to_rebuild }
 
 pub spec fn is_right(plan: Plan, pipeline: Pipeline, lineage: Lineage) -> Bool {
   withdraws_just_the_damage(plan, pipeline, lineage)
     and requeues_just_whats_needed(plan, pipeline, lineage)
+    and lists_whats_waiting(plan, pipeline, lineage)
     and lists_the_damage(plan.damaged, pipeline, lineage)
     and withdraws_the_bad_files(plan, pipeline, lineage)
     and withdraws_their_notes(plan, pipeline, lineage)
@@ -35,11 +36,11 @@ pub spec fn withdraws_just_the_damage(plan: Plan, pipeline: Pipeline, lineage: L
   }) and every path in plan.results { names_a_damaged_result(lineage, path) }
 }
 
-// Whether `input` is healthy and there, and that stage has to rebuild something from it.
+// Whether `input` is at hand for that stage, which has to rebuild something from it.
 pub spec fn is_needed(lineage: Lineage, stage: Int, input: Str) -> Bool {
   any number, file in lineage.files {
     is_to_rebuild(lineage, number) and file.stage == stage and any each in file.inputs {
-      is_intact(lineage, each) and lineage.files[each].path == input
+      is_at_hand(lineage, each, file.stage) and lineage.files[each].path == input
     }
   }
 }
@@ -73,17 +74,31 @@ pub spec fn requeues_just_whats_needed(plan: Plan, pipeline: Pipeline, lineage: 
     }
 }
 
+// Just the needed inputs that are in their stages' queues are listed as waiting.
+pub spec fn lists_whats_waiting(plan: Plan, pipeline: Pipeline, lineage: Lineage) -> Bool {
+  (every delivery in plan.already_waiting {
+    is_right_delivery(pipeline, lineage, delivery)
+      and pipeline.queued.has(Queued { stage: delivery.stage, input: delivery.input })
+  })
+    and every queued in pipeline.queued {
+      if is_needed(lineage, queued.stage, queued.input) {
+        delivers(plan.already_waiting, queued.stage, queued.input)
+      }
+    }
+}
+
 // Whether the gaps are just the file's inputs that can't be had.
 pub spec fn are_gaps_of(lineage: Lineage, file: File, gaps: [Gap]) -> Bool {
   (every gap in gaps {
     any input in file.inputs {
       is_lost(lineage, input)
+        and not is_at_hand(lineage, input, file.stage)
         and gap.input == lineage.files[input].path
         and gap.is_damaged == lineage.is_damaged(input)
     }
   })
     and every input in file.inputs {
-      if is_lost(lineage, input) {
+      if is_lost(lineage, input) and not is_at_hand(lineage, input, file.stage) {
         any gap in gaps { gap.input == lineage.files[input].path }
       }
     }

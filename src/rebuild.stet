@@ -5,9 +5,9 @@ pub type Fate =
   | intact       // It's healthy and still there.
   | rebuildable  // It's damaged or gone, and can be made again from all of its healthy inputs.
   | all_bad      // It's a bad file, or was made from nothing else. Rebuilds do without it.
-  | lost         // It's a healthy file that's gone for good, or can't be made again without one.
+  | lost         // It's damaged or gone, and can't be made again. A queue may still hold a copy.
 
-// An input that goes back into a stage's queue.
+// An input that has to be in a stage's queue.
 pub data Requeue { stage: Size, file: Size }
 
 // The lists have an item for each file of the lineage.
@@ -21,6 +21,13 @@ pub data Rebuild {
 pub spec fn is_intact(lineage: Lineage, number: Int) -> Bool {
   0 <= number < lineage.files.size
     and lineage.files[number].is_present
+    and not lineage.is_damaged(number)
+}
+
+// Whether a file is healthy, and is in its own folder or that stage's queue.
+pub spec fn is_at_hand(lineage: Lineage, number: Int, stage: Size?) -> Bool {
+  0 <= number < lineage.files.size
+    and lineage.files[number].is_there_for(stage)
     and not lineage.is_damaged(number)
 }
 
@@ -40,7 +47,9 @@ pub spec fn is_lost(lineage: Lineage, number: Int) -> Bool {
   file = lineage.files[number]
   not file.is_bad
     and not is_intact(lineage, number)
-    and (file.inputs.size == 0 or any input in file.inputs { is_lost(lineage, input) })
+    and (file.inputs.size == 0 or any input in file.inputs {
+      is_lost(lineage, input) and not is_at_hand(lineage, input, file.stage)
+    })
 }
 
 pub spec fn is_rebuildable(lineage: Lineage, number: Int) -> Bool {
@@ -56,14 +65,18 @@ pub spec fn is_to_rebuild(lineage: Lineage, number: Int) -> Bool {
   0 <= number < lineage.files.size
     and is_rebuildable(lineage, number)
     and (lineage.is_damaged(number) or any later in number + 1..lineage.files.size {
-      lineage.files[later].inputs.has(number) and is_to_rebuild(lineage, later)
+      lineage.files[later].inputs.has(number)
+        and is_to_rebuild(lineage, later)
+        and not is_at_hand(lineage, number, lineage.files[later].stage)
     })
 }
 
-// Whether a file is an input of a result that's flagged in `is_rebuilt`.
+// Whether a file is an input of a result that's flagged in `is_rebuilt`, and isn't at hand for it.
 pub spec fn feeds_a_rebuild(lineage: Lineage, is_rebuilt: [Bool], number: Int) -> Bool {
   any at, file in lineage.files {
-    is_rebuilt.get(at) == true and any input in file.inputs { input == number }
+    is_rebuilt.get(at) == true
+      and not is_at_hand(lineage, number, file.stage)
+      and any input in file.inputs { input == number }
   }
 }
 
@@ -85,7 +98,8 @@ pub spec fn Rebuild.is_right_for(self, lineage: Lineage) -> Bool {
     and (every number, flag in @is_rebuilt { flag == is_to_rebuild(lineage, number) })
     and every requeue: Requeue {
       @requeues.has(requeue)
-        == (is_intact(lineage, requeue.file) and is_asked_for(lineage, @is_rebuilt, requeue))
+        == (is_at_hand(lineage, requeue.file, requeue.stage)
+          and is_asked_for(lineage, @is_rebuilt, requeue))
     }
 }
 
@@ -107,10 +121,11 @@ pub fn Rebuild.of(lineage: Lineage) -> Rebuild {
     is_rebuilt == is_to_rebuild(lineage, number)
   }
 
-  // A stage gets back just the intact inputs of what it rebuilds.
+  // A stage gets just those inputs of what it rebuilds that are at hand for it.
   claim every requeue: Requeue {
     result.requeues.has(requeue)
-      == (is_intact(lineage, requeue.file) and is_asked_for(lineage, result.is_rebuilt, requeue))
+      == (is_at_hand(lineage, requeue.file, requeue.stage)
+        and is_asked_for(lineage, result.is_rebuilt, requeue))
   }
 
   // Bad data never goes back in.
@@ -131,7 +146,7 @@ pub fn Rebuild.of(lineage: Lineage) -> Rebuild {
   fates = decide_fates(lineage, is_damaged)
   is_rebuilt = choose_rebuilds(lineage, is_damaged, fates)
   proof rebuilds_are_settled(lineage, is_rebuilt, 0)
-  requeues = gather_inputs(lineage, fates, is_rebuilt)
+  requeues = gather_inputs(lineage, is_damaged, is_rebuilt)
   Rebuild { is_damaged, fates, is_rebuilt, requeues }
 }
 
@@ -175,9 +190,19 @@ proof fn rebuilds_are_settled(lineage: Lineage, is_rebuilt: [Bool], first: Int) 
   if first < is_rebuilt.size { rebuilds_are_settled(lineage, is_rebuilt, first + 1) }
 }
 
+pub spec fn flags_the_damage(lineage: Lineage, is_damaged: [Bool]) -> Bool {
+  is_damaged.size == lineage.files.size
+    and every number, flag in is_damaged { flag == lineage.is_damaged(number) }
+}
+
+pub fn can_use(lineage: Lineage, is_damaged: [Bool], input: Size, stage: Size?) -> Bool {
+  claim if flags_the_damage(lineage, is_damaged) { result == is_at_hand(lineage, input, stage) }
+
+  not is_damaged[input] and lineage.files[input].is_there_for(stage)
+}
+
 fn decide_fates(lineage: Lineage, is_damaged: [Bool]) -> List<Fate> {
-  proved require is_damaged.size == lineage.files.size
-  proved require every number, flag in is_damaged { flag == lineage.is_damaged(number) }
+  proved require flags_the_damage(lineage, is_damaged)
   claim result.size == lineage.files.size
   claim every number, fate in result { is_fate_of(lineage, number, fate) }
 
@@ -187,12 +212,16 @@ fn decide_fates(lineage: Lineage, is_damaged: [Bool]) -> List<Fate> {
     invariant every earlier, fate in fates { is_fate_of(lineage, earlier, fate) }
 
     proof all_bad_is_damaged(lineage, number)
+    lacks_an_input = file.inputs.any(input => {
+      fates[input] is :lost and not can_use(lineage, is_damaged, input, file.stage)
+    })
+
     fates.push(
       if file.is_bad {
         :all_bad
       } else if file.is_present and not is_damaged[number] {
         :intact
-      } else if file.inputs.is_empty() or file.inputs.any(input => fates[input] is :lost) {
+      } else if file.inputs.is_empty() or lacks_an_input {
         :lost
       } else if file.inputs.all(input => fates[input] is :all_bad) {
         :all_bad
@@ -206,7 +235,7 @@ fn decide_fates(lineage: Lineage, is_damaged: [Bool]) -> List<Fate> {
 }
 
 fn choose_rebuilds(lineage: Lineage, is_damaged: [Bool], fates: [Fate]) -> List<Bool> {
-  proved require is_damaged.size == lineage.files.size, fates.size == lineage.files.size
+  proved require flags_the_damage(lineage, is_damaged), fates.size == lineage.files.size
   claim result.size == lineage.files.size
   claim every number, flag in result {
     flag
@@ -221,25 +250,36 @@ fn choose_rebuilds(lineage: Lineage, is_damaged: [Bool], fates: [Fate]) -> List<
 
     if fates[number] is :rebuildable and (is_damaged[number] or is_needed[number]) {
       is_rebuilt[number] = true
-      for input in file.inputs { is_needed[input] = true }
+      spec earlier = is_needed
+      for done, input in file.inputs {
+        invariant is_needed.size == earlier.size
+        invariant every at, flag in is_needed {
+          flag
+            == (earlier[at]
+              or (not is_at_hand(lineage, at, file.stage) and file.inputs[..done].has(at)))
+        }
+
+        if not can_use(lineage, is_damaged, input, file.stage) { is_needed[input] = true }
+      }
     }
   }
 
   is_rebuilt
 }
 
-fn gather_inputs(lineage: Lineage, fates: [Fate], is_rebuilt: [Bool]) -> Set<Requeue> {
-  proved require fates.size == lineage.files.size, is_rebuilt.size == lineage.files.size
+fn gather_inputs(lineage: Lineage, is_damaged: [Bool], is_rebuilt: [Bool]) -> Set<Requeue> {
+  proved require flags_the_damage(lineage, is_damaged), is_rebuilt.size == lineage.files.size
   claim every requeue: Requeue {
     result.has(requeue)
-      == (fates.get(requeue.file) == :intact and is_asked_for(lineage, is_rebuilt, requeue))
+      == (is_at_hand(lineage, requeue.file, requeue.stage)
+        and is_asked_for(lineage, is_rebuilt, requeue))
   }
 
   var requeues = Set<Requeue>()
   for number, file in lineage.files {
     invariant every requeue: Requeue {
       requeues.has(requeue)
-        == (fates.get(requeue.file) == :intact
+        == (is_at_hand(lineage, requeue.file, requeue.stage)
           and is_asked_for(lineage, is_rebuilt[..number], requeue))
     }
 
@@ -249,12 +289,14 @@ fn gather_inputs(lineage: Lineage, fates: [Fate], is_rebuilt: [Bool]) -> Set<Req
         invariant every requeue: Requeue {
           requeues.has(requeue)
             == (earlier.has(requeue)
-              or (fates.get(requeue.file) == :intact
+              or (is_at_hand(lineage, requeue.file, requeue.stage)
                 and requeue.stage == stage
                 and file.inputs[..at].has(requeue.file)))
         }
 
-        if fates[input] is :intact { _ = requeues.add(Requeue { stage, file: input }) }
+        if can_use(lineage, is_damaged, input, stage) {
+          _ = requeues.add(Requeue { stage, file: input })
+        }
       }
     }
   }

@@ -4,6 +4,7 @@ fn bad() -> File { File { path: "bad", is_bad: true } }
 fn healthy() -> File { File { path: "healthy" } }
 fn made(stage: Size, take inputs: List<Size>) -> File { File { path: "result", stage, inputs } }
 fn gone(take file: File) -> File { File { ..file, is_present: false } }
+fn waiting(stage: Size, take file: File) -> File { File { ..gone(file), survives_for: [stage] } }
 
 fn rebuild_of(take files: List<File>) -> Rebuild { Rebuild.of(Lineage { files }) }
 
@@ -55,4 +56,16 @@ test "a healthy result that's gone is made again, but only if it's needed" {
 
 test "an intact result is used as it is, even if its own inputs are gone" {
   expect rebuild_of([bad(), gone(healthy()), made(0, [1]), made(1, [0, 2])]).pairs() == [(1, 2)]
+}
+
+test "a result that's waiting for one stage is only made again for another" {
+  files: List<File> = [bad(), healthy(), waiting(1, made(0, [1])), made(1, [0, 2])]
+  expect rebuild_of(files).pairs() == [(1, 2)]
+  expect rebuild_of(files + [made(2, [0, 2])]).pairs() == [(0, 1), (1, 2)]
+}
+
+test "a waiting copy of a damaged result doesn't stand in for it" {
+  rebuild = rebuild_of([bad(), gone(healthy()), waiting(1, made(0, [0, 1])), made(1, [2])])
+  expect rebuild.fates[2..] == [:lost, :lost]
+  expect rebuild.requeues.is_empty()
 }

@@ -150,6 +150,16 @@ test "a resumed recall doesn't doubt a FILE whose only mention it has pulled" wi
   })
 }
 
+test "a counter file in doubt stops a recall that only has its requeueing left" with scenarios {
+  with_sample(() => {
+    cut_short_at("q/hour/raw")
+    add_file("raw/B20270107.0600+0000-0615+0000_mgr.xml")
+    before = all_files()
+    expect run_command("apply p {incident}").exit_code == 1
+    expect all_files() == before
+  })
+}
+
 test "a resumed recall lists the recipients of both versions of a result" with scenarios {
   with_sample(() => {
     cut_short_at(".recall/1/withdrawn/raw")

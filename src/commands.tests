@@ -150,13 +150,49 @@ test "a resumed recall doesn't doubt a FILE whose only mention it has pulled" wi
   })
 }
 
-test "a counter file in doubt stops a recall that only has its requeueing left" with scenarios {
+type Phase = not_begun | withdrawing | requeueing | finished
+
+fn recall_as_far_as(phase: Phase) {
+  match phase {
+    :not_begun => {}
+    :withdrawing => cut_short_at(".recall/1/withdrawn/raw")
+    :requeueing => cut_short_at("q/hour/raw")
+    :finished => expect run_command("apply p {incident}").exit_code == 0
+  }
+}
+
+test "a counter file in doubt stops a recall, however far it has got" with scenarios {
   with_sample(() => {
-    cut_short_at("q/hour/raw")
-    add_file("raw/B20270107.0600+0000-0615+0000_mgr.xml")
+    recall_as_far_as(each(Phase.all))
+    period = "20270107.0600+0000-0615+0000"
+    path = "raw/{each("A{period}_N1", "B{period}_mgr", "A{period}")}.xml"
+    add_file(path)
     before = all_files()
-    expect run_command("apply p {incident}").exit_code == 1
+    refused = run_command("apply p {incident}")
+    expect refused.exit_code == 1 and refused.stdout.contains("Can't be traced (1)\n  {path}: ")
     expect all_files() == before
+
+    expect run_command("apply p {incident} --allow-untraced").exit_code == 0
+    expect is_live(path) and consume_requeued() == ["hour/2", "raw/a"]
+  })
+}
+
+test "a note that misspells sent_to stops a recall, however far it has got" with scenarios {
+  with_sample(() => {
+    recall_as_far_as(each(Phase.all))
+    write_file("p/hour/2.note.json", `{"inputs": ["raw/b"], "Sent-To": []}`)
+    before = all_files()
+    refused = run_command("{each("plan", "apply --allow-untraced")} p {incident}")
+    expect refused.exit_code == 1 and refused.stdout == "" and refused.stderr.contains("Sent-To")
+    expect all_files() == before
+  })
+}
+
+test "a result with no note doesn't hold up the requeueing" with scenarios {
+  with_sample(() => {
+    recall_as_far_as(:requeueing)
+    add_file("day/bare")
+    expect run_command("apply p {incident}").exit_code == 0
   })
 }
 

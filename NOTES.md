@@ -30,6 +30,7 @@
 8. Naming a bad file recalls everything made from it, whether or not it has been compressed since.
 9. A damaged result with healthy data is rebuilt whenever all of that data is at hand for the stages
    that need it. A waiting copy of anything bad or damaged never counts.
+10. Without `--allow-untraced`, `apply` changes nothing while a counter file can't be traced.
 
 ## Other rules
 - A FILE that isn't a known counter file, or a node and time that match none, is refused. Repeating
@@ -53,7 +54,9 @@
   traced.
 - A recall that's cut short before it requeues is planned again under the next number, so its
   withdrawn files may be in two folders of `.recall`.
-- If stages run before an interrupted recall is finished, finishing it still delivers nothing twice,
+- Once a recall only has its requeueing left, a result with no note or a stray queue entry no longer
+  stops it. A counter file that can't be traced still does, and so do the refusals above.
+ an interrupted recall is finished, finishing it still delivers nothing twice,
   except after a power cut that left a moved file under both of its names.
 - If a folder is in the place of an input in its queue, the recall stops unfinished until that's
   removed.

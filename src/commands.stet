@@ -13,14 +13,13 @@ import ./report
 // What's left to do about a fault.
 type Work =
   | recall(number: Int, plan: Plan, notes: Map<Text, Note>, outstanding: Outstanding)
-  | requeue(number: Int, entries: List<Text>)
+  | requeue(number: Int, entries: List<Text>, untraced: List<Untraced>)
   | nothing(number: Int, untraced: List<Untraced>)
 
 fn Work.has_untraced(self) -> Bool {
   match self {
     :recall(_, plan, _, _) => not plan.untraced.is_empty()
-    :requeue(_, _) => false
-    :nothing(_, untraced) => not untraced.is_empty()
+    :requeue(_, _, untraced) | :nothing(_, untraced) => not untraced.is_empty()
   }
 }
 
@@ -85,7 +84,7 @@ fn perform(root: io.Folder, fault: Fault, work: Work) -> Int {
       carry_out(root, number, fault, plan, notes, outstanding)
       number
     }
-    :requeue(number, entries) => {
+    :requeue(number, entries, _) => {
       finish(root, number, fault, entries)
       number
     }
@@ -166,14 +165,14 @@ fn find_work(root: io.Folder, fault: Fault, latest: Record?) -> Work {
 
     match journal.progress {
       :withdrawing(notes) => remembered = notes
-      :requeueing(entries) => return :requeue(number, entries)
+      :requeueing(entries) =>
+        return :requeue(number, entries, doubtful_counters(survey(root, latest), fault))
       :finished => {}
     }
   }
 
   // Planning again, and not replaying the old plan, also catches what the stages made meanwhile.
-  var pipeline = Pipeline.survey(root)
-  if latest is some(record) { record.read_outstanding(root).add_to(edit pipeline) }
+  var pipeline = survey(root, latest)
   if remembered is some(notes) { pipeline.remember(notes) }
   is_rerun = latest?.journal.fault == fault
   plan = Plan.of(pipeline, fault, is_rerun)
@@ -190,10 +189,22 @@ fn find_work(root: io.Folder, fault: Fault, latest: Record?) -> Work {
   :recall((latest?.number else 0) + 1, plan, notes, Outstanding.after(plan, pipeline))
 }
 
+fn survey(root: io.Folder, latest: Record?) -> Pipeline {
+  var pipeline = Pipeline.survey(root)
+  if latest is some(record) { record.read_outstanding(root).add_to(edit pipeline) }
+  pipeline
+}
+
+// These stop even a recall that only has its requeueing left, since they may be among its inputs.
+fn doubtful_counters(pipeline: Pipeline, fault: Fault) -> List<Untraced> {
+  untraced = linking.find_untraced(pipeline, fault, linking.link(pipeline, fault), is_rerun: true)
+  untraced.filter(each => pipeline.layout.is_counter(each.path))
+}
+
 fn describe(work: Work) -> Text {
   match work {
     :recall(_, plan, _, _) => report.describe(plan)
-    :requeue(number, _) => "Recall {number} was cut short, and only has its requeueing to finish.\n"
+    :requeue(number, _, untraced) => report.describe_requeueing(number, untraced)
     :nothing(number, untraced) => report.describe_repeat(number, untraced)
   }
 }

@@ -51,6 +51,12 @@ pub fn describe_repeat(number: Int, untraced: [Untraced]) -> Text {
   text
 }
 
+pub fn describe_requeueing(number: Int, untraced: [Untraced]) -> Text {
+  var text = "Recall {number} was cut short, and only has its requeueing to finish.\n"
+  if not untraced.is_empty() { add_untraced(edit text, untraced) }
+  text
+}
+
 fn add_untraced(edit text: Text, untraced: [Untraced]) {
   claim every part: Text {
     if (old text).contains(part) { text.contains(part) }

@@ -1,22 +1,7 @@
 # Notes
 
 ## Open questions about the spec
-- **What does the pipeline look like?** The spec gives no folders or formats. README.md defines
-  them: notes in JSON beside the results, one completion marker for each result, and queues that
-  hold copies of inputs.
-- **Is a result rebuilt without its bad inputs?** Here it is, since the spec requeues only healthy
-  ones. But one that would also lack a *healthy* input counts as impossible to rebuild, and so does
-  everything that was made from it.
-- **Should a result that can't be rebuilt keep its marker?** Here it doesn't, since a marker says
-  that the result is there. So a stage that builds from whatever it has, without waiting for all of
-  its inputs, could later make a partial one.
-- **Should repeating a recall withdraw corrected files?** Here it does, since they're named just like
-  the bad ones. They're kept in `.recall`, but whatever was made from them is recalled too. The
-  alternative is to pass over a file whose contents differ from the withdrawn one's.
-- **Should an input that's restored after a recall bring its result back?** Here repeating the recall
-  does nothing, so restore whatever `plan` calls gone before you apply.
-- **Can the stages really be paused?** Here they must be. Notes give names and not versions, so a result
-  that's made late from a withdrawn input can't be told from a healthy one once that input is rebuilt.
+None.
 
 ## Rules that must always hold
 1. Every result that descends from a bad file is withdrawn, however many stages away it is.
@@ -35,11 +20,13 @@
 ## Other rules
 - A FILE that isn't a known counter file, or a node and time that match none, is refused. Repeating
   the latest recall succeeds and does nothing, unless matching files have arrived since. Those are
-  recalled. Files that can't be traced stop a repeat too.
+  recalled whatever they hold, even if they've been corrected. Files that can't be traced stop a
+  repeat too.
 - A FILE that no note or queue mentions isn't in doubt when the latest recall is finished or repeated.
 - A recall is refused for a note that can't be read or that lists something other than a counter
   file or a result, a cycle of notes, a link or a special file, and a folder that's missing,
   overlaps another or is on another disk. `--allow-untraced` doesn't change that.
+- A note is believed, even one that lists no inputs.
 - Files and folders whose names begin with a dot are ignored, and a note may not list one.
 - `--to` is the first moment that isn't affected. Times need a zone, and a file is only bad if it
   has the node's exact name.

@@ -388,6 +388,29 @@ test "a copy in another stage's queue isn't at hand" with scenarios {
   })
 }
 
+test "an input that only survives compressed is gone, and restoring it later is too late"
+    with scenarios {
+  with_sample(() => {
+    remove_file("p/raw/a")
+    add_file(each("raw/a.gz", "q/hour/raw/a.gz"))
+    expect run_command("apply p {incident}").stdout.contains("hour/1: it needs raw/a (gone)\n")
+    expect read_file("p/ok/hour/1.done") is none
+
+    add_file("raw/a")
+    before = all_files()
+    expect run_command("apply p {incident}").exit_code == 0
+    expect all_files() == before
+  })
+}
+
+test "a note that lists no inputs is believed" with scenarios {
+  with_sample(() => {
+    add_result("day/empty", [])
+    expect run_command("apply p {incident}").exit_code == 0
+    expect read_file("p/day/empty") is not none
+  })
+}
+
 test "an input that can't be copied stops a recall before anything moves" with scenarios {
   with_sample(() => {
     before = live_files()

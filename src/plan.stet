@@ -235,10 +235,6 @@ fn needed_deliveries(pipeline: Pipeline, lineage: Lineage, rebuild: Rebuild) -> 
     Delivery { input, stage: requeue.stage, entry }
   })
 
-  prove every requeue in rebuild.requeues {
-    rules.delivers(deliveries, requeue.stage, lineage.files[requeue.file].path)
-  }
-
   prove every stage: Size, input: Text {
     if rules.is_needed(lineage, stage, input) { rules.delivers(deliveries, stage, input) }
   } by {

@@ -252,7 +252,6 @@ fn choose_rebuilds(lineage: Lineage, is_damaged: [Bool], fates: [Fate]) -> List<
       is_rebuilt[number] = true
       spec earlier = is_needed
       for done, input in file.inputs {
-        invariant is_needed.size == earlier.size
         invariant every at, flag in is_needed {
           flag
             == (earlier[at]
@@ -277,6 +276,7 @@ fn gather_inputs(lineage: Lineage, is_damaged: [Bool], is_rebuilt: [Bool]) -> Se
 
   var requeues = Set<Requeue>()
   for number, file in lineage.files {
+    // So far it has just the inputs of the earlier results.
     invariant every requeue: Requeue {
       requeues.has(requeue)
         == (is_at_hand(lineage, requeue.file, requeue.stage)

@@ -22,6 +22,8 @@ pub table doubt_of(verdict: Verdict) -> Doubt? {
   :unattributed    => :unattributed
 }
 
+claim every verdict: Verdict { (doubt_of(verdict) is none) == (verdict is :healthy | :bad) }
+
 pub spec fn has_path(files: [File], path: Str) -> Bool {
   any file in files { file.path == path }
 }

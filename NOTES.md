@@ -28,8 +28,8 @@ None.
   overlaps another or is on another disk. `--allow-untraced` doesn't change that.
 - A note is believed, even one that lists no inputs.
 - Files and folders whose names begin with a dot are ignored, and a note may not list one.
-- `--to` is the first moment that isn't affected. Times need a zone, and a file is only bad if it
-  has the node's exact name.
+- `--to` is the first moment that isn't affected. Times need a zone, and `--node` only makes a file
+  bad if it has that exact name.
 - A file that names no sender, and whose path mentions the node, can't be traced whatever its period.
 - When the clocks go back, a period such as `0000+0200-0000+0100` may be an hour or a whole day. The
   node's file is bad if the incident touches that hour, and can't be traced if it only touches the
@@ -42,8 +42,9 @@ None.
 - A recall that's cut short before it requeues is planned again under the next number, so its
   withdrawn files may be in two folders of `.recall`.
 - Once a recall only has its requeueing left, a result with no note or a stray queue entry no longer
-  stops it. A counter file that can't be traced still does, and so do the refusals above.
- an interrupted recall is finished, finishing it still delivers nothing twice,
+  stops it. A counter file that can't be traced still does, and so does a note or a folder that's
+  refused.
+- If stages run before an interrupted recall is finished, finishing it still delivers nothing twice,
   except after a power cut that left a moved file under both of its names.
 - If a folder is in the place of an input in its queue, the recall stops unfinished until that's
   removed.

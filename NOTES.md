@@ -1,7 +1,14 @@
 # Notes
 
 ## Open questions about the spec
-None.
+- Should a repeat of `--corrected` have words of its own? The ticket keeps the report as it was, so
+  it says "Recall N has already withdrawn these files", though they were put in place.
+- Should a correction that one stage's note lists also go back to another stage's queue, if a recall
+  pulled it from there before it was merged? It doesn't, since only one that no note has ever listed
+  goes back.
+- Does "bad files with no correction stay out" cover a result's present note? It's taken not to. Such
+  a file may have been put back by hand and merged since, so it's an input like any other, and the
+  result isn't redone if it's gone.
 
 ## Rules that must always hold
 1. Every result that descends from a bad file is withdrawn, however many stages away it is.
@@ -16,6 +23,10 @@ None.
 9. A damaged result with healthy data is rebuilt whenever all of that data is at hand for the stages
    that need it. A waiting copy of anything bad or damaged never counts.
 10. Without `--allow-untraced`, `apply` changes nothing while a counter file can't be traced.
+11. A correction never costs a result: whatever it withdraws can be rebuilt from what's then queued,
+    with all the healthy data that it had.
+12. Each stage that needs a correction gets it exactly once, and no withdrawn bad copy comes back.
+13. If a run with corrections is cut short, none of them is lost, and the same command finishes it.
 
 ## Other rules
 - A FILE that isn't a known counter file, or a node and time that match none, is refused. Repeating
@@ -38,7 +49,7 @@ None.
 - A result that an earlier recall withdrew, and that the pipeline hasn't rebuilt yet, counts as a
   deleted one whose note gives its healthy inputs. So a later recall lists it again if one of those
   turns out bad. If it turns up in a folder, a queue or a note with no note of its own, it can't be
-  traced.
+  traced. A note doesn't count for that if a result that couldn't be redone was left listing it.
 - A recall that's cut short before it requeues is planned again under the next number, so its
   withdrawn files may be in two folders of `.recall`.
 - Once a recall only has its requeueing left, a result with no note or a stray queue entry no longer
@@ -49,4 +60,15 @@ None.
 - If a folder is in the place of an input in its queue, the recall stops unfinished until that's
   removed.
 - `.recall` is never tidied. It may be deleted when no recall is unfinished, but later recalls then
-  don't know the results that are still to be rebuilt.
+  don't know the results that are still to be rebuilt, and the files that were bad can't be corrected.
+- `resent`, `./resent` and `resent/` are the same FOLDER. One that begins with a slash is refused.
+- An input that only a withdrawn note lists isn't added if its corrected data is gone for good.
+- A result that's there or in a queue with no note isn't redone, even with `--allow-untraced`, since
+  there's no telling what it holds.
+- A redone result that has been deleted with its note gets the healthy inputs of its last withdrawn
+  note.
+- Corrections are refused if the present and withdrawn notes together make a cycle, or if an earlier
+  recall's journal, report or withdrawn note can't be read.
+- A run with corrections that's cut short before it requeues takes in any that have been added to
+  FOLDER since. It's refused while one of its own is in neither FOLDER nor the counters folder. Once
+  it only has its requeueing left, new ones wait for the next run.

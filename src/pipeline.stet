@@ -7,7 +7,7 @@ import ./refusal { Refusal }
 // What a stage writes beside each result.
 pub data Note { inputs: List<PlainPath>, sent_to: List<Text> = [] }
 
-Note is Json
+pub Note is Json
 
 // A copy of `input` that's waiting in a stage's queue.
 pub data Queued { stage: Size, input: Text }
@@ -55,7 +55,7 @@ pub fn Pipeline.survey(root: io.Folder) -> Pipeline {
 }
 
 // Whether a note gives all the inputs and recipients that `other` does.
-spec fn Note.includes(self, other: Note) -> Bool {
+pub spec fn Note.includes(self, other: Note) -> Bool {
   (every input in other.inputs { @inputs.has(input) })
     and every recipient in other.sent_to { @sent_to.has(recipient) }
 }
@@ -64,7 +64,7 @@ spec fn includes(notes: Map<Text, Note>, path: Str, other: Note) -> Bool {
   notes.get(path) is some(note) and note.includes(other)
 }
 
-fn Note.merge(edit self, earlier: Note) {
+pub fn Note.merge(edit self, earlier: Note) {
   claim @includes(earlier) and @includes(old self)
 
   @inputs = Set.of(earlier.inputs + @inputs).keys()

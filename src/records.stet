@@ -28,15 +28,23 @@ pub fn report_of(number: Int) -> Text { "{folder_of(number)}/report.txt" }
 fn journal_of(number: Int) -> Text { "{folder_of(number)}/journal.json" }
 fn outstanding_of(number: Int) -> Text { "{folder_of(number)}/outstanding.json" }
 
-// Returns the latest recall. One that has no journal moved nothing, so it's passed over.
+// Returns the numbers of the recalls' folders, oldest first.
+pub fn numbers(root: io.Folder) -> List<Int> {
+  names = root.list_names(records) catch io.Error { reason: :missing, .. } { return [] }
+  names.filter_map(name => name.to_int()).sorted()
+}
+
+// A recall that has no journal moved nothing, so it's passed over.
+pub fn read(root: io.Folder, number: Int) -> Record? {
+  path = journal_of(number)
+  contents = root.read(path) catch io.Error { reason: :missing, .. } { return none }
+  journal = json.decode<Journal>(contents) catch e { fail Refusal { reason: "{path}: {e}" } }
+  Record { number, journal }
+}
+
 pub fn latest(root: io.Folder) -> Record? {
-  names = root.list_names(records) catch io.Error { reason: :missing, .. } { return none }
-  numbers = names.filter_map(name => name.to_int()).sorted()
-  for number in reverse numbers {
-    path = journal_of(number)
-    contents = root.read(path) catch io.Error { reason: :missing, .. } { continue }
-    journal = json.decode<Journal>(contents) catch e { fail Refusal { reason: "{path}: {e}" } }
-    return Record { number, journal }
+  for number in reverse numbers(root) {
+    if read(root, number) is some(record) { return record }
   }
 
   none

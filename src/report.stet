@@ -151,3 +151,27 @@ fn where_sent(damaged: DamagedResult) -> Text? {
   if damaged.sent_to.is_empty() { return none }
   "{damaged.path}: sent to {damaged.sent_to.join(", ")}"
 }
+
+// A file's name as a report shows it.
+pub fn name_of(path: Str) -> Text { printf.replace_control_chars(path) }
+
+// Reads back the bad counter files that a saved report lists, and the results that were made from
+// those alone. Nothing else records the ones that were already gone. The words are spelled out
+// again here, since they have to go on matching the reports that earlier versions saved.
+pub fn all_bad_names(report: Str) -> List<Text> {
+  var names = List<Text>(), heading = report[..0]
+  for line in report.split('\n') {
+    item = line.strip_prefix("  ") else {
+      heading = line
+      continue
+    }
+
+    if heading.starts_with("Bad counter files (") { names.push(item) }
+    if heading.starts_with("Can't be rebuilt (")
+        and item.strip_suffix(": it was made from bad data alone") is some(name) {
+      names.push(name)
+    }
+  }
+
+  names
+}

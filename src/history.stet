@@ -1,0 +1,82 @@
+// What the recalls so far have found bad and taken out, as their folders below .recall tell it.
+// Only corrections need this, so other recalls take no longer as those folders pile up.
+import io
+import json
+import ./layout { Layout }
+import ./pipeline { Note, Queued }
+import ./records { Record }
+import ./refusal { Refusal }
+import ./report
+
+// The notes of one result that recalls have withdrawn.
+pub data WithdrawnNotes {
+  merged: Note,  // every input and recipient once, oldest first
+  last: Note,
+  last_recall: Int,
+}
+
+pub data History {
+  notes: Map<Text, WithdrawnNotes> = Map(),  // by the path of the result
+  copies: Map<Text, List<Text>> = Map(),     // where each counter file's withdrawn copies are
+  pulled: Set<Queued> = Set(),               // the counter files that were pulled from queues
+  // The last recall to call each file bad, or made from bad data alone, by its name in the report.
+  last_all_bad: Map<Text, Int> = Map(),
+}
+
+pub fn History.read(root: io.Folder, folders: Layout) -> History {
+  var history = History {}
+  for number in records.numbers(root) {
+    record = records.read(root, number) else continue
+    for name in report.all_bad_names(root.read_text(records.report_of(number))) {
+      history.last_all_bad[name] = number
+    }
+
+    history.add_withdrawn(root, folders, record)
+  }
+
+  history
+}
+
+pub fn History.was_bad(self, path: Str) -> Bool { @last_all_bad.has(report.name_of(path)) }
+
+// The inputs of a result's last withdrawn note that haven't been found bad, then or since.
+pub fn History.healthy_inputs(self, withdrawn: WithdrawnNotes) -> List<layout.PlainPath> {
+  withdrawn.last.inputs.filter(input => {
+    not (@last_all_bad.get(report.name_of(input)) is some(number)
+      and number >= withdrawn.last_recall)
+  })
+}
+
+fn History.add_withdrawn(edit self, root: io.Folder, folders: Layout, record: Record) {
+  // A stage may have overwritten one of these before the recall was finished.
+  if record.journal.progress is :withdrawing(notes) {
+    for path, note in notes { @add_note(path, note, record.number) }
+  }
+
+  archive = records.archive_of(record.number)
+  if not root.exists(archive) { return }
+  for entry in root.walk(archive, _ => true) {
+    if entry.stat.kind is :folder { continue }
+    path = "{archive}/{entry.name}"
+    if folders.is_counter(entry.name) { @copies.get_or_insert(entry.name, []).push(path) }
+
+    if entry.name.strip_suffix(layout.note_suffix) is some(result_path)
+        and folders.maker_of(result_path) is not none {
+      note = json.decode<Note>(root.read(path)) catch e { fail Refusal { reason: "{path}: {e}" } }
+      @add_note(result_path, note, record.number)
+    }
+
+    for number, stage in folders.stages {
+      if entry.name.strip_prefix("{stage.queue}/") is some(input) and folders.is_counter(input) {
+        @copies.get_or_insert(input, []).push(path)
+        _ = @pulled.add(Queued { stage: number, input })
+      }
+    }
+  }
+}
+
+fn History.add_note(edit self, path: Str, note: Note, number: Int) {
+  var merged = copy note
+  if @notes.get(path) is some(earlier) { merged.merge(earlier.merged) }
+  @notes[path] = WithdrawnNotes { merged, last: note, last_recall: number }
+}

@@ -3,7 +3,7 @@
 import io
 import json
 import ./layout { Layout }
-import ./pipeline { Note, Queued }
+import ./pipeline { Note, Pipeline, Queued }
 import ./records { Record }
 import ./refusal { Refusal }
 import ./report
@@ -45,6 +45,17 @@ pub fn History.healthy_inputs(self, withdrawn: WithdrawnNotes) -> List<layout.Pl
     not (@last_all_bad.get(report.name_of(input)) is some(number)
       and number >= withdrawn.last_recall)
   })
+}
+
+// Passes on each input of every note, present or withdrawn.
+pub fn History.each_listed_input(self, pipeline: Pipeline, visit: fn(Str)) {
+  for _, note in pipeline.notes {
+    for input in note.inputs { visit(input) }
+  }
+
+  for _, withdrawn in @notes {
+    for input in withdrawn.merged.inputs { visit(input) }
+  }
 }
 
 fn History.add_withdrawn(edit self, root: io.Folder, folders: Layout, record: Record) {

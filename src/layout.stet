@@ -31,7 +31,7 @@ pub fn parse(contents: [u8]) -> Layout {
   folders = layout.folders()
   for at, folder in folders {
     for other in folders[..at] {
-      if folder == other or is_inside(folder, other) or is_inside(other, folder) {
+      if overlap(folder, other) {
         fail Refusal { reason: "{file_name}: the folders {other} and {folder} overlap" }
       }
     }
@@ -48,6 +48,10 @@ spec fn are_all_apart(folders: [Text]) -> Bool {
 
 spec fn are_apart(folder: Str, other: Str) -> Bool {
   folder != other and not is_inside(folder, other) and not is_inside(other, folder)
+}
+
+pub fn overlap(folder: Str, other: Str) -> Bool {
+  folder == other or is_inside(folder, other) or is_inside(other, folder)
 }
 
 fn is_inside(path: Str, folder: Str) -> Bool {

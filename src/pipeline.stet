@@ -54,6 +54,14 @@ pub fn Pipeline.survey(root: io.Folder) -> Pipeline {
   pipeline
 }
 
+pub fn Pipeline.is_queued(self, input: Text) -> Bool {
+  for stage, _ in @layout.stages {
+    if @queued.has(Queued { stage, input }) { return true }
+  }
+
+  false
+}
+
 // Whether a note gives all the inputs and recipients that `other` does.
 pub spec fn Note.includes(self, other: Note) -> Bool {
   (every input in other.inputs { @inputs.has(input) })
@@ -133,7 +141,7 @@ fn misspells_sent_to(name: Str) -> Bool {
 }
 
 // Returns the files anywhere below `folder` that aren't hidden, relative to it.
-fn list_files(root: io.Folder, folder: Str) -> List<Text> {
+pub fn list_files(root: io.Folder, folder: Str) -> List<Text> {
   disk = root.stat()?.device
   if root.stat(folder) is some(stat) and stat.device != disk { fail on_another_disk(folder) }
 

@@ -7,7 +7,7 @@ import ./outstanding { Outstanding }
 import ./pipeline { Note }
 import ./refusal { Refusal }
 
-const records = ".recall"
+pub const records = ".recall"
 
 pub type Progress =
   // The damaged results' notes are kept here, since the damage can't be traced again without them.

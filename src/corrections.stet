@@ -70,7 +70,7 @@ fn objection(
 // The names under which any note, present or withdrawn, lists these files, by uncompressed path.
 fn listed_names(pipeline: Pipeline, history: History, paths: [Text]) -> Map<Text, Set<Text>> {
   var listed = Map.of(paths, path => ("{uncompressed(path)}", Set<Text>()))
-  history.each_listed_input(pipeline, input => {
+  history.each_listed_input(pipeline, (_, input) => {
     if edit listed.get(uncompressed(input)) is some(names) { _ = names.add(input) }
   })
 

@@ -19,6 +19,7 @@ pub data History {
   notes: Map<Text, WithdrawnNotes> = Map(),  // by the path of the result
   copies: Map<Text, List<Text>> = Map(),     // where each counter file's withdrawn copies are
   pulled: Set<Queued> = Set(),               // the counter files that were pulled from queues
+  corrected: Set<Text> = Set(),              // the corrections that haven't been recalled since
   // The last recall to call each file bad, or made from bad data alone, by its name in the report.
   last_all_bad: Map<Text, Int> = Map(),
 }
@@ -47,14 +48,14 @@ pub fn History.healthy_inputs(self, withdrawn: WithdrawnNotes) -> List<layout.Pl
   })
 }
 
-// Passes on each input of every note, present or withdrawn.
-pub fn History.each_listed_input(self, pipeline: Pipeline, visit: fn(Str)) {
-  for _, note in pipeline.notes {
-    for input in note.inputs { visit(input) }
+// Passes on each result with each input of its notes, present or withdrawn.
+pub fn History.each_listed_input(self, pipeline: Pipeline, visit: fn(Str, Str)) {
+  for path, note in pipeline.notes {
+    for input in note.inputs { visit(path, input) }
   }
 
-  for _, withdrawn in @notes {
-    for input in withdrawn.merged.inputs { visit(input) }
+  for path, withdrawn in @notes {
+    for input in withdrawn.merged.inputs { visit(path, input) }
   }
 }
 

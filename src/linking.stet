@@ -85,7 +85,7 @@ pub fn link(pipeline: Pipeline, fault: Fault) -> Lineage {
     files.push(File {
       path,
       stage,
-      inputs: inputs_of(pipeline, path).map(input => numbers[input]),
+      inputs: pipeline.inputs_of(path).map(input => numbers[input]),
       is_present: pipeline.files.has(path),
       is_bad: stage is none and fault.judge(path) is :bad,
       survives_for: last_holders(pipeline, path),
@@ -104,11 +104,6 @@ fn numbers_everything(pipeline: Pipeline, numbers: Map<Text, Size>) -> Bool {
     and pipeline.queued.all(
       queued => numbers.has(queued.input) or not pipeline.layout.can_be_input(queued.input)
     )
-}
-
-fn inputs_of(pipeline: Pipeline, path: Str) -> [Text] {
-  note = pipeline.notes.get(path) else return []
-  note.inputs
 }
 
 fn last_holders(pipeline: Pipeline, path: Text) -> List<Size> {
@@ -134,6 +129,11 @@ fn inputs_first(pipeline: Pipeline) -> List<Text> {
     for input in note.inputs { edges.push((path, input)) }
   }
 
+  in_order(paths, edges)
+}
+
+// Each edge goes from a result to one of its inputs, which is put before it.
+pub fn in_order(paths: [Text], edges: [(Text, Text)]) -> List<Text> {
   match take graph.dependency_order(paths, edges) {
     :sorted(sorted) => sorted
     :cycle(ring) => fail Refusal {

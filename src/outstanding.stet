@@ -1,7 +1,6 @@
 // The results that recalls have withdrawn, and that the pipeline hasn't made again. Their notes
 // left with them, so each recall hands those on to the next.
 import json { Json }
-import ./layout
 import ./pipeline { Note, Pipeline }
 import ./plan { Plan }
 
@@ -19,7 +18,7 @@ pub fn Outstanding.after(plan: Plan, pipeline: Pipeline) -> Outstanding {
 
   var notes = Map<Text, Note>()
   for path, note in pipeline.notes {
-    keeps_its_note = pipeline.note_files.has(layout.note_of(path)) and not damaged.has(path)
+    keeps_its_note = pipeline.has_note_file(path) and not damaged.has(path)
     if keeps_its_note or all_bad.has(path) { continue }
     notes[path] = Note { ..note, inputs: note.inputs.filter(input => not all_bad.has(input)) }
   }

@@ -54,6 +54,13 @@ pub fn Pipeline.survey(root: io.Folder) -> Pipeline {
   pipeline
 }
 
+pub fn Pipeline.inputs_of(self, path: Str) -> [Text] {
+  note = @notes.get(path) else return []
+  note.inputs
+}
+
+pub fn Pipeline.has_note_file(self, path: Str) -> Bool { @note_files.has(layout.note_of(path)) }
+
 pub fn Pipeline.is_queued(self, input: Text) -> Bool {
   for stage, _ in @layout.stages {
     if @queued.has(Queued { stage, input }) { return true }

@@ -1,0 +1,104 @@
+// Works forward from the corrections, to choose the results that are redone and their new inputs.
+import ./history { History }
+import ./linking
+import ./pipeline { Note, Pipeline, Queued }
+
+pub data Redo {
+  pipeline: Pipeline,  // with the corrections in place, and a new note for each redone result
+  redone: Set<Text> = Set(),
+  kept: Map<Text, List<Text>> = Map(),  // the results that can't be rebuilt, and what each lacks
+  can_be_made: Set<Text> = Set(),       // the results whose stages can get all of their inputs
+}
+
+// The files that hold corrected data.
+data Corrected { now: Set<Text>, earlier: Set<Text> }
+
+pub fn Redo.of(take pipeline: Pipeline, history: History, corrections: [Text]) -> Redo {
+  results = results_in_order(pipeline, history)
+  pipeline.files.extend(corrections)
+  var redo = Redo { pipeline }
+  var corrected = Corrected { now: Set.of(corrections), earlier: history.corrected }
+  for path in results {
+    if redo.pipeline.inputs_of(path).any(input => corrected.earlier.has(input)) {
+      _ = corrected.earlier.add(path)
+    }
+
+    match take redo.new_note(history, corrected, path) {
+      some(note) => redo.redo_or_keep(path, note)
+      none => redo.leave(path)
+    }
+
+    if redo.redone.has(path) { _ = corrected.now.add(path) }
+  }
+
+  redo
+}
+
+// The note that a result would be redone by, or none if this run's corrections don't reach it.
+fn Redo.new_note(self, history: History, corrected: Corrected, path: Text) -> Note? {
+  unwritten = Note { inputs: [] }
+  former = history.notes.get(path)?.merged else unwritten
+  if not (@pipeline.inputs_of(path) + former.inputs).any(input => corrected.now.has(input)) {
+    return none
+  }
+
+  // Without its note, there's no telling what healthy data would be withdrawn with it.
+  if not @pipeline.notes.has(path) and (@pipeline.files.has(path) or @pipeline.is_queued(path)) {
+    return none
+  }
+
+  present = @pipeline.notes.get(path) else unwritten
+  var inputs = copy present.inputs
+
+  // No note is handed on for a result of bad data alone, or for one that's deleted with its note.
+  if inputs.is_empty()
+      and not @pipeline.has_note_file(path)
+      and history.notes.get(path) is some(withdrawn) {
+    inputs = history.healthy_inputs(withdrawn)
+  }
+
+  added = former.inputs.filter(input => {
+    (corrected.now.has(input) or corrected.earlier.has(input)) and @can_supply(input, path)
+  })
+
+  Note {
+    inputs: Set.of(inputs + added).keys(),
+    sent_to: Set.of(former.sent_to + present.sent_to).keys(),
+  }
+}
+
+fn Redo.redo_or_keep(edit self, path: Str, take note: Note) {
+  gaps = note.inputs.filter(input => not @can_supply(input, path))
+  if gaps.is_empty() {
+    @pipeline.notes[path] = note
+    _ = @redone.add(path)
+    _ = @can_be_made.add(path)
+  } else {
+    @kept[path] = gaps
+  }
+}
+
+fn Redo.leave(edit self, path: Str) {
+  inputs = @pipeline.inputs_of(path)
+  if not inputs.is_empty() and inputs.all(input => @can_supply(input, path)) {
+    _ = @can_be_made.add(path)
+  }
+}
+
+// Whether the stage that makes `path` can get this input.
+fn Redo.can_supply(self, input: Text, path: Str) -> Bool {
+  @pipeline.files.has(input)
+    or @can_be_made.has(input)
+    or (@pipeline.layout.maker_of(path) is some(stage)
+      and @pipeline.queued.has(Queued { stage, input }))
+}
+
+// Each result comes after those that any of its notes lists, present or withdrawn.
+fn results_in_order(pipeline: Pipeline, history: History) -> List<Text> {
+  var edges = List<(Text, Text)>()
+  history.each_listed_input(pipeline, (path, input) => {
+    if not pipeline.layout.is_counter(input) { edges.push((path, input)) }
+  })
+
+  linking.in_order(pipeline.notes.keys() + history.notes.keys(), edges)
+}

@@ -59,6 +59,13 @@ pub fn History.each_listed_input(self, pipeline: Pipeline, visit: fn(Str, Str)) 
   }
 }
 
+// The queues that these files were pulled from, unless a note has ever listed them.
+pub fn History.unmerged(self, pipeline: Pipeline, paths: [Text]) -> Set<Queued> {
+  var unlisted = Set.of(paths)
+  @each_listed_input(pipeline, (_, input) => { _ = unlisted.swap_remove(input) })
+  @pulled.filter(queued => unlisted.has(queued.input))
+}
+
 fn History.add_withdrawn(edit self, root: io.Folder, folders: Layout, record: Record) {
   // A stage may have overwritten one of these before the recall was finished.
   if record.journal.progress is :withdrawing(notes) {

@@ -10,6 +10,7 @@ pub data File {
   inputs: List<Size> = [],        // the numbers of the files that it was made from
   is_present: Bool = true,        // false if it's only known from a note or a queue
   is_bad: Bool = false,           // one of the faulty counter files
+  is_redone: Bool = false,        // a result that's to be made again with corrected data
   survives_for: List<Size> = [],  // if it's gone, the stages whose queues still hold a copy
 }
 
@@ -23,24 +24,29 @@ pub data Lineage { files: List<File> }
   }
 
 // Whether a file is bad, or descends from one that is.
-pub spec fn Lineage.is_damaged(self, number: Int) -> Bool {
+pub spec fn Lineage.has_bad_data(self, number: Int) -> Bool {
   decreases max(number, 0)
 
   0 <= number < @files.size
-    and (@files[number].is_bad or any input in @files[number].inputs { @is_damaged(input) })
+    and (@files[number].is_bad or any input in @files[number].inputs { @has_bad_data(input) })
 }
 
-// Returns a flag for each file, which is set if it's bad or descends from a bad file.
+// A redone result counts as damaged too. It holds nothing bad, so what was made from it may stay.
+pub spec fn Lineage.is_damaged(self, number: Int) -> Bool {
+  0 <= number < @files.size and (@has_bad_data(number) or @files[number].is_redone)
+}
+
+// Returns a flag for each file, which is set if it's bad, descends from a bad file or is redone.
 pub fn Lineage.trace_damage(self) -> List<Bool> {
   claim result.size == @files.size
   claim every number in 0..@files.size { result[number] == @is_damaged(number) }
 
-  var damaged = List<Bool>()
+  var has_bad_data = List<Bool>()
   for file in @files {
-    damaged.push(file.is_bad or file.inputs.any(input => damaged[input]))
+    has_bad_data.push(file.is_bad or file.inputs.any(input => has_bad_data[input]))
   }
 
-  damaged
+  List.filled_by(@files.size, number => has_bad_data[number] or @files[number].is_redone)
 }
 
 // Whether each file in `chain` is an input of the next.
@@ -52,6 +58,7 @@ pub spec fn Lineage.is_chain(self, chain: [Size]) -> Bool {
 // No chain of merges, however long, hides a bad file.
 pub proof fn damage_follows_every_chain(lineage: Lineage, chain: [Size]) {
   require chain.size > 0, lineage.is_chain(chain), lineage.files[chain[0]].is_bad
+  claim lineage.has_bad_data(chain[chain.size - 1])
   claim lineage.is_damaged(chain[chain.size - 1])
 
   if chain.size > 1 { damage_follows_every_chain(lineage, chain[..chain.size - 1]) }

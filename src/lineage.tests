@@ -16,3 +16,9 @@ test "damage passes through a result that's only known from its note" {
 }
 
 test "an empty pipeline has no damage" { expect Lineage { files: [] }.trace_damage().is_empty() }
+
+test "a redone result counts as damaged, but what was made from it doesn't" {
+  redone = File { ..made_from([0]), is_redone: true }
+  expect Lineage { files: [counter(false), redone, made_from([1])] }.trace_damage()
+    == [false, true, false]
+}

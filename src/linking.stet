@@ -57,9 +57,13 @@ pub spec fn are_numbers_of(files: [File], numbers: [Size], paths: [Text]) -> Boo
 
 // The lineage has every counter file and result that's there, that has a note, or that a note or a
 // queue mentions.
-pub fn link(pipeline: Pipeline, fault: Fault) -> Lineage {
+pub fn link(pipeline: Pipeline, fault: Fault, redone: Set<Text> = Set()) -> Lineage {
   claim if succeeds {
     every file in result.files { is_true_to(pipeline, fault, result.files, file) }
+  }
+
+  claim if succeeds {
+    every file in result.files { file.is_redone == redone.has(file.path) }
   }
 
   // Nothing is known about the order that the graph library returns, so these rest on checks below.
@@ -88,6 +92,7 @@ pub fn link(pipeline: Pipeline, fault: Fault) -> Lineage {
       inputs: pipeline.inputs_of(path).map(input => numbers[input]),
       is_present: pipeline.files.has(path),
       is_bad: stage is none and fault.judge(path) is :bad,
+      is_redone: redone.has(path),
       survives_for: last_holders(pipeline, path),
     })
 

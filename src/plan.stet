@@ -6,6 +6,7 @@ import ./linking { Untraced }
 import ./pipeline { Pipeline, Queued }
 import ./plan_rules as rules
 import ./rebuild { Rebuild, Requeue, can_use, is_asked_for, is_at_hand, is_intact }
+import ./redo { Redo }
 
 // What's taken out of the pipeline, in the safe order. Waiting copies go first, so that the damage
 // stops spreading. No marker outlasts its result, and no result is left without its note.
@@ -39,6 +40,8 @@ pub data Plan {
   counter_files: List<Text>,
   deliveries: List<Delivery>,
   already_waiting: List<Delivery>,
+  corrections: Map<Text, Text> = Map(),  // where each one is, by the path that it corrects
+  kept: List<DamagedResult> = [],        // the results that would be redone, but can't be rebuilt
 }
 
 pub fn Plan.to_withdraw(self, kind: Withdrawal) -> [Text] {
@@ -91,6 +94,35 @@ pub fn Plan.of(pipeline: Pipeline, fault: Fault, is_rerun: Bool) -> Plan {
   }
 
   plan
+}
+
+// `unmerged` gives the corrections that go back to a queue, though no result asks for them.
+pub fn Plan.of_corrections(
+  corrections: Map<Text, Text>,
+  redo: Redo,
+  unmerged: Set<Queued>,
+  take untraced: List<Untraced>,
+) -> Plan {
+  pipeline = redo.pipeline
+  var plan = plan_for_lineage(pipeline, linking.link(pipeline, Fault {}, redo.redone), untraced)
+  returned = unmerged.map(queued => Delivery.of(pipeline, queued.input, queued.stage))
+  plan.deliveries =
+    in_delivery_order(plan.deliveries + returned.filter(each => not each.is_waiting(pipeline)))
+  plan.already_waiting =
+    in_delivery_order(plan.already_waiting + returned.filter(each => each.is_waiting(pipeline)))
+  plan.corrections = corrections
+  plan.kept = kept_results(redo)
+  plan
+}
+
+// Their recipients aren't given, since there will be no new version to send.
+fn kept_results(redo: Redo) -> List<DamagedResult> {
+  kept = redo.kept.map((path, lacked) => {
+    gaps = lacked.map(input => Gap { input, is_damaged: redo.kept.has(input) })
+    DamagedResult { path, outlook: :lacks(gaps), sent_to: [] }
+  })
+
+  kept.sorted_by(each => each.path[..])
 }
 
 spec fn names_an_intact_file(lineage: Lineage, path: Str) -> Bool {
@@ -219,7 +251,6 @@ fn remade_results(lineage: Lineage, rebuild: Rebuild) -> List<Text> {
   remade.sorted()
 }
 
-// Later stages come first, so that their healthy inputs are waiting before a rebuilt one arrives.
 fn needed_deliveries(pipeline: Pipeline, lineage: Lineage, rebuild: Rebuild) -> List<Delivery> {
   proved require lineage.files.all_distinct(file => file.path)
   proved require rebuild.is_right_for(lineage)
@@ -229,11 +260,9 @@ fn needed_deliveries(pipeline: Pipeline, lineage: Lineage, rebuild: Rebuild) -> 
     if rules.is_needed(lineage, stage, input) { rules.delivers(result, stage, input) }
   }
 
-  deliveries = rebuild.requeues.map(requeue => {
-    input = lineage.files[requeue.file].path
-    entry = pipeline.layout.stages[requeue.stage].queue_entry_of(input)
-    Delivery { input, stage: requeue.stage, entry }
-  })
+  deliveries = rebuild.requeues.map(
+    requeue => Delivery.of(pipeline, lineage.files[requeue.file].path, requeue.stage)
+  )
 
   prove every stage: Size, input: Text {
     if rules.is_needed(lineage, stage, input) { rules.delivers(deliveries, stage, input) }
@@ -246,7 +275,16 @@ fn needed_deliveries(pipeline: Pipeline, lineage: Lineage, rebuild: Rebuild) -> 
     }
   }
 
+  in_delivery_order(deliveries)
+}
+
+// Later stages come first, so that their healthy inputs are waiting before a rebuilt one arrives.
+fn in_delivery_order(deliveries: [Delivery]) -> List<Delivery> {
   deliveries.sorted_by(delivery => (-delivery.stage, delivery.input[..]))
+}
+
+fn Delivery.of(pipeline: Pipeline, input: Str, stage: Size) -> Delivery {
+  Delivery { input, stage, entry: pipeline.layout.stages[stage].queue_entry_of(input) }
 }
 
 fn Delivery.is_waiting(self, pipeline: Pipeline) -> Bool {

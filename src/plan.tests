@@ -1,3 +1,4 @@
+import ./history { History, WithdrawnNotes }
 import ./layout { Layout, Stage }
 import ./pipeline { Note }
 
@@ -73,4 +74,51 @@ test "a result that can't be rebuilt is still withdrawn, and says what it lacks"
   expect plan.deliveries.is_empty()
   expect plan.damaged[0].outlook == :lacks([Gap { input: "hour/1", is_damaged: true }])
   expect plan.damaged[1].outlook == :lacks([Gap { input: "raw/a", is_damaged: false }])
+}
+
+// Corrects raw/new, which a withdrawn note of each of these results lists, and raw/early, which was
+// pulled from both queues before anything merged it.
+fn correction_plan(pipeline: Pipeline, results: [Text]) -> Plan {
+  note = Note { inputs: ["raw/new"] }
+  history = History {
+    notes: Map.of(
+      results,
+      path => (path, WithdrawnNotes { merged: note, last: note, last_recall: 1 }),
+    ),
+    pulled: Set.of([
+      Queued { stage: 0, input: "raw/early" },
+      Queued { stage: 1, input: "raw/early" },
+      Queued { stage: 1, input: "raw/new" },
+    ]),
+  }
+
+  corrections = Map.of(["early", "new"], name => ("raw/{name}", "resent/{name}"))
+  paths = corrections.keys()
+  Plan.of_corrections(
+    corrections,
+    Redo.of(pipeline, history, paths),
+    history.unmerged(pipeline, paths),
+    [],
+  )
+}
+
+test "redone results are withdrawn, and the corrections are requeued among their other inputs" {
+  plan = correction_plan(sample(), ["hour/2"])
+  expect plan.results == ["day/1", "hour/2"] and plan.counter_files.is_empty()
+  expect plan.entries()
+    == ["q/day/hour/1", "q/day/raw/early", "q/hour/raw/b", "q/hour/raw/early", "q/hour/raw/new"]
+}
+
+test "a result that can't be redone stays, and serves as a healthy input" {
+  var pipeline = sample()
+  _ = pipeline.files.swap_remove("raw/a")
+  plan = correction_plan(pipeline, ["hour/1", "hour/2"])
+  expect plan.markers == ["ok/day/1.done", "ok/hour/2.done"] and plan.entries().has("q/day/hour/1")
+  expect plan.kept.map(each => (each.path, each.outlook))
+    == [("hour/1", :lacks([Gap { input: "raw/a", is_damaged: false }]))]
+
+  _ = pipeline.files.swap_remove("hour/1")
+  without = correction_plan(pipeline, ["hour/1", "hour/2"])
+  expect without.results == ["hour/2"]
+  expect without.kept[0].outlook == :lacks([Gap { input: "hour/1", is_damaged: true }])
 }

@@ -10,7 +10,13 @@ pub fn describe(plan: Plan) -> Text {
 
   // It shows every file that will be moved, under its step.
   claim every at, kind in Withdrawal.all {
-    result.contains(section("Step {at + 1}. {kind.title}", plan.to_withdraw(kind)))
+    if kind is :counter_files and not plan.corrections.is_empty() {
+      result.contains(
+        section("Step {at + 1}. Put corrected files in place", plan.corrections.keys())
+      )
+    } else {
+      result.contains(section("Step {at + 1}. {kind.title}", plan.to_withdraw(kind)))
+    }
   }
 
   claim result.contains(
@@ -21,9 +27,18 @@ pub fn describe(plan: Plan) -> Text {
   )
 
   var text = ""
-  add_section(edit text, "Bad counter files", plan.bad_files)
+  if plan.corrections.is_empty() {
+    add_section(edit text, "Bad counter files", plan.bad_files)
+  } else {
+    add_section(edit text, "Corrected counter files", plan.corrections.keys())
+  }
+
   for at, kind in Withdrawal.all {
-    add_section(edit text, "Step {at + 1}. {kind.title}", plan.to_withdraw(kind))
+    if kind is :counter_files and not plan.corrections.is_empty() {
+      add_section(edit text, "Step {at + 1}. Put corrected files in place", plan.corrections.keys())
+    } else {
+      add_section(edit text, "Step {at + 1}. {kind.title}", plan.to_withdraw(kind))
+    }
   }
 
   requeued = plan.deliveries.map(delivery => delivery.entry)
@@ -102,17 +117,17 @@ fn append(edit text: Text, more: Str) {
 spec fn names(line: Str, damaged: DamagedResult) -> Bool { line.starts_with("{damaged.path}: ") }
 
 fn unrebuildable_lines(plan: Plan) -> List<Text> {
-  claim every each in plan.damaged {
+  claim every each in plan.damaged + plan.kept {
     if each.outlook is not :rebuilt {
       any line in result { names(line, each) }
     }
   }
 
   claim every line in result {
-    any each in plan.damaged { each.outlook is not :rebuilt and names(line, each) }
+    any each in plan.damaged + plan.kept { each.outlook is not :rebuilt and names(line, each) }
   }
 
-  plan.damaged.filter_map(each => why_not_rebuilt(each))
+  (plan.damaged + plan.kept).filter_map(each => why_not_rebuilt(each))
 }
 
 fn sent_lines(plan: Plan) -> List<Text> {

@@ -1,14 +1,18 @@
 // What each command does with a pipeline's folder.
 import io
+import ./corrections
 import ./fault { Fault }
+import ./history { History }
 import ./linking { Untraced }
 import ./moves
 import ./outstanding { Outstanding }
 import ./pipeline { Note, Pipeline }
 import ./plan { Plan, Withdrawal }
 import ./records { Record }
+import ./redo { Redo }
 import ./refusal { Refusal }
 import ./report
+import ./request { Request }
 
 // What's left to do about a fault.
 type Work =
@@ -23,27 +27,39 @@ fn Work.has_untraced(self) -> Bool {
   }
 }
 
-pub fn preview(folder: Path, fault: Fault) {
+pub fn preview(folder: Path, request: Request) {
   claim never uses files except [files.read, io.Folder.lock]
 
   root = io.Folder.open_to_read(folder)
   _lock = root.lock(shared: true)
-  work = find_work(root, fault, records.latest(root))
+  work = find_work(root, request, records.latest(root))
   io.write_stdout("{describe(work)}\nThis is a preview. Nothing was changed.\n")
 }
 
-pub fn apply(folder: Path, fault: Fault, allow_untraced: Bool) {
-  // What's withdrawn comes from a plan for this fault, which traced every file or was let off.
+spec fn was_planned_for(plan: Plan, request: Request) -> Bool {
+  match request {
+    :withdraw(fault) => any Plan.of(_, given, _) returned planned {
+      identical(given, fault) and identical(planned, plan)
+    }
+    :correct(folder) => any plan_corrections(folder: given) returned planned {
+      given == folder and identical(planned, plan)
+    }
+  }
+}
+
+pub fn apply(folder: Path, request: Request, allow_untraced: Bool) {
+  // What's withdrawn comes from a plan for this request, which traced every file or was let off.
   claim before carry_out(_, _, _, plan, _, _) {
-    (allow_untraced or plan.untraced.is_empty())
-      and any Plan.of(_, given, _) returned planned {
-        identical(given, fault) and identical(planned, plan)
-      }
+    (allow_untraced or plan.untraced.is_empty()) and was_planned_for(plan, request)
   }
 
   // Nor does it succeed in spite of a doubt when there's nothing to withdraw.
   claim if succeeds {
     every Plan.of(_, _, _) returned planned { allow_untraced or planned.untraced.is_empty() }
+  }
+
+  claim if succeeds {
+    every plan_corrections returned planned { allow_untraced or planned.untraced.is_empty() }
   }
 
   // The operator has been shown that very plan.
@@ -58,7 +74,7 @@ pub fn apply(folder: Path, fault: Fault, allow_untraced: Bool) {
   root = io.Folder.open_to_edit(folder)
   _lock = root.lock()
   latest = records.latest(root)
-  work = find_work(root, fault, latest)
+  work = find_work(root, request, latest)
   io.write_stdout("{describe(work)}\n")
   if work.has_untraced() and not allow_untraced {
     fail Refusal {
@@ -68,7 +84,7 @@ pub fn apply(folder: Path, fault: Fault, allow_untraced: Bool) {
   }
 
   if latest is some(record) { record.sync_its_work(root) }
-  number = perform(root, fault, work) catch e {
+  number = perform(root, request, work) catch e {
     fail Refusal {
       reason: "{e.unquoted()}. The recall isn't finished. Keep the stages paused, and run this again",
     }
@@ -78,14 +94,14 @@ pub fn apply(folder: Path, fault: Fault, allow_untraced: Bool) {
 }
 
 // Returns the recall's number.
-fn perform(root: io.Folder, fault: Fault, work: Work) -> Int {
+fn perform(root: io.Folder, request: Request, work: Work) -> Int {
   match work {
     :recall(number, plan, notes, outstanding) => {
-      carry_out(root, number, fault, plan, notes, outstanding)
+      carry_out(root, number, request, plan, notes, outstanding)
       number
     }
     :requeue(number, entries, _) => {
-      finish(root, number, fault, entries)
+      finish(root, number, request, entries)
       number
     }
     :nothing(number, _) => number
@@ -97,7 +113,7 @@ spec fn has_withdrawn(kind: Withdrawal) -> Bool { moves.withdraw(kind: kind) ret
 fn carry_out(
   root: io.Folder,
   number: Int,
-  fault: Fault,
+  request: Request,
   plan: Plan,
   notes: Map<Text, Note>,
   outstanding: Outstanding,
@@ -132,41 +148,47 @@ fn carry_out(
   }
 
   // Each step works from this plan, and none is left out.
-  claim before moves.stage_copies(_, deliveries) { deliveries == plan.deliveries }
+  claim before moves.stage_copies(_, deliveries, sources) {
+    deliveries == plan.deliveries and identical(sources, plan.corrections)
+  }
+
   claim before moves.withdraw(_, given, _, _) { identical(given, plan) }
   claim before moves.requeue(_, entries) { entries == plan.deliveries.map(each => each.entry) }
   claim if succeeds { moves.requeue returned _ }
 
   // Copying comes first, so that a full disk or an unreadable input shows before anything moves.
-  moves.stage_copies(root, plan.deliveries)
+  moves.stage_copies(root, plan.deliveries, plan.corrections)
   records.save_report(root, number, report.describe(plan))
   records.save_outstanding(root, number, outstanding)
-  records.save_progress(root, number, fault, :withdrawing(notes))
+  records.save_corrections(root, number, plan.corrections.keys())
+  records.save_progress(root, number, request, :withdrawing(notes))
   for kind in Withdrawal.all { moves.withdraw(root, plan, kind, records.archive_of(number)) }
+  moves.put_in_place(root, plan.corrections)
 
   entries = plan.deliveries.map(delivery => delivery.entry)
-  records.save_progress(root, number, fault, :requeueing(entries))
-  finish(root, number, fault, entries)
+  records.save_progress(root, number, request, :requeueing(entries))
+  finish(root, number, request, entries)
 }
 
-fn finish(root: io.Folder, number: Int, fault: Fault, entries: [Text]) {
+fn finish(root: io.Folder, number: Int, request: Request, entries: [Text]) {
   moves.requeue(root, entries)
-  records.save_progress(root, number, fault, :finished)
+  records.save_progress(root, number, request, :finished)
 }
 
-fn find_work(root: io.Folder, fault: Fault, latest: Record?) -> Work {
+fn find_work(root: io.Folder, request: Request, latest: Record?) -> Work {
+  is_rerun = latest?.journal.request() == request
   var remembered: Map<Text, Note>? = none
   if latest is some(Record { number, journal }) {
-    if journal.progress is not :finished and journal.fault != fault {
+    if journal.progress is not :finished and not is_rerun {
       fail Refusal {
-        reason: "recall {number} was cut short. To finish it, apply {journal.fault.arguments()}",
+        reason: "recall {number} was cut short. To finish it, apply {journal.request().arguments()}",
       }
     }
 
     match journal.progress {
       :withdrawing(notes) => remembered = notes
       :requeueing(entries) =>
-        return :requeue(number, entries, doubtful_counters(survey(root, latest), fault))
+        return :requeue(number, entries, doubtful_counters(survey(root, latest), journal.fault))
       :finished => {}
     }
   }
@@ -174,19 +196,35 @@ fn find_work(root: io.Folder, fault: Fault, latest: Record?) -> Work {
   // Planning again, and not replaying the old plan, also catches what the stages made meanwhile.
   var pipeline = survey(root, latest)
   if remembered is some(notes) { pipeline.remember(notes) }
-  is_rerun = latest?.journal.fault == fault
-  plan = Plan.of(pipeline, fault, is_rerun)
+  plan = match request {
+    :withdraw(fault) => Plan.of(pipeline, fault, is_rerun)
+    :correct(folder) => plan_corrections(root, edit pipeline, folder)
+  }
+
   if latest is some(record) and is_rerun {
-    // This fault matched when it was first recalled, and its files may be gone since.
-    if remembered is none and plan.bad_files.is_empty() {
+    // This request matched when it was first made, and its files may be gone since.
+    if remembered is none and plan.bad_files.is_empty() and plan.corrections.is_empty() {
       return :nothing(record.number, plan.untraced)
     }
   } else {
-    check_matches(plan, fault)
+    check_matches(plan, request)
   }
 
   notes = Map.of(plan.damaged, each => (each.path, pipeline.notes[each.path]))
   :recall((latest?.number else 0) + 1, plan, notes, Outstanding.after(plan, pipeline))
+}
+
+// This leaves the pipeline with the corrections in place, and the notes that results are redone by.
+fn plan_corrections(root: io.Folder, edit pipeline: Pipeline, folder: Str) -> Plan {
+  history = History.read(root, pipeline.layout)
+  found = corrections.find(root, pipeline, history, folder)
+  untraced =
+    linking.find_untraced(pipeline, Fault {}, linking.link(pipeline, Fault {}), is_rerun: false)
+  unmerged = history.unmerged(pipeline, found.keys())
+  redo = Redo.of(pipeline, history, found.keys())
+  plan = Plan.of_corrections(found, redo, unmerged, untraced)
+  pipeline = redo.pipeline
+  plan
 }
 
 fn survey(root: io.Folder, latest: Record?) -> Pipeline {
@@ -210,7 +248,12 @@ fn describe(work: Work) -> Text {
 }
 
 // A mistyped name mustn't pass for a recall that found no damage.
-fn check_matches(plan: Plan, fault: Fault) {
+fn check_matches(plan: Plan, request: Request) {
+  if request is :correct(folder) and plan.corrections.is_empty() {
+    fail Refusal { reason: "{folder} is empty" }
+  }
+
+  :withdraw(fault) = request else return
   bad_files = Set.of(plan.bad_files)
   for path in fault.files {
     if not bad_files.has(path) {

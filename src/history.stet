@@ -33,6 +33,10 @@ pub fn History.read(root: io.Folder, folders: Layout) -> History {
     }
 
     history.add_withdrawn(root, folders, record)
+    history.corrected.retain(path => record.journal.fault.judge(path) is not :bad)
+    if record.journal.progress is :finished {
+      history.corrected.extend(record.read_corrections(root))
+    }
   }
 
   history

@@ -3,7 +3,9 @@ import cli
 import io
 import system
 import ./commands
+import ./corrections
 import ./fault { Fault, Incident }
+import ./request { Request }
 
 // Pulls everything that was made from bad counter files out of a pipeline's folders, and requeues
 // the healthy inputs that are needed to rebuild it.
@@ -17,11 +19,15 @@ data Selection {
   node: Text?,           // the node that sent bad counters
   from: Moment?,         // when they began, as in 2027-01-07T06:00:00Z
   to: Moment?,           // when they were right again
+  corrected: Text?,      // rebuild with the corrected counter files in this folder of PIPELINE
   allow_untraced: Bool,  // take files that can't be traced for healthy, unless they're FILEs
 }
   where (node is none) == (from is none) and (from is none) == (to is none),
     "--node, --from and --to go together",
-    node is not none or not files.is_empty(), "name the bad files, or give --node, --from and --to",
+    node is not none or not files.is_empty() or corrected is not none,
+    "name the bad files, or give --node, --from and --to",
+    corrected is none or (node is none and files.is_empty()),
+    "--corrected can't go with a FILE or --node",
     if from is some(start) and to is some(end) { start < end } else { true },
     "--from must be before --to"
 
@@ -32,20 +38,24 @@ Selection is cli.Cli {
   files as "FILE",
   node as "--node NAME",
   from as "--from TIME",
-  to as "--to TIME"
+  to as "--to TIME",
+  corrected as "--corrected FOLDER"
 }
 
 fn Selection.incident(self) -> Incident? {
   Incident { node: try @node, from: try @from, to: try @to }
 }
 
-fn Selection.fault(self) -> Fault { Fault { incident: @incident(), files: Set.of(@files) } }
+fn Selection.request(self) -> Request {
+  if @corrected is some(folder) { return :correct(corrections.folder_named(folder)) }
+  :withdraw(Fault { incident: @incident(), files: Set.of(@files) })
+}
 
 fn run(command: Command) {
   match command {
-    :plan(selection) => commands.preview(selection.pipeline.path(), selection.fault())
+    :plan(selection) => commands.preview(selection.pipeline.path(), selection.request())
     :apply(selection) =>
-      commands.apply(selection.pipeline.path(), selection.fault(), selection.allow_untraced)
+      commands.apply(selection.pipeline.path(), selection.request(), selection.allow_untraced)
   }
 }
 

@@ -123,6 +123,8 @@ test "a wrong command line exits with 2" with scenarios {
       "",
       "plan p",
       "plan p --node n1",
+      "plan p --corrected resent raw/a",
+      "apply p --corrected resent {incident}",
       "plan p {incident} --node n2",
       "plan p {incident.replace("T12", "T06")}",
       "plan p {incident.replace("Z", "")}",

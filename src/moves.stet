@@ -6,19 +6,23 @@ import ./plan { Delivery, Plan, Withdrawal }
 // Copies of the inputs wait here, under the paths that they'll have in the queues.
 const staging = ".recall/staged"
 
-// Copies each input to where one rename can put it in its queue.
-pub fn stage_copies(root: io.Folder, deliveries: [Delivery]) {
+spec fn is_copy_for(delivery: Delivery, corrections: Map<Text, Text>, from: Str, to: Str) -> Bool {
+  from == (corrections.get(delivery.input) else delivery.input)
+    and to == "{staging}/{delivery.entry}"
+}
+
+// Copies each input to where one rename can put it in its queue. A correction isn't in place yet,
+// so it's copied from where `corrections` says it is.
+pub fn stage_copies(root: io.Folder, deliveries: [Delivery], corrections: Map<Text, Text>) {
   // Each staged copy is of its own input, and none is left out.
   claim before io.Folder.copy_file(_, from, to, _) {
-    any delivery in deliveries {
-      from == delivery.input and to == "{staging}/{delivery.entry}"
-    }
+    any delivery in deliveries { is_copy_for(delivery, corrections, from, to) }
   }
 
   claim if succeeds {
     every delivery in deliveries {
       any io.Folder.copy_file(_, from, to, _) returned _ {
-        from == delivery.input and to == "{staging}/{delivery.entry}"
+        is_copy_for(delivery, corrections, from, to)
       }
     }
   }
@@ -28,7 +32,8 @@ pub fn stage_copies(root: io.Folder, deliveries: [Delivery]) {
 
   make_parents(root, deliveries.map(delivery => "{staging}/{delivery.entry}"))
   for delivery in deliveries {
-    root.copy_file(delivery.input, "{staging}/{delivery.entry}", durable: false)
+    source = corrections.get(delivery.input) else delivery.input
+    root.copy_file(source, "{staging}/{delivery.entry}", durable: false)
   }
 
   root.sync_tree(staging)
@@ -57,6 +62,13 @@ pub fn withdraw(root: io.Folder, plan: Plan, kind: Withdrawal, archive: Str) {
   make_parents(root, archived)
   for at, path in paths { root.rename_new(path, archived[at], durable: false) }
   sync_parents(root, archived + paths)
+}
+
+// Moves each correction to the path that it corrects.
+pub fn put_in_place(root: io.Folder, corrections: Map<Text, Text>) {
+  make_parents(root, corrections.keys())
+  for path, source in corrections { root.rename_new(source, path, durable: false) }
+  sync_parents(root, corrections.keys() + corrections.values())
 }
 
 spec fn is_settled(entry: Str) -> Bool {

@@ -1,4 +1,4 @@
-// What each recall leaves in its numbered folder below .recall. Only the latest one's journal
+// What each recall leaves in its numbered folder below .recall. Only the latest one's progress
 // counts: a recall that was cut short while withdrawing is taken over by the next number.
 import io
 import json { Json }
@@ -6,6 +6,7 @@ import ./fault { Fault }
 import ./outstanding { Outstanding }
 import ./pipeline { Note }
 import ./refusal { Refusal }
+import ./request { Request }
 
 pub const records = ".recall"
 
@@ -16,17 +17,31 @@ pub type Progress =
   | requeueing(entries: List<Text>)
   | finished
 
-pub data Journal { fault: Fault, progress: Progress }
+pub data Journal {
+  fault: Fault,
+  progress: Progress,
+  corrected: Text? = none,  // the FOLDER of a run with corrections
+}
 
 Journal is Json { is_saved = true }
 
+pub fn Journal.request(self) -> Request {
+  if @corrected is some(folder) { :correct(folder) } else { :withdraw(@fault) }
+}
+
 pub data Record { number: Int, journal: Journal }
+
+// The paths in the counters folder that a run corrects.
+data Corrections { paths: List<Text> }
+
+Corrections is Json { is_saved = true }
 
 fn folder_of(number: Int) -> Text { "{records}/{number}" }
 pub fn archive_of(number: Int) -> Text { "{folder_of(number)}/withdrawn" }
 pub fn report_of(number: Int) -> Text { "{folder_of(number)}/report.txt" }
 fn journal_of(number: Int) -> Text { "{folder_of(number)}/journal.json" }
 fn outstanding_of(number: Int) -> Text { "{folder_of(number)}/outstanding.json" }
+fn corrections_of(number: Int) -> Text { "{folder_of(number)}/corrections.json" }
 
 // Returns the numbers of the recalls' folders, oldest first.
 pub fn numbers(root: io.Folder) -> List<Int> {
@@ -57,6 +72,17 @@ pub fn Record.read_outstanding(self, root: io.Folder) -> Outstanding {
   json.decode_saved<Outstanding>(contents) catch e { fail Refusal { reason: "{path}: {e}" } }
 }
 
+pub fn Record.read_corrections(self, root: io.Folder) -> List<Text> {
+  if @journal.corrected is none { return [] }
+  path = corrections_of(@number)
+  contents = root.read(path)
+  saved = json.decode_saved<Corrections>(contents) catch e {
+    fail Refusal { reason: "{path}: {e}" }
+  }
+
+  saved.paths
+}
+
 // A run that was killed may have left changes that look done, but aren't on the disk yet.
 pub fn Record.sync_its_work(self, root: io.Folder) {
   if @journal.progress is :finished { root.sync(folder_of(@number)) } else { root.sync_tree() }
@@ -72,6 +98,13 @@ pub fn save_outstanding(root: io.Folder, number: Int, outstanding: Outstanding) 
   root.save(outstanding_of(number), json.encode(outstanding))
 }
 
-pub fn save_progress(root: io.Folder, number: Int, fault: Fault, take progress: Progress) {
-  root.save(journal_of(number), json.encode(Journal { fault, progress }))
+pub fn save_corrections(root: io.Folder, number: Int, take paths: List<Text>) {
+  if not paths.is_empty() {
+    root.save(corrections_of(number), json.encode(Corrections { paths }))
+  }
+}
+
+pub fn save_progress(root: io.Folder, number: Int, request: Request, take progress: Progress) {
+  journal = Journal { fault: request.fault(), progress, corrected: request.folder() }
+  root.save(journal_of(number), json.encode(journal))
 }

@@ -35,6 +35,9 @@ pub fn add_result(path: Str, inputs: List<Text>, sent_to: List<Text> = []) {
   )
 }
 
+// Puts a correction of raw/NAME in the folder resent.
+pub fn resend(name: Str, contents: Str = "corrected") { write_file("p/resent/{name}", contents) }
+
 // The bad file and raw/a make hour/1, which is still in the next queue. raw/b makes hour/2, and the
 // two hours make day/1.
 pub fn make_sample() {

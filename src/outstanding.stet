@@ -4,8 +4,10 @@ import json { Json }
 import ./pipeline { Note, Pipeline }
 import ./plan { Plan }
 
-// The notes give just the inputs that a rebuild would use.
-pub data Outstanding { notes: Map<Text, Note> = Map() }
+pub data Outstanding {
+  notes: Map<Text, Note> = Map(),   // with just the inputs that a rebuild would use
+  still_listed: Set<Text> = Set(),  // those that a result that couldn't be redone was made from
+}
 
 pub Outstanding is Json { is_saved = true }
 
@@ -23,13 +25,25 @@ pub fn Outstanding.after(plan: Plan, pipeline: Pipeline) -> Outstanding {
     notes[path] = Note { ..note, inputs: note.inputs.filter(input => not all_bad.has(input)) }
   }
 
-  Outstanding { notes }
+  // A note that's about to be withdrawn counts too, since it's still there if the recall is cut
+  // short. The journal only makes up for that if the input is being withdrawn with it.
+  var still_listed = Set<Text>()
+  for path, note in pipeline.notes {
+    if not pipeline.has_note_file(path) { continue }
+    still_listed.extend(
+      note.inputs.filter(
+        input => notes.has(input) and not (damaged.has(path) and damaged.has(input))
+      )
+    )
+  }
+
+  Outstanding { notes, still_listed }
 }
 
 // Adds these results to the pipeline, as ones that are gone. One that its folders mention again is
 // left as they have it: it's either been rebuilt, or it may be the damaged version and is in doubt.
 pub fn Outstanding.add_to(self, edit pipeline: Pipeline) {
-  mentioned = mentioned_results(pipeline)
+  mentioned = @mentioned_results(pipeline)
   for path, note in @notes {
     if mentioned.has(path) or pipeline.layout.maker_of(path) is none { continue }
     pipeline.notes[path] = note
@@ -43,13 +57,17 @@ pub fn Outstanding.add_to(self, edit pipeline: Pipeline) {
   }
 }
 
-// The results that are there, have a note, are listed in one or are waiting in a queue.
-fn mentioned_results(pipeline: Pipeline) -> Set<Text> {
+// The results that are there, have a note, are newly listed in one or are waiting in a queue.
+fn Outstanding.mentioned_results(self, pipeline: Pipeline) -> Set<Text> {
   var results = pipeline.files.filter(path => not pipeline.layout.is_counter(path))
   for queued in pipeline.queued { _ = results.add(queued.input) }
   for path, note in pipeline.notes {
     _ = results.add(path)
-    results.extend(note.inputs.filter(input => not pipeline.layout.is_counter(input)))
+    results.extend(
+      note.inputs.filter(
+        input => not pipeline.layout.is_counter(input) and not @still_listed.has(input)
+      )
+    )
   }
 
   results

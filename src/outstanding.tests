@@ -1,7 +1,7 @@
 // What a later recall makes of the results that the sample's recall withdrew.
-import server/scenarios { remove_file, run_command }
+import server/scenarios { main_host, remove_file, run_command }
 import ./main as program
-import ./samples { add_file, add_result, incident }
+import ./samples { add_file, add_result, bad_file, incident }
 
 fn after_a_recall(scene: fn()) {
   scenarios.run(program.main, autostart: false, () => {
@@ -66,5 +66,37 @@ test "a recall that's cut short still hands on what it didn't touch" with scenar
         day/1: it was made from bad data alone
         hour/1: it was made from bad data alone
       """)
+  })
+}
+
+// Leaves hour/1 to be redone, while day/1, which can't be, still lists it.
+fn redo_under_a_kept_result() {
+  add_result("hour/1", ["raw/a"])
+  add_result("day/1", ["hour/1", "hour/2", "raw/gone"], sent_to: ["billing"])
+  samples.resend(bad_file.trim_prefix("raw/"))
+  expect run_command("apply p --corrected resent").stdout
+    .contains("day/1: it needs raw/gone (gone)")
+}
+
+test "damage is traced through a redone result that a kept one still lists" with scenarios {
+  after_a_recall(() => {
+    redo_under_a_kept_result()
+    add_file("q/hour/raw/unrelated")
+    expect run_command("apply p raw/unrelated").exit_code == 0
+
+    later = run_command("apply p {each("raw/a", bad_file)}")
+    expect later.exit_code == 0 and later.stdout.contains("Withdraw results (1)\n  day/1\n")
+  })
+}
+
+test "a recall of the kept result still knows the redone one after it's cut short" with scenarios {
+  after_a_recall(() => {
+    redo_under_a_kept_result()
+    main_host().edit_disk(disk => disk.denied = ["p/.recall/3/withdrawn/day"])
+    expect run_command("apply p raw/gone").exit_code == 1
+    main_host().edit_disk(disk => disk.denied = [])
+
+    resumed = run_command("apply p raw/gone")
+    expect resumed.exit_code == 0 and resumed.stdout.contains("Can't be rebuilt (0)")
   })
 }

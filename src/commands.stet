@@ -177,8 +177,9 @@ fn finish(root: io.Folder, number: Int, request: Request, entries: [Text]) {
 
 fn find_work(root: io.Folder, request: Request, latest: Record?) -> Work {
   is_rerun = latest?.journal.request() == request
-  var remembered: Map<Text, Note>? = none
-  if latest is some(Record { number, journal }) {
+  var remembered: Map<Text, Note>? = none, begun = Set<Text>()
+  if latest is some(record) {
+    Record { number, journal } = record
     if journal.progress is not :finished and not is_rerun {
       fail Refusal {
         reason: "recall {number} was cut short. To finish it, apply {journal.request().arguments()}",
@@ -186,7 +187,10 @@ fn find_work(root: io.Folder, request: Request, latest: Record?) -> Work {
     }
 
     match journal.progress {
-      :withdrawing(notes) => remembered = notes
+      :withdrawing(notes) => {
+        remembered = notes
+        begun.extend(record.read_corrections(root))
+      }
       :requeueing(entries) =>
         return :requeue(number, entries, doubtful_counters(survey(root, latest), journal.fault))
       :finished => {}
@@ -198,7 +202,7 @@ fn find_work(root: io.Folder, request: Request, latest: Record?) -> Work {
   if remembered is some(notes) { pipeline.remember(notes) }
   plan = match request {
     :withdraw(fault) => Plan.of(pipeline, fault, is_rerun)
-    :correct(folder) => plan_corrections(root, edit pipeline, folder)
+    :correct(folder) => plan_corrections(root, edit pipeline, folder, begun)
   }
 
   if latest is some(record) and is_rerun {
@@ -215,9 +219,14 @@ fn find_work(root: io.Folder, request: Request, latest: Record?) -> Work {
 }
 
 // This leaves the pipeline with the corrections in place, and the notes that results are redone by.
-fn plan_corrections(root: io.Folder, edit pipeline: Pipeline, folder: Str) -> Plan {
+fn plan_corrections(
+  root: io.Folder,
+  edit pipeline: Pipeline,
+  folder: Str,
+  begun: Set<Text>,
+) -> Plan {
   history = History.read(root, pipeline.layout)
-  found = corrections.find(root, pipeline, history, folder)
+  found = corrections.find(root, pipeline, history, folder, begun)
   untraced =
     linking.find_untraced(pipeline, Fault {}, linking.link(pipeline, Fault {}), is_rerun: false)
   unmerged = history.unmerged(pipeline, found.keys())

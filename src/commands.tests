@@ -247,3 +247,107 @@ test "a recall isn't resumed from a damaged journal, or in another layout" with 
     expect all_files() == before
   })
 }
+
+const correct = "--corrected resent"
+
+// The sample was rebuilt without raw/a or raw/late/c, and both have been resent.
+fn with_corrections(scene: fn()) {
+  with_sample(() => {
+    for path in ["raw/late/c", "q/hour/raw/late/c"] { add_file(path) }
+    expect run_command("apply p raw/a raw/late/c").exit_code == 0
+    for entry in ["q/hour/{bad_file}", "q/day/hour/2"] { remove_file("p/{entry}") }
+    add_result("hour/1", [bad_file])
+    add_result("day/1", ["hour/1", "hour/2"], sent_to: ["press"])
+    for name in ["a", "late/c"] { samples.resend(name) }
+    scene()
+  })
+}
+
+// What the pipeline holds once those corrections have been applied.
+fn corrected(before: Map<Text, Text>) -> Map<Text, Text> {
+  var files =
+    before.filter((path, _) => ["resent/", "hour/1", "day/1"].all(part => not path.contains(part)))
+  for path in ["raw/a", "raw/late/c"] {
+    files[path] = "corrected"
+    files["q/hour/{path}"] = "corrected"
+  }
+
+  files["q/hour/{bad_file}"] = bad_file
+  files["q/day/hour/2"] = "hour/2"
+  files
+}
+
+test "no correction is lost to a fault, or to a second one, and the same command finishes"
+    with scenarios {
+  set_time_limit(120s)
+  with_corrections(() => {
+    expected = corrected(live_files())
+    if each(false, true) { cut_short_among_the_corrections() }
+    _ = simulate(() => run_command("apply p {correct}"))
+    expect ["a", "late/c"].all(name => is_live("resent/{name}") or is_live("raw/{name}"))
+
+    expect run_command("apply p {correct}").exit_code == 0
+    power_loss()
+    expect live_files() == expected
+  })
+}
+
+// Leaves raw/a in place and raw/late/c in FOLDER, as a kill between their moves would.
+fn cut_short_among_the_corrections() {
+  _ = main_host().edit_disk(disk => disk.folders.swap_remove("p/raw/late"))
+  add_file("raw/late")
+  expect run_command("apply p {correct}").stderr.contains("The recall isn't finished.")
+  for path in ["raw/late", "resent/a"] { remove_file("p/{path}") }
+  write_file("p/raw/a", "corrected")
+}
+
+test "unfinished corrections keep other recalls out, and are kept out by them" with scenarios {
+  with_corrections(() => {
+    (first, second) = each((correct, "raw/b"), (correct, "--corrected other"), ("raw/b", correct))
+    cut_short_at(".recall/2/withdrawn/day", first)
+    expect run_command("apply p {second}").stderr
+      == "recall: recall 2 was cut short. To finish it, apply {first}\n"
+  })
+}
+
+test "finishing counts a correction that the pipeline has queued, and names every recipient"
+    with scenarios {
+  with_corrections(() => {
+    cut_short_among_the_corrections()
+    write_file("p/q/hour/raw/a", "corrected")
+    report = run_command("apply p {correct}").stdout
+    expect report.starts_with("Corrected counter files (2)\n  raw/a\n  raw/late/c\n")
+    expect report.contains("Needed, but already in the queue (1)\n  q/hour/raw/a\n")
+    expect report.contains("day/1: sent to billing, regulator, press\n")
+  })
+}
+
+test "a correction that's under both names only leaves FOLDER if they hold the same"
+    with scenarios {
+  with_corrections(() => {
+    expected = corrected(live_files())
+    cut_short_among_the_corrections()
+    samples.resend("a", contents: "newer")
+    expect run_command("apply p {correct}").stderr.contains("resent/a can't correct raw/a")
+    samples.resend("a")
+    expect run_command("apply p {correct}").exit_code == 0
+    expect live_files() == expected
+  })
+}
+
+test "corrections aren't finished without one of them, or with a bad copy in its place"
+    with scenarios {
+  with_corrections(() => {
+    cut_short_at(".recall/2/withdrawn/hour", correct)
+    if each(true, false) {
+      remove_file("p/resent/a")
+    } else {
+      samples.resend("a", contents: "raw/a")
+    }
+
+    before = all_files()
+    refused = run_command("apply p {correct}")
+    expect refused.exit_code == 1 and refused.stderr.contains("raw/a")
+    expect all_files() == before
+  })
+}

@@ -26,45 +26,79 @@ pub fn folder_named(given: Str) -> Text {
 }
 
 // Returns where each correction is, by the path that it corrects, in the order of those paths.
-pub fn find(root: io.Folder, pipeline: Pipeline, history: History, folder: Str) -> Map<Text, Text> {
+// `begun` has the corrections of a run that was cut short, which may be in place already.
+pub fn find(
+  root: io.Folder,
+  pipeline: Pipeline,
+  history: History,
+  folder: Str,
+  begun: Set<Text>,
+) -> Map<Text, Text> {
   for other in pipeline.layout.folders() + [records.records] {
     if layout.overlap(folder, other) {
       fail Refusal { reason: "the folders {other} and {folder} overlap" }
     }
   }
 
-  names = list_files(root, folder).sorted()
-  sources = Map.of(names, name => ("{pipeline.layout.counters}/{name}", "{folder}/{name}"))
-  listed = listed_names(pipeline, history, sources.keys())
-  for path, source in sources {
-    if objection(root, pipeline, history, path, source, listed[uncompressed(path)])
-        is some(reason) {
-      fail Refusal { reason: "{source} can't correct {path}: {reason}" }
+  waiting = Map.of(
+    list_files(root, folder),
+    name => ("{pipeline.layout.counters}/{name}", "{folder}/{name}"),
+  )
+
+  // Results may have been withdrawn on the strength of these.
+  for path in begun {
+    if not waiting.has(path) and not pipeline.files.has(path) {
+      fail Refusal {
+        reason: "the recall can't be finished until {folder} has the correction of {path} again",
+      }
     }
+  }
+
+  paths = Set.of(waiting.keys() + begun.keys()).keys().sorted()
+  sources = Map.of(paths, path => (path, waiting.get(path) else path))
+  listed = listed_names(pipeline, history, paths)
+  for path, source in sources {
+    correction = Correction { path, source }
+    correction.check_name(history, listed[uncompressed(path)])
+    if not (begun.has(path) and correction.is_in_place(root, pipeline)) {
+      correction.check_room(root, pipeline)
+    }
+
+    correction.check_bytes(root, history)
   }
 
   sources
 }
 
-fn objection(
-  root: io.Folder,
-  pipeline: Pipeline,
-  history: History,
-  path: Text,
-  source: Str,
-  listed: Set<Text>,
-) -> Text? {
-  if not history.was_bad(path) { return "no recall listed that as bad" }
-  if not listed.is_empty() and not listed.has(path) {
-    return "the notes only list it as {listed.keys().join(" and ")}"
-  }
+data Correction { path: Text, source: Text }
 
-  if root.exists(path) { return "that's already there" }
-  if pipeline.is_queued(path) { return "that's already in a queue" }
-  copies = history.copies.get(path) else return none
-  contents = root.read(source)
-  same = try copies.first_where(withdrawn => root.read(withdrawn) == contents)
-  "it has the same bytes as {same}"
+fn Correction.refusal(self, reason: Str) -> Refusal {
+  Refusal { reason: "{@source} can't correct {@path}: {reason}" }
+}
+
+fn Correction.check_name(self, history: History, listed: Set<Text>) {
+  if not history.was_bad(@path) { fail @refusal("no recall listed that as bad") }
+  if not listed.is_empty() and not listed.has(@path) {
+    fail @refusal("the notes only list it as {listed.keys().join(" and ")}")
+  }
+}
+
+// A power cut can leave a moved file under both of its names.
+fn Correction.is_in_place(self, root: io.Folder, pipeline: Pipeline) -> Bool {
+  pipeline.files.has(@path) and root.read(@path) == root.read(@source)
+}
+
+fn Correction.check_room(self, root: io.Folder, pipeline: Pipeline) {
+  if root.exists(@path) { fail @refusal("that's already there") }
+  if pipeline.is_queued(@path) { fail @refusal("that's already in a queue") }
+}
+
+fn Correction.check_bytes(self, root: io.Folder, history: History) {
+  copies = history.copies.get(@path) else return
+  contents = root.read(@source)
+  for withdrawn in copies {
+    if root.read(withdrawn) == contents { fail @refusal("it has the same bytes as {withdrawn}") }
+  }
 }
 
 // The names under which any note, present or withdrawn, lists these files, by uncompressed path.

@@ -31,7 +31,7 @@ with Fs, Disk, FileInfo, FileControl = recalled_disk()
 fn found(folder: Str = "new") -> List<(Text, Text)> {
   root = io.Folder.open_to_read("p")
   pipeline = Pipeline.survey(root)
-  find(root, pipeline, History.read(root, pipeline.layout), folder_named(folder)).into_list()
+  find(root, pipeline, History.read(root, pipeline.layout), folder_named(folder), Set()).into_list()
 }
 
 fn complaint(folder: Str = "new") -> Text {

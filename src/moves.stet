@@ -67,7 +67,15 @@ pub fn withdraw(root: io.Folder, plan: Plan, kind: Withdrawal, archive: Str) {
 // Moves each correction to the path that it corrects.
 pub fn put_in_place(root: io.Folder, corrections: Map<Text, Text>) {
   make_parents(root, corrections.keys())
-  for path, source in corrections { root.rename_new(source, path, durable: false) }
+  for path, source in corrections {
+    if source == path { continue }
+    root.rename_new(source, path, durable: false) catch io.Error { reason: :exists, .. } {
+      // A power cut can leave a moved file under both of its names.
+      if root.read(path) != root.read(source) { fail root.error(path, :exists) }
+      root.remove(source, durable: false)
+    }
+  }
+
   sync_parents(root, corrections.keys() + corrections.values())
 }
 

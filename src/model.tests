@@ -4,7 +4,7 @@ import random
 import server/scenarios { power_loss, read_file, remove_file, run_command }
 import ./main as program
 import ./plan { Withdrawal }
-import ./samples { add_file, add_result, all_files, live_files }
+import ./samples { add_file, add_result, all_files, listed, live_files }
 
 const stages: List<Text> = ["hour", "region", "day"]
 
@@ -242,13 +242,6 @@ fn World.recall(self, before: Map<Text, Text>) -> Outcome {
 
 fn paths_only_in(files: Map<Text, Text>, others: Map<Text, Text>) -> List<Text> {
   files.keys().filter(path => not others.has(path)).sorted()
-}
-
-// The paths that a section of the report lists.
-fn listed(report: Str, title: Str) -> List<Text> {
-  (_, some(rest)) = report.cut_text("{title} (") else panic("the report has that section")
-  lines = rest.cut_text("\n\n").0.lines()
-  lines[1..].map(line => "{line.trim().cut(':').0}")
 }
 
 test "a recall agrees with the model, and with its own preview" (seed: u32, choice: Choice)

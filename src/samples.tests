@@ -66,3 +66,10 @@ pub fn live_files() -> Map<Text, Text> {
   files.retain((path, _) => not path.starts_with(".recall/"))
   files
 }
+
+// The paths that a section of the report lists.
+pub fn listed(report: Str, title: Str) -> List<Text> {
+  (_, some(rest)) = report.cut_text("{title} (") else panic("the report has that section")
+  lines = rest.cut_text("\n\n").0.lines()
+  lines[1..].map(line => "{line.trim().cut(':').0}")
+}

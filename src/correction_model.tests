@@ -1,0 +1,275 @@
+// Plays random runs of recalls, corrections, rebuilds and deletions, and compares each run with
+// corrections with a slow model that's written from the ticket. Each version of a counter file
+// holds a line of its own, and a result holds its inputs' lines, so the tests can follow the data
+// itself.
+import random
+import server/scenarios { power_loss, read_file, remove_file, run_command, write_file }
+import ./main as program
+import ./samples { add_result, listed, live_files }
+
+const stages: List<Text> = ["hour", "region", "day"]
+const counters: List<Text> = ["raw/0", "raw/1", "raw/x/2", "raw/x/3", "raw/4"]
+const correct = "p --corrected resent"
+
+data Item {
+  recipe: List<Text>,          // what its stage merges, if that's in the queue
+  inputs: List<Text> = [],     // those of its present note, or its healthy ones if it's withdrawn
+  withdrawn: List<Text> = [],  // those of its withdrawn notes
+  recipients: List<Text> = [],
+}
+
+data World {
+  results: Map<Text, Item> = Map(),
+  bad: Set<Text> = Set(),
+  corrected: Set<Text> = Set(),
+  pulled: Set<Text> = Set(),
+  batches: Int = 0,
+}
+
+fn entry_for(input: Str, path: Str) -> Text { "q/{path.cut('/').0}/{input}" }
+fn is_live(path: Str) -> Bool { read_file("p/{path}") is not none }
+
+fn make_world(edit rng: random.Rng) -> World {
+  samples.make_pipeline(stages)
+  var world = World {}
+  for number in 0..6 {
+    earlier = counters[..4] + world.results.keys()
+    recipe = List.filled_by(1 + rng.below(3), _ => earlier[rng.below(earlier.size)])
+    world.results["{stages[number / 2]}/{number}"] = Item { recipe: Set.of(recipe).keys() }
+  }
+
+  for path in counters {
+    write_file("p/{path}", path)
+    for stage in stages { write_file("p/q/{stage}/{path}", path) }
+  }
+
+  world.run_stages(edit rng)
+  for _ in 0..2 { write_file("p/q/{stages[rng.below(3)]}/raw/4", "raw/4") }
+  world
+}
+
+// Makes each result that has no marker from what's in its queue, and passes it on. Most of what's
+// in the queues is then consumed.
+fn World.run_stages(edit self, edit rng: random.Rng) {
+  for path in @results.keys() {
+    edit item = @results[path]
+    inputs = item.recipe.filter(input => is_live(entry_for(input, path)))
+    if is_live("ok/{path}.done") or inputs.is_empty() { continue }
+
+    // A healthy result that's made again overwrites its note, so it keeps its recipients.
+    var sent_to = copy item.recipients
+    if not is_live("{path}.note.json") { sent_to = ["desk{rng.below(3)}"] }
+    item.recipients = Set.of(item.recipients + sent_to).keys()
+    item.inputs = inputs
+    add_result(path, inputs, sent_to)
+
+    contents = inputs.filter_map(input => read_file("p/{entry_for(input, path)}")).join("\n")
+    write_file("p/{path}", contents)
+    for stage in stages { write_file("p/q/{stage}/{path}", contents) }
+  }
+
+  for path, _ in live_files() {
+    if path.starts_with("q/") and not path.ends_with(".keep") and rng.below(4) > 0 {
+      remove_file("p/{path}")
+    }
+  }
+}
+
+// The counter files that a file is made from, or the file itself if it's one.
+fn World.origins(self, path: Str) -> List<Text> {
+  item = @results.get(path) else return [path]
+  item.inputs.flat_map(input => @origins(input))
+}
+
+fn World.recall(edit self, culprit: Str) {
+  before = live_files()
+  earlier = copy self
+  for path in earlier.results.keys().filter(path => earlier.origins(path).has(culprit)) {
+    edit item = @results[path]
+    item.withdrawn = Set.of(item.withdrawn + item.inputs).keys()
+    item.inputs.retain(input => earlier.origins(input).any(origin => origin != culprit))
+  }
+
+  @pulled.extend(stages.map(stage => "q/{stage}/{culprit}").filter(entry => before.has(entry)))
+  _ = @bad.add(culprit)
+  _ = @corrected.swap_remove(culprit)
+
+  applied = run_command("apply p {culprit} --allow-untraced")
+  expect applied.exit_code == 0 and not applied.stdout.contains("it has no note")
+  expect listed(applied.stdout, "Already sent elsewhere")
+    == @results.keys().filter(path => earlier.origins(path).has(culprit)).sorted()
+  expect live_files().all((path, contents) => {
+    path.starts_with("ok/") or not contents.lines().has(before[culprit])
+  })
+}
+
+// One run with corrections, and all that it starts from.
+data Run { world: World, files: Map<Text, Text>, batch: List<Text> }
+
+fn Run.is_at_hand(self, input: Str, path: Str) -> Bool {
+  @batch.has(input)
+    or ((@files.has(input) or @files.has(entry_for(input, path))) and not @is_redone(input))
+}
+
+fn Run.can_get(self, input: Str, path: Str) -> Bool { @is_at_hand(input, path) or @can_make(input) }
+
+fn Run.can_make(self, path: Str) -> Bool {
+  inputs = @inputs(path)
+  not inputs.is_empty() and inputs.all(input => @can_get(input, path))
+}
+
+fn Run.is_reached(self, path: Str) -> Bool {
+  item = @world.results.get(path) else return false
+  (item.inputs + item.withdrawn).any(input => @batch.has(input) or @is_redone(input))
+}
+
+fn Run.is_redone(self, path: Str) -> Bool { @is_reached(path) and @can_make(path) }
+
+fn Run.inputs(self, path: Str) -> List<Text> {
+  item = @world.results.get(path) else return []
+  if not @is_reached(path) { return item.inputs }
+  item.inputs + item.withdrawn.filter(input => {
+    @batch.has(input)
+      or @is_redone(input)
+      or (@world.origins(input).any(origin => @world.corrected.has(origin))
+        and @can_get(input, path))
+  })
+}
+
+fn Run.ask_for(self, path: Str, edit files: Map<Text, Text>) {
+  _ = files.swap_remove("ok/{path}.done")
+  for input in @inputs(path) {
+    if not @is_at_hand(input, path) {
+      @ask_for(input, edit files)
+    } else if not files.has(entry_for(input, path)) {
+      files[entry_for(input, path)] = files[input]
+    }
+  }
+}
+
+// What the folders should hold afterward.
+fn Run.outcome(self, redone: [Text]) -> Map<Text, Text> {
+  var files = copy @files
+  for path in @batch {
+    files[path] = files.swap_remove(path.replace("raw/", "resent/")) else panic("it was resent")
+    if @world.results.any((_, item) => (item.inputs + item.withdrawn).has(path)) { continue }
+    for entry in @world.pulled {
+      if entry.ends_with(path) { files[entry] = files[path] }
+    }
+  }
+
+  for path in redone {
+    for each in [path, "{path}.note.json"] { _ = files.swap_remove(each) }
+    for stage in stages { _ = files.swap_remove("q/{stage}/{path}") }
+    @ask_for(path, edit files)
+  }
+
+  files
+}
+
+// Returns what each redone result has to hold once it's rebuilt: all that it held, and the
+// corrections among its inputs.
+fn World.correct(edit self, batch: List<Text>, is_cut_short: Bool) -> Map<Text, List<Text>> {
+  @batches += 1
+  for path in batch {
+    samples.resend(path.trim_prefix("raw/"), "{path} of batch {@batches}")
+  }
+
+  run = Run { world: self, files: live_files(), batch }
+  reached = @results.keys().filter(path => run.is_reached(path)).sorted()
+  redone = reached.filter(path => run.is_redone(path))
+  expected = run.outcome(redone)
+
+  preview = run_command("plan {correct}").stdout
+  expect listed(preview, "Can't be rebuilt") == reached.filter(path => not redone.has(path))
+  expect listed(preview, "Already sent elsewhere") == redone
+  expect listed(preview, "Requeue healthy inputs").sorted()
+    == expected.keys().filter(path => path.starts_with("q/") and not run.files.has(path)).sorted()
+
+  if is_cut_short { _ = simulate(() => run_command("apply {correct}")) }
+  expect run_command("apply {correct}").exit_code == 0
+  if is_cut_short { power_loss() }
+  expect live_files() == expected
+
+  @bad.remove_all(Set.of(batch))
+  @corrected.extend(batch)
+  var owed = Map<Text, List<Text>>()
+  for path in redone {
+    edit item = @results[path]
+    expect preview.contains("  {path}: sent to {item.recipients.join(", ")}\n")
+    item.withdrawn = Set.of(item.withdrawn + item.inputs).keys()
+    item.inputs = Set.of(run.inputs(path)).keys()
+    owed[path] = item.inputs.filter(input => batch.has(input)).map(input => expected[input])
+    if run.files.get(path) is some(held) { owed[path] += held.lines().map(line => "{line}") }
+  }
+
+  owed
+}
+
+// Recalls a few files. The stages may then run, and some files may be deleted.
+fn World.have_an_incident(edit self, edit rng: random.Rng, may_delete: Bool) {
+  for path in counters {
+    if is_live(path) and rng.below(3) == 0 { @recall(path) }
+  }
+
+  if rng.below(3) > 0 { @run_stages(edit rng) }
+  for path in counters + @results.keys() {
+    if may_delete and is_live(path) and rng.below(5) == 0 { remove_file("p/{path}") }
+  }
+}
+
+// Corrects some of the bad files. The stages may then run, which has to bring back what's owed.
+fn World.correct_some(edit self, edit rng: random.Rng) {
+  batch = @bad.keys().filter(_ => rng.below(3) > 0)
+  if batch.is_empty() { return }
+  owed = @correct(batch, is_cut_short: false)
+  if rng.below(2) == 0 { return }
+
+  @run_stages(edit rng)
+  files = live_files()
+  for path, lines in owed { expect lines.all(line => files[path].lines().has(line)) }
+}
+
+fn World.play(edit self, edit rng: random.Rng, rounds: Int, may_delete: Bool) {
+  for _ in 0..rounds {
+    @have_an_incident(edit rng, may_delete)
+    @correct_some(edit rng)
+  }
+}
+
+test "corrections agree with the model, and cost no result any of its data" (seed: u32)
+    with scenarios {
+  set_time_limit(120s)
+  scenarios.run(program.main, autostart: false, () => {
+    var rng = random.new(seed), world = make_world(edit rng)
+    world.play(edit rng, rounds: 4, may_delete: true)
+  })
+}
+
+test "once every bad file is corrected, each result has just the data that it should" (seed: u32)
+    with scenarios {
+  set_time_limit(120s)
+  scenarios.run(program.main, autostart: false, () => {
+    var rng = random.new(seed), world = make_world(edit rng)
+    whole = copy world
+    world.play(edit rng, rounds: 3, may_delete: false)
+    if not world.bad.is_empty() { _ = world.correct(world.bad.keys(), is_cut_short: false) }
+    world.run_stages(edit rng)
+
+    files = live_files()
+    for path, _ in whole.results {
+      expect files[path] == whole.origins(path).map(origin => files[origin]).join("\n")
+    }
+  })
+}
+
+test "corrections of any pipeline survive a kill, a power cut or a failing disk" (seed: u32)
+    with scenarios {
+  set_time_limit(120s)
+  scenarios.run(program.main, autostart: false, () => {
+    var rng = random.new(seed), world = make_world(edit rng)
+    world.play(edit rng, rounds: 1, may_delete: true)
+    world.have_an_incident(edit rng, may_delete: true)
+    if not world.bad.is_empty() { _ = world.correct(world.bad.keys(), is_cut_short: true) }
+  })
+}

@@ -42,7 +42,10 @@ pub fn Lineage.trace_damage(self) -> List<Bool> {
   claim every number in 0..@files.size { result[number] == @is_damaged(number) }
 
   var has_bad_data = List<Bool>()
-  for file in @files {
+  for number, file in @files {
+    invariant has_bad_data.size == number
+    invariant every earlier, flag in has_bad_data { flag == @has_bad_data(earlier) }
+
     has_bad_data.push(file.is_bad or file.inputs.any(input => has_bad_data[input]))
   }
 

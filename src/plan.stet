@@ -76,6 +76,11 @@ pub fn Plan.of(pipeline: Pipeline, fault: Fault, is_rerun: Bool) -> Plan {
   plan =
     plan_for_lineage(pipeline, lineage, linking.find_untraced(pipeline, fault, lineage, is_rerun))
   prove every number, file in lineage.files {
+    lineage.is_damaged(number)
+      == (file.is_bad or any input in file.inputs { lineage.is_damaged(input) })
+  }
+
+  prove every number, file in lineage.files {
     lineage.is_damaged(number) == rules.is_recalled(plan, pipeline, fault, file.path)
   }
 

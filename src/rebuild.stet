@@ -159,14 +159,14 @@ pub spec fn is_fate_of(lineage: Lineage, number: Int, fate: Fate) -> Bool {
 proof fn all_bad_is_damaged(lineage: Lineage, number: Size) {
   require number < lineage.files.size
   claim if is_all_bad(lineage, number) {
-    lineage.is_damaged(number) and not is_lost(lineage, number)
+    lineage.has_bad_data(number) and not is_lost(lineage, number)
   }
 
   decreases number
 
   inputs = lineage.files[number].inputs
   prove every input in inputs {
-    if is_all_bad(lineage, input) { lineage.is_damaged(input) and not is_lost(lineage, input) }
+    if is_all_bad(lineage, input) { lineage.has_bad_data(input) and not is_lost(lineage, input) }
   } by {
     all_bad_is_damaged(lineage, input)
   }

@@ -75,7 +75,7 @@ pub spec fn Note.includes(self, other: Note) -> Bool {
     and every recipient in other.sent_to { @sent_to.has(recipient) }
 }
 
-spec fn includes(notes: Map<Text, Note>, path: Str, other: Note) -> Bool {
+pub spec fn includes(notes: Map<Text, Note>, path: Str, other: Note) -> Bool {
   notes.get(path) is some(note) and note.includes(other)
 }
 

@@ -5,7 +5,10 @@ import ./lineage { File, Lineage }
 import ./linking { Untraced }
 import ./pipeline { Pipeline, Queued }
 import ./plan_rules as rules
-import ./rebuild { Rebuild, Requeue, can_use, is_asked_for, is_at_hand, is_intact }
+import ./rebuild {
+  Rebuild, Requeue, can_use, is_all_bad, is_asked_for, is_at_hand, is_intact, is_lost,
+  is_to_rebuild,
+}
 import ./redo { Redo }
 
 // What's taken out of the pipeline, in the safe order. Waiting copies go first, so that the damage
@@ -108,8 +111,12 @@ pub fn Plan.of_corrections(
   unmerged: Set<Queued>,
   take untraced: List<Untraced>,
 ) -> Plan {
+  proved require redo.is_feasible()
+  claim if succeeds { rules.withdraws_just_whats_redone(result, redo) }
+  claim if succeeds { rules.costs_no_result(result, redo.pipeline) }
+
   pipeline = redo.pipeline
-  var plan = plan_for_lineage(pipeline, linking.link(pipeline, Fault {}, redo.redone), untraced)
+  var plan = plan_for_redo(redo, untraced)
   returned = unmerged.map(queued => Delivery.of(pipeline, queued.input, queued.stage))
   plan.deliveries =
     in_delivery_order(plan.deliveries + returned.filter(each => not each.is_waiting(pipeline)))
@@ -118,6 +125,66 @@ pub fn Plan.of_corrections(
   plan.corrections = corrections
   plan.kept = kept_results(redo)
   plan
+}
+
+fn plan_for_redo(redo: Redo, take untraced: List<Untraced>) -> Plan {
+  proved require redo.is_feasible()
+  claim if succeeds { rules.withdraws_just_whats_redone(result, redo) }
+  claim if succeeds { rules.costs_no_result(result, redo.pipeline) }
+
+  lineage = linking.link(redo.pipeline, Fault {}, redo.redone)
+  prove every file in lineage.files { not file.is_bad } by { unfold (Fault {}).covers(file.path) }
+  prove every number, file in lineage.files {
+    not lineage.has_bad_data(number)
+      and not is_all_bad(lineage, number)
+      and not (redo.can_be_made.has(file.path) and is_lost(lineage, number))
+  } by {
+    nothing_redone_is_lost(redo, lineage, number)
+  }
+
+  plan = plan_for_lineage(redo.pipeline, lineage, untraced)
+  prove every number in 0..lineage.files.size {
+    if lineage.is_damaged(number) { is_to_rebuild(lineage, number) }
+  }
+
+  prove every number, file in lineage.files {
+    rules.will_be_made(plan, file.path) == is_to_rebuild(lineage, number)
+  }
+
+  prove every number, file in lineage.files {
+    if is_to_rebuild(lineage, number) {
+      every input in file.inputs {
+        is_at_hand(lineage, input, file.stage) or is_to_rebuild(lineage, input)
+      }
+    }
+  }
+
+  prove every number, file in lineage.files {
+    if is_to_rebuild(lineage, number) { rules.is_supplied(plan, redo.pipeline, file.path) }
+  }
+
+  plan
+}
+
+proof fn nothing_redone_is_lost(redo: Redo, lineage: Lineage, number: Size) {
+  require redo.is_feasible(), number < lineage.files.size
+  require every file in lineage.files {
+    linking.is_true_to(redo.pipeline, Fault {}, lineage.files, file)
+      and not file.is_bad
+      and file.is_redone == redo.redone.has(file.path)
+  }
+
+  claim not lineage.has_bad_data(number) and not is_all_bad(lineage, number)
+  claim not (redo.can_be_made.has(lineage.files[number].path) and is_lost(lineage, number))
+  decreases number
+
+  prove every input in lineage.files[number].inputs {
+    not lineage.has_bad_data(input)
+      and not is_all_bad(lineage, input)
+      and not (redo.can_be_made.has(lineage.files[input].path) and is_lost(lineage, input))
+  } by {
+    nothing_redone_is_lost(redo, lineage, input)
+  }
 }
 
 // Their recipients aren't given, since there will be no new version to send.

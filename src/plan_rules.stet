@@ -5,6 +5,7 @@ import ./linking { Untraced }
 import ./pipeline { Pipeline, Queued }
 import ./plan { DamagedResult, Delivery, Gap, Outlook, Plan }
 import ./rebuild { is_all_bad, is_at_hand, is_lost, is_to_rebuild }
+import ./redo { Redo }
 
 pub spec fn is_right(plan: Plan, pipeline: Pipeline, lineage: Lineage) -> Bool {
   withdraws_just_the_damage(plan, pipeline, lineage)
@@ -308,5 +309,36 @@ pub spec fn counts_on_no_bad_copy(plan: Plan, pipeline: Pipeline, fault: Fault) 
   every delivery in plan.already_waiting {
     pipeline.queued.has(Queued { stage: delivery.stage, input: delivery.input })
       and not is_recalled(plan, pipeline, fault, delivery.input)
+  }
+}
+
+// A run with corrections withdraws the redone results, and no other result or counter file.
+pub spec fn withdraws_just_whats_redone(plan: Plan, redo: Redo) -> Bool {
+  (every path in plan.results { redo.redone.has(path) })
+    and (every path in redo.redone {
+      if redo.pipeline.files.has(path) { plan.results.has(path) }
+    })
+    and every path: Text { not plan.counter_files.has(path) }
+}
+
+pub spec fn will_be_made(plan: Plan, path: Text) -> Bool {
+  plan.remade.has(path)
+    or any listed in plan.damaged { listed.path == path and listed.outlook is :rebuilt }
+}
+
+// Whether each input in a result's note is requeued or waiting for its stage, or will be made too.
+pub spec fn is_supplied(plan: Plan, pipeline: Pipeline, path: Text) -> Bool {
+  if pipeline.layout.maker_of(path) is some(stage) and pipeline.notes.get(path) is some(note) {
+    every input in note.inputs {
+      delivers(plan.deliveries, stage, input)
+        or delivers(plan.already_waiting, stage, input)
+        or will_be_made(plan, input)
+    }
+  }
+}
+
+pub spec fn costs_no_result(plan: Plan, pipeline: Pipeline) -> Bool {
+  (every path in plan.results { will_be_made(plan, path) }) and every path: Text {
+    if will_be_made(plan, path) { is_supplied(plan, pipeline, path) }
   }
 }

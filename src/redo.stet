@@ -1,7 +1,7 @@
 // Works forward from the corrections, to choose the results that are redone and their new inputs.
 import ./history { History }
 import ./linking
-import ./pipeline { Note, Pipeline, Queued }
+import ./pipeline { Note, Pipeline, Queued, includes }
 
 pub data Redo {
   pipeline: Pipeline,  // with the corrections in place, and a new note for each redone result
@@ -13,12 +13,42 @@ pub data Redo {
 // The files that hold corrected data.
 data Corrected { now: Set<Text>, earlier: Set<Text> }
 
+// Whether a result has inputs, and each is there for its stage or is among `others`.
+pub spec fn can_be_made_with(pipeline: Pipeline, others: Set<Text>, path: Str) -> Bool {
+  pipeline.notes.get(path) is some(note) and note.inputs.size > 0 and every input in note.inputs {
+    pipeline.files.has(input)
+      or others.has(input)
+      or (pipeline.layout.maker_of(path) is some(stage)
+        and pipeline.queued.has(Queued { stage, input }))
+  }
+}
+
+// All that a plan relies on.
+pub spec fn Redo.is_feasible(self) -> Bool {
+  (every path in @redone { @can_be_made.has(path) })
+    and every path in @can_be_made { can_be_made_with(@pipeline, @can_be_made, path) }
+}
+
 pub fn Redo.of(take pipeline: Pipeline, history: History, corrections: [Text]) -> Redo {
+  claim if succeeds { result.is_feasible() }
+
+  // No result loses an input or a recipient.
+  claim if succeeds {
+    every path, note in old pipeline.notes { includes(result.pipeline.notes, path, note) }
+  }
+
   results = results_in_order(pipeline, history)
   pipeline.files.extend(corrections)
   var redo = Redo { pipeline }
   var corrected = Corrected { now: Set.of(corrections), earlier: history.corrected }
   for path in results {
+    invariant redo.is_feasible()
+    invariant every input in corrected.now {
+      redo.pipeline.files.has(input) or redo.redone.has(input)
+    }
+
+    invariant every known, note in old pipeline.notes { includes(redo.pipeline.notes, known, note) }
+
     if redo.pipeline.inputs_of(path).any(input => corrected.earlier.has(input)) {
       _ = corrected.earlier.add(path)
     }
@@ -36,6 +66,13 @@ pub fn Redo.of(take pipeline: Pipeline, history: History, corrections: [Text]) -
 
 // The note that a result would be redone by, or none if this run's corrections don't reach it.
 fn Redo.new_note(self, history: History, corrected: Corrected, path: Text) -> Note? {
+  proved require every input in corrected.now { @can_supply(input, path) }
+  claim if result is some(note) {
+    any input in note.inputs { corrected.now.has(input) }
+  }
+
+  claim if result is some(note) and @pipeline.notes.get(path) is some(had) { note.includes(had) }
+
   unwritten = Note { inputs: [] }
   former = history.notes.get(path)?.merged else unwritten
   if not (@pipeline.inputs_of(path) + former.inputs).any(input => corrected.now.has(input)) {
@@ -68,6 +105,8 @@ fn Redo.new_note(self, history: History, corrected: Corrected, path: Text) -> No
 }
 
 fn Redo.redo_or_keep(edit self, path: Str, take note: Note) {
+  claim if (old self).is_feasible() and (old note).inputs.size > 0 { @is_feasible() }
+
   gaps = note.inputs.filter(input => not @can_supply(input, path))
   if gaps.is_empty() {
     @pipeline.notes[path] = note
@@ -79,6 +118,8 @@ fn Redo.redo_or_keep(edit self, path: Str, take note: Note) {
 }
 
 fn Redo.leave(edit self, path: Str) {
+  claim if (old self).is_feasible() { @is_feasible() }
+
   inputs = @pipeline.inputs_of(path)
   if not inputs.is_empty() and inputs.all(input => @can_supply(input, path)) {
     _ = @can_be_made.add(path)

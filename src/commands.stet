@@ -229,9 +229,8 @@ fn plan_corrections(
   found = corrections.find(root, pipeline, history, folder, begun)
   untraced =
     linking.find_untraced(pipeline, Fault {}, linking.link(pipeline, Fault {}), is_rerun: false)
-  unmerged = history.unmerged(pipeline, found.keys())
   redo = Redo.of(pipeline, history, found.keys())
-  plan = Plan.of_corrections(found, redo, unmerged, untraced)
+  plan = Plan.of_corrections(found, redo, history, untraced)
   pipeline = redo.pipeline
   plan
 }

@@ -65,9 +65,49 @@ pub fn History.each_listed_input(self, pipeline: Pipeline, visit: fn(Str, Str)) 
 
 // The queues that these files were pulled from, unless a note has ever listed them.
 pub fn History.unmerged(self, pipeline: Pipeline, paths: [Text]) -> Set<Queued> {
+  claim every queued: Queued {
+    result.has(queued)
+      == (@pulled.has(queued)
+        and paths.has(queued.input)
+        and not pipeline.lists(queued.input)
+        and not @lists(queued.input))
+  }
+
   var unlisted = Set.of(paths)
-  @each_listed_input(pipeline, (_, input) => { _ = unlisted.swap_remove(input) })
+  for _, note in pipeline.notes {
+    invariant every path: Text {
+      unlisted.has(path)
+        == (paths.has(path)
+          and every made, each in pipeline.notes { _rest.has(made) or not each.lists(path) })
+    }
+
+    cross_off(edit unlisted, note.inputs)
+  }
+
+  spec unlisted_now = unlisted
+  for _, withdrawn in @notes {
+    invariant every path: Text {
+      unlisted.has(path)
+        == (unlisted_now.has(path)
+          and every made, each in @notes { _rest.has(made) or not each.merged.lists(path) })
+    }
+
+    cross_off(edit unlisted, withdrawn.merged.inputs)
+  }
+
   @pulled.filter(queued => unlisted.has(queued.input))
+}
+
+pub spec fn History.lists(self, input: Str) -> Bool {
+  any _, withdrawn in @notes { withdrawn.merged.lists(input) }
+}
+
+fn cross_off(edit paths: Set<Text>, inputs: [Text]) {
+  claim every path: Text {
+    paths.has(path) == ((old paths).has(path) and not inputs.has(path))
+  }
+
+  for input in inputs { _ = paths.swap_remove(input) }
 }
 
 fn History.add_withdrawn(edit self, root: io.Folder, folders: Layout, record: Record) {

@@ -59,6 +59,14 @@ pub fn Pipeline.inputs_of(self, path: Str) -> [Text] {
   note.inputs
 }
 
+pub spec fn Note.lists(self, path: Str) -> Bool {
+  any input in @inputs { input == path }
+}
+
+pub spec fn Pipeline.lists(self, input: Str) -> Bool {
+  any _, note in @notes { note.lists(input) }
+}
+
 pub fn Pipeline.has_note_file(self, path: Str) -> Bool { @note_files.has(layout.note_of(path)) }
 
 pub fn Pipeline.is_queued(self, input: Text) -> Bool {

@@ -1,5 +1,6 @@
 // Turns the damage and the rebuild into the files to move, and the names to tell the operator.
 import ./fault { Fault }
+import ./history { History }
 import ./layout
 import ./lineage { File, Lineage }
 import ./linking { Untraced }
@@ -104,33 +105,61 @@ pub fn Plan.of(pipeline: Pipeline, fault: Fault, is_rerun: Bool) -> Plan {
   plan
 }
 
-// `unmerged` gives the corrections that go back to a queue, though no result asks for them.
 pub fn Plan.of_corrections(
   corrections: Map<Text, Text>,
   redo: Redo,
-  unmerged: Set<Queued>,
+  history: History,
   take untraced: List<Untraced>,
 ) -> Plan {
   proved require redo.is_feasible()
   claim if succeeds { rules.withdraws_just_whats_redone(result, redo) }
   claim if succeeds { rules.costs_no_result(result, redo.pipeline) }
+  claim if succeeds { rules.counts_on_nothing_redone(result, redo) }
+  claim if succeeds { rules.delivers_nothing_twice(result, redo.pipeline) }
+  claim if succeeds { rules.returns_whats_unmerged(result, redo.pipeline, history) }
+  claim if succeeds {
+    identical(result.corrections, corrections) and result.untraced == untraced
+  }
 
   pipeline = redo.pipeline
   var plan = plan_for_redo(redo, untraced)
-  returned = unmerged.map(queued => Delivery.of(pipeline, queued.input, queued.stage))
-  plan.deliveries =
-    in_delivery_order(plan.deliveries + returned.filter(each => not each.is_waiting(pipeline)))
+  unmerged = history.unmerged(pipeline, corrections.keys())
+  plan.deliveries = along_with(plan.deliveries, pipeline, unmerged.difference(pipeline.queued))
   plan.already_waiting =
-    in_delivery_order(plan.already_waiting + returned.filter(each => each.is_waiting(pipeline)))
+    along_with(plan.already_waiting, pipeline, unmerged.intersection(pipeline.queued))
   plan.corrections = corrections
   plan.kept = kept_results(redo)
   plan
+}
+
+fn along_with(deliveries: [Delivery], pipeline: Pipeline, more: Set<Queued>) -> List<Delivery> {
+  claim every delivery in deliveries { result.has(delivery) }
+  claim every queued in more { rules.delivers(result, queued.stage, queued.input) }
+  claim every delivery in result {
+    deliveries.has(delivery) or more.has(Queued { stage: delivery.stage, input: delivery.input })
+  }
+
+  claim if rules.delivers_each_once(deliveries)
+      and (every queued in more { not rules.delivers(deliveries, queued.stage, queued.input) }) {
+    rules.delivers_each_once(result)
+  }
+
+  in_delivery_order(
+    deliveries + more.map(queued => Delivery.of(pipeline, queued.input, queued.stage))
+  )
 }
 
 fn plan_for_redo(redo: Redo, take untraced: List<Untraced>) -> Plan {
   proved require redo.is_feasible()
   claim if succeeds { rules.withdraws_just_whats_redone(result, redo) }
   claim if succeeds { rules.costs_no_result(result, redo.pipeline) }
+  claim if succeeds { rules.counts_on_nothing_redone(result, redo) }
+  claim if succeeds { rules.delivers_nothing_twice(result, redo.pipeline) }
+  claim if succeeds {
+    every delivery in result.deliveries { redo.pipeline.lists(delivery.input) }
+  }
+
+  claim if succeeds { result.untraced == untraced }
 
   lineage = linking.link(redo.pipeline, Fault {}, redo.redone)
   prove every file in lineage.files { not file.is_bad } by { unfold (Fault {}).covers(file.path) }

@@ -93,13 +93,7 @@ fn correction_plan(pipeline: Pipeline, results: [Text]) -> Plan {
   }
 
   corrections = Map.of(["early", "new"], name => ("raw/{name}", "resent/{name}"))
-  paths = corrections.keys()
-  Plan.of_corrections(
-    corrections,
-    Redo.of(pipeline, history, paths),
-    history.unmerged(pipeline, paths),
-    [],
-  )
+  Plan.of_corrections(corrections, Redo.of(pipeline, history, corrections.keys()), history, [])
 }
 
 test "redone results are withdrawn, and the corrections are requeued among their other inputs" {

@@ -1,5 +1,6 @@
 // What makes a plan right, for claims to use. None of this is built.
 import ./fault { Fault }
+import ./history { History }
 import ./lineage { File, Lineage }
 import ./linking { Untraced }
 import ./pipeline { Pipeline, Queued }
@@ -341,4 +342,36 @@ pub spec fn costs_no_result(plan: Plan, pipeline: Pipeline) -> Bool {
   (every path in plan.results { will_be_made(plan, path) }) and every path: Text {
     if will_be_made(plan, path) { is_supplied(plan, pipeline, path) }
   }
+}
+
+pub spec fn delivers_nothing_twice(plan: Plan, pipeline: Pipeline) -> Bool {
+  delivers_each_once(plan.deliveries) and every delivery in plan.deliveries {
+    not pipeline.queued.has(Queued { stage: delivery.stage, input: delivery.input })
+  }
+}
+
+// A correction that no note has ever listed goes back to each queue that it was pulled from.
+pub spec fn returns_whats_unmerged(plan: Plan, pipeline: Pipeline, history: History) -> Bool {
+  every queued in history.pulled {
+    if plan.corrections.has(queued.input)
+        and not pipeline.lists(queued.input)
+        and not history.lists(queued.input) {
+      delivers(plan.deliveries, queued.stage, queued.input) or pipeline.queued.has(queued)
+    }
+  }
+}
+
+// An input that's copied is there, one that's counted as waiting is, and neither is withdrawn.
+pub spec fn counts_on_nothing_redone(plan: Plan, redo: Redo) -> Bool {
+  (every delivery in plan.deliveries {
+    if redo.pipeline.lists(delivery.input) {
+      redo.pipeline.files.has(delivery.input) and not redo.redone.has(delivery.input)
+    }
+  })
+    and every delivery in plan.already_waiting {
+      if redo.pipeline.lists(delivery.input) {
+        redo.pipeline.queued.has(Queued { stage: delivery.stage, input: delivery.input })
+          and not redo.redone.has(delivery.input)
+      }
+    }
 }

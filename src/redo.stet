@@ -71,6 +71,13 @@ fn Redo.new_note(self, history: History, corrected: Corrected, path: Text) -> No
     any input in note.inputs { corrected.now.has(input) }
   }
 
+  // Whatever corrected data a withdrawn note lists goes in, unless the result can't be traced.
+  claim if history.notes.get(path) is some(withdrawn) and not @is_there_without_a_note(path) {
+    every input in withdrawn.merged.inputs {
+      if corrected.now.has(input) { result is some(note) and note.inputs.has(input) }
+    }
+  }
+
   claim if result is some(note) and @pipeline.notes.get(path) is some(had) { note.includes(had) }
 
   unwritten = Note { inputs: [] }
@@ -80,9 +87,7 @@ fn Redo.new_note(self, history: History, corrected: Corrected, path: Text) -> No
   }
 
   // Without its note, there's no telling what healthy data would be withdrawn with it.
-  if not @pipeline.notes.has(path) and (@pipeline.files.has(path) or @pipeline.is_queued(path)) {
-    return none
-  }
+  if @is_there_without_a_note(path) { return none }
 
   present = @pipeline.notes.get(path) else unwritten
   var inputs = copy present.inputs
@@ -102,6 +107,10 @@ fn Redo.new_note(self, history: History, corrected: Corrected, path: Text) -> No
     inputs: Set.of(inputs + added).keys(),
     sent_to: Set.of(former.sent_to + present.sent_to).keys(),
   }
+}
+
+fn Redo.is_there_without_a_note(self, path: Text) -> Bool {
+  not @pipeline.notes.has(path) and (@pipeline.files.has(path) or @pipeline.is_queued(path))
 }
 
 fn Redo.redo_or_keep(edit self, path: Str, take note: Note) {

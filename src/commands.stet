@@ -147,6 +147,18 @@ fn carry_out(
     progress is :withdrawing(_) or every kind: Withdrawal { has_withdrawn(kind) }
   }
 
+  // Corrections are recorded before the journal, and are put in place between those two phases.
+  claim before records.save_progress(_, _, _, progress) {
+    records.save_corrections returned _
+      and (progress is :withdrawing(_) or moves.put_in_place returned _)
+  }
+
+  claim before moves.put_in_place(_, sources) {
+    identical(sources, plan.corrections) and every kind: Withdrawal { has_withdrawn(kind) }
+  }
+
+  claim before moves.requeue(_, _) { moves.put_in_place returned _ }
+
   // Each step works from this plan, and none is left out.
   claim before moves.stage_copies(_, deliveries, sources) {
     deliveries == plan.deliveries and identical(sources, plan.corrections)

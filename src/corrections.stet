@@ -34,6 +34,15 @@ pub fn find(
   folder: Str,
   begun: Set<Text>,
 ) -> Map<Text, Text> {
+  claim if succeeds {
+    every path, source in result {
+      history.was_bad(path)
+        and any Correction.check_bytes(checked, _, _) returned _ {
+          checked.path == path and checked.source == source
+        }
+    }
+  }
+
   for other in pipeline.layout.folders() + [records.records] {
     if layout.overlap(folder, other) {
       fail Refusal { reason: "the folders {other} and {folder} overlap" }
@@ -93,7 +102,18 @@ fn Correction.check_room(self, root: io.Folder, pipeline: Pipeline) {
   if pipeline.is_queued(@path) { fail @refusal("that's already in a queue") }
 }
 
+spec fn were_read_unalike(path: Str, other: Str) -> Bool {
+  any io.Folder.read(_, first, _) returned ours {
+    first == path
+      and any io.Folder.read(_, second, _) returned theirs { second == other and theirs != ours }
+  }
+}
+
 fn Correction.check_bytes(self, root: io.Folder, history: History) {
+  claim if succeeds and history.copies.get(@path) is some(withdrawn) {
+    every other in withdrawn { were_read_unalike(@source, other) }
+  }
+
   copies = history.copies.get(@path) else return
   contents = root.read(@source)
   for withdrawn in copies {

@@ -64,8 +64,42 @@ pub fn withdraw(root: io.Folder, plan: Plan, kind: Withdrawal, archive: Str) {
   sync_parents(root, archived + paths)
 }
 
+spec fn were_read_alike(path: Str, other: Str) -> Bool {
+  any io.Folder.read(_, first, _) returned contents {
+    first == path
+      and any io.Folder.read(_, second, _) returned same { second == other and same == contents }
+  }
+}
+
 // Moves each correction to the path that it corrects.
 pub fn put_in_place(root: io.Folder, corrections: Map<Text, Text>) {
+  claim before io.Folder.rename_new(_, from, to, _, _) {
+    corrections.get(to) is some(source) and source == from
+  }
+
+  // A correction is only deleted if its place holds the same bytes, and nothing is overwritten.
+  claim before io.Folder.remove(_, removed, _) {
+    any path, source in corrections {
+      source == removed and source != path and were_read_alike(source, path)
+    }
+  }
+
+  claim never uses files except [
+    files.read,
+    io.Folder.rename_new,
+    io.Folder.remove,
+    io.Folder.make_folders,
+    io.Folder.sync_all,
+  ]
+
+  claim if succeeds {
+    every path, source in corrections {
+      source == path
+        or io.Folder.rename_new(from: source) returned _
+        or io.Folder.remove(path: source) returned _
+    }
+  }
+
   make_parents(root, corrections.keys())
   for path, source in corrections {
     if source == path { continue }

@@ -300,6 +300,7 @@ fn damaged_results(pipeline: Pipeline, lineage: Lineage, rebuild: Rebuild) -> Li
       }
     }
 
+    // Nothing else has been listed.
     invariant every listed in damaged {
       any earlier in 0..number { rules.describes(pipeline, lineage, earlier, listed) }
     }

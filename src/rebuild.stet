@@ -209,6 +209,8 @@ fn decide_fates(lineage: Lineage, is_damaged: [Bool]) -> List<Fate> {
   var fates = List<Fate>()
   for number, file in lineage.files {
     invariant fates.size == number
+
+    // A fate only depends on those of earlier files, which are settled.
     invariant every earlier, fate in fates { is_fate_of(lineage, earlier, fate) }
 
     proof all_bad_is_damaged(lineage, number)

@@ -6,9 +6,9 @@
 - Should a correction that one stage's note lists also go back to another stage's queue, if a recall
   pulled it from there before it was merged? It doesn't, since only one that no note has ever listed
   goes back.
-- Does "bad files with no correction stay out" cover a result's present note? It's taken not to. Such
-  a file may have been put back by hand and merged since, so it's an input like any other, and the
-  result isn't redone if it's gone.
+- Does "bad files with no correction stay out" cover a result's present note? It's taken not to.
+  Such a file may have been put back by hand and merged since, so it's an input like any other, and
+  the result isn't redone if it's gone.
 
 ## Rules that must always hold
 1. Every result that descends from a bad file is withdrawn, however many stages away it is.
@@ -33,7 +33,8 @@
   the latest recall succeeds and does nothing, unless matching files have arrived since. Those are
   recalled whatever they hold, even if they've been corrected. Files that can't be traced stop a
   repeat too.
-- A FILE that no note or queue mentions isn't in doubt when the latest recall is finished or repeated.
+- A FILE that no note or queue mentions isn't in doubt when the latest recall is finished or
+  repeated.
 - A recall is refused for a note that can't be read or that lists something other than a counter
   file or a result, a cycle of notes, a link or a special file, and a folder that's missing,
   overlaps another or is on another disk. `--allow-untraced` doesn't change that.
@@ -41,7 +42,8 @@
 - Files and folders whose names begin with a dot are ignored, and a note may not list one.
 - `--to` is the first moment that isn't affected. Times need a zone, and `--node` only makes a file
   bad if it has that exact name.
-- A file that names no sender, and whose path mentions the node, can't be traced whatever its period.
+- A file that names no sender, and whose path mentions the node, can't be traced whatever its
+  period.
 - When the clocks go back, a period such as `0000+0200-0000+0100` may be an hour or a whole day. The
   node's file is bad if the incident touches that hour, and can't be traced if it only touches the
   rest of the day.
@@ -60,8 +62,11 @@
 - If a folder is in the place of an input in its queue, the recall stops unfinished until that's
   removed.
 - `.recall` is never tidied. It may be deleted when no recall is unfinished, but later recalls then
-  don't know the results that are still to be rebuilt, and the files that were bad can't be corrected.
+  don't know the results that are still to be rebuilt, and the files that were bad can't be
+  corrected.
 - `resent`, `./resent` and `resent/` are the same FOLDER. One that begins with a slash is refused.
+- A correction only goes back to a queue that held it under that very name, and not a compressed
+  one.
 - An input that only a withdrawn note lists isn't added if its corrected data is gone for good.
 - A result that's there or in a queue with no note isn't redone, even with `--allow-untraced`, since
   there's no telling what it holds.

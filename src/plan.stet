@@ -67,6 +67,8 @@ pub fn Plan.of(pipeline: Pipeline, fault: Fault, is_rerun: Bool) -> Plan {
     succeeds and result.untraced == linking.find_untraced(pipeline, fault, lineage, is_rerun)
   }
 
+  claim if succeeds { result.corrections.is_empty() and result.kept.is_empty() }
+
   // The harms that must never happen, in terms of the folders and notes alone.
   claim if succeeds { rules.leaves_no_damage(result, pipeline, fault) }
   claim if succeeds { rules.withdraws_nothing_unrelated(result, pipeline, fault) }
@@ -237,6 +239,7 @@ fn plan_for_lineage(pipeline: Pipeline, lineage: Lineage, take untraced: List<Un
   }
 
   claim result.untraced == untraced
+  claim result.corrections.is_empty() and result.kept.is_empty()
   claim rules.withdraws_just_the_damage(result, pipeline, lineage)
   claim rules.requeues_just_whats_needed(result, pipeline, lineage)
   claim rules.lists_whats_waiting(result, pipeline, lineage)

@@ -1,14 +1,16 @@
 # Notes
 
 ## Open questions about the spec
-- Should a repeat of `--corrected` have words of its own? The ticket keeps the report as it was, so
-  it says "Recall N has already withdrawn these files", though they were put in place.
-- Should a correction that one stage's note lists also go back to another stage's queue, if a recall
-  pulled it from there before it was merged? It doesn't, since only one that no note has ever listed
-  goes back.
-- Does "bad files with no correction stay out" cover a result's present note? It's taken not to.
-  Such a file may have been put back by hand and merged since, so it's an input like any other, and
-  the result isn't redone if it's gone.
+- Should `--corrected --allow-gaps` replace a result that's still there with one that lacks some of
+  its healthy data? The option is "for every kind of recall", but its ticket doesn't name rule 11,
+  so that rule wins. A correction only leaves inputs out of a result that isn't in its folder, in a
+  queue or merged into a result that is. Any other stays under "Can't be rebuilt".
+- Were the gone inputs of a result with nothing left "left out" too? It's taken that only those
+  marked "(left out)" were. So a correction that reaches such a result asks for them again, and
+  needs `--allow-gaps` to do without them.
+- Is an earlier correction that only a result's withdrawn note lists, and that's gone for good, a
+  healthy input that's left out? It's taken not to be an input any more, since no report calls it
+  gone. It's neither added nor named.
 
 ## Rules that must always hold
 1. Every result that descends from a bad file is withdrawn, however many stages away it is.
@@ -27,6 +29,8 @@
     with all the healthy data that it had.
 12. Each stage that needs a correction gets it exactly once, and no withdrawn bad copy comes back.
 13. If a run with corrections is cut short, none of them is lost, and the same command finishes it.
+14. Every healthy input that a recall leaves out is named in its report.
+15. Without `--allow-gaps`, a recall leaves out no healthy input.
 
 ## Other rules
 - A FILE that isn't a known counter file, or a node and time that match none, is refused. Repeating
@@ -54,6 +58,8 @@
   traced. A note doesn't count for that if a result that couldn't be redone was left listing it.
 - A recall that's cut short before it requeues is planned again under the next number, so its
   withdrawn files may be in two folders of `.recall`.
+- If such a recall was leaving inputs out, it's refused without `--allow-gaps`. Once it only has its
+  requeueing left, the option makes no difference.
 - Once a recall only has its requeueing left, a result with no note or a stray queue entry no longer
   stops it. A counter file that can't be traced still does, and so does a note or a folder that's
   refused.
@@ -67,11 +73,13 @@
 - `resent`, `./resent` and `resent/` are the same FOLDER. One that begins with a slash is refused.
 - A correction only goes back to a queue that held it under that very name, and not a compressed
   one.
-- An input that only a withdrawn note lists isn't added if its corrected data is gone for good.
+- What was left out of a result is no longer its input, even if it's restored or turns out bad. It's
+  only added again when the result is redone, and if it holds corrected data by then.
+- "Short of data" is about one run. It doesn't repeat what an earlier recall left out.
 - A result that's there or in a queue with no note isn't redone, even with `--allow-untraced`, since
   there's no telling what it holds.
 - A redone result that has been deleted with its note gets the healthy inputs of its last withdrawn
-  note.
+  note, apart from those that were left out.
 - Corrections are refused if the present and withdrawn notes together make a cycle, or if an earlier
   recall's journal, report or withdrawn note can't be read.
 - A run with corrections that's cut short before it requeues takes in any that have been added to

@@ -33,7 +33,7 @@ pub fn preview(folder: Path, request: Request) {
   root = io.Folder.open_to_read(folder)
   _lock = root.lock(shared: true)
   work = find_work(root, request, records.latest(root))
-  io.write_stdout("{describe(work)}\nThis is a preview. Nothing was changed.\n")
+  io.write_stdout("{describe(work, request)}\nThis is a preview. Nothing was changed.\n")
 }
 
 spec fn was_planned_for(plan: Plan, request: Request) -> Bool {
@@ -75,7 +75,7 @@ pub fn apply(folder: Path, request: Request, allow_untraced: Bool) {
   _lock = root.lock()
   latest = records.latest(root)
   work = find_work(root, request, latest)
-  io.write_stdout("{describe(work)}\n")
+  io.write_stdout("{describe(work, request)}\n")
   if work.has_untraced() and not allow_untraced {
     fail Refusal {
       reason: "nothing was changed, since some files can't be traced. "
@@ -259,11 +259,11 @@ fn doubtful_counters(pipeline: Pipeline, fault: Fault) -> List<Untraced> {
   untraced.filter(each => pipeline.layout.is_counter(each.path))
 }
 
-fn describe(work: Work) -> Text {
+fn describe(work: Work, request: Request) -> Text {
   match work {
     :recall(_, plan, _, _) => report.describe(plan)
     :requeue(number, _, untraced) => report.describe_requeueing(number, untraced)
-    :nothing(number, untraced) => report.describe_repeat(number, untraced)
+    :nothing(number, untraced) => report.describe_repeat(number, request, untraced)
   }
 }
 

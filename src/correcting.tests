@@ -247,7 +247,10 @@ test "an empty FOLDER is refused, unless the latest recall emptied it" with scen
     resend("a")
     apply("--corrected resent")
     before = all_files()
-    apply("--corrected ./resent/")
+    expect_prints(
+      "apply p --corrected ./resent/",
+      "Recall 2 has already put these files in place.\n\nDone. The report is .recall/2/report.txt.",
+    )
     expect all_files() == before
     expect_refused("other", "other is empty")
     expect_refused("../resent", "must be a folder inside")

@@ -3,6 +3,7 @@
 import printf
 import ./linking { Untraced }
 import ./plan { DamagedResult, Gap, Plan, Withdrawal }
+import ./request { Request }
 
 pub fn describe(plan: Plan) -> Text {
   claim result.contains(section("Can't be rebuilt", unrebuildable_lines(plan)))
@@ -59,9 +60,13 @@ pub fn describe(plan: Plan) -> Text {
   text
 }
 
-// Words a recall that's run again, and finds no more bad files.
-pub fn describe_repeat(number: Int, untraced: [Untraced]) -> Text {
-  var text = "Recall {number} has already withdrawn these files.\n"
+// Words a recall that's run again, and finds no more bad files or corrections.
+pub fn describe_repeat(number: Int, request: Request, untraced: [Untraced]) -> Text {
+  var text = match request {
+    :withdraw(_) => "Recall {number} has already withdrawn these files.\n"
+    :correct(_) => "Recall {number} has already put these files in place.\n"
+  }
+
   if not untraced.is_empty() { add_untraced(edit text, untraced) }
   text
 }

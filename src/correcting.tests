@@ -229,6 +229,19 @@ test "a result that can't be rebuilt stays, and an unmerged correction goes back
   })
 }
 
+test "a correction goes back to a stage that hasn't merged it, though another has" with scenarios {
+  scenarios.run(program.main, autostart: false, () => {
+    samples.make_pipeline(["hour", "alarm"])
+    for path in ["raw/a", "q/hour/raw/a", "q/alarm/raw/a"] { add_file(path) }
+    add_result("hour/h", ["raw/a", "raw/gone"])
+    apply("raw/a")
+
+    resend("a")
+    apply("--corrected resent")
+    expect read_file("p/q/alarm/raw/a") == "corrected" and read_file("p/q/hour/raw/a") is none
+  })
+}
+
 test "a correction is moved into place, and a copy of it is queued" with scenarios {
   after_a_recall(() => {
     resend("a", contents: "mended")

@@ -152,9 +152,12 @@ fn Run.outcome(self, redone: [Text]) -> Map<Text, Text> {
   var files = copy @files
   for path in @batch {
     files[path] = files.swap_remove(path.replace("raw/", "resent/")) else panic("it was resent")
-    if @world.results.any((_, item) => (item.inputs + item.withdrawn).has(path)) { continue }
     for entry in @world.pulled {
-      if entry.ends_with(path) { files[entry] = files[path] }
+      was_merged = @world.results.any((made, item) => {
+        entry == entry_for(path, made) and (item.inputs + item.withdrawn).has(path)
+      })
+
+      if entry.ends_with(path) and not was_merged { files[entry] = files[path] }
     }
   }
 

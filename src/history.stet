@@ -63,51 +63,62 @@ pub fn History.each_listed_input(self, pipeline: Pipeline, visit: fn(Str, Str)) 
   }
 }
 
-// The queues that these files were pulled from, unless a note has ever listed them.
-pub fn History.unmerged(self, pipeline: Pipeline, paths: [Text]) -> Set<Queued> {
+// The queues that these files were pulled from, unless a note of that stage has ever listed them.
+pub fn History.unmerged(self, pipeline: Pipeline, paths: Set<Text>) -> Set<Queued> {
   claim every queued: Queued {
     result.has(queued)
       == (@pulled.has(queued)
         and paths.has(queued.input)
-        and not pipeline.lists(queued.input)
-        and not @lists(queued.input))
+        and not pipeline.lists(queued.stage, queued.input)
+        and not @lists(pipeline.layout, queued.stage, queued.input))
   }
 
-  var unlisted = Set.of(paths)
-  for _, note in pipeline.notes {
-    invariant every path: Text {
-      unlisted.has(path)
-        == (paths.has(path)
-          and every made, each in pipeline.notes { _rest.has(made) or not each.lists(path) })
+  var unlisted = @pulled.filter(queued => paths.has(queued.input))
+  for path, note in pipeline.notes {
+    invariant every queued: Queued {
+      unlisted.has(queued)
+        == (@pulled.has(queued) and paths.has(queued.input) and every made, each in pipeline.notes {
+          _rest.has(made)
+            or pipeline.layout.maker_of(made) != queued.stage
+            or not each.lists(queued.input)
+        })
     }
 
-    cross_off(edit unlisted, note.inputs)
+    cross_off(edit unlisted, pipeline.layout.maker_of(path), note.inputs)
   }
 
   spec unlisted_now = unlisted
-  for _, withdrawn in @notes {
-    invariant every path: Text {
-      unlisted.has(path)
-        == (unlisted_now.has(path)
-          and every made, each in @notes { _rest.has(made) or not each.merged.lists(path) })
+  for path, withdrawn in @notes {
+    invariant every queued: Queued {
+      unlisted.has(queued)
+        == (unlisted_now.has(queued) and every made, each in @notes {
+          _rest.has(made)
+            or pipeline.layout.maker_of(made) != queued.stage
+            or not each.merged.lists(queued.input)
+        })
     }
 
-    cross_off(edit unlisted, withdrawn.merged.inputs)
+    cross_off(edit unlisted, pipeline.layout.maker_of(path), withdrawn.merged.inputs)
   }
 
-  @pulled.filter(queued => unlisted.has(queued.input))
+  unlisted
 }
 
-pub spec fn History.lists(self, input: Str) -> Bool {
-  any _, withdrawn in @notes { withdrawn.merged.lists(input) }
+// Whether a withdrawn note of that stage lists this input.
+pub spec fn History.lists(self, folders: Layout, stage: Size, input: Str) -> Bool {
+  any path, withdrawn in @notes {
+    folders.maker_of(path) == stage and withdrawn.merged.lists(input)
+  }
 }
 
-fn cross_off(edit paths: Set<Text>, inputs: [Text]) {
-  claim every path: Text {
-    paths.has(path) == ((old paths).has(path) and not inputs.has(path))
+fn cross_off(edit entries: Set<Queued>, maker: Size?, inputs: [Text]) {
+  claim every queued: Queued {
+    entries.has(queued)
+      == ((old entries).has(queued) and not (maker == queued.stage and inputs.has(queued.input)))
   }
 
-  for input in inputs { _ = paths.swap_remove(input) }
+  stage = maker else return  // An old journal may have the notes of a stage that's been dropped.
+  for input in inputs { _ = entries.swap_remove(Queued { stage, input }) }
 }
 
 fn History.add_withdrawn(edit self, root: io.Folder, folders: Layout, record: Record) {

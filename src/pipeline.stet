@@ -63,8 +63,9 @@ pub spec fn Note.lists(self, path: Str) -> Bool {
   any input in @inputs { input == path }
 }
 
-pub spec fn Pipeline.lists(self, input: Str) -> Bool {
-  any _, note in @notes { note.lists(input) }
+// Whether a note of that stage lists this input.
+pub spec fn Pipeline.lists(self, stage: Size, input: Str) -> Bool {
+  any path, note in @notes { @layout.maker_of(path) == stage and note.lists(input) }
 }
 
 pub fn Pipeline.has_note_file(self, path: Str) -> Bool { @note_files.has(layout.note_of(path)) }

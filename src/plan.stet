@@ -125,7 +125,7 @@ pub fn Plan.of_corrections(
 
   pipeline = redo.pipeline
   var plan = plan_for_redo(redo, untraced)
-  unmerged = history.unmerged(pipeline, corrections.keys())
+  unmerged = history.unmerged(pipeline, Set.of(corrections.keys()))
   plan.deliveries = along_with(plan.deliveries, pipeline, unmerged.difference(pipeline.queued))
   plan.already_waiting =
     along_with(plan.already_waiting, pipeline, unmerged.intersection(pipeline.queued))
@@ -158,7 +158,7 @@ fn plan_for_redo(redo: Redo, take untraced: List<Untraced>) -> Plan {
   claim if succeeds { rules.counts_on_nothing_redone(result, redo) }
   claim if succeeds { rules.delivers_nothing_twice(result, redo.pipeline) }
   claim if succeeds {
-    every delivery in result.deliveries { redo.pipeline.lists(delivery.input) }
+    every delivery in result.deliveries { redo.pipeline.lists(delivery.stage, delivery.input) }
   }
 
   claim if succeeds { result.untraced == untraced }

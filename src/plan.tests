@@ -76,8 +76,8 @@ test "a result that can't be rebuilt is still withdrawn, and says what it lacks"
   expect plan.damaged[1].outlook == :lacks([Gap { input: "raw/a", is_damaged: false }])
 }
 
-// Corrects raw/new, which a withdrawn note of each of these results lists, and raw/early, which was
-// pulled from both queues before anything merged it.
+// Corrects raw/new, which a withdrawn note of each of these results lists, and raw/early, which
+// nothing has merged. Both were pulled from the day's queue, and raw/early from the hour's too.
 fn correction_plan(pipeline: Pipeline, results: [Text]) -> Plan {
   note = Note { inputs: ["raw/new"] }
   history = History {
@@ -99,8 +99,10 @@ fn correction_plan(pipeline: Pipeline, results: [Text]) -> Plan {
 test "redone results are withdrawn, and the corrections are requeued among their other inputs" {
   plan = correction_plan(sample(), ["hour/2"])
   expect plan.results == ["day/1", "hour/2"] and plan.counter_files.is_empty()
-  expect plan.entries()
-    == ["q/day/hour/1", "q/day/raw/early", "q/hour/raw/b", "q/hour/raw/early", "q/hour/raw/new"]
+  expect plan.entries() == [
+    "q/day/hour/1", "q/day/raw/early", "q/day/raw/new", "q/hour/raw/b", "q/hour/raw/early",
+    "q/hour/raw/new",
+  ]
 }
 
 test "a result that can't be redone stays, and serves as a healthy input" {

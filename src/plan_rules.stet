@@ -350,12 +350,12 @@ pub spec fn delivers_nothing_twice(plan: Plan, pipeline: Pipeline) -> Bool {
   }
 }
 
-// A correction that no note has ever listed goes back to each queue that it was pulled from.
+// A correction goes back to each queue that it was pulled from, unless that stage has merged it.
 pub spec fn returns_whats_unmerged(plan: Plan, pipeline: Pipeline, history: History) -> Bool {
   every queued in history.pulled {
     if plan.corrections.has(queued.input)
-        and not pipeline.lists(queued.input)
-        and not history.lists(queued.input) {
+        and not pipeline.lists(queued.stage, queued.input)
+        and not history.lists(pipeline.layout, queued.stage, queued.input) {
       delivers(plan.deliveries, queued.stage, queued.input) or pipeline.queued.has(queued)
     }
   }
@@ -364,12 +364,12 @@ pub spec fn returns_whats_unmerged(plan: Plan, pipeline: Pipeline, history: Hist
 // An input that's copied is there, one that's counted as waiting is, and neither is withdrawn.
 pub spec fn counts_on_nothing_redone(plan: Plan, redo: Redo) -> Bool {
   (every delivery in plan.deliveries {
-    if redo.pipeline.lists(delivery.input) {
+    if redo.pipeline.lists(delivery.stage, delivery.input) {
       redo.pipeline.files.has(delivery.input) and not redo.redone.has(delivery.input)
     }
   })
     and every delivery in plan.already_waiting {
-      if redo.pipeline.lists(delivery.input) {
+      if redo.pipeline.lists(delivery.stage, delivery.input) {
         redo.pipeline.queued.has(Queued { stage: delivery.stage, input: delivery.input })
           and not redo.redone.has(delivery.input)
       }

@@ -18,7 +18,10 @@ pub fn File.is_there_for(self, stage: Size?) -> Bool {
   @is_present or (stage is some(number) and @survives_for.has(number))
 }
 
-pub data Lineage { files: List<File> }
+pub data Lineage {
+  files: List<File>,
+  allow_gaps: Bool = false,  // whether a damaged result can do without the inputs that are gone
+}
   where every number, file in files {
     every input in file.inputs { input < number }
   }

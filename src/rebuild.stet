@@ -3,7 +3,7 @@ import ./lineage { Lineage }
 
 pub type Fate =
   | intact       // It's healthy and still there.
-  | rebuildable  // It's damaged or gone, and can be made again from all of its healthy inputs.
+  | rebuildable  // It's damaged or gone, and can be made again, with gaps if it may have them.
   | all_bad      // It's a bad file, or was made from nothing else. Rebuilds do without it.
   | lost         // It's damaged or gone, and can't be made again. A queue may still hold a copy.
 
@@ -49,6 +49,10 @@ pub spec fn is_lost(lineage: Lineage, number: Int) -> Bool {
     and not is_intact(lineage, number)
     and (file.inputs.size == 0 or any input in file.inputs {
       is_lost(lineage, input) and not is_at_hand(lineage, input, file.stage)
+    })
+    and not (lineage.allow_gaps and lineage.is_damaged(number) and any input in file.inputs {
+      is_at_hand(lineage, input, file.stage)
+        or not (is_lost(lineage, input) or is_all_bad(lineage, input))
     })
 }
 
@@ -132,12 +136,14 @@ pub fn Rebuild.of(lineage: Lineage) -> Rebuild {
   claim every requeue in result.requeues { not lineage.is_damaged(requeue.file) }
 
   // No rebuild silently lacks healthy data: each input is requeued, rebuilt first or wholly bad.
+  // Only where gaps are allowed may a damaged result do without one that's lost.
   claim every number, file in lineage.files {
     if result.is_rebuilt[number] and file.stage is some(stage) {
       every input in file.inputs {
         result.requeues.has(Requeue { stage, file: input })
           or result.is_rebuilt[input]
           or is_all_bad(lineage, input)
+          or (lineage.allow_gaps and lineage.is_damaged(number) and is_lost(lineage, input))
       }
     }
   }
@@ -218,12 +224,16 @@ fn decide_fates(lineage: Lineage, is_damaged: [Bool]) -> List<Fate> {
       fates[input] is :lost and not can_use(lineage, is_damaged, input, file.stage)
     })
 
+    can_do_without = lineage.allow_gaps and is_damaged[number] and file.inputs.any(input => {
+      fates[input] is :rebuildable or can_use(lineage, is_damaged, input, file.stage)
+    })
+
     fates.push(
       if file.is_bad {
         :all_bad
       } else if file.is_present and not is_damaged[number] {
         :intact
-      } else if file.inputs.is_empty() or lacks_an_input {
+      } else if file.inputs.is_empty() or (lacks_an_input and not can_do_without) {
         :lost
       } else if file.inputs.all(input => fates[input] is :all_bad) {
         :all_bad

@@ -69,3 +69,24 @@ test "a waiting copy of a damaged result doesn't stand in for it" {
   expect rebuild.fates[2..] == [:lost, :lost]
   expect rebuild.requeues.is_empty()
 }
+
+fn with_gaps(take files: List<File>) -> Rebuild { Rebuild.of(Lineage { files, allow_gaps: true }) }
+
+test "with gaps, a result is rebuilt from the rest, as are those made from it" {
+  rebuild = with_gaps([bad(), gone(healthy()), healthy(), made(0, [0, 1, 2]), made(1, [3, 1])])
+  expect rebuild.is_rebuilt == [false, false, false, true, true]
+  expect rebuild.pairs() == [(0, 2)]
+}
+
+test "with gaps, a healthy result is still only made again if it can be whole" {
+  rebuild =
+    with_gaps([bad(), gone(healthy()), healthy(), gone(made(0, [1, 2])), made(1, [0, 2, 3])])
+  expect rebuild.fates[3..] == [:lost, :rebuildable]
+  expect rebuild.pairs() == [(1, 2)]
+}
+
+test "with gaps, a result with nothing left is lost, and the next stage does without it" {
+  rebuild = with_gaps([bad(), waiting(1, healthy()), made(0, [0, 1]), made(1, [2, 1])])
+  expect rebuild.fates[2..] == [:lost, :rebuildable]
+  expect rebuild.pairs() == [(1, 1)]
+}

@@ -38,7 +38,7 @@ pub fn preview(folder: Path, request: Request) {
 
 spec fn was_planned_for(plan: Plan, request: Request) -> Bool {
   match request {
-    :withdraw(fault) => any Plan.of(_, given, _) returned planned {
+    :withdraw(fault) => any Plan.of(_, given, _, _) returned planned {
       identical(given, fault) and identical(planned, plan)
     }
     :correct(folder) => any plan_corrections(folder: given) returned planned {
@@ -55,7 +55,7 @@ pub fn apply(folder: Path, request: Request, allow_untraced: Bool) {
 
   // Nor does it succeed in spite of a doubt when there's nothing to withdraw.
   claim if succeeds {
-    every Plan.of(_, _, _) returned planned { allow_untraced or planned.untraced.is_empty() }
+    every Plan.of(_, _, _, _) returned planned { allow_untraced or planned.untraced.is_empty() }
   }
 
   claim if succeeds {

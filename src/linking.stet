@@ -57,7 +57,12 @@ pub spec fn are_numbers_of(files: [File], numbers: [Size], paths: [Text]) -> Boo
 
 // The lineage has every counter file and result that's there, that has a note, or that a note or a
 // queue mentions.
-pub fn link(pipeline: Pipeline, fault: Fault, redone: Set<Text> = Set()) -> Lineage {
+pub fn link(
+  pipeline: Pipeline,
+  fault: Fault,
+  redone: Set<Text> = Set(),
+  allow_gaps: Bool = false,
+) -> Lineage {
   claim if succeeds {
     every file in result.files { is_true_to(pipeline, fault, result.files, file) }
   }
@@ -65,6 +70,8 @@ pub fn link(pipeline: Pipeline, fault: Fault, redone: Set<Text> = Set()) -> Line
   claim if succeeds {
     every file in result.files { file.is_redone == redone.has(file.path) }
   }
+
+  claim if succeeds { result.allow_gaps == allow_gaps }
 
   // Nothing is known about the order that the graph library returns, so these rest on checks below.
   claim if succeeds { result.files.all_distinct(file => file.path) }
@@ -100,7 +107,7 @@ pub fn link(pipeline: Pipeline, fault: Fault, redone: Set<Text> = Set()) -> Line
   }
 
   if not numbers_everything(pipeline, numbers) { panic("the order leaves out no path") }
-  Lineage { files }
+  Lineage { files, allow_gaps }
 }
 
 fn numbers_everything(pipeline: Pipeline, numbers: Map<Text, Size>) -> Bool {

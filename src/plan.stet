@@ -32,10 +32,14 @@ pub type Outlook = rebuilt | all_bad | lacks(List<Gap>)
 
 pub data DamagedResult { path: Text, outlook: Outlook, sent_to: List<Text> }
 
+// A result that's rebuilt without some healthy inputs, or from others that are.
+pub data ShortResult { path: Text, left_out: List<Text>, short_inputs: List<Text> }
+
 pub data Plan {
   bad_files: List<Text>,
   damaged: List<DamagedResult>,
   remade: List<Text>,  // healthy results that are gone, and that a rebuild needs
+  short: List<ShortResult>,
   untraced: List<Untraced>,
   queued_copies: List<Text>,
   markers: List<Text>,
@@ -58,12 +62,12 @@ pub fn Plan.to_withdraw(self, kind: Withdrawal) -> [Text] {
   }
 }
 
-pub fn Plan.of(pipeline: Pipeline, fault: Fault, is_rerun: Bool) -> Plan {
-  claim if linking.link(pipeline, fault) returns lineage {
+pub fn Plan.of(pipeline: Pipeline, fault: Fault, is_rerun: Bool, allow_gaps: Bool = false) -> Plan {
+  claim if linking.link(pipeline, fault, allow_gaps: allow_gaps) returns lineage {
     succeeds and rules.is_right(result, pipeline, lineage)
   }
 
-  claim if linking.link(pipeline, fault) returns lineage {
+  claim if linking.link(pipeline, fault, allow_gaps: allow_gaps) returns lineage {
     succeeds and result.untraced == linking.find_untraced(pipeline, fault, lineage, is_rerun)
   }
 
@@ -78,7 +82,7 @@ pub fn Plan.of(pipeline: Pipeline, fault: Fault, is_rerun: Bool) -> Plan {
   claim if succeeds { rules.lacks_nothing_at_hand(result, pipeline, fault) }
   claim if succeeds { rules.counts_on_no_bad_copy(result, pipeline, fault) }
 
-  lineage = linking.link(pipeline, fault)
+  lineage = linking.link(pipeline, fault, allow_gaps: allow_gaps)
   plan =
     plan_for_lineage(pipeline, lineage, linking.find_untraced(pipeline, fault, lineage, is_rerun))
   prove every number, file in lineage.files {
@@ -274,6 +278,7 @@ fn plan_for_lineage(pipeline: Pipeline, lineage: Lineage, take untraced: List<Un
     bad_files,
     damaged,
     remade,
+    short: short_results(lineage, rebuild),
     untraced,
     queued_copies: queued_copies_of(pipeline, Set.of(bad_files + damaged_paths)),
     markers: markers_of(pipeline, damaged_paths + remade),
@@ -354,6 +359,28 @@ fn remade_results(lineage: Lineage, rebuild: Rebuild) -> List<Text> {
   }
 
   remade.sorted()
+}
+
+fn short_results(lineage: Lineage, rebuild: Rebuild) -> List<ShortResult> {
+  proved require rebuild.is_right_for(lineage)
+
+  var short = List<ShortResult>()
+  for number, file in lineage.files {
+    if rebuild.is_short[number] { short.push(ShortResult.of(lineage, rebuild, file)) }
+  }
+
+  short.sorted_by(each => each.path[..])
+}
+
+fn ShortResult.of(lineage: Lineage, rebuild: Rebuild, file: File) -> ShortResult {
+  proved require rebuild.is_right_for(lineage)
+
+  short_inputs = Set.of(file.inputs.filter(input => rebuild.is_short[input]))
+  ShortResult {
+    path: file.path,
+    left_out: gaps_of(lineage, rebuild, file).map(gap => gap.input),
+    short_inputs: short_inputs.map(input => lineage.files[input].path),
+  }
 }
 
 fn needed_deliveries(pipeline: Pipeline, lineage: Lineage, rebuild: Rebuild) -> List<Delivery> {

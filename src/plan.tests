@@ -1,6 +1,7 @@
 import ./history { History, WithdrawnNotes }
 import ./layout { Layout, Stage }
 import ./pipeline { Note }
+import ./report
 
 // raw/bad and raw/a make hour/1, raw/b makes hour/2, and those two make day/1, which was sent on.
 fn sample() -> Pipeline {
@@ -24,8 +25,8 @@ fn sample() -> Pipeline {
   }
 }
 
-fn plan_for(pipeline: Pipeline) -> Plan {
-  Plan.of(pipeline, Fault { files: Set.of(["raw/bad"]) }, is_rerun: false)
+fn plan_for(pipeline: Pipeline, allow_gaps: Bool = false) -> Plan {
+  Plan.of(pipeline, Fault { files: Set.of(["raw/bad"]) }, is_rerun: false, allow_gaps: allow_gaps)
 }
 
 fn Plan.entries(self) -> List<Text> { @deliveries.map(delivery => delivery.entry) }
@@ -74,6 +75,21 @@ test "a result that can't be rebuilt is still withdrawn, and says what it lacks"
   expect plan.deliveries.is_empty()
   expect plan.damaged[0].outlook == :lacks([Gap { input: "hour/1", is_damaged: true }])
   expect plan.damaged[1].outlook == :lacks([Gap { input: "raw/a", is_damaged: false }])
+}
+
+test "short results and their inputs are listed in the order of their paths, each once" {
+  var pipeline = sample()
+  expect not report.describe(plan_for(pipeline, allow_gaps: true)).contains("Short of data")
+
+  pipeline.notes["hour/1"].inputs.extend(["raw/w (1)", "raw/w", "raw/w"])
+  pipeline.notes["day/1"].inputs = ["raw/v", "hour/1", "hour/1"]
+  expect report.describe(plan_for(pipeline, allow_gaps: true)).contains("""
+    Short of data (2)
+      day/1: hour/1 (short), raw/v (left out)
+      hour/1: raw/w (left out), raw/w (1) (left out)
+
+    Can't be rebuilt (0)
+    """)
 }
 
 // Corrects raw/new, which a withdrawn note of each of these results lists, and raw/early, which

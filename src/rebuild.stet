@@ -15,6 +15,7 @@ pub data Rebuild {
   is_damaged: List<Bool>,
   fates: List<Fate>,
   is_rebuilt: List<Bool>,
+  is_short: List<Bool>,
   requeues: Set<Requeue>,
 }
 
@@ -75,6 +76,18 @@ pub spec fn is_to_rebuild(lineage: Lineage, number: Int) -> Bool {
     })
 }
 
+// Whether a result is rebuilt without a healthy input, or from another that's short.
+pub spec fn is_short_of_data(lineage: Lineage, number: Int) -> Bool {
+  decreases max(number, 0)
+
+  if not (0 <= number < lineage.files.size) { return false }
+  file = lineage.files[number]
+  is_to_rebuild(lineage, number) and any input in file.inputs {
+    is_short_of_data(lineage, input)
+      or (is_lost(lineage, input) and not is_at_hand(lineage, input, file.stage))
+  }
+}
+
 // Whether a file is an input of a result that's flagged in `is_rebuilt`, and isn't at hand for it.
 pub spec fn feeds_a_rebuild(lineage: Lineage, is_rebuilt: [Bool], number: Int) -> Bool {
   any at, file in lineage.files {
@@ -97,9 +110,11 @@ pub spec fn Rebuild.is_right_for(self, lineage: Lineage) -> Bool {
   @is_damaged.size == size
     and @fates.size == size
     and @is_rebuilt.size == size
+    and @is_short.size == size
     and (every number, flag in @is_damaged { flag == lineage.is_damaged(number) })
     and (every number, fate in @fates { is_fate_of(lineage, number, fate) })
     and (every number, flag in @is_rebuilt { flag == is_to_rebuild(lineage, number) })
+    and (every number, flag in @is_short { flag == is_short_of_data(lineage, number) })
     and every requeue: Requeue {
       @requeues.has(requeue)
         == (is_at_hand(lineage, requeue.file, requeue.stage)
@@ -124,6 +139,9 @@ pub fn Rebuild.of(lineage: Lineage) -> Rebuild {
   claim every number, is_rebuilt in result.is_rebuilt {
     is_rebuilt == is_to_rebuild(lineage, number)
   }
+
+  claim result.is_short.size == lineage.files.size
+  claim every number, flag in result.is_short { flag == is_short_of_data(lineage, number) }
 
   // A stage gets just those inputs of what it rebuilds that are at hand for it.
   claim every requeue: Requeue {
@@ -153,7 +171,8 @@ pub fn Rebuild.of(lineage: Lineage) -> Rebuild {
   is_rebuilt = choose_rebuilds(lineage, is_damaged, fates)
   proof rebuilds_are_settled(lineage, is_rebuilt, 0)
   requeues = gather_inputs(lineage, is_damaged, is_rebuilt)
-  Rebuild { is_damaged, fates, is_rebuilt, requeues }
+  short = trace_gaps(lineage, is_damaged, fates, is_rebuilt)
+  Rebuild { is_damaged, fates, is_rebuilt, is_short: short, requeues }
 }
 
 pub spec fn is_fate_of(lineage: Lineage, number: Int, fate: Fate) -> Bool {
@@ -276,6 +295,34 @@ fn choose_rebuilds(lineage: Lineage, is_damaged: [Bool], fates: [Fate]) -> List<
   }
 
   is_rebuilt
+}
+
+fn trace_gaps(
+  lineage: Lineage,
+  is_damaged: [Bool],
+  fates: [Fate],
+  is_rebuilt: [Bool],
+) -> List<Bool> {
+  proved require flags_the_damage(lineage, is_damaged)
+  proved require every number, fate in fates { is_fate_of(lineage, number, fate) }
+  proved require every number, flag in is_rebuilt { flag == is_to_rebuild(lineage, number) }
+  claim result.size == lineage.files.size
+  claim every number, flag in result { flag == is_short_of_data(lineage, number) }
+
+  var short = List<Bool>()
+  for number, file in lineage.files {
+    invariant short.size == number
+    invariant every earlier, flag in short { flag == is_short_of_data(lineage, earlier) }
+
+    short.push(
+      is_rebuilt[number] and file.inputs.any(input => {
+        short[input]
+          or (fates[input] is :lost and not can_use(lineage, is_damaged, input, file.stage))
+      })
+    )
+  }
+
+  short
 }
 
 fn gather_inputs(lineage: Lineage, is_damaged: [Bool], is_rebuilt: [Bool]) -> Set<Requeue> {

@@ -2,7 +2,7 @@
 // requeued files can't push it off the screen.
 import printf
 import ./linking { Untraced }
-import ./plan { DamagedResult, Gap, Plan, Withdrawal }
+import ./plan { DamagedResult, Gap, Plan, ShortResult, Withdrawal }
 import ./request { Request }
 
 pub fn describe(plan: Plan) -> Text {
@@ -53,6 +53,7 @@ pub fn describe(plan: Plan) -> Text {
   rebuilt = plan.damaged.filter(each => each.outlook is :rebuilt).map(each => each.path)
   remade = plan.remade.map(path => "{path}: healthy, but gone, and a rebuild needs it")
   add_section(edit text, "For the pipeline to rebuild", rebuilt + remade)
+  if not plan.short.is_empty() { add_section(edit text, "Short of data", short_lines(plan)) }
   add_section(edit text, "Can't be rebuilt", unrebuildable_lines(plan))
   add_section(edit text, "Already sent elsewhere", sent_lines(plan))
   if not plan.untraced.is_empty() { add_untraced(edit text, plan.untraced) }
@@ -120,6 +121,15 @@ fn append(edit text: Text, more: Str) {
 }
 
 spec fn names(line: Str, damaged: DamagedResult) -> Bool { line.starts_with("{damaged.path}: ") }
+
+fn short_lines(plan: Plan) -> List<Text> { plan.short.map(each => why_short(each)) }
+
+fn why_short(short: ShortResult) -> Text {
+  inputs = short.left_out.map(input => (input, "left out"))
+    + short.short_inputs.map(input => (input, "short"))
+  reasons = inputs.sorted().map(((input, reason)) => "{input} ({reason})")
+  "{short.path}: {reasons.join(", ")}"
+}
 
 fn unrebuildable_lines(plan: Plan) -> List<Text> {
   claim every each in plan.damaged + plan.kept {

@@ -27,12 +27,12 @@ fn Work.has_untraced(self) -> Bool {
   }
 }
 
-pub fn preview(folder: Path, request: Request) {
+pub fn preview(folder: Path, request: Request, allow_gaps: Bool) {
   claim never uses files except [files.read, io.Folder.lock]
 
   root = io.Folder.open_to_read(folder)
   _lock = root.lock(shared: true)
-  work = find_work(root, request, records.latest(root))
+  work = find_work(root, request, allow_gaps, records.latest(root))
   io.write_stdout("{describe(work, request)}\nThis is a preview. Nothing was changed.\n")
 }
 
@@ -47,7 +47,7 @@ spec fn was_planned_for(plan: Plan, request: Request) -> Bool {
   }
 }
 
-pub fn apply(folder: Path, request: Request, allow_untraced: Bool) {
+pub fn apply(folder: Path, request: Request, allow_untraced: Bool, allow_gaps: Bool) {
   // What's withdrawn comes from a plan for this request, which traced every file or was let off.
   claim before carry_out(_, _, _, plan, _, _) {
     (allow_untraced or plan.untraced.is_empty()) and was_planned_for(plan, request)
@@ -74,7 +74,7 @@ pub fn apply(folder: Path, request: Request, allow_untraced: Bool) {
   root = io.Folder.open_to_edit(folder)
   _lock = root.lock()
   latest = records.latest(root)
-  work = find_work(root, request, latest)
+  work = find_work(root, request, allow_gaps, latest)
   io.write_stdout("{describe(work, request)}\n")
   if work.has_untraced() and not allow_untraced {
     fail Refusal {
@@ -187,7 +187,7 @@ fn finish(root: io.Folder, number: Int, request: Request, entries: [Text]) {
   records.save_progress(root, number, request, :finished)
 }
 
-fn find_work(root: io.Folder, request: Request, latest: Record?) -> Work {
+fn find_work(root: io.Folder, request: Request, allow_gaps: Bool, latest: Record?) -> Work {
   is_rerun = latest?.journal.request() == request
   var remembered: Map<Text, Note>? = none, begun = Set<Text>()
   if latest is some(record) {
@@ -213,7 +213,7 @@ fn find_work(root: io.Folder, request: Request, latest: Record?) -> Work {
   var pipeline = survey(root, latest)
   if remembered is some(notes) { pipeline.remember(notes) }
   plan = match request {
-    :withdraw(fault) => Plan.of(pipeline, fault, is_rerun)
+    :withdraw(fault) => Plan.of(pipeline, fault, is_rerun, allow_gaps)
     :correct(folder) => plan_corrections(root, edit pipeline, folder, begun)
   }
 

@@ -21,6 +21,7 @@ data Selection {
   to: Moment?,           // when they were right again
   corrected: Text?,      // rebuild with the corrected counter files in this folder of PIPELINE
   allow_untraced: Bool,  // take files that can't be traced for healthy, unless they're FILEs
+  allow_gaps: Bool,      // rebuild results without their inputs that are gone, and list those
 }
   where (node is none) == (from is none) and (from is none) == (to is none),
     "--node, --from and --to go together",
@@ -53,9 +54,14 @@ fn Selection.request(self) -> Request {
 
 fn run(command: Command) {
   match command {
-    :plan(selection) => commands.preview(selection.pipeline.path(), selection.request())
-    :apply(selection) =>
-      commands.apply(selection.pipeline.path(), selection.request(), selection.allow_untraced)
+    :plan(selection) =>
+      commands.preview(selection.pipeline.path(), selection.request(), selection.allow_gaps)
+    :apply(selection) => commands.apply(
+      selection.pipeline.path(),
+      selection.request(),
+      allow_untraced: selection.allow_untraced,
+      allow_gaps: selection.allow_gaps,
+    )
   }
 }
 

@@ -25,6 +25,10 @@ pub fn Outstanding.after(plan: Plan, pipeline: Pipeline) -> Outstanding {
     notes[path] = Note { ..note, inputs: note.inputs.filter(input => not all_bad.has(input)) }
   }
 
+  for path, left_out in plan.left_out() {
+    notes[path].inputs.retain(input => not left_out.has(input))
+  }
+
   // A note that's about to be withdrawn counts too, since it's still there if the recall is cut
   // short. The journal only makes up for that if the input is being withdrawn with it.
   var still_listed = Set<Text>()

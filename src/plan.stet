@@ -62,7 +62,12 @@ pub fn Plan.to_withdraw(self, kind: Withdrawal) -> [Text] {
   }
 }
 
-pub fn Plan.of(pipeline: Pipeline, fault: Fault, is_rerun: Bool, allow_gaps: Bool = false) -> Plan {
+// The healthy inputs that results are rebuilt without, by the path of the result.
+pub fn Plan.left_out(self) -> Map<Text, Set<Text>> {
+  Map.of(@short, each => (each.path, Set.of(each.left_out)))
+}
+
+pub fn Plan.of(pipeline: Pipeline, fault: Fault, is_rerun: Bool, allow_gaps: Bool) -> Plan {
   claim if linking.link(pipeline, fault, allow_gaps: allow_gaps) returns lineage {
     succeeds and rules.is_right(result, pipeline, lineage)
   }

@@ -1,0 +1,206 @@
+// Whole runs with --allow-gaps, by the real main on a simulated machine.
+import server/scenarios { CommandResult, remove_file, run_command }
+import ./main as program
+import ./samples { add_file, add_result, all_files }
+
+fn apply(arguments: Str) { expect run_command("apply p {arguments}").exit_code == 0 }
+
+fn expect_prints(command: Str, report: Str) {
+  expect run_command(command) == CommandResult { stdout: "{report}\n" }
+}
+
+// raw/b is gone, and went into hour/h and day/d.
+fn with_a_gone_input(scene: fn()) {
+  scenarios.run(program.main, autostart: false, () => {
+    samples.make_pipeline(["hour", "day", "alarm"])
+    for name in ["a", "c", "e", "f"] { add_file("raw/{name}") }
+    add_result("hour/h", ["raw/a", "raw/b", "raw/c"])
+    add_result("hour/k", ["raw/e", "raw/f"])
+    add_result("day/d", ["hour/h", "hour/k"], sent_to: ["billing"])
+    scene()
+  })
+}
+
+test "an input that's gone is only left out with the option, and isn't asked for again"
+    with scenarios {
+  with_a_gone_input(() => {
+    expect run_command("plan p raw/a").stdout.contains("""
+      Step 6. Requeue healthy inputs (0)
+
+      For the pipeline to rebuild (0)
+
+      Can't be rebuilt (2)
+        day/d: it needs hour/h (can't be rebuilt)
+        hour/h: it needs raw/b (gone)
+      """)
+
+    expect_prints(
+      "apply p raw/a --allow-gaps",
+      """
+        Bad counter files (1)
+          raw/a
+
+        Step 1. Pull from the queues (0)
+
+        Step 2. Clear completion markers (2)
+          ok/day/d.done
+          ok/hour/h.done
+
+        Step 3. Withdraw results (2)
+          day/d
+          hour/h
+
+        Step 4. Withdraw their notes (2)
+          day/d.note.json
+          hour/h.note.json
+
+        Step 5. Withdraw bad counter files (1)
+          raw/a
+
+        Step 6. Requeue healthy inputs (2)
+          q/day/hour/k
+          q/hour/raw/c
+
+        For the pipeline to rebuild (2)
+          day/d
+          hour/h
+
+        Short of data (2)
+          day/d: hour/h (short)
+          hour/h: raw/b (left out)
+
+        Can't be rebuilt (0)
+
+        Already sent elsewhere (1)
+          day/d: sent to billing
+
+        Done. The report is .recall/1/report.txt.
+        """,
+    )
+
+    expect_prints(
+      "plan p raw/e{each("", " --allow-gaps")}",
+      """
+        Bad counter files (1)
+          raw/e
+
+        Step 1. Pull from the queues (1)
+          q/day/hour/k
+
+        Step 2. Clear completion markers (1)
+          ok/hour/k.done
+
+        Step 3. Withdraw results (1)
+          hour/k
+
+        Step 4. Withdraw their notes (1)
+          hour/k.note.json
+
+        Step 5. Withdraw bad counter files (1)
+          raw/e
+
+        Step 6. Requeue healthy inputs (1)
+          q/hour/raw/f
+
+        Needed, but already in the queue (1)
+          q/hour/raw/c
+
+        For the pipeline to rebuild (3)
+          day/d
+          hour/k
+          hour/h: healthy, but gone, and a rebuild needs it
+
+        Can't be rebuilt (0)
+
+        Already sent elsewhere (1)
+          day/d: sent to billing
+
+        This is a preview. Nothing was changed.
+        """,
+    )
+  })
+}
+
+test "a result with nothing left is left out, as is a healthy one that can't be whole"
+    with scenarios {
+  scenarios.run(program.main, autostart: false, () => {
+    samples.make_pipeline(["hour", "day"])
+    for name in ["a", "x", "y", "c", "f", "j"] { add_file("raw/{name}") }
+    add_result("hour/h", ["raw/a", "raw/w", "raw/c", "raw/b", "raw/w"])
+    add_result("hour/g", ["raw/x", "raw/e"])
+    add_result("hour/z", ["raw/y"])
+    add_result("hour/m", ["raw/f", "raw/i"])
+    add_result("hour/n", ["raw/j"])
+    add_result("day/d", ["hour/z", "hour/n", "hour/m", "hour/h", "hour/g"], sent_to: ["billing"])
+    for path in ["hour/m", "hour/n"] { remove_file("p/{path}") }
+    expect_prints(
+      "plan p raw/a raw/x raw/y --allow-gaps",
+      """
+        Bad counter files (3)
+          raw/a
+          raw/x
+          raw/y
+
+        Step 1. Pull from the queues (0)
+
+        Step 2. Clear completion markers (5)
+          ok/day/d.done
+          ok/hour/g.done
+          ok/hour/h.done
+          ok/hour/n.done
+          ok/hour/z.done
+
+        Step 3. Withdraw results (4)
+          day/d
+          hour/g
+          hour/h
+          hour/z
+
+        Step 4. Withdraw their notes (4)
+          day/d.note.json
+          hour/g.note.json
+          hour/h.note.json
+          hour/z.note.json
+
+        Step 5. Withdraw bad counter files (3)
+          raw/a
+          raw/x
+          raw/y
+
+        Step 6. Requeue healthy inputs (2)
+          q/hour/raw/c
+          q/hour/raw/j
+
+        For the pipeline to rebuild (3)
+          day/d
+          hour/h
+          hour/n: healthy, but gone, and a rebuild needs it
+
+        Short of data (2)
+          day/d: hour/g (left out), hour/h (short), hour/m (left out)
+          hour/h: raw/b (left out), raw/w (left out)
+
+        Can't be rebuilt (2)
+          hour/g: it needs raw/e (gone)
+          hour/z: it was made from bad data alone
+
+        Already sent elsewhere (1)
+          day/d: sent to billing
+
+        This is a preview. Nothing was changed.
+        """,
+    )
+  })
+}
+
+test "adding the option doesn't turn a repeat into a new recall" with scenarios {
+  with_a_gone_input(() => {
+    apply("raw/a")
+    before = all_files()
+    expect_prints(
+      "apply p raw/a --allow-gaps",
+      "Recall 1 has already withdrawn these files.\n\nDone. The report is .recall/1/report.txt.",
+    )
+    expect all_files() == before
+  })
+}

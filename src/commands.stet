@@ -214,7 +214,7 @@ fn find_work(root: io.Folder, request: Request, allow_gaps: Bool, latest: Record
   if remembered is some(notes) { pipeline.remember(notes) }
   plan = match request {
     :withdraw(fault) => Plan.of(pipeline, fault, is_rerun, allow_gaps)
-    :correct(folder) => plan_corrections(root, edit pipeline, folder, begun)
+    :correct(folder) => plan_corrections(root, edit pipeline, folder, begun, allow_gaps)
   }
 
   if latest is some(record) and is_rerun {
@@ -236,12 +236,13 @@ fn plan_corrections(
   edit pipeline: Pipeline,
   folder: Str,
   begun: Set<Text>,
+  allow_gaps: Bool,
 ) -> Plan {
   history = History.read(root, pipeline.layout)
   found = corrections.find(root, pipeline, history, folder, begun)
   untraced =
     linking.find_untraced(pipeline, Fault {}, linking.link(pipeline, Fault {}), is_rerun: false)
-  redo = Redo.of(pipeline, history, found.keys())
+  redo = Redo.of(pipeline, history, found.keys(), allow_gaps)
   plan = Plan.of_corrections(found, redo, history, untraced)
   pipeline = redo.pipeline
   plan

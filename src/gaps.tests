@@ -1,7 +1,7 @@
 // Whole runs with --allow-gaps, by the real main on a simulated machine.
 import server/scenarios { CommandResult, remove_file, run_command }
 import ./main as program
-import ./samples { add_file, add_result, all_files }
+import ./samples { add_file, add_result, all_files, resend }
 
 fn apply(arguments: Str) { expect run_command("apply p {arguments}").exit_code == 0 }
 
@@ -202,5 +202,86 @@ test "adding the option doesn't turn a repeat into a new recall" with scenarios 
       "Recall 1 has already withdrawn these files.\n\nDone. The report is .recall/1/report.txt.",
     )
     expect all_files() == before
+  })
+}
+
+test "a correction brings back a result that was given up, without its gone input" with scenarios {
+  with_a_gone_input(() => {
+    add_file("q/alarm/raw/a")
+    apply("raw/a")
+    resend("a")
+    expect_prints(
+      "apply p --corrected resent --allow-gaps",
+      """
+        Corrected counter files (1)
+          raw/a
+
+        Step 1. Pull from the queues (0)
+
+        Step 2. Clear completion markers (0)
+
+        Step 3. Withdraw results (0)
+
+        Step 4. Withdraw their notes (0)
+
+        Step 5. Put corrected files in place (1)
+          raw/a
+
+        Step 6. Requeue healthy inputs (4)
+          q/alarm/raw/a
+          q/day/hour/k
+          q/hour/raw/a
+          q/hour/raw/c
+
+        For the pipeline to rebuild (2)
+          day/d
+          hour/h
+
+        Short of data (2)
+          day/d: hour/h (short)
+          hour/h: raw/b (left out)
+
+        Can't be rebuilt (0)
+
+        Already sent elsewhere (1)
+          day/d: sent to billing
+
+        Done. The report is .recall/2/report.txt.
+        """,
+    )
+
+    expect run_command("apply p --corrected resent").stdout
+      .starts_with("Recall 2 has already put these files in place.\n")
+    expect run_command("plan p raw/e").stdout.contains("Can't be rebuilt (0)")
+  })
+}
+
+test "a correction never costs data that's still in a result, even with the option" with scenarios {
+  with_a_gone_input(() => {
+    apply("raw/a --allow-gaps")
+    add_result("hour/h", ["raw/c"])
+    add_result("day/d", ["hour/h", "hour/k"])
+    for path in ["raw/c", "q/hour/raw/c", "hour/h", "day/d"] { remove_file("p/{path}") }
+    resend("a")
+    expect run_command("plan p --corrected resent --allow-gaps").stdout
+      .contains("hour/h: raw/c (left out)\n")
+
+    add_file(each("hour/h", "q/day/hour/h", "day/d", "q/alarm/day/d"))
+    report = run_command("plan p --corrected resent --allow-gaps").stdout
+    expect report.contains("Can't be rebuilt (1)\n  hour/h: it needs raw/c (gone)\n")
+    expect report == run_command("plan p --corrected resent").stdout
+  })
+}
+
+test "a correction that reaches a result that was left out brings it back" with scenarios {
+  with_a_gone_input(() => {
+    expect run_command("apply p raw/a raw/c --allow-gaps").stdout
+      .contains("day/d: hour/h (left out)\n")
+    add_result("day/d", ["hour/k"])
+    resend("a")
+    expect run_command("plan p --corrected resent").stdout
+      .contains("Can't be rebuilt (1)\n  hour/h: it needs raw/b (gone)\n")
+    expect run_command("plan p --corrected resent --allow-gaps").stdout
+      .contains("Short of data (2)\n  day/d: hour/h (short)\n  hour/h: raw/b (left out)\n")
   })
 }

@@ -172,7 +172,8 @@ fn plan_for_redo(redo: Redo, take untraced: List<Untraced>) -> Plan {
 
   claim if succeeds { result.untraced == untraced }
 
-  lineage = linking.link(redo.pipeline, Fault {}, redo.redone)
+  lineage =
+    linking.link(redo.pipeline, Fault {}, redo.redone, allow_gaps: not redo.may_be_short.is_empty())
   prove every file in lineage.files { not file.is_bad } by { unfold (Fault {}).covers(file.path) }
   prove every number, file in lineage.files {
     not lineage.has_bad_data(number)

@@ -7,7 +7,9 @@ pub data Redo {
   pipeline: Pipeline,  // with the corrections in place, and a new note for each redone result
   redone: Set<Text> = Set(),
   kept: Map<Text, List<Text>> = Map(),  // the results that can't be rebuilt, and what each lacks
-  can_be_made: Set<Text> = Set(),       // the results whose stages can get all of their inputs
+  can_be_made: Set<Text> = Set(),       // the results whose stages can get all the inputs they need
+  // the results that can be redone without the inputs that are gone
+  may_be_short: Set<Text> = Set(),
 }
 
 // The files that hold corrected data.
@@ -29,7 +31,12 @@ pub spec fn Redo.is_feasible(self) -> Bool {
     and every path in @can_be_made { can_be_made_with(@pipeline, @can_be_made, path) }
 }
 
-pub fn Redo.of(take pipeline: Pipeline, history: History, corrections: [Text]) -> Redo {
+pub fn Redo.of(
+  take pipeline: Pipeline,
+  history: History,
+  corrections: [Text],
+  allow_gaps: Bool = false,
+) -> Redo {
   claim if succeeds { result.is_feasible() }
 
   // No result loses an input or a recipient.
@@ -40,6 +47,12 @@ pub fn Redo.of(take pipeline: Pipeline, history: History, corrections: [Text]) -
   results = results_in_order(pipeline, history)
   pipeline.files.extend(corrections)
   var redo = Redo { pipeline }
+
+  // Even with gaps allowed, a correction never costs a result any data that it still has.
+  if allow_gaps {
+    redo.may_be_short = Set.of(results).difference(surviving_results(redo.pipeline))
+  }
+
   var corrected = Corrected { now: Set.of(corrections), earlier: history.corrected }
   for path in results {
     invariant redo.is_feasible()
@@ -117,7 +130,7 @@ fn Redo.redo_or_keep(edit self, path: Str, take note: Note) {
   claim if (old self).is_feasible() and (old note).inputs.size > 0 { @is_feasible() }
 
   gaps = note.inputs.filter(input => not @can_supply(input, path))
-  if gaps.is_empty() {
+  if gaps.is_empty() or @may_be_short.has(path) {
     @pipeline.notes[path] = note
     _ = @redone.add(path)
     _ = @can_be_made.add(path)
@@ -141,6 +154,22 @@ fn Redo.can_supply(self, input: Text, path: Str) -> Bool {
     or @can_be_made.has(input)
     or (@pipeline.layout.maker_of(path) is some(stage)
       and @pipeline.queued.has(Queued { stage, input }))
+}
+
+// The results whose data is still somewhere: in their folder, in a queue or in another such result.
+fn surviving_results(pipeline: Pipeline) -> Set<Text> {
+  var unvisited =
+    pipeline.notes.keys().filter(path => pipeline.files.has(path) or pipeline.is_queued(path))
+  var surviving = Set.of(unvisited)
+  while unvisited.pop() is some(path) {
+    for input in pipeline.inputs_of(path) {
+      if pipeline.layout.maker_of(input) is not none and surviving.add(input) {
+        unvisited.push(input)
+      }
+    }
+  }
+
+  surviving
 }
 
 // Each result comes after those that any of its notes lists, present or withdrawn.

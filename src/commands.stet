@@ -173,6 +173,7 @@ fn carry_out(
   records.save_report(root, number, report.describe(plan))
   records.save_outstanding(root, number, outstanding)
   records.save_corrections(root, number, plan.corrections.keys())
+  records.save_left_out(root, number, plan.left_out())
   records.save_progress(root, number, request, :withdrawing(notes))
   for kind in Withdrawal.all { moves.withdraw(root, plan, kind, records.archive_of(number)) }
   moves.put_in_place(root, plan.corrections)

@@ -1,7 +1,7 @@
 // Recalls that are cut short, by the real main on a simulated machine.
 import server/scenarios { main_host, power_loss, read_file, remove_file, run_command, write_file }
 import ./main as program
-import ./samples { add_file, add_result, all_files, bad_file, incident, live_files }
+import ./samples { add_file, add_result, all_files, bad_file, cut_short_at, incident, live_files }
 
 const damaged: List<Text> = ["q/day/hour/1", "hour/1", "day/1", bad_file]
 const requeued: List<Text> = ["q/day/hour/2", "q/hour/raw/a"]
@@ -101,14 +101,6 @@ test "a recall that fails twice is still safe, and can be finished" with scenari
     expect_safe(before)
     expect_finishes(before, [])
   })
-}
-
-// Runs a recall, which fails when it reaches `path`.
-fn cut_short_at(path: Str, selection: Str = incident) {
-  main_host().edit_disk(disk => disk.denied = ["p/{path}"])
-  failed = run_command("apply p {selection}")
-  expect failed.exit_code == 1 and failed.stderr.contains("The recall isn't finished.")
-  main_host().edit_disk(disk => disk.denied = [])
 }
 
 test "an unfinished recall keeps others out" with scenarios {

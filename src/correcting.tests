@@ -1,13 +1,7 @@
 // Whole runs with --corrected, by the real main on a simulated machine.
-import server/scenarios { CommandResult, check_concurrent, read_file, run_command }
+import server/scenarios { check_concurrent, read_file, run_command }
 import ./main as program
-import ./samples { add_file, add_result, all_files, resend }
-
-fn apply(arguments: Str) { expect run_command("apply p {arguments}").exit_code == 0 }
-
-fn expect_prints(command: Str, report: Str) {
-  expect run_command(command) == CommandResult { stdout: "{report}\n" }
-}
+import ./samples { add_file, add_result, all_files, apply, expect_prints, resend }
 
 fn expect_refused(folder: Str, complaint: Str) {
   before = all_files()

@@ -1,12 +1,8 @@
 // Whole runs with --allow-gaps, by the real main on a simulated machine.
-import server/scenarios { CommandResult, remove_file, run_command }
+import server/scenarios { remove_file, run_command }
 import ./main as program
-import ./samples { add_file, add_result, all_files, resend }
-
-fn apply(arguments: Str) { expect run_command("apply p {arguments}").exit_code == 0 }
-
-fn expect_prints(command: Str, report: Str) {
-  expect run_command(command) == CommandResult { stdout: "{report}\n" }
+import ./samples {
+  add_file, add_result, all_files, apply, cut_short_at, expect_prints, listed, resend,
 }
 
 // raw/b is gone, and went into hour/h and day/d.
@@ -283,5 +279,51 @@ test "a correction that reaches a result that was left out brings it back" with 
       .contains("Can't be rebuilt (1)\n  hour/h: it needs raw/b (gone)\n")
     expect run_command("plan p --corrected resent --allow-gaps").stdout
       .contains("Short of data (2)\n  day/d: hour/h (short)\n  hour/h: raw/b (left out)\n")
+  })
+}
+
+test "a correction doesn't ask for what was left out, though a withdrawn note lists it"
+    with scenarios {
+  with_a_gone_input(() => {
+    apply("raw/a --allow-gaps")
+    match each("not rebuilt", "all bad", "deleted with its note") {
+      "not rebuilt" => {}
+      "all bad" => apply("raw/c")
+      else => {
+        add_result("hour/h", ["raw/c"])
+        apply("raw/e")
+        for path in ["hour/h", "hour/h.note.json", "q/day/hour/h"] { remove_file("p/{path}") }
+      }
+    }
+
+    resend("a")
+    report = run_command("plan p --corrected resent{each("", " --allow-gaps")}").stdout
+    expect listed(report, "For the pipeline to rebuild").has("hour/h")
+      and not report.contains("raw/b")
+  })
+}
+
+test "a run that was cut short left nothing out, if the input was restored to finish it"
+    with scenarios {
+  with_a_gone_input(() => {
+    cut_short_at(".recall/1/withdrawn/raw", "raw/a --allow-gaps")
+    add_file("raw/b")
+    apply("raw/a --allow-gaps")
+    add_result("hour/h", ["raw/b", "raw/c"])
+    apply("raw/e")
+    for path in ["hour/h", "hour/h.note.json", "q/day/hour/h"] { remove_file("p/{path}") }
+
+    resend("a")
+    expect run_command("plan p --corrected resent").stdout.contains("q/hour/raw/b")
+  })
+}
+
+test "a run that died before its journal leaves nothing out of the one that takes its number"
+    with scenarios {
+  with_a_gone_input(() => {
+    cut_short_at(".recall/1/withdrawn/ok", "raw/a --allow-gaps")
+    remove_file("p/.recall/1/journal.json")
+    apply("raw/a")
+    expect not all_files().has(".recall/1/left-out.json")
   })
 }

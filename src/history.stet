@@ -11,7 +11,7 @@ import ./report
 // The notes of one result that recalls have withdrawn.
 pub data WithdrawnNotes {
   merged: Note,  // every input and recipient once, oldest first
-  last: Note,
+  last: Note,    // without the inputs that have been left out, then or since
   last_recall: Int,
 }
 
@@ -36,6 +36,7 @@ pub fn History.read(root: io.Folder, folders: Layout) -> History {
     history.corrected.retain(path => record.journal.fault.judge(path) is not :bad)
     if record.journal.progress is :finished {
       history.corrected.extend(record.read_corrections(root))
+      for path, inputs in record.read_left_out(root) { history.leave_out(path, inputs) }
     }
   }
 
@@ -153,4 +154,10 @@ fn History.add_note(edit self, path: Str, note: Note, number: Int) {
   var merged = copy note
   if @notes.get(path) is some(earlier) { merged.merge(earlier.merged) }
   @notes[path] = WithdrawnNotes { merged, last: note, last_recall: number }
+}
+
+fn History.leave_out(edit self, path: Str, inputs: Set<Text>) {
+  if edit @notes.get(path) is some(withdrawn) {
+    withdrawn.last.inputs.retain(input => not inputs.has(input))
+  }
 }

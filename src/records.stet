@@ -36,12 +36,18 @@ data Corrections { paths: List<Text> }
 
 Corrections is Json { is_saved = true }
 
+// The healthy inputs that a recall leaves out, by the path of the result.
+data LeftOut { inputs: Map<Text, Set<Text>> }
+
+LeftOut is Json { is_saved = true }
+
 fn folder_of(number: Int) -> Text { "{records}/{number}" }
 pub fn archive_of(number: Int) -> Text { "{folder_of(number)}/withdrawn" }
 pub fn report_of(number: Int) -> Text { "{folder_of(number)}/report.txt" }
 fn journal_of(number: Int) -> Text { "{folder_of(number)}/journal.json" }
 fn outstanding_of(number: Int) -> Text { "{folder_of(number)}/outstanding.json" }
 fn corrections_of(number: Int) -> Text { "{folder_of(number)}/corrections.json" }
+fn left_out_of(number: Int) -> Text { "{folder_of(number)}/left-out.json" }
 
 // Returns the numbers of the recalls' folders, oldest first.
 pub fn numbers(root: io.Folder) -> List<Int> {
@@ -83,6 +89,14 @@ pub fn Record.read_corrections(self, root: io.Folder) -> List<Text> {
   saved.paths
 }
 
+// A recall that left nothing out has no such file.
+pub fn Record.read_left_out(self, root: io.Folder) -> Map<Text, Set<Text>> {
+  path = left_out_of(@number)
+  contents = root.read(path) catch io.Error { reason: :missing, .. } { return Map() }
+  saved = json.decode_saved<LeftOut>(contents) catch e { fail Refusal { reason: "{path}: {e}" } }
+  saved.inputs
+}
+
 // A run that was killed may have left changes that look done, but aren't on the disk yet.
 pub fn Record.sync_its_work(self, root: io.Folder) {
   if @journal.progress is :finished { root.sync(folder_of(@number)) } else { root.sync_tree() }
@@ -101,6 +115,14 @@ pub fn save_outstanding(root: io.Folder, number: Int, outstanding: Outstanding) 
 pub fn save_corrections(root: io.Folder, number: Int, take paths: List<Text>) {
   if not paths.is_empty() {
     root.save(corrections_of(number), json.encode(Corrections { paths }))
+  }
+}
+
+pub fn save_left_out(root: io.Folder, number: Int, take inputs: Map<Text, Set<Text>>) {
+  if inputs.is_empty() {
+    root.remove(left_out_of(number))  // A run that died before its journal may have left one.
+  } else {
+    root.save(left_out_of(number), json.encode(LeftOut { inputs }))
   }
 }
 

@@ -1,6 +1,6 @@
 // A small pipeline on a simulated machine, for the tests that run the whole program.
 import json
-import server/scenarios { main_host, write_file }
+import server/scenarios { CommandResult, main_host, run_command, write_file }
 
 pub const bad_file = "raw/A20270107.0600+0000-0615+0000_n1.xml"
 pub const incident = "--node n1 --from 2027-01-07T06:00:00Z --to 2027-01-07T12:00:00Z"
@@ -46,6 +46,20 @@ pub fn make_sample() {
   add_result("hour/1", [bad_file, "raw/a"])
   add_result("hour/2", ["raw/b"])
   add_result("day/1", ["hour/1", "hour/2"], sent_to: ["billing", "regulator"])
+}
+
+pub fn apply(arguments: Str) { expect run_command("apply p {arguments}").exit_code == 0 }
+
+pub fn expect_prints(command: Str, report: Str) {
+  expect run_command(command) == CommandResult { stdout: "{report}\n" }
+}
+
+// Runs a recall, which fails when it reaches `path`.
+pub fn cut_short_at(path: Str, selection: Str = incident) {
+  main_host().edit_disk(disk => disk.denied = ["p/{path}"])
+  failed = run_command("apply p {selection}")
+  expect failed.exit_code == 1 and failed.stderr.contains("The recall isn't finished.")
+  main_host().edit_disk(disk => disk.denied = [])
 }
 
 // Every file in the pipeline's folder, hidden or not, with its contents.

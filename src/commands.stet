@@ -193,11 +193,7 @@ fn find_work(root: io.Folder, request: Request, allow_gaps: Bool, latest: Record
   var remembered: Map<Text, Note>? = none, begun = Set<Text>()
   if latest is some(record) {
     Record { number, journal } = record
-    if journal.progress is not :finished and not is_rerun {
-      fail Refusal {
-        reason: "recall {number} was cut short. To finish it, apply {journal.request().arguments()}",
-      }
-    }
+    if journal.progress is not :finished { check_resumes(root, record, is_rerun, allow_gaps) }
 
     match journal.progress {
       :withdrawing(notes) => {
@@ -229,6 +225,16 @@ fn find_work(root: io.Folder, request: Request, allow_gaps: Bool, latest: Record
 
   notes = Map.of(plan.damaged, each => (each.path, pipeline.notes[each.path]))
   :recall((latest?.number else 0) + 1, plan, notes, Outstanding.after(plan, pipeline))
+}
+
+// Planning a recall again without its gaps could give up results that it has already withdrawn.
+fn check_resumes(root: io.Folder, record: Record, is_rerun: Bool, allow_gaps: Bool) {
+  Record { number, journal } = record
+  needs_gaps = journal.progress is :withdrawing(_) and not record.read_left_out(root).is_empty()
+  if is_rerun and (allow_gaps or not needs_gaps) { return }
+
+  arguments = "{journal.request().arguments()}{if needs_gaps { " --allow-gaps" } else { "" }}"
+  fail Refusal { reason: "recall {number} was cut short. To finish it, apply {arguments}" }
 }
 
 // This leaves the pipeline with the corrections in place, and the notes that results are redone by.

@@ -327,3 +327,25 @@ test "a run that died before its journal leaves nothing out of the one that take
     expect not all_files().has(".recall/1/left-out.json")
   })
 }
+
+test "a run that's cut short while it leaves inputs out is only finished with the option"
+    with scenarios {
+  with_a_gone_input(() => {
+    cut_short_at(".recall/1/withdrawn/raw", "raw/a --allow-gaps")
+    before = all_files()
+    expect run_command("apply p {each("raw/a", "raw/e --allow-gaps")}").stderr
+      == "recall: recall 1 was cut short. To finish it, apply raw/a --allow-gaps\n"
+    expect all_files() == before
+    expect run_command("apply p raw/a --allow-gaps").stdout.contains("hour/h: raw/b (left out)\n")
+  })
+}
+
+test "the option can be added until the requeueing, when it makes no difference" with scenarios {
+  with_a_gone_input(() => {
+    cut_short_at(".recall/1/withdrawn/raw", "raw/a")
+    cut_short_at("q/hour/raw", "raw/a --allow-gaps")
+    apply(each("raw/a", "raw/a --allow-gaps"))
+    files = all_files()
+    expect files.has("q/hour/raw/c") and files[".recall/2/report.txt"].contains("raw/b (left out)")
+  })
+}

@@ -4,7 +4,7 @@ import random
 import server/scenarios { power_loss, read_file, remove_file, run_command }
 import ./main as program
 import ./plan { Withdrawal }
-import ./samples { add_file, add_result, all_files, listed, live_files }
+import ./samples { add_file, add_result, all_files, listed, live_files, short_of_data }
 
 const stages: List<Text> = ["hour", "region", "day"]
 
@@ -24,7 +24,7 @@ data Item {
   is_sent: Bool = false,
 }
 
-data World { items: Map<Text, Item>, arguments: Text }
+data World { items: Map<Text, Item>, arguments: Text, allow_gaps: Bool }
 
 fn stage_of(path: Str) -> Str { path.cut('/').0 }
 
@@ -79,7 +79,7 @@ fn random_names(edit rng: random.Rng, path: Str) -> List<Text> {
 
 // Makes a random pipeline on the machine. A result's inputs are any of the items before it.
 // The first counter file is always bad, and with both ways of choosing, the second is too.
-fn make_world(seed: u32, choice: Choice) -> World {
+fn make_world(seed: u32, choice: Choice, allow_gaps: Bool = false) -> World {
   var rng = random.new(seed), items = Map<Text, Item>(), arguments = List<Text>()
   incident = random_period(edit rng)
   if choice is not :by_name {
@@ -120,7 +120,8 @@ fn make_world(seed: u32, choice: Choice) -> World {
     }
   }
 
-  world = World { items, arguments: arguments.join(" ") }
+  if allow_gaps { arguments.push("--allow-gaps") }
+  world = World { items, arguments: arguments.join(" "), allow_gaps }
   world.write_files(edit rng)
   world
 }
@@ -199,6 +200,33 @@ fn World.is_recoverable(self, path: Str, files: Map<Text, Text>) -> Bool {
   })
 }
 
+// With gaps, a damaged result only needs one input. A healthy one still has to be whole.
+fn World.can_be_made(self, path: Str, files: Map<Text, Text>) -> Bool {
+  if @allow_gaps and @is_tainted(path) {
+    @items[path].inputs.any(
+      input => @is_at_hand(input, stage_of(path), files) or @can_be_made(input, files)
+    )
+  } else {
+    @has_good_data(path) and @is_recoverable(path, files)
+  }
+}
+
+// What a result's line under "Short of data" should give.
+fn World.shortfalls(self, path: Str, files: Map<Text, Text>) -> List<Text> {
+  Set.of(@items[path].inputs).keys().sorted().filter_map(input => {
+    if @is_at_hand(input, stage_of(path), files) or not @has_good_data(input) { return none }
+    if not @can_be_made(input, files) { return "{input} (left out)" }
+    if @shortfalls(input, files).is_empty() { none } else { "{input} (short)" }
+  })
+}
+
+fn World.short_lines(self, files: Map<Text, Text>) -> List<Text> {
+  @items.keys()
+    .sorted()
+    .filter(path => @can_be_made(path, files) and not @shortfalls(path, files).is_empty())
+    .map(path => "{path}: {@shortfalls(path, files).join(", ")}")
+}
+
 // Changes `files` so that the pipeline will make this result again, and adds the queue entries that
 // that takes to `needed`.
 fn World.ask_for(self, path: Str, edit files: Map<Text, Text>, edit needed: Set<Text>) {
@@ -208,7 +236,7 @@ fn World.ask_for(self, path: Str, edit files: Map<Text, Text>, edit needed: Set<
       entry = "q/{stage_of(path)}/{input}"
       _ = files.get_or_insert(entry, input)
       _ = needed.add(entry)
-    } else if @has_good_data(input) {
+    } else if @can_be_made(input, files) {
       @ask_for(input, edit files, edit needed)
     }
   }
@@ -229,7 +257,7 @@ fn World.recall(self, before: Map<Text, Text>) -> Outcome {
     for each in [path, "{path}.note.json", "ok/{path}.done"] { _ = files.swap_remove(each) }
     for stage in stages { _ = files.swap_remove("q/{stage}/{path}") }
     if item.is_sent { sent.push(path) }
-    if @has_good_data(path) and @is_recoverable(path, before) {
+    if @can_be_made(path, before) {
       @ask_for(path, edit files, edit needed)
     } else if not item.is_bad {
       unrebuildable.push(path)
@@ -247,7 +275,7 @@ fn paths_only_in(files: Map<Text, Text>, others: Map<Text, Text>) -> List<Text> 
 test "a recall agrees with the model, and with its own preview" (seed: u32, choice: Choice)
     with scenarios {
   scenarios.run(program.main, autostart: false, () => {
-    world = make_world(seed, choice)
+    world = make_world(seed, choice, allow_gaps: each(false, true))
     before = live_files()
     expected = world.recall(before)
 
@@ -256,6 +284,7 @@ test "a recall agrees with the model, and with its own preview" (seed: u32, choi
     expect listed(preview, "Bad counter files") == world.bad_files().sorted()
     expect listed(preview, "Can't be rebuilt") == expected.unrebuildable
     expect listed(preview, "Already sent elsewhere") == expected.sent
+    expect short_of_data(preview) == world.short_lines(before)
     if expected.waiting.is_empty() {
       expect not preview.contains("already in the queue")
     } else {
@@ -393,6 +422,7 @@ fn expect_survives_a_fault(world: World) {
   report = read_file("p/{path else panic("it names its report")}") else panic("it's there")
   expect listed(report, "Can't be rebuilt") == expected.unrebuildable
   expect listed(report, "Already sent elsewhere") == expected.sent
+  expect short_of_data(report) == world.short_lines(before)
 }
 
 test "a recall of any pipeline survives a kill, a power cut or a failing disk" (
@@ -402,5 +432,12 @@ test "a recall of any pipeline survives a kill, a power cut or a failing disk" (
   set_time_limit(120s)
   scenarios.run(program.main, autostart: false, () => {
     expect_survives_a_fault(make_world(seed, choice))
+  })
+}
+
+test "so does a recall with gaps" (seed: u32, choice: Choice) with scenarios {
+  set_time_limit(120s)
+  scenarios.run(program.main, autostart: false, () => {
+    expect_survives_a_fault(make_world(seed, choice, allow_gaps: true))
   })
 }

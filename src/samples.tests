@@ -81,6 +81,12 @@ pub fn live_files() -> Map<Text, Text> {
   files
 }
 
+// The lines under "Short of data", which a report only has if there are any.
+pub fn short_of_data(report: Str) -> List<Text> {
+  (_, some(rest)) = report.cut_text("Short of data (") else return []
+  rest.cut_text("\n\n").0.lines()[1..].map(line => "{line.trim()}")
+}
+
 // The paths that a section of the report lists.
 pub fn listed(report: Str, title: Str) -> List<Text> {
   (_, some(rest)) = report.cut_text("{title} (") else panic("the report has that section")

@@ -5,11 +5,10 @@
 import random
 import server/scenarios { power_loss, read_file, remove_file, run_command, write_file }
 import ./main as program
-import ./samples { add_result, listed, live_files }
+import ./samples { add_result, listed, live_files, short_of_data }
 
 const stages: List<Text> = ["hour", "region", "day"]
 const counters: List<Text> = ["raw/0", "raw/1", "raw/x/2", "raw/x/3", "raw/4"]
-const correct = "p --corrected resent"
 
 data Item {
   recipe: List<Text>,          // what its stage merges, if that's in the queue
@@ -24,6 +23,16 @@ data World {
   corrected: Set<Text> = Set(),
   pulled: Set<Text> = Set(),
   batches: Int = 0,
+  has_gaps: Bool = false,    // whether some of the commands get --allow-gaps
+  allow_gaps: Bool = false,  // whether the next one does
+}
+
+fn World.choose_options(edit self, edit rng: random.Rng) {
+  @allow_gaps = @has_gaps and rng.below(3) > 0
+}
+
+fn World.options(self) -> Str {
+  if @allow_gaps { " --allow-gaps" } else { "" }
 }
 
 fn entry_for(input: Str, path: Str) -> Text { "q/{path.cut('/').0}/{input}" }
@@ -81,20 +90,51 @@ fn World.origins(self, path: Str) -> List<Text> {
   item.inputs.flat_map(input => @origins(input))
 }
 
+// The lines under "Short of data", given what each result is rebuilt without.
+fn World.short_lines(self, left_out: Map<Text, List<Text>>) -> List<Text> {
+  var lines = Map<Text, Text>()
+  for path, item in @results {
+    gaps = left_out.get(path) else continue
+    reasons = gaps.map(input => "{input} (left out)")
+      + item.inputs.filter(input => lines.has(input)).map(input => "{input} (short)")
+    if not reasons.is_empty() { lines[path] = "{path}: {reasons.sorted().join(", ")}" }
+  }
+
+  lines.values().sorted()
+}
+
+// One recall of a bad file with gaps allowed, and all that it starts from.
+data Recall { world: World, files: Map<Text, Text>, culprit: Text }
+
+fn Recall.can_get(self, input: Str, path: Str) -> Bool {
+  sources = @world.results.get(input)?.inputs else []
+  if @world.origins(input).has(@culprit) { return sources.any(source => @can_get(source, input)) }
+  @files.has(input)
+    or @files.has(entry_for(input, path))
+    or (not sources.is_empty() and sources.all(source => @can_get(source, input)))
+}
+
 fn World.recall(edit self, culprit: Str) {
   before = live_files()
   earlier = copy self
+  recall = Recall { world: earlier, files: before, culprit }
+  var left_out = Map<Text, List<Text>>()
   for path in earlier.results.keys().filter(path => earlier.origins(path).has(culprit)) {
     edit item = @results[path]
     item.withdrawn = Set.of(item.withdrawn + item.inputs).keys()
     item.inputs.retain(input => earlier.origins(input).any(origin => origin != culprit))
+    if @allow_gaps and item.inputs.any(input => recall.can_get(input, path)) {
+      left_out[path] = item.inputs.filter(input => not recall.can_get(input, path))
+      item.inputs.retain(input => recall.can_get(input, path))
+    }
   }
 
   @pulled.extend(stages.map(stage => "q/{stage}/{culprit}").filter(entry => before.has(entry)))
   _ = @bad.add(culprit)
   _ = @corrected.swap_remove(culprit)
 
-  applied = run_command("apply p {culprit} --allow-untraced")
+  applied = run_command("apply p {culprit} --allow-untraced{@options()}")
+  expect short_of_data(applied.stdout) == @short_lines(left_out)
   expect applied.exit_code == 0 and not applied.stdout.contains("it has no note")
   expect listed(applied.stdout, "Already sent elsewhere")
     == @results.keys().filter(path => earlier.origins(path).has(culprit)).sorted()
@@ -115,7 +155,18 @@ fn Run.can_get(self, input: Str, path: Str) -> Bool { @is_at_hand(input, path) o
 
 fn Run.can_make(self, path: Str) -> Bool {
   inputs = @inputs(path)
+  if @world.allow_gaps and @is_reached(path) and not @survives(path) {
+    return inputs.any(input => @can_get(input, path))
+  }
+
   not inputs.is_empty() and inputs.all(input => @can_get(input, path))
+}
+
+// Whether any file still has a result's data.
+fn Run.survives(self, path: Str) -> Bool {
+  @files.has(path)
+    or stages.any(stage => @files.has("q/{stage}/{path}"))
+    or @world.results.any((later, item) => item.inputs.has(path) and @survives(later))
 }
 
 fn Run.is_reached(self, path: Str) -> Bool {
@@ -138,7 +189,7 @@ fn Run.inputs(self, path: Str) -> List<Text> {
 
 fn Run.ask_for(self, path: Str, edit files: Map<Text, Text>) {
   _ = files.swap_remove("ok/{path}.done")
-  for input in @inputs(path) {
+  for input in @inputs(path).filter(input => @can_get(input, path)) {
     if not @is_at_hand(input, path) {
       @ask_for(input, edit files)
     } else if not files.has(entry_for(input, path)) {
@@ -183,6 +234,7 @@ fn World.correct(edit self, batch: List<Text>, is_cut_short: Bool) -> Map<Text, 
   redone = reached.filter(path => run.is_redone(path))
   expected = run.outcome(redone)
 
+  correct = "p --corrected resent{@options()}"
   preview = run_command("plan {correct}").stdout
   expect listed(preview, "Can't be rebuilt") == reached.filter(path => not redone.has(path))
   expect listed(preview, "Already sent elsewhere") == redone
@@ -196,22 +248,26 @@ fn World.correct(edit self, batch: List<Text>, is_cut_short: Bool) -> Map<Text, 
 
   @bad.remove_all(Set.of(batch))
   @corrected.extend(batch)
-  var owed = Map<Text, List<Text>>()
+  var owed = Map<Text, List<Text>>(), left_out = Map<Text, List<Text>>()
   for path in redone {
     edit item = @results[path]
     expect preview.contains("  {path}: sent to {item.recipients.join(", ")}\n")
     item.withdrawn = Set.of(item.withdrawn + item.inputs).keys()
-    item.inputs = Set.of(run.inputs(path)).keys()
+    inputs = Set.of(run.inputs(path)).keys()
+    item.inputs = inputs.filter(input => run.can_get(input, path))
+    left_out[path] = inputs.filter(input => not run.can_get(input, path))
     owed[path] = item.inputs.filter(input => batch.has(input)).map(input => expected[input])
     if run.files.get(path) is some(held) { owed[path] += held.lines().map(line => "{line}") }
   }
 
+  expect short_of_data(preview) == @short_lines(left_out)
   owed
 }
 
 // Recalls a few files. The stages may then run, and some files may be deleted.
 fn World.have_an_incident(edit self, edit rng: random.Rng, may_delete: Bool) {
   for path in counters {
+    @choose_options(edit rng)
     if is_live(path) and rng.below(3) == 0 { @recall(path) }
   }
 
@@ -225,6 +281,7 @@ fn World.have_an_incident(edit self, edit rng: random.Rng, may_delete: Bool) {
 fn World.correct_some(edit self, edit rng: random.Rng) {
   batch = @bad.keys().filter(_ => rng.below(3) > 0)
   if batch.is_empty() { return }
+  @choose_options(edit rng)
   owed = @correct(batch, is_cut_short: false)
   if rng.below(2) == 0 { return }
 
@@ -273,6 +330,33 @@ test "corrections of any pipeline survive a kill, a power cut or a failing disk"
     var rng = random.new(seed), world = make_world(edit rng)
     world.play(edit rng, rounds: 1, may_delete: true)
     world.have_an_incident(edit rng, may_delete: true)
+    if not world.bad.is_empty() { _ = world.correct(world.bad.keys(), is_cut_short: true) }
+  })
+}
+
+// One counter file is gone from the start, so that most runs have something to leave out.
+fn make_world_with_gaps(edit rng: random.Rng) -> World {
+  world = make_world(edit rng)
+  remove_file("p/{counters[rng.below(4)]}")
+  World { ..world, has_gaps: true }
+}
+
+test "runs with and without gaps agree with the model, and no correction costs any data" (seed: u32)
+    with scenarios {
+  set_time_limit(120s)
+  scenarios.run(program.main, autostart: false, () => {
+    var rng = random.new(seed), world = make_world_with_gaps(edit rng)
+    world.play(edit rng, rounds: 4, may_delete: true)
+  })
+}
+
+test "corrections with gaps survive a kill, a power cut or a failing disk" (seed: u32)
+    with scenarios {
+  set_time_limit(120s)
+  scenarios.run(program.main, autostart: false, () => {
+    var rng = random.new(seed), world = make_world_with_gaps(edit rng)
+    world.have_an_incident(edit rng, may_delete: true)
+    world.allow_gaps = true
     if not world.bad.is_empty() { _ = world.correct(world.bad.keys(), is_cut_short: true) }
   })
 }

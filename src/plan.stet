@@ -124,7 +124,7 @@ pub fn Plan.of_corrections(
 ) -> Plan {
   proved require redo.is_feasible()
   claim if succeeds { rules.withdraws_just_whats_redone(result, redo) }
-  claim if succeeds { rules.costs_no_result(result, redo.pipeline) }
+  claim if succeeds { rules.costs_no_result(result, redo) }
   claim if succeeds { rules.counts_on_nothing_redone(result, redo) }
   claim if succeeds { rules.delivers_nothing_twice(result, redo.pipeline) }
   claim if succeeds { rules.returns_whats_unmerged(result, redo.pipeline, history) }
@@ -163,7 +163,7 @@ fn along_with(deliveries: [Delivery], pipeline: Pipeline, more: Set<Queued>) -> 
 fn plan_for_redo(redo: Redo, take untraced: List<Untraced>) -> Plan {
   proved require redo.is_feasible()
   claim if succeeds { rules.withdraws_just_whats_redone(result, redo) }
-  claim if succeeds { rules.costs_no_result(result, redo.pipeline) }
+  claim if succeeds { rules.costs_no_result(result, redo) }
   claim if succeeds { rules.counts_on_nothing_redone(result, redo) }
   claim if succeeds { rules.delivers_nothing_twice(result, redo.pipeline) }
   claim if succeeds {
@@ -172,8 +172,7 @@ fn plan_for_redo(redo: Redo, take untraced: List<Untraced>) -> Plan {
 
   claim if succeeds { result.untraced == untraced }
 
-  lineage =
-    linking.link(redo.pipeline, Fault {}, redo.redone, allow_gaps: not redo.may_be_short.is_empty())
+  lineage = linking.link(redo.pipeline, Fault {}, redo.redone, redo.allow_gaps)
   prove every file in lineage.files { not file.is_bad } by { unfold (Fault {}).covers(file.path) }
   prove every number, file in lineage.files {
     not lineage.has_bad_data(number)
@@ -193,7 +192,7 @@ fn plan_for_redo(redo: Redo, take untraced: List<Untraced>) -> Plan {
   }
 
   prove every number, file in lineage.files {
-    if is_to_rebuild(lineage, number) {
+    if is_to_rebuild(lineage, number) and not redo.may_be_short(file.path) {
       every input in file.inputs {
         is_at_hand(lineage, input, file.stage) or is_to_rebuild(lineage, input)
       }
@@ -201,14 +200,16 @@ fn plan_for_redo(redo: Redo, take untraced: List<Untraced>) -> Plan {
   }
 
   prove every number, file in lineage.files {
-    if is_to_rebuild(lineage, number) { rules.is_supplied(plan, redo.pipeline, file.path) }
+    if is_to_rebuild(lineage, number) and not redo.may_be_short(file.path) {
+      rules.is_supplied(plan, redo.pipeline, file.path)
+    }
   }
 
   plan
 }
 
 proof fn nothing_redone_is_lost(redo: Redo, lineage: Lineage, number: Size) {
-  require redo.is_feasible(), number < lineage.files.size
+  require redo.is_feasible(), number < lineage.files.size, lineage.allow_gaps == redo.allow_gaps
   require every file in lineage.files {
     linking.is_true_to(redo.pipeline, Fault {}, lineage.files, file)
       and not file.is_bad

@@ -338,9 +338,11 @@ pub spec fn is_supplied(plan: Plan, pipeline: Pipeline, path: Text) -> Bool {
   }
 }
 
-pub spec fn costs_no_result(plan: Plan, pipeline: Pipeline) -> Bool {
+pub spec fn costs_no_result(plan: Plan, redo: Redo) -> Bool {
   (every path in plan.results { will_be_made(plan, path) }) and every path: Text {
-    if will_be_made(plan, path) { is_supplied(plan, pipeline, path) }
+    if will_be_made(plan, path) and not redo.may_be_short(path) {
+      is_supplied(plan, redo.pipeline, path)
+    }
   }
 }
 

@@ -5,30 +5,51 @@ import ./pipeline { Note, Pipeline, Queued, includes }
 
 pub data Redo {
   pipeline: Pipeline,  // with the corrections in place, and a new note for each redone result
+  allow_gaps: Bool,
+  surviving: Set<Text>,  // if gaps are allowed, the results whose data is still somewhere
   redone: Set<Text> = Set(),
   kept: Map<Text, List<Text>> = Map(),  // the results that can't be rebuilt, and what each lacks
-  can_be_made: Set<Text> = Set(),       // the results whose stages can get all the inputs they need
-  // the results that can be redone without the inputs that are gone
-  may_be_short: Set<Text> = Set(),
+  can_be_made: Set<Text> = Set(),  // the results whose stages can get the inputs that they need
 }
+
+// Even with gaps allowed, a correction never costs a result any data that it still has.
+pub fn Redo.may_be_short(self, path: Str) -> Bool { @allow_gaps and not @surviving.has(path) }
 
 // The files that hold corrected data.
 data Corrected { now: Set<Text>, earlier: Set<Text> }
 
-// Whether a result has inputs, and each is there for its stage or is among `others`.
-pub spec fn can_be_made_with(pipeline: Pipeline, others: Set<Text>, path: Str) -> Bool {
-  pipeline.notes.get(path) is some(note) and note.inputs.size > 0 and every input in note.inputs {
-    pipeline.files.has(input)
-      or others.has(input)
-      or (pipeline.layout.maker_of(path) is some(stage)
-        and pipeline.queued.has(Queued { stage, input }))
+// Whether an input is there for the stage that makes `path`, or is among `others`.
+pub spec fn can_reach(pipeline: Pipeline, others: Set<Text>, input: Text, path: Str) -> Bool {
+  pipeline.files.has(input)
+    or others.has(input)
+    or (pipeline.layout.maker_of(path) is some(stage)
+      and pipeline.queued.has(Queued { stage, input }))
+}
+
+// All that a plan relies on. What can be made gets some input, and all of them unless it's a redone
+// result that may be short.
+pub spec fn Redo.is_feasible(self) -> Bool {
+  (every path in @redone { @can_be_made.has(path) }) and every path in @can_be_made {
+    @pipeline.notes.get(path) is some(note)
+      and (any input in note.inputs { can_reach(@pipeline, @can_be_made, input, path) })
+      and ((@redone.has(path) and @may_be_short(path))
+        or every input in note.inputs { can_reach(@pipeline, @can_be_made, input, path) })
   }
 }
 
-// All that a plan relies on.
-pub spec fn Redo.is_feasible(self) -> Bool {
-  (every path in @redone { @can_be_made.has(path) })
-    and every path in @can_be_made { can_be_made_with(@pipeline, @can_be_made, path) }
+// Whether `results` has each one that's in its folder or a queue, and each that went into those.
+pub spec fn has_all_that_survives(pipeline: Pipeline, results: Set<Text>) -> Bool {
+  (every path in pipeline.files { pipeline.layout.is_counter(path) or results.has(path) })
+    and (every queued in pipeline.queued {
+      pipeline.layout.is_counter(queued.input) or results.has(queued.input)
+    })
+    and every path in results { has_the_sources_of(pipeline, results, path) }
+}
+
+pub spec fn has_the_sources_of(pipeline: Pipeline, results: Set<Text>, path: Str) -> Bool {
+  every input in pipeline.inputs_of(path) {
+    pipeline.layout.is_counter(input) or results.has(input)
+  }
 }
 
 pub fn Redo.of(
@@ -37,7 +58,8 @@ pub fn Redo.of(
   corrections: [Text],
   allow_gaps: Bool = false,
 ) -> Redo {
-  claim if succeeds { result.is_feasible() }
+  claim if succeeds { result.is_feasible() and result.allow_gaps == allow_gaps }
+  claim if succeeds and allow_gaps { has_all_that_survives(old pipeline, result.surviving) }
 
   // No result loses an input or a recipient.
   claim if succeeds {
@@ -45,14 +67,9 @@ pub fn Redo.of(
   }
 
   results = results_in_order(pipeline, history)
+  surviving = if allow_gaps { surviving_results(pipeline) } else { Set() }
   pipeline.files.extend(corrections)
-  var redo = Redo { pipeline }
-
-  // Even with gaps allowed, a correction never costs a result any data that it still has.
-  if allow_gaps {
-    redo.may_be_short = Set.of(results).difference(surviving_results(redo.pipeline))
-  }
-
+  var redo = Redo { pipeline, allow_gaps, surviving }
   var corrected = Corrected { now: Set.of(corrections), earlier: history.corrected }
   for path in results {
     invariant redo.is_feasible()
@@ -127,10 +144,15 @@ fn Redo.is_there_without_a_note(self, path: Text) -> Bool {
 }
 
 fn Redo.redo_or_keep(edit self, path: Str, take note: Note) {
-  claim if (old self).is_feasible() and (old note).inputs.size > 0 { @is_feasible() }
+  claim if (old self).is_feasible()
+      and (old note).inputs.size > 0
+      and (not @may_be_short(path)
+        or any input in (old note).inputs { (old self).can_supply(input, path) }) {
+    @is_feasible()
+  }
 
   gaps = note.inputs.filter(input => not @can_supply(input, path))
-  if gaps.is_empty() or @may_be_short.has(path) {
+  if gaps.is_empty() or @may_be_short(path) {
     @pipeline.notes[path] = note
     _ = @redone.add(path)
     _ = @can_be_made.add(path)
@@ -158,15 +180,22 @@ fn Redo.can_supply(self, input: Text, path: Str) -> Bool {
 
 // The results whose data is still somewhere: in their folder, in a queue or in another such result.
 fn surviving_results(pipeline: Pipeline) -> Set<Text> {
-  var unvisited =
-    pipeline.notes.keys().filter(path => pipeline.files.has(path) or pipeline.is_queued(path))
-  var surviving = Set.of(unvisited)
+  claim has_all_that_survives(pipeline, result)
+
+  var surviving = pipeline.files.filter(path => not pipeline.layout.is_counter(path))
+  waiting = pipeline.queued.map(queued => queued.input)
+  surviving.extend(waiting.filter(path => not pipeline.layout.is_counter(path)))
+
+  var unvisited = surviving.keys()
   while unvisited.pop() is some(path) {
-    for input in pipeline.inputs_of(path) {
-      if pipeline.layout.maker_of(input) is not none and surviving.add(input) {
-        unvisited.push(input)
-      }
+    invariant every found in surviving {
+      unvisited.has(found) or has_the_sources_of(pipeline, surviving, found)
     }
+
+    sources = pipeline.inputs_of(path)
+      .filter(input => not pipeline.layout.is_counter(input) and not surviving.has(input))
+    surviving.extend(sources)
+    unvisited.extend(sources)
   }
 
   surviving

@@ -36,13 +36,13 @@ pub fn preview(folder: Path, request: Request, allow_gaps: Bool) {
   io.write_stdout("{describe(work, request)}\nThis is a preview. Nothing was changed.\n")
 }
 
-spec fn was_planned_for(plan: Plan, request: Request) -> Bool {
+spec fn was_planned_for(plan: Plan, request: Request, allow_gaps: Bool) -> Bool {
   match request {
-    :withdraw(fault) => any Plan.of(_, given, _, _) returned planned {
-      identical(given, fault) and identical(planned, plan)
+    :withdraw(fault) => any Plan.of(_, given, _, gaps) returned planned {
+      identical(given, fault) and gaps == allow_gaps and identical(planned, plan)
     }
-    :correct(folder) => any plan_corrections(folder: given) returned planned {
-      given == folder and identical(planned, plan)
+    :correct(folder) => any plan_corrections(folder: given, allow_gaps: gaps) returned planned {
+      given == folder and gaps == allow_gaps and identical(planned, plan)
     }
   }
 }
@@ -50,7 +50,7 @@ spec fn was_planned_for(plan: Plan, request: Request) -> Bool {
 pub fn apply(folder: Path, request: Request, allow_untraced: Bool, allow_gaps: Bool) {
   // What's withdrawn comes from a plan for this request, which traced every file or was let off.
   claim before carry_out(_, _, _, plan, _, _) {
-    (allow_untraced or plan.untraced.is_empty()) and was_planned_for(plan, request)
+    (allow_untraced or plan.untraced.is_empty()) and was_planned_for(plan, request, allow_gaps)
   }
 
   // Nor does it succeed in spite of a doubt when there's nothing to withdraw.
@@ -125,6 +125,9 @@ fn carry_out(
 
   // Once there's a journal, later recalls take what's outstanding from this one alone.
   claim before records.save_progress(_, _, _, _) { records.save_outstanding returned _ }
+
+  // They also go by its record of what it leaves out.
+  claim before records.save_progress(_, _, _, _) { records.save_left_out returned _ }
 
   // The steps keep their safe order. This spells it out, so reordering the table would break it.
   claim before moves.withdraw(_, _, kind, _) {
@@ -245,6 +248,8 @@ fn plan_corrections(
   begun: Set<Text>,
   allow_gaps: Bool,
 ) -> Plan {
+  claim if succeeds { allow_gaps or result.short.is_empty() }
+
   history = History.read(root, pipeline.layout)
   found = corrections.find(root, pipeline, history, folder, begun)
   untraced =

@@ -8,7 +8,7 @@ import ./pipeline { Pipeline, Queued }
 import ./plan_rules as rules
 import ./rebuild {
   Rebuild, Requeue, can_use, is_all_bad, is_asked_for, is_at_hand, is_intact, is_lost,
-  is_to_rebuild,
+  is_short_of_data, is_to_rebuild,
 }
 import ./redo { Redo }
 
@@ -86,6 +86,9 @@ pub fn Plan.of(pipeline: Pipeline, fault: Fault, is_rerun: Bool, allow_gaps: Boo
   claim if succeeds { rules.trusts_no_result_without_a_note(result, pipeline) }
   claim if succeeds { rules.lacks_nothing_at_hand(result, pipeline, fault) }
   claim if succeeds { rules.counts_on_no_bad_copy(result, pipeline, fault) }
+  claim if succeeds { rules.leaves_nothing_out_silently(result, pipeline) }
+  claim if succeeds { rules.leaves_out_nothing_at_hand(result, pipeline, fault) }
+  claim if succeeds { allow_gaps or result.short.is_empty() }
 
   lineage = linking.link(pipeline, fault, allow_gaps: allow_gaps)
   plan =
@@ -113,7 +116,29 @@ pub fn Plan.of(pipeline: Pipeline, fault: Fault, is_rerun: Bool, allow_gaps: Boo
     }
   }
 
+  proof every_input_is_accounted_for(plan, pipeline, fault, lineage)
   plan
+}
+
+proof fn every_input_is_accounted_for(
+  plan: Plan,
+  pipeline: Pipeline,
+  fault: Fault,
+  lineage: Lineage,
+) {
+  require rules.is_right(plan, pipeline, lineage)
+  require every file in lineage.files { linking.is_true_to(pipeline, fault, lineage.files, file) }
+  claim rules.leaves_nothing_out_silently(plan, pipeline)
+
+  prove every number, file in lineage.files {
+    if is_to_rebuild(lineage, number) and file.stage is some(stage) {
+      every input in file.inputs {
+        rules.accounts_for(plan, stage, lineage.files[input].path, file.path)
+      }
+    }
+  } by {
+    rebuild.every_input_has_a_fate(lineage, number)
+  }
 }
 
 pub fn Plan.of_corrections(
@@ -128,6 +153,8 @@ pub fn Plan.of_corrections(
   claim if succeeds { rules.counts_on_nothing_redone(result, redo) }
   claim if succeeds { rules.delivers_nothing_twice(result, redo.pipeline) }
   claim if succeeds { rules.returns_whats_unmerged(result, redo.pipeline, history) }
+  claim if succeeds { rules.leaves_nothing_out_silently(result, redo.pipeline) }
+  claim if succeeds { redo.allow_gaps or result.short.is_empty() }
   claim if succeeds {
     identical(result.corrections, corrections) and result.untraced == untraced
   }
@@ -166,6 +193,8 @@ fn plan_for_redo(redo: Redo, take untraced: List<Untraced>) -> Plan {
   claim if succeeds { rules.costs_no_result(result, redo) }
   claim if succeeds { rules.counts_on_nothing_redone(result, redo) }
   claim if succeeds { rules.delivers_nothing_twice(result, redo.pipeline) }
+  claim if succeeds { rules.leaves_nothing_out_silently(result, redo.pipeline) }
+  claim if succeeds { redo.allow_gaps or result.short.is_empty() }
   claim if succeeds {
     every delivery in result.deliveries { redo.pipeline.lists(delivery.stage, delivery.input) }
   }
@@ -205,6 +234,7 @@ fn plan_for_redo(redo: Redo, take untraced: List<Untraced>) -> Plan {
     }
   }
 
+  proof every_input_is_accounted_for(plan, redo.pipeline, Fault {}, lineage)
   plan
 }
 
@@ -255,6 +285,8 @@ fn plan_for_lineage(pipeline: Pipeline, lineage: Lineage, take untraced: List<Un
   claim rules.requeues_just_whats_needed(result, pipeline, lineage)
   claim rules.lists_whats_waiting(result, pipeline, lineage)
   claim rules.lists_the_damage(result.damaged, pipeline, lineage)
+  claim rules.lists_whats_short(result.short, lineage)
+  claim lineage.allow_gaps or result.short.is_empty()
   claim rules.withdraws_the_bad_files(result, pipeline, lineage)
   claim rules.withdraws_their_notes(result, pipeline, lineage)
   claim rules.pulls_the_damaged_copies(result, pipeline, lineage)
@@ -370,9 +402,28 @@ fn remade_results(lineage: Lineage, rebuild: Rebuild) -> List<Text> {
 
 fn short_results(lineage: Lineage, rebuild: Rebuild) -> List<ShortResult> {
   proved require rebuild.is_right_for(lineage)
+  claim rules.lists_whats_short(result, lineage)
+  claim lineage.allow_gaps or result.is_empty()
 
   var short = List<ShortResult>()
   for number, file in lineage.files {
+    invariant every earlier in 0..number {
+      if is_short_of_data(lineage, earlier) {
+        any listed in short {
+          rules.gives_the_shortfall(lineage, lineage.files[earlier], listed)
+        }
+      }
+    }
+
+    invariant every listed in short {
+      any earlier in 0..number {
+        is_short_of_data(lineage, earlier)
+          and rules.gives_the_shortfall(lineage, lineage.files[earlier], listed)
+      }
+    }
+
+    invariant lineage.allow_gaps or short.is_empty()
+
     if rebuild.is_short[number] { short.push(ShortResult.of(lineage, rebuild, file)) }
   }
 
@@ -381,6 +432,7 @@ fn short_results(lineage: Lineage, rebuild: Rebuild) -> List<ShortResult> {
 
 fn ShortResult.of(lineage: Lineage, rebuild: Rebuild, file: File) -> ShortResult {
   proved require rebuild.is_right_for(lineage)
+  claim rules.gives_the_shortfall(lineage, file, result)
 
   short_inputs = Set.of(file.inputs.filter(input => rebuild.is_short[input]))
   ShortResult {

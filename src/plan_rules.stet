@@ -4,8 +4,8 @@ import ./history { History }
 import ./lineage { File, Lineage }
 import ./linking { Untraced }
 import ./pipeline { Pipeline, Queued }
-import ./plan { DamagedResult, Delivery, Gap, Outlook, Plan }
-import ./rebuild { is_all_bad, is_at_hand, is_lost, is_to_rebuild }
+import ./plan { DamagedResult, Delivery, Gap, Outlook, Plan, ShortResult }
+import ./rebuild { is_all_bad, is_at_hand, is_lost, is_short_of_data, is_to_rebuild }
 import ./redo { Redo }
 
 pub spec fn is_right(plan: Plan, pipeline: Pipeline, lineage: Lineage) -> Bool {
@@ -13,6 +13,7 @@ pub spec fn is_right(plan: Plan, pipeline: Pipeline, lineage: Lineage) -> Bool {
     and requeues_just_whats_needed(plan, pipeline, lineage)
     and lists_whats_waiting(plan, pipeline, lineage)
     and lists_the_damage(plan.damaged, pipeline, lineage)
+    and lists_whats_short(plan.short, lineage)
     and withdraws_the_bad_files(plan, pipeline, lineage)
     and withdraws_their_notes(plan, pipeline, lineage)
     and pulls_the_damaged_copies(plan, pipeline, lineage)
@@ -143,6 +144,37 @@ pub spec fn lists_the_damage(
   })
     and every listed in damaged {
       any number in 0..lineage.files.size { describes(pipeline, lineage, number, listed) }
+    }
+}
+
+// Whether `listed` gives a result's name, and just its inputs that are left out or are short.
+pub spec fn gives_the_shortfall(lineage: Lineage, file: File, listed: ShortResult) -> Bool {
+  listed.path == file.path
+    and (every path: Text {
+      listed.left_out.has(path) == any input in file.inputs {
+        lineage.files[input].path == path
+          and is_lost(lineage, input)
+          and not is_at_hand(lineage, input, file.stage)
+      }
+    })
+    and every path: Text {
+      listed.short_inputs.has(path) == any input in file.inputs {
+        lineage.files[input].path == path and is_short_of_data(lineage, input)
+      }
+    }
+}
+
+// Every result that's short of data is listed truly, and nothing else is.
+pub spec fn lists_whats_short(short: [ShortResult], lineage: Lineage) -> Bool {
+  (every number, file in lineage.files {
+    if is_short_of_data(lineage, number) {
+      any listed in short { gives_the_shortfall(lineage, file, listed) }
+    }
+  })
+    and every listed in short {
+      any number, file in lineage.files {
+        is_short_of_data(lineage, number) and gives_the_shortfall(lineage, file, listed)
+      }
     }
 }
 
@@ -376,4 +408,36 @@ pub spec fn counts_on_nothing_redone(plan: Plan, redo: Redo) -> Bool {
           and not redo.redone.has(delivery.input)
       }
     }
+}
+
+pub spec fn lists_as_all_bad(plan: Plan, path: Text) -> Bool {
+  plan.bad_files.has(path)
+    or any listed in plan.damaged { listed.path == path and listed.outlook is :all_bad }
+}
+
+pub spec fn lists_as_left_out(plan: Plan, input: Text, path: Str) -> Bool {
+  any listed in plan.short { listed.path == path and listed.left_out.has(input) }
+}
+
+// Whether an input goes into a rebuilt result, is nothing but bad data, or is listed as left out.
+pub spec fn accounts_for(plan: Plan, stage: Size, input: Text, path: Str) -> Bool {
+  delivers(plan.deliveries, stage, input)
+    or delivers(plan.already_waiting, stage, input)
+    or will_be_made(plan, input)
+    or lists_as_all_bad(plan, input)
+    or lists_as_left_out(plan, input, path)
+}
+
+pub spec fn leaves_nothing_out_silently(plan: Plan, pipeline: Pipeline) -> Bool {
+  every path, note in pipeline.notes {
+    if will_be_made(plan, path) and pipeline.layout.maker_of(path) is some(stage) {
+      every input in note.inputs { accounts_for(plan, stage, input, path) }
+    }
+  }
+}
+
+pub spec fn leaves_out_nothing_at_hand(plan: Plan, pipeline: Pipeline, fault: Fault) -> Bool {
+  every listed in plan.short {
+    every input in listed.left_out { not can_go_into(plan, pipeline, fault, input, listed.path) }
+  }
 }

@@ -78,6 +78,7 @@ pub spec fn is_to_rebuild(lineage: Lineage, number: Int) -> Bool {
 
 // Whether a result is rebuilt without a healthy input, or from another that's short.
 pub spec fn is_short_of_data(lineage: Lineage, number: Int) -> Bool {
+  claim if result { lineage.allow_gaps }
   decreases max(number, 0)
 
   if not (0 <= number < lineage.files.size) { return false }
@@ -150,6 +151,15 @@ pub fn Rebuild.of(lineage: Lineage) -> Rebuild {
         and is_asked_for(lineage, result.is_rebuilt, requeue))
   }
 
+  // With gaps allowed, a damaged result is never given up while it has anything left.
+  claim every number, file in lineage.files {
+    if lineage.allow_gaps and lineage.is_damaged(number) and not result.is_rebuilt[number] {
+      is_all_bad(lineage, number) or every input in file.inputs {
+        not is_at_hand(lineage, input, file.stage) and not result.is_rebuilt[input]
+      }
+    }
+  }
+
   // Bad data never goes back in.
   claim every requeue in result.requeues { not lineage.is_damaged(requeue.file) }
 
@@ -192,6 +202,24 @@ proof fn all_bad_is_damaged(lineage: Lineage, number: Size) {
   inputs = lineage.files[number].inputs
   prove every input in inputs {
     if is_all_bad(lineage, input) { lineage.has_bad_data(input) and not is_lost(lineage, input) }
+  } by {
+    all_bad_is_damaged(lineage, input)
+  }
+}
+
+pub proof fn every_input_has_a_fate(lineage: Lineage, number: Size) {
+  require number < lineage.files.size
+  claim if is_to_rebuild(lineage, number) {
+    every input in lineage.files[number].inputs {
+      is_at_hand(lineage, input, lineage.files[number].stage)
+        or is_to_rebuild(lineage, input)
+        or (is_all_bad(lineage, input) and lineage.is_damaged(input))
+        or is_lost(lineage, input)
+    }
+  }
+
+  prove every input in lineage.files[number].inputs {
+    if is_all_bad(lineage, input) { lineage.is_damaged(input) }
   } by {
     all_bad_is_damaged(lineage, input)
   }

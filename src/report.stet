@@ -8,6 +8,7 @@ import ./request { Request }
 pub fn describe(plan: Plan) -> Text {
   claim result.contains(section("Can't be rebuilt", unrebuildable_lines(plan)))
   claim result.contains(section("Already sent elsewhere", sent_lines(plan)))
+  claim plan.short.is_empty() or result.contains(section("Short of data", short_lines(plan)))
 
   // It shows every file that will be moved, under its step.
   claim every at, kind in Withdrawal.all {
@@ -122,13 +123,35 @@ fn append(edit text: Text, more: Str) {
 
 spec fn names(line: Str, damaged: DamagedResult) -> Bool { line.starts_with("{damaged.path}: ") }
 
-fn short_lines(plan: Plan) -> List<Text> { plan.short.map(each => why_short(each)) }
+spec fn explains(line: Str, short: ShortResult) -> Bool {
+  line.starts_with("{short.path}: ")
+    and (every input in short.left_out { line.contains("{input} (left out)") })
+    and every input in short.short_inputs { line.contains("{input} (short)") }
+}
+
+fn short_lines(plan: Plan) -> List<Text> {
+  claim result.size == plan.short.size
+  claim every at, each in plan.short { explains(result[at], each) }
+
+  plan.short.map(each => why_short(each))
+}
 
 fn why_short(short: ShortResult) -> Text {
+  claim explains(result, short)
+
   inputs = short.left_out.map(input => (input, "left out"))
     + short.short_inputs.map(input => (input, "short"))
-  reasons = inputs.sorted().map(((input, reason)) => "{input} ({reason})")
-  "{short.path}: {reasons.join(", ")}"
+  in_order = inputs.sorted()
+  var line = "{short.path}: "
+  for at, (input, reason) in in_order {
+    invariant line.starts_with("{short.path}: ")
+    invariant every earlier in in_order[..at] { line.contains("{earlier.0} ({earlier.1})") }
+
+    if at > 0 { append(edit line, ", ") }
+    append(edit line, "{input} ({reason})")
+  }
+
+  line
 }
 
 fn unrebuildable_lines(plan: Plan) -> List<Text> {

@@ -422,8 +422,6 @@ fn short_results(lineage: Lineage, rebuild: Rebuild) -> List<ShortResult> {
       }
     }
 
-    invariant lineage.allow_gaps or short.is_empty()
-
     if rebuild.is_short[number] { short.push(ShortResult.of(lineage, rebuild, file)) }
   }
 

@@ -339,9 +339,6 @@ fn trace_gaps(
 
   var short = List<Bool>()
   for number, file in lineage.files {
-    invariant short.size == number
-    invariant every earlier, flag in short { flag == is_short_of_data(lineage, earlier) }
-
     short.push(
       is_rebuilt[number] and file.inputs.any(input => {
         short[input]

@@ -73,6 +73,7 @@
 - `resent`, `./resent` and `resent/` are the same FOLDER. One that begins with a slash is refused.
 - A correction only goes back to a queue that held it under that very name, and not a compressed
   one.
+- A bad file with no correction is an ordinary input if a result's present note lists it.
 - What was left out of a result is no longer its input, even if it's restored or turns out bad. It's
   only added again when the result is redone, and if it holds corrected data by then.
 - "Short of data" is about one run. It doesn't repeat what an earlier recall left out.

@@ -90,3 +90,75 @@ Each of these was tried. Most are deliberate and documented, but could hurt a us
 - Running the first recall's command again withdraws its corrections.
 - A result whose note says `recipients` and not `sent_to` isn't listed as sent.
 - Once `.recall` is deleted, a recall doesn't name the results that are waiting to be rebuilt.
+
+## 2027-01-08, of 39b0e31
+A second look at the same code, where the first didn't go. Four more bugs were seen in the built
+program. The three above are still open.
+
+### What was tried
+- 4,000 random histories that tracked which version of each result its recipients hold. They had
+  stages out of order, results made from their own stage's, subfolders, and recalls made by the
+  program of deb602f. They found bug 1, and nothing else.
+- A disk error, a full disk, a denied access or a kill at each file call of three small runs, and
+  then the same command again: 9,660 cases. Also kills on a disk that has no `renameat2`. Each ended
+  with the same files as an undisturbed run.
+- Changing pipeline.json between recalls, tidying a part of `.recall`, and running the stages before
+  an interrupted recall is finished.
+- Times in the years 0 and 9999 or with fractions, odd command lines, file modes and a full standard
+  output. 40,000 folders with 64 open files took 11 s, and a correction after 600 recalls took 2 s.
+
+### Bugs, worst first
+The names are as above. The first three begin the same way: `h = [a, b]` and `d = [h]`. Run
+`apply P raw/a`, rebuild `h = [b]` and `d = [h]`, send that `d` to billing, and put a correction in
+resent/a.
+
+**1. After a correction, a recall doesn't name a recipient who holds the bad data.**
+- Input: run `apply P --corrected resent`. Rebuild `h = [a, b]` and `d = [h]`, but don't send the
+  new `d` yet, so that its note has no `sent_to`. Then `b` turns out bad, so run `apply P raw/b`.
+- Right: `out/daily/d: sent to billing` (SPEC.md, and NOTES.md's rule 5). Billing's copy holds `b`.
+  The correction's report only called for a new version, and no report has called that copy damaged.
+  The note that shows it was sent is in `.recall/2/withdrawn`.
+- Seen: "Already sent elsewhere (0)" and "Done". The same recall does name billing if it's run
+  before the rebuild. If raw/a is gone by then, `d` is given up too, so billing gets neither a
+  warning nor a new version.
+
+**2. If a withdrawn note is missing, a correction is used up without redoing anything.**
+- Input: free some space by deleting `.recall/1/withdrawn`, and keep the rest of `.recall`. Deleting
+  or gzipping just `h`'s note in there does the same. Run `apply P --corrected resent`.
+- Right: a refusal. NOTES.md says that corrections are refused if an earlier recall's "withdrawn
+  note can't be read", and recall 1's report lists that note. It is refused if the note is empty, if
+  the report is missing, or if all of `.recall` is.
+- Seen: "Done" and exit 0. `a` is put in place, and nothing is requeued. `h`, `d` and billing are in
+  no section, and the totals stay short. Sending it again is refused, as "that's already there".
+
+**3. A correction panics if an earlier recall was once cut short, and a stage has since been
+dropped.**
+- Input: kill the first `apply P raw/a` at move 2, and finish it with the same command. After the
+  rebuild, take the daily stage out of pipeline.json, or rename its results folder. Run `plan` or
+  `apply` with `--corrected resent`.
+- Right: `h` is redone, as it is when that first recall wasn't killed.
+- Seen: `Panic at src/plan.stet:510 "only a result has a marker"`, and exit 101.
+
+**4. An interrupted recall can't be finished, if a stage was dropped before it began.**
+- Input: `h = [a, b]`, `r = [h]`, `g = [c, e]` and `d = [r, g]`, with `b` gone. Run `apply P raw/a`,
+  which gives up `h`, `r` and `d`. Take the regional stage out of pipeline.json. Run
+  `apply P raw/c`, killed at move 2, and then the same command again.
+- Right: it finishes (rule 7), as it does when it isn't killed. Nothing changed between the runs.
+- Seen: exit 1, with `pipeline.json has changed since a recall of out/daily/d was cut short`. The
+  bad data stays, and other recalls are refused until this one is finished. Putting the dropped
+  stage back lets it finish.
+
+### For the owner to decide
+Each of these was tried, and ended with "Done".
+- **A healthy result that's made again can lose its recipients.** Its note isn't saved, so they're
+  gone once the stage writes a new one. If one of its inputs turns out bad later, nobody is listed.
+  The tests' stages copy the old `sent_to` over, but README.md doesn't ask that of a stage.
+- **`flock -s` doesn't hold a stage back once a recall is killed.** If the stage makes `h` from the
+  inputs that were requeued so far, finishing the recall delivers the rest, but leaves `h` short,
+  with its marker and unnamed. A healthy result that was to be made again can end up short too.
+- If a results folder is renamed between a recall and its correction, with pipeline.json and the
+  present notes changed to match, the correction is used up and redoes nothing.
+- A marker that's an empty folder isn't cleared or mentioned, though its result is withdrawn.
+- If a bad file was moved to a subfolder of raw, naming its old path leaves it there, unmentioned.
+- The first review's bug 2 partly applies without `--corrected`. Finishing a plain recall also
+  throws away the last copy of an input that was deleted meanwhile, but names what it gives up.

@@ -1,6 +1,6 @@
 // A small pipeline on a simulated machine, for the tests that run the whole program.
 import json
-import server/scenarios { CommandResult, main_host, run_command, write_file }
+import server/scenarios { CommandResult, main_host, read_file, remove_file, run_command, write_file }
 
 pub const bad_file = "raw/A20270107.0600+0000-0615+0000_n1.xml"
 pub const incident = "--node n1 --from 2027-01-07T06:00:00Z --to 2027-01-07T12:00:00Z"
@@ -92,4 +92,24 @@ pub fn listed(report: Str, title: Str) -> List<Text> {
   (_, some(rest)) = report.cut_text("{title} (") else panic("the report has that section")
   lines = rest.cut_text("\n\n").0.lines()
   lines[1..].map(line => "{line.trim().cut(':').0}")
+}
+
+// Plays a stage, which makes a result and takes its inputs out of the queue.
+pub fn rebuild(path: Str, inputs: List<Text>, sent_to: List<Text> = []) {
+  add_result(path, inputs, sent_to)
+  for entry in inputs.map(input => "p/q/{path.cut('/').0}/{input}") {
+    if read_file(entry) is not none { remove_file(entry) }
+  }
+}
+
+// hour/h and day/d were rebuilt without raw/a, day/d went to billing, and raw/a has been resent.
+pub fn make_the_usual_start() {
+  make_pipeline(["hour", "day"])
+  for path in ["raw/a", "raw/b"] { add_file(path) }
+  add_result("hour/h", ["raw/a", "raw/b"])
+  add_result("day/d", ["hour/h"])
+  apply("raw/a")
+  rebuild("hour/h", ["raw/b"])
+  rebuild("day/d", ["hour/h"], sent_to: ["billing"])
+  resend("a")
 }

@@ -1,0 +1,86 @@
+// Who a report says that a result was sent to, once it has had several versions.
+import server/scenarios { remove_file, run_command }
+import ./main as program
+import ./samples { add_file, add_result, apply, expect_prints, rebuild }
+
+// The version of day/d that billing has was redone, and the new one hasn't been sent.
+fn after_a_correction(scene: fn()) {
+  scenarios.run(program.main, autostart: false, () => {
+    samples.make_the_usual_start()
+    apply("--corrected resent")
+    rebuild("hour/h", ["raw/a", "raw/b"])
+    rebuild("day/d", ["hour/h"])
+    scene()
+  })
+}
+
+test "a recall names whoever has an earlier version of a result" with scenarios {
+  after_a_correction(
+    () => expect_prints(
+      "apply p raw/b",
+      """
+        Bad counter files (1)
+          raw/b
+
+        Step 1. Pull from the queues (0)
+
+        Step 2. Clear completion markers (2)
+          ok/day/d.done
+          ok/hour/h.done
+
+        Step 3. Withdraw results (2)
+          day/d
+          hour/h
+
+        Step 4. Withdraw their notes (2)
+          day/d.note.json
+          hour/h.note.json
+
+        Step 5. Withdraw bad counter files (1)
+          raw/b
+
+        Step 6. Requeue healthy inputs (1)
+          q/hour/raw/a
+
+        For the pipeline to rebuild (2)
+          day/d
+          hour/h
+
+        Can't be rebuilt (0)
+
+        Already sent elsewhere (1)
+          day/d: sent to billing
+
+        Done. The report is .recall/3/report.txt.
+        """,
+    )
+  )
+}
+
+test "a healthy result that's made again keeps its recipients, oldest first" with scenarios {
+  scenarios.run(program.main, autostart: false, () => {
+    samples.make_pipeline(["hour", "day"])
+    for name in ["a", "b", "c", "e"] { add_file("raw/{name}") }
+    add_result("hour/h", ["raw/a", "raw/b"])
+    add_result("hour/g", ["raw/c", "raw/e"], sent_to: ["noc", "audit"])
+    add_result("day/d", ["hour/h", "hour/g"], sent_to: ["billing"])
+    remove_file("p/hour/g")
+    expect run_command("apply p raw/a").stdout.contains("""
+        hour/g: healthy, but gone, and a rebuild needs it
+
+      Can't be rebuilt (0)
+
+      Already sent elsewhere (1)
+        day/d: sent to billing
+      """)
+
+    rebuild("hour/h", ["raw/b"])
+    rebuild("hour/g", ["raw/c", "raw/e"], sent_to: ["legal", "audit"])
+    rebuild("day/d", ["hour/h", "hour/g"])
+    expect run_command("plan p raw/c").stdout.contains("""
+      Already sent elsewhere (2)
+        day/d: sent to billing
+        hour/g: sent to noc, audit, legal
+      """)
+  })
+}

@@ -5,16 +5,16 @@
 import random
 import server/scenarios { power_loss, read_file, remove_file, run_command, write_file }
 import ./main as program
-import ./samples { add_result, listed, live_files, short_of_data }
+import ./samples { add_result, lines_under, listed, live_files, short_of_data }
 
 const stages: List<Text> = ["hour", "region", "day"]
 const counters: List<Text> = ["raw/0", "raw/1", "raw/x/2", "raw/x/3", "raw/4"]
 
 data Item {
-  recipe: List<Text>,          // what its stage merges, if that's in the queue
-  inputs: List<Text> = [],     // those of its present note, or its healthy ones if it's withdrawn
-  withdrawn: List<Text> = [],  // those of its withdrawn notes
-  recipients: List<Text> = [],
+  recipe: List<Text>,           // what its stage merges, if that's in the queue
+  inputs: List<Text> = [],      // those of its present note, or its healthy ones if it's withdrawn
+  withdrawn: List<Text> = [],   // those of its withdrawn notes
+  recipients: List<Text> = [],  // those of all its versions, oldest first
 }
 
 data World {
@@ -65,9 +65,8 @@ fn World.run_stages(edit self, edit rng: random.Rng) {
     inputs = item.recipe.filter(input => is_live(entry_for(input, path)))
     if is_live("ok/{path}.done") or inputs.is_empty() { continue }
 
-    // A healthy result that's made again overwrites its note, so it keeps its recipients.
-    var sent_to = copy item.recipients
-    if not is_live("{path}.note.json") { sent_to = ["desk{rng.below(3)}"] }
+    // A note only says where its own version went, which may be nowhere.
+    sent_to = Set.of(List.filled_by(rng.below(3), _ => "desk{rng.below(6)}")).keys()
     item.recipients = Set.of(item.recipients + sent_to).keys()
     item.inputs = inputs
     add_result(path, inputs, sent_to)
@@ -103,6 +102,13 @@ fn World.short_lines(self, left_out: Map<Text, List<Text>>) -> List<Text> {
   lines.values().sorted()
 }
 
+// The lines that these results get under "Already sent elsewhere".
+fn World.sent_lines(self, paths: [Text]) -> List<Text> {
+  paths.sorted()
+    .filter(path => not @results[path].recipients.is_empty())
+    .map(path => "{path}: sent to {@results[path].recipients.join(", ")}")
+}
+
 // One recall of a bad file with gaps allowed, and all that it starts from.
 data Recall { world: World, files: Map<Text, Text>, culprit: Text }
 
@@ -136,8 +142,8 @@ fn World.recall(edit self, culprit: Str) {
   applied = run_command("apply p {culprit} --allow-untraced{@options()}")
   expect short_of_data(applied.stdout) == @short_lines(left_out)
   expect applied.exit_code == 0 and not applied.stdout.contains("it has no note")
-  expect listed(applied.stdout, "Already sent elsewhere")
-    == @results.keys().filter(path => earlier.origins(path).has(culprit)).sorted()
+  expect lines_under(applied.stdout, "Already sent elsewhere")
+    == @sent_lines(@results.keys().filter(path => earlier.origins(path).has(culprit)))
   expect live_files().all((path, contents) => {
     path.starts_with("ok/") or not contents.lines().has(before[culprit])
   })
@@ -237,7 +243,7 @@ fn World.correct(edit self, batch: List<Text>, is_cut_short: Bool) -> Map<Text, 
   correct = "p --corrected resent{@options()}"
   preview = run_command("plan {correct}").stdout
   expect listed(preview, "Can't be rebuilt") == reached.filter(path => not redone.has(path))
-  expect listed(preview, "Already sent elsewhere") == redone
+  expect lines_under(preview, "Already sent elsewhere") == @sent_lines(redone)
   expect listed(preview, "Requeue healthy inputs").sorted()
     == expected.keys().filter(path => path.starts_with("q/") and not run.files.has(path)).sorted()
 
@@ -251,7 +257,6 @@ fn World.correct(edit self, batch: List<Text>, is_cut_short: Bool) -> Map<Text, 
   var owed = Map<Text, List<Text>>(), left_out = Map<Text, List<Text>>()
   for path in redone {
     edit item = @results[path]
-    expect preview.contains("  {path}: sent to {item.recipients.join(", ")}\n")
     item.withdrawn = Set.of(item.withdrawn + item.inputs).keys()
     inputs = Set.of(run.inputs(path)).keys()
     item.inputs = inputs.filter(input => run.can_get(input, path))

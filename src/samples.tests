@@ -81,17 +81,20 @@ pub fn live_files() -> Map<Text, Text> {
   files
 }
 
+// The lines of a section of the report.
+pub fn lines_under(report: Str, title: Str) -> List<Text> {
+  (_, some(rest)) = report.cut_text("{title} (") else panic("the report has that section")
+  rest.cut_text("\n\n").0.lines()[1..].map(line => "{line.trim()}")
+}
+
 // The lines under "Short of data", which a report only has if there are any.
 pub fn short_of_data(report: Str) -> List<Text> {
-  (_, some(rest)) = report.cut_text("Short of data (") else return []
-  rest.cut_text("\n\n").0.lines()[1..].map(line => "{line.trim()}")
+  if report.contains("Short of data (") { lines_under(report, "Short of data") } else { [] }
 }
 
 // The paths that a section of the report lists.
 pub fn listed(report: Str, title: Str) -> List<Text> {
-  (_, some(rest)) = report.cut_text("{title} (") else panic("the report has that section")
-  lines = rest.cut_text("\n\n").0.lines()
-  lines[1..].map(line => "{line.trim().cut(':').0}")
+  lines_under(report, title).map(line => "{line.cut(':').0}")
 }
 
 // Plays a stage, which makes a result and takes its inputs out of the queue.

@@ -31,6 +31,7 @@
 13. If a run with corrections is cut short, none of them is lost, and the same command finishes it.
 14. Every healthy input that a recall leaves out is named in its report.
 15. Without `--allow-gaps`, a recall leaves out no healthy input.
+16. While `.recall` is kept whole, no recall makes a later one forget a recipient.
 
 ## Other rules
 - A FILE that isn't a known counter file, or a node and time that match none, is refused. Repeating
@@ -82,7 +83,8 @@
 - A redone result that has been deleted with its note gets the healthy inputs of its last withdrawn
   note, apart from those that were left out.
 - Corrections are refused if the present and withdrawn notes together make a cycle, or if an earlier
-  recall's journal, report or withdrawn note can't be read.
+  recall's journal, report or notes can't be read. A recall of bad files passes over what it can't
+  read of those without a word, apart from the latest journal.
 - A run with corrections that's cut short before it requeues takes in any that have been added to
   FOLDER since. It's refused while one of its own is in neither FOLDER nor the counters folder. Once
   it only has its requeueing left, new ones wait for the next run.

@@ -8,15 +8,23 @@ import ./moves
 import ./outstanding { Outstanding }
 import ./pipeline { Note, Pipeline }
 import ./plan { Plan, Withdrawal }
+import ./recipients { Recipients }
 import ./records { Record }
 import ./redo { Redo }
 import ./refusal { Refusal }
 import ./report
 import ./request { Request }
 
+// What a recall saves for the runs that follow it.
+data Handover {
+  damaged_notes: Map<Text, Note>,
+  saved_notes: Map<Text, Note>,
+  outstanding: Outstanding,
+}
+
 // What's left to do about a fault.
 type Work =
-  | recall(number: Int, plan: Plan, notes: Map<Text, Note>, outstanding: Outstanding)
+  | recall(number: Int, plan: Plan, recipients: Recipients, handover: Handover)
   | requeue(number: Int, entries: List<Text>, untraced: List<Untraced>)
   | nothing(number: Int, untraced: List<Untraced>)
 
@@ -64,7 +72,7 @@ pub fn apply(folder: Path, request: Request, allow_untraced: Bool, allow_gaps: B
 
   // The operator has been shown that very plan.
   claim before carry_out(_, _, _, plan, _, _) {
-    any report.describe(shown) returned text {
+    any report.describe(shown, _) returned text {
       identical(shown, plan) and io.write_stdout("{text}\n") returned _
     }
   }
@@ -96,8 +104,8 @@ pub fn apply(folder: Path, request: Request, allow_untraced: Bool, allow_gaps: B
 // Returns the recall's number.
 fn perform(root: io.Folder, request: Request, work: Work) -> Int {
   match work {
-    :recall(number, plan, notes, outstanding) => {
-      carry_out(root, number, request, plan, notes, outstanding)
+    :recall(number, plan, recipients, handover) => {
+      carry_out(root, number, request, plan, recipients, handover)
       number
     }
     :requeue(number, entries, _) => {
@@ -115,8 +123,8 @@ fn carry_out(
   number: Int,
   request: Request,
   plan: Plan,
-  notes: Map<Text, Note>,
-  outstanding: Outstanding,
+  recipients: Recipients,
+  handover: Handover,
 ) {
   // Nothing is withdrawn until the recall could be finished after a crash.
   claim before moves.withdraw(_, _, _, _) {
@@ -128,6 +136,9 @@ fn carry_out(
 
   // They also go by its record of what it leaves out.
   claim before records.save_progress(_, _, _, _) { records.save_left_out returned _ }
+
+  // Once a result has lost its marker, a stage may overwrite its note.
+  claim before moves.withdraw(_, _, _, _) { records.save_notes returned _ }
 
   // The steps keep their safe order. This spells it out, so reordering the table would break it.
   claim before moves.withdraw(_, _, kind, _) {
@@ -173,11 +184,12 @@ fn carry_out(
 
   // Copying comes first, so that a full disk or an unreadable input shows before anything moves.
   moves.stage_copies(root, plan.deliveries, plan.corrections)
-  records.save_report(root, number, report.describe(plan))
-  records.save_outstanding(root, number, outstanding)
+  records.save_report(root, number, report.describe(plan, recipients))
+  records.save_outstanding(root, number, handover.outstanding)
+  records.save_notes(root, number, handover.saved_notes)
   records.save_corrections(root, number, plan.corrections.keys())
   records.save_left_out(root, number, plan.left_out())
-  records.save_progress(root, number, request, :withdrawing(notes))
+  records.save_progress(root, number, request, :withdrawing(handover.damaged_notes))
   for kind in Withdrawal.all { moves.withdraw(root, plan, kind, records.archive_of(number)) }
   moves.put_in_place(root, plan.corrections)
 
@@ -226,8 +238,22 @@ fn find_work(root: io.Folder, request: Request, allow_gaps: Bool, latest: Record
     check_matches(plan, request)
   }
 
-  notes = Map.of(plan.damaged, each => (each.path, pipeline.notes[each.path]))
-  :recall((latest?.number else 0) + 1, plan, notes, Outstanding.after(plan, pipeline))
+  recipients = Recipients.read(root, pipeline.layout, plan.damaged.map(each => each.path))
+  if request is :correct(_) and recipients.problems.first() is some(reason) {
+    fail Refusal { reason }
+  }
+
+  :recall((latest?.number else 0) + 1, plan, recipients, Handover.of(plan, pipeline))
+}
+
+fn Handover.of(plan: Plan, pipeline: Pipeline) -> Handover {
+  // A healthy result that's made again gets a new note, which needn't give the old recipients.
+  sent = plan.remade.filter(path => not pipeline.notes[path].sent_to.is_empty())
+  Handover {
+    damaged_notes: Map.of(plan.damaged, each => (each.path, pipeline.notes[each.path])),
+    saved_notes: Map.of(sent, path => (path, pipeline.notes[path])),
+    outstanding: Outstanding.after(plan, pipeline),
+  }
 }
 
 // Planning a recall again without its gaps could give up results that it has already withdrawn.
@@ -274,7 +300,7 @@ fn doubtful_counters(pipeline: Pipeline, fault: Fault) -> List<Untraced> {
 
 fn describe(work: Work, request: Request) -> Text {
   match work {
-    :recall(_, plan, _, _) => report.describe(plan)
+    :recall(_, plan, recipients, _) => report.describe(plan, recipients)
     :requeue(number, _, untraced) => report.describe_requeueing(number, untraced)
     :nothing(number, untraced) => report.describe_repeat(number, request, untraced)
   }

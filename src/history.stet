@@ -1,5 +1,5 @@
 // What the recalls so far have found bad and taken out, as their folders below .recall tell it.
-// Only corrections need this, so other recalls take no longer as those folders pile up.
+// Only corrections need all this, so other recalls don't have to read it.
 import io
 import json
 import ./layout { Layout }

@@ -1,6 +1,7 @@
 import ./history { History, WithdrawnNotes }
 import ./layout { Layout, Stage }
 import ./pipeline { Note }
+import ./recipients { Recipients }
 import ./report
 
 // raw/bad and raw/a make hour/1, raw/b makes hour/2, and those two make day/1, which was sent on.
@@ -79,11 +80,12 @@ test "a result that can't be rebuilt is still withdrawn, and says what it lacks"
 
 test "short results and their inputs are listed in the order of their paths, each once" {
   var pipeline = sample()
-  expect not report.describe(plan_for(pipeline, allow_gaps: true)).contains("Short of data")
+  expect not report.describe(plan_for(pipeline, allow_gaps: true), Recipients {})
+    .contains("Short of data")
 
   pipeline.notes["hour/1"].inputs.extend(["raw/w (1)", "raw/w", "raw/w"])
   pipeline.notes["day/1"].inputs = ["raw/v", "hour/1", "hour/1"]
-  expect report.describe(plan_for(pipeline, allow_gaps: true)).contains("""
+  expect report.describe(plan_for(pipeline, allow_gaps: true), Recipients {}).contains("""
     Short of data (2)
       day/1: hour/1 (short), raw/v (left out)
       hour/1: raw/w (left out), raw/w (1) (left out)

@@ -1,7 +1,7 @@
 // Who a report says that a result was sent to, once it has had several versions.
-import server/scenarios { remove_file, run_command }
+import server/scenarios { main_host, remove_file, run_command, write_file }
 import ./main as program
-import ./samples { add_file, add_result, apply, expect_prints, rebuild }
+import ./samples { add_file, add_result, apply, cut_short_at, expect_prints, lines_under, rebuild }
 
 // The version of day/d that billing has was redone, and the new one hasn't been sent.
 fn after_a_correction(scene: fn()) {
@@ -82,5 +82,46 @@ test "a healthy result that's made again keeps its recipients, oldest first" wit
         day/d: sent to billing
         hour/g: sent to noc, audit, legal
       """)
+  })
+}
+
+test "a note that's overwritten while a recall is cut short keeps its recipients" with scenarios {
+  after_a_correction(() => {
+    add_result("day/d", ["hour/h"], sent_to: ["tax"])
+    cut_short_at(".recall/3/withdrawn/day", "raw/b")
+    add_result("day/d", ["hour/h"], sent_to: ["press", "press"])
+    apply("raw/b")
+    rebuild("hour/h", ["raw/a"])
+    rebuild("day/d", ["hour/h"])
+    expect lines_under(run_command("plan p raw/a").stdout, "Already sent elsewhere")
+      == ["day/d: sent to billing, tax, press"]
+  })
+}
+
+test "old records that can't be read don't stop a recall of bad files" with scenarios {
+  after_a_correction(() => {
+    match each(
+      "withdrawn/day/d.note.json",
+      "journal.json",
+      "saved-notes.json",
+      "withdrawn/day",
+      "withdrawn",
+    ) {
+      "withdrawn" => main_host().edit_disk(disk => disk.denied = ["p/.recall/1/withdrawn"])
+      "withdrawn/day" => main_host().edit_disk(disk => disk.denied = ["p/.recall/1/withdrawn/day"])
+      name => write_file("p/.recall/1/{name}", "[")
+    }
+
+    applied = run_command("apply p raw/b")
+    expect applied.exit_code == 0 and applied.stdout.contains("day/d: sent to billing\n")
+  })
+}
+
+test "saved notes that can't be read stop a correction" with scenarios {
+  scenarios.run(program.main, autostart: false, () => {
+    samples.make_the_usual_start()
+    write_file("p/.recall/1/saved-notes.json", "[")
+    refused = run_command("apply p --corrected resent")
+    expect refused.exit_code == 1 and refused.stderr.contains("saved-notes.json")
   })
 }

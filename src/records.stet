@@ -41,6 +41,11 @@ data LeftOut { inputs: Map<Text, Set<Text>> }
 
 LeftOut is Json { is_saved = true }
 
+// Copies of the notes that a recall doesn't withdraw, but that would otherwise be lost.
+data SavedNotes { notes: Map<Text, Note> }
+
+SavedNotes is Json { is_saved = true }
+
 fn folder_of(number: Int) -> Text { "{records}/{number}" }
 pub fn archive_of(number: Int) -> Text { "{folder_of(number)}/withdrawn" }
 pub fn report_of(number: Int) -> Text { "{folder_of(number)}/report.txt" }
@@ -48,6 +53,7 @@ fn journal_of(number: Int) -> Text { "{folder_of(number)}/journal.json" }
 fn outstanding_of(number: Int) -> Text { "{folder_of(number)}/outstanding.json" }
 fn corrections_of(number: Int) -> Text { "{folder_of(number)}/corrections.json" }
 fn left_out_of(number: Int) -> Text { "{folder_of(number)}/left-out.json" }
+fn saved_notes_of(number: Int) -> Text { "{folder_of(number)}/saved-notes.json" }
 
 // Returns the numbers of the recalls' folders, oldest first.
 pub fn numbers(root: io.Folder) -> List<Int> {
@@ -97,6 +103,14 @@ pub fn Record.read_left_out(self, root: io.Folder) -> Map<Text, Set<Text>> {
   saved.inputs
 }
 
+// A recall that had none to save has no such file.
+pub fn read_saved_notes(root: io.Folder, number: Int) -> Map<Text, Note> {
+  path = saved_notes_of(number)
+  contents = root.read(path) catch io.Error { reason: :missing, .. } { return Map() }
+  saved = json.decode_saved<SavedNotes>(contents) catch e { fail Refusal { reason: "{path}: {e}" } }
+  saved.notes
+}
+
 // A run that was killed may have left changes that look done, but aren't on the disk yet.
 pub fn Record.sync_its_work(self, root: io.Folder) {
   if @journal.progress is :finished { root.sync(folder_of(@number)) } else { root.sync_tree() }
@@ -123,6 +137,14 @@ pub fn save_left_out(root: io.Folder, number: Int, take inputs: Map<Text, Set<Te
     root.remove(left_out_of(number))  // A run that died before its journal may have left one.
   } else {
     root.save(left_out_of(number), json.encode(LeftOut { inputs }))
+  }
+}
+
+pub fn save_notes(root: io.Folder, number: Int, notes: Map<Text, Note>) {
+  if notes.is_empty() {
+    root.remove(saved_notes_of(number))  // A run that died before its journal may have left one.
+  } else {
+    root.save(saved_notes_of(number), json.encode(SavedNotes { notes }))
   }
 }
 

@@ -3,11 +3,12 @@
 import printf
 import ./linking { Untraced }
 import ./plan { DamagedResult, Gap, Plan, ShortResult, Withdrawal }
+import ./recipients { Recipients }
 import ./request { Request }
 
-pub fn describe(plan: Plan) -> Text {
+pub fn describe(plan: Plan, recipients: Recipients) -> Text {
   claim result.contains(section("Can't be rebuilt", unrebuildable_lines(plan)))
-  claim result.contains(section("Already sent elsewhere", sent_lines(plan)))
+  claim result.contains(section("Already sent elsewhere", sent_lines(plan, recipients)))
   claim plan.short.is_empty() or result.contains(section("Short of data", short_lines(plan)))
 
   // It shows every file that will be moved, under its step.
@@ -56,7 +57,7 @@ pub fn describe(plan: Plan) -> Text {
   add_section(edit text, "For the pipeline to rebuild", rebuilt + remade)
   if not plan.short.is_empty() { add_section(edit text, "Short of data", short_lines(plan)) }
   add_section(edit text, "Can't be rebuilt", unrebuildable_lines(plan))
-  add_section(edit text, "Already sent elsewhere", sent_lines(plan))
+  add_section(edit text, "Already sent elsewhere", sent_lines(plan, recipients))
   if not plan.untraced.is_empty() { add_untraced(edit text, plan.untraced) }
 
   text
@@ -168,18 +169,22 @@ fn unrebuildable_lines(plan: Plan) -> List<Text> {
   (plan.damaged + plan.kept).filter_map(each => why_not_rebuilt(each))
 }
 
-fn sent_lines(plan: Plan) -> List<Text> {
+spec fn was_sent(damaged: DamagedResult, recipients: Recipients) -> Bool {
+  damaged.sent_to.size > 0 or any name: Text { recipients.had_a_version(damaged.path, name) }
+}
+
+fn sent_lines(plan: Plan, recipients: Recipients) -> List<Text> {
   claim every each in plan.damaged {
-    if each.sent_to.size > 0 {
+    if was_sent(each, recipients) {
       any line in result { names(line, each) }
     }
   }
 
   claim every line in result {
-    any each in plan.damaged { each.sent_to.size > 0 and names(line, each) }
+    any each in plan.damaged { was_sent(each, recipients) and names(line, each) }
   }
 
-  plan.damaged.filter_map(each => where_sent(each))
+  plan.damaged.filter_map(each => where_sent(each, recipients))
 }
 
 fn why_not_rebuilt(damaged: DamagedResult) -> Text? {
@@ -197,12 +202,13 @@ fn describe_gap(gap: Gap) -> Text {
   "{gap.input} ({if gap.is_damaged { "can't be rebuilt" } else { "gone" }})"
 }
 
-fn where_sent(damaged: DamagedResult) -> Text? {
-  claim (result is none) == damaged.sent_to.is_empty()
+fn where_sent(damaged: DamagedResult, recipients: Recipients) -> Text? {
+  claim (result is not none) == was_sent(damaged, recipients)
   claim if result is some(line) { names(line, damaged) }
 
-  if damaged.sent_to.is_empty() { return none }
-  "{damaged.path}: sent to {damaged.sent_to.join(", ")}"
+  sent_to = recipients.of(damaged.path, damaged.sent_to)
+  if sent_to.is_empty() { return none }
+  "{damaged.path}: sent to {sent_to.join(", ")}"
 }
 
 // A file's name as a report shows it.

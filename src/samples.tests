@@ -1,6 +1,8 @@
 // A small pipeline on a simulated machine, for the tests that run the whole program.
 import json
-import server/scenarios { CommandResult, main_host, read_file, remove_file, run_command, write_file }
+import server/scenarios {
+  CommandResult, main_host, read_file, remove_file, run_command, write_file,
+}
 
 pub const bad_file = "raw/A20270107.0600+0000-0615+0000_n1.xml"
 pub const incident = "--node n1 --from 2027-01-07T06:00:00Z --to 2027-01-07T12:00:00Z"

@@ -1,0 +1,95 @@
+// Finishing a recall that was cut short while it was withdrawing.
+import server/scenarios { read_file }
+import ./main as program
+import ./samples { add_file, add_result, apply, cut_short_at, expect_prints, live_files, rebuild }
+
+const correct_with_gaps = "--corrected resent --allow-gaps"
+
+// hour/g was given up, since raw/b is gone. The rest was rebuilt without it, and raw/a is resent.
+fn with_a_result_given_up(scene: fn()) {
+  scenarios.run(program.main, autostart: false, () => {
+    samples.make_pipeline(["hour", "region", "day"])
+    for path in ["raw/a", "raw/c"] { add_file(path) }
+    add_result("hour/g", ["raw/a", "raw/b"])
+    add_result("hour/h", ["raw/c"])
+    add_result("region/r", ["hour/g", "hour/h"])
+    add_result("day/d", ["region/r"], sent_to: ["billing"])
+    apply("raw/a --allow-gaps")
+    rebuild("region/r", ["hour/h"])
+    rebuild("day/d", ["region/r"], sent_to: ["billing"])
+    samples.resend("a")
+    scene()
+  })
+}
+
+const rebuilds_with_gaps = """
+  Step 6. Requeue healthy inputs (2)
+    q/region/hour/h
+    q/hour/raw/a
+
+  For the pipeline to rebuild (3)
+    day/d
+    hour/g
+    region/r
+
+  Short of data (3)
+    day/d: region/r (short)
+    hour/g: raw/b (left out)
+    region/r: hour/g (short)
+
+  Can't be rebuilt (0)
+
+  Already sent elsewhere (1)
+    day/d: sent to billing
+  """
+
+test "a correction with gaps brings back a result that was given up" with scenarios {
+  with_a_result_given_up(
+    () => expect_prints(
+      "apply p {correct_with_gaps}",
+      """
+        Corrected counter files (1)
+          raw/a
+
+        Step 1. Pull from the queues (0)
+
+        Step 2. Clear completion markers (2)
+          ok/day/d.done
+          ok/region/r.done
+
+        Step 3. Withdraw results (2)
+          day/d
+          region/r
+
+        Step 4. Withdraw their notes (2)
+          day/d.note.json
+          region/r.note.json
+
+        Step 5. Put corrected files in place (1)
+          raw/a
+
+        {rebuilds_with_gaps}
+
+        Done. The report is .recall/2/report.txt.
+        """,
+    )
+  )
+}
+
+test "it does the same wherever it's cut short" with scenarios {
+  with_a_result_given_up(() => {
+    withdrawn = [
+      "ok/day/d.done", "ok/region/r.done", "day/d", "region/r", "day/d.note.json",
+      "region/r.note.json",
+    ]
+
+    var expected = live_files().filter((path, _) => not withdrawn.has(path) and path != "resent/a")
+    for path in ["raw/a", "q/hour/raw/a"] { expected[path] = "corrected" }
+    expected["q/region/hour/h"] = "hour/h"
+
+    cut_short_at(".recall/2/withdrawn/{each(withdrawn)}", correct_with_gaps)
+    apply(correct_with_gaps)
+    expect live_files() == expected
+    expect read_file("p/.recall/3/report.txt")?.ends_with("{rebuilds_with_gaps}\n") == true
+  })
+}

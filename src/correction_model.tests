@@ -5,7 +5,8 @@
 import random
 import server/scenarios { power_loss, read_file, remove_file, run_command, write_file }
 import ./main as program
-import ./samples { add_result, lines_under, listed, live_files, short_of_data }
+import ./plan { Withdrawal }
+import ./samples { add_result, all_files, lines_under, listed, live_files, short_of_data }
 
 const stages: List<Text> = ["hour", "region", "day"]
 const counters: List<Text> = ["raw/0", "raw/1", "raw/x/2", "raw/x/3", "raw/4"]
@@ -227,9 +228,30 @@ fn Run.outcome(self, redone: [Text]) -> Map<Text, Text> {
   files
 }
 
+// Runs a command until it comes to one of the files that its preview withdraws.
+fn stop_partway(options: Str, preview: Str, edit rng: random.Rng) {
+  moves = Withdrawal.all[..4].flat_map(kind => listed(preview, kind.title))
+  path = rng.choice(moves) else return
+  number = all_files().count((name, _) => name.ends_with("/journal.json")) + 1
+  samples.cut_short_at(".recall/{number}/withdrawn/{path}", options)
+}
+
+// What a report says will become of the results.
+fn outlook_in(report: Str) -> Text {
+  (_, some(rest)) = report.cut_text("For the pipeline to rebuild") else panic("it's a report")
+  rest.cut_text("\nThis is a preview.").0
+}
+
+type Upset = undisturbed | stopped(times: Int) | any_fault
+
 // Returns what each redone result has to hold once it's rebuilt: all that it held, and the
 // corrections among its inputs.
-fn World.correct(edit self, batch: List<Text>, is_cut_short: Bool) -> Map<Text, List<Text>> {
+fn World.correct(
+  edit self,
+  batch: List<Text>,
+  upset: Upset,
+  edit rng: random.Rng,
+) -> Map<Text, List<Text>> {
   @batches += 1
   for path in batch {
     samples.resend(path.trim_prefix("raw/"), "{path} of batch {@batches}")
@@ -240,17 +262,26 @@ fn World.correct(edit self, batch: List<Text>, is_cut_short: Bool) -> Map<Text, 
   redone = reached.filter(path => run.is_redone(path))
   expected = run.outcome(redone)
 
-  correct = "p --corrected resent{@options()}"
-  preview = run_command("plan {correct}").stdout
+  correct = "--corrected resent{@options()}"
+  preview = run_command("plan p {correct}").stdout
   expect listed(preview, "Can't be rebuilt") == reached.filter(path => not redone.has(path))
   expect lines_under(preview, "Already sent elsewhere") == @sent_lines(redone)
   expect listed(preview, "Requeue healthy inputs").sorted()
     == expected.keys().filter(path => path.starts_with("q/") and not run.files.has(path)).sorted()
 
-  if is_cut_short { _ = simulate(() => run_command("apply {correct}")) }
-  expect run_command("apply {correct}").exit_code == 0
-  if is_cut_short { power_loss() }
+  match upset {
+    :undisturbed => {}
+    :stopped(times) => for _ in 0..times {
+      stop_partway(correct, run_command("plan p {correct}").stdout, edit rng)
+    }
+    :any_fault => _ = simulate(() => run_command("apply p {correct}"))
+  }
+
+  finished = run_command("apply p {correct}")
+  expect finished.exit_code == 0
+  if upset is :any_fault { power_loss() }
   expect live_files() == expected
+  expect outlook_in(samples.saved_report(finished.stdout)) == outlook_in(preview)
 
   @bad.remove_all(Set.of(batch))
   @corrected.extend(batch)
@@ -287,7 +318,7 @@ fn World.correct_some(edit self, edit rng: random.Rng) {
   batch = @bad.keys().filter(_ => rng.below(3) > 0)
   if batch.is_empty() { return }
   @choose_options(edit rng)
-  owed = @correct(batch, is_cut_short: false)
+  owed = @correct(batch, :stopped(rng.below(3)), edit rng)
   if rng.below(2) == 0 { return }
 
   @run_stages(edit rng)
@@ -318,7 +349,7 @@ test "once every bad file is corrected, each result has just the data that it sh
     var rng = random.new(seed), world = make_world(edit rng)
     whole = copy world
     world.play(edit rng, rounds: 3, may_delete: false)
-    if not world.bad.is_empty() { _ = world.correct(world.bad.keys(), is_cut_short: false) }
+    if not world.bad.is_empty() { _ = world.correct(world.bad.keys(), :undisturbed, edit rng) }
     world.run_stages(edit rng)
 
     files = live_files()
@@ -335,7 +366,7 @@ test "corrections of any pipeline survive a kill, a power cut or a failing disk"
     var rng = random.new(seed), world = make_world(edit rng)
     world.play(edit rng, rounds: 1, may_delete: true)
     world.have_an_incident(edit rng, may_delete: true)
-    if not world.bad.is_empty() { _ = world.correct(world.bad.keys(), is_cut_short: true) }
+    if not world.bad.is_empty() { _ = world.correct(world.bad.keys(), :any_fault, edit rng) }
   })
 }
 
@@ -362,6 +393,6 @@ test "corrections with gaps survive a kill, a power cut or a failing disk" (seed
     var rng = random.new(seed), world = make_world_with_gaps(edit rng)
     world.have_an_incident(edit rng, may_delete: true)
     world.allow_gaps = true
-    if not world.bad.is_empty() { _ = world.correct(world.bad.keys(), is_cut_short: true) }
+    if not world.bad.is_empty() { _ = world.correct(world.bad.keys(), :any_fault, edit rng) }
   })
 }

@@ -418,8 +418,7 @@ fn expect_survives_a_fault(world: World) {
   expect paths_only_in(live_files(), expected.files).is_empty()
 
   // The report that the operator is sent to still names what the first run withdrew.
-  path = finished.stdout.cut_text("Done. The report is ").1?.trim_suffix(".\n")
-  report = read_file("p/{path else panic("it names its report")}") else panic("it's there")
+  report = samples.saved_report(finished.stdout)
   expect listed(report, "Can't be rebuilt") == expected.unrebuildable
   expect listed(report, "Already sent elsewhere") == expected.sent
   expect short_of_data(report) == world.short_lines(before)

@@ -83,6 +83,12 @@ pub fn live_files() -> Map<Text, Text> {
   files
 }
 
+// The report that a finished command sends the operator to.
+pub fn saved_report(output: Str) -> Text {
+  path = output.cut_text("Done. The report is ").1?.trim_suffix(".\n")
+  read_file("p/{path else panic("it names its report")}") else panic("it's there")
+}
+
 // The lines of a section of the report.
 pub fn lines_under(report: Str, title: Str) -> List<Text> {
   (_, some(rest)) = report.cut_text("{title} (") else panic("the report has that section")

@@ -29,6 +29,7 @@
     with all the healthy data that it had.
 12. Each stage that needs a correction gets it exactly once, and no withdrawn bad copy comes back.
 13. If a run with corrections is cut short, none of them is lost, and the same command finishes it.
+    If nothing has changed meanwhile, it ends as an undisturbed run does.
 14. Every healthy input that a recall leaves out is named in its report.
 15. Without `--allow-gaps`, a recall leaves out no healthy input.
 16. While `.recall` is kept whole, no recall makes a later one forget a recipient.

@@ -277,6 +277,7 @@ fn plan_corrections(
   claim if succeeds { allow_gaps or result.short.is_empty() }
 
   history = History.read(root, pipeline.layout)
+  history.unfinished.add_to(edit pipeline)
   found = corrections.find(root, pipeline, history, folder, begun)
   untraced =
     linking.find_untraced(pipeline, Fault {}, linking.link(pipeline, Fault {}), is_rerun: false)

@@ -7,6 +7,7 @@ import ./pipeline { Note, Pipeline, Queued }
 import ./records { Record }
 import ./refusal { Refusal }
 import ./report
+import ./unfinished { Unfinished }
 
 // The notes of one result that recalls have withdrawn.
 pub data WithdrawnNotes {
@@ -22,6 +23,7 @@ pub data History {
   corrected: Set<Text> = Set(),              // the corrections that haven't been recalled since
   // The last recall to call each file bad, or made from bad data alone, by its name in the report.
   last_all_bad: Map<Text, Int> = Map(),
+  unfinished: Unfinished = Unfinished {},
 }
 
 pub fn History.read(root: io.Folder, folders: Layout) -> History {
@@ -37,6 +39,12 @@ pub fn History.read(root: io.Folder, folders: Layout) -> History {
     if record.journal.progress is :finished {
       history.corrected.extend(record.read_corrections(root))
       for path, inputs in record.read_left_out(root) { history.leave_out(path, inputs) }
+    }
+  }
+
+  for record in records.unfinished(root) {
+    if record.journal.progress is :withdrawing(notes) {
+      history.unfinished.add_run(notes, record.read_left_out(root))
     }
   }
 

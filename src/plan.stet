@@ -221,17 +221,17 @@ fn plan_for_redo(redo: Redo, take untraced: List<Untraced>) -> Plan {
   }
 
   prove every number, file in lineage.files {
-    if is_to_rebuild(lineage, number) and not redo.may_be_short(file.path) {
+    if is_to_rebuild(lineage, number) {
       every input in file.inputs {
-        is_at_hand(lineage, input, file.stage) or is_to_rebuild(lineage, input)
+        is_at_hand(lineage, input, file.stage)
+          or is_to_rebuild(lineage, input)
+          or redo.may_lack(file.path, lineage.files[input].path)
       }
     }
   }
 
   prove every number, file in lineage.files {
-    if is_to_rebuild(lineage, number) and not redo.may_be_short(file.path) {
-      rules.is_supplied(plan, redo.pipeline, file.path)
-    }
+    if is_to_rebuild(lineage, number) { rules.is_supplied(plan, redo, file.path) }
   }
 
   proof every_input_is_accounted_for(plan, redo.pipeline, Fault {}, lineage)

@@ -359,22 +359,23 @@ pub spec fn will_be_made(plan: Plan, path: Text) -> Bool {
     or any listed in plan.damaged { listed.path == path and listed.outlook is :rebuilt }
 }
 
-// Whether each input in a result's note is requeued or waiting for its stage, or will be made too.
-pub spec fn is_supplied(plan: Plan, pipeline: Pipeline, path: Text) -> Bool {
-  if pipeline.layout.maker_of(path) is some(stage) and pipeline.notes.get(path) is some(note) {
+// Whether each input in a result's note is requeued or waiting for its stage, or will be made too,
+// apart from those that it may lack.
+pub spec fn is_supplied(plan: Plan, redo: Redo, path: Text) -> Bool {
+  if redo.pipeline.layout.maker_of(path) is some(stage)
+      and redo.pipeline.notes.get(path) is some(note) {
     every input in note.inputs {
       delivers(plan.deliveries, stage, input)
         or delivers(plan.already_waiting, stage, input)
         or will_be_made(plan, input)
+        or redo.may_lack(path, input)
     }
   }
 }
 
 pub spec fn costs_no_result(plan: Plan, redo: Redo) -> Bool {
   (every path in plan.results { will_be_made(plan, path) }) and every path: Text {
-    if will_be_made(plan, path) and not redo.may_be_short(path) {
-      is_supplied(plan, redo.pipeline, path)
-    }
+    if will_be_made(plan, path) { is_supplied(plan, redo, path) }
   }
 }
 

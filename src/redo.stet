@@ -1,19 +1,26 @@
 // Works forward from the corrections, to choose the results that are redone and their new inputs.
 import ./history { History }
+import ./layout { PlainPath }
 import ./linking
 import ./pipeline { Note, Pipeline, Queued, includes }
+
+// An input that a result would be redone with, and that it didn't have.
+pub data Gain { path: Text, input: Text }
 
 pub data Redo {
   pipeline: Pipeline,  // with the corrections in place, and a new note for each redone result
   allow_gaps: Bool,
   surviving: Set<Text>,  // if gaps are allowed, the results whose data is still somewhere
   redone: Set<Text> = Set(),
+  gains: Set<Gain> = Set(),
   kept: Map<Text, List<Text>> = Map(),  // the results that can't be rebuilt, and what each lacks
   can_be_made: Set<Text> = Set(),  // the results whose stages can get the inputs that they need
 }
 
 // Even with gaps allowed, a correction never costs a result any data that it still has.
-pub fn Redo.may_be_short(self, path: Str) -> Bool { @allow_gaps and not @surviving.has(path) }
+pub fn Redo.may_lack(self, path: Text, input: Text) -> Bool {
+  @allow_gaps and (not @surviving.has(path) or @gains.has(Gain { path, input }))
+}
 
 // The files that hold corrected data.
 data Corrected { now: Set<Text>, earlier: Set<Text> }
@@ -26,14 +33,16 @@ pub spec fn can_reach(pipeline: Pipeline, others: Set<Text>, input: Text, path: 
       and pipeline.queued.has(Queued { stage, input }))
 }
 
-// All that a plan relies on. What can be made gets some input, and all of them unless it's a redone
-// result that may be short.
+// All that a plan relies on. What can be made gets some input, and all of them apart from those
+// that a redone result may lack.
 pub spec fn Redo.is_feasible(self) -> Bool {
   (every path in @redone { @can_be_made.has(path) }) and every path in @can_be_made {
     @pipeline.notes.get(path) is some(note)
       and (any input in note.inputs { can_reach(@pipeline, @can_be_made, input, path) })
-      and ((@redone.has(path) and @may_be_short(path))
-        or every input in note.inputs { can_reach(@pipeline, @can_be_made, input, path) })
+      and every input in note.inputs {
+        can_reach(@pipeline, @can_be_made, input, path)
+          or (@redone.has(path) and @may_lack(path, input))
+      }
   }
 }
 
@@ -61,6 +70,10 @@ pub fn Redo.of(
   claim if succeeds { result.is_feasible() and result.allow_gaps == allow_gaps }
   claim if succeeds and allow_gaps { has_all_that_survives(old pipeline, result.surviving) }
 
+  claim if succeeds {
+    every gain in result.gains { not (old pipeline).inputs_of(gain.path).has(gain.input) }
+  }
+
   // No result loses an input or a recipient.
   claim if succeeds {
     every path, note in old pipeline.notes { includes(result.pipeline.notes, path, note) }
@@ -78,13 +91,14 @@ pub fn Redo.of(
     }
 
     invariant every known, note in old pipeline.notes { includes(redo.pipeline.notes, known, note) }
+    invariant every gain in redo.gains { not (old pipeline).inputs_of(gain.path).has(gain.input) }
 
     if redo.pipeline.inputs_of(path).any(input => corrected.earlier.has(input)) {
       _ = corrected.earlier.add(path)
     }
 
     match take redo.new_note(history, corrected, path) {
-      some(note) => redo.redo_or_keep(path, note)
+      some(note) => redo.redo_or_keep(path, note, had: Set.of(redo.own_inputs(history, path)))
       none => redo.leave(path)
     }
 
@@ -120,39 +134,47 @@ fn Redo.new_note(self, history: History, corrected: Corrected, path: Text) -> No
   if @is_there_without_a_note(path) { return none }
 
   present = @pipeline.notes.get(path) else unwritten
-  var inputs = copy present.inputs
-
-  // No note is handed on for a result of bad data alone, or for one that's deleted with its note.
-  if inputs.is_empty()
-      and not @pipeline.has_note_file(path)
-      and history.notes.get(path) is some(withdrawn) {
-    inputs = history.healthy_inputs(withdrawn)
-  }
-
   added = former.inputs.filter(input => {
     (corrected.now.has(input) or corrected.earlier.has(input)) and @can_supply(input, path)
   })
 
   Note {
-    inputs: Set.of(inputs + added).keys(),
+    inputs: Set.of(@own_inputs(history, path) + added + history.unfinished.inputs_of(path)).keys(),
     sent_to: Set.of(former.sent_to + present.sent_to).keys(),
   }
+}
+
+// The inputs that a result has before it's redone.
+fn Redo.own_inputs(self, history: History, path: Text) -> List<PlainPath> {
+  claim every input in @pipeline.inputs_of(path) { result.has(input) }
+
+  present = @pipeline.notes.get(path)?.inputs else []
+
+  // No note is handed on for a result of bad data alone, or for one that's deleted with its note.
+  if present.is_empty()
+      and not @pipeline.has_note_file(path)
+      and history.notes.get(path) is some(withdrawn) {
+    return history.healthy_inputs(withdrawn)
+  }
+
+  present
 }
 
 fn Redo.is_there_without_a_note(self, path: Text) -> Bool {
   not @pipeline.notes.has(path) and (@pipeline.files.has(path) or @pipeline.is_queued(path))
 }
 
-fn Redo.redo_or_keep(edit self, path: Str, take note: Note) {
-  claim if (old self).is_feasible()
-      and (old note).inputs.size > 0
-      and (not @may_be_short(path)
-        or any input in (old note).inputs { (old self).can_supply(input, path) }) {
-    @is_feasible()
+fn Redo.redo_or_keep(edit self, path: Str, take note: Note, had: Set<Text>) {
+  claim if (old self).is_feasible() { @is_feasible() }
+  claim every gain in @gains {
+    (old @gains).has(gain) or (gain.path == path and not had.has(gain.input))
   }
 
+  gained = note.inputs.filter(input => not had.has(input))
+  @gains.extend(gained.map(input => Gain { path, input }))
   gaps = note.inputs.filter(input => not @can_supply(input, path))
-  if gaps.is_empty() or @may_be_short(path) {
+  if note.inputs.any(input => @can_supply(input, path))
+      and gaps.all(input => @may_lack(path, input)) {
     @pipeline.notes[path] = note
     _ = @redone.add(path)
     _ = @can_be_made.add(path)

@@ -1,5 +1,5 @@
 import ./history { WithdrawnNotes }
-import ./layout { Layout, PlainPath, Stage }
+import ./layout { Layout, Stage }
 import ./refusal { Refusal }
 
 data Scene { pipeline: Pipeline, history: History }

@@ -1,8 +1,9 @@
 // Finishing a recall that was cut short while it was withdrawing.
-import server/scenarios { read_file }
+import server/scenarios { read_file, remove_file, run_command }
 import ./main as program
 import ./samples { add_file, add_result, apply, cut_short_at, expect_prints, live_files, rebuild }
 
+const correct = "--corrected resent"
 const correct_with_gaps = "--corrected resent --allow-gaps"
 
 // hour/g was given up, since raw/b is gone. The rest was rebuilt without it, and raw/a is resent.
@@ -91,5 +92,64 @@ test "it does the same wherever it's cut short" with scenarios {
     apply(correct_with_gaps)
     expect live_files() == expected
     expect read_file("p/.recall/3/report.txt")?.ends_with("{rebuilds_with_gaps}\n") == true
+  })
+}
+
+// The correction of the usual start was cut short as it came to withdraw this file.
+fn stopped_at(path: Str, scene: fn()) {
+  scenarios.run(program.main, autostart: false, () => {
+    samples.make_the_usual_start()
+    cut_short_at(".recall/2/withdrawn/{path}", correct)
+    scene()
+  })
+}
+
+test "an input that's deleted before a correction is finished is still requeued" with scenarios {
+  stopped_at(each("day/d.note.json", "hour/h.note.json"), () => {
+    remove_file("p/raw/b")
+    expect run_command("apply p {correct}").stdout.contains("""
+      Step 6. Requeue healthy inputs (2)
+        q/hour/raw/a
+        q/hour/raw/b
+
+      For the pipeline to rebuild (2)
+        day/d
+        hour/h
+
+      Can't be rebuilt (0)
+      """)
+    expect read_file("p/q/hour/raw/b") == "raw/b" and read_file("p/raw/b") is none
+  })
+}
+
+test "so is one that's deleted before a recall of bad files is" with scenarios {
+  scenarios.run(program.main, autostart: false, () => {
+    samples.make_sample()
+    cut_short_at(".recall/1/withdrawn/raw")
+    for path in ["raw/a", "hour/2"] { remove_file("p/{path}") }
+    cut_short_at(".recall/2/withdrawn/raw")
+    expect run_command("apply p {samples.incident}").stdout.contains("Can't be rebuilt (0)")
+    expect read_file("p/q/hour/raw/a") == "raw/a" and read_file("p/q/day/hour/2") == "hour/2"
+  })
+}
+
+fn lose_b() {
+  for path in ["raw/b", ".recall/staged/q/hour/raw/b"] { remove_file("p/{path}") }
+}
+
+test "if an input is really lost, the withdrawn results are listed with their recipients"
+    with scenarios {
+  stopped_at(each("day/d.note.json", "hour/h.note.json"), () => {
+    lose_b()
+    expect run_command("apply p {correct}").stdout.contains("""
+      For the pipeline to rebuild (0)
+
+      Can't be rebuilt (2)
+        day/d: it needs hour/h (can't be rebuilt)
+        hour/h: it needs raw/b (gone)
+
+      Already sent elsewhere (1)
+        day/d: sent to billing
+      """)
   })
 }

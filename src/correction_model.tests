@@ -5,7 +5,6 @@
 import random
 import server/scenarios { power_loss, read_file, remove_file, run_command, write_file }
 import ./main as program
-import ./plan { Withdrawal }
 import ./samples { add_result, all_files, lines_under, listed, live_files, short_of_data }
 
 const stages: List<Text> = ["hour", "region", "day"]
@@ -228,21 +227,13 @@ fn Run.outcome(self, redone: [Text]) -> Map<Text, Text> {
   files
 }
 
-// Runs a command until it comes to one of the files that its preview withdraws.
-fn stop_partway(options: Str, preview: Str, edit rng: random.Rng) {
-  moves = Withdrawal.all[..4].flat_map(kind => listed(preview, kind.title))
-  path = rng.choice(moves) else return
-  number = all_files().count((name, _) => name.ends_with("/journal.json")) + 1
-  samples.cut_short_at(".recall/{number}/withdrawn/{path}", options)
-}
-
 // What a report says will become of the results.
 fn outlook_in(report: Str) -> Text {
   (_, some(rest)) = report.cut_text("For the pipeline to rebuild") else panic("it's a report")
   rest.cut_text("\nThis is a preview.").0
 }
 
-type Upset = undisturbed | stopped(times: Int) | any_fault
+type Upset = undisturbed | stopped(times: Int, may_delete: Bool) | any_fault
 
 // Returns what each redone result has to hold once it's rebuilt: all that it held, and the
 // corrections among its inputs.
@@ -269,10 +260,13 @@ fn World.correct(
   expect listed(preview, "Requeue healthy inputs").sorted()
     == expected.keys().filter(path => path.starts_with("q/") and not run.files.has(path)).sorted()
 
+  var deleted = List<Text>()
   match upset {
     :undisturbed => {}
-    :stopped(times) => for _ in 0..times {
-      stop_partway(correct, run_command("plan p {correct}").stdout, edit rng)
+    :stopped(times, may_delete) => for _ in 0..times {
+      if samples.stop_partway(correct, edit rng) and may_delete {
+        deleted += samples.delete_some_inputs(preview, edit rng)
+      }
     }
     :any_fault => _ = simulate(() => run_command("apply p {correct}"))
   }
@@ -280,7 +274,7 @@ fn World.correct(
   finished = run_command("apply p {correct}")
   expect finished.exit_code == 0
   if upset is :any_fault { power_loss() }
-  expect live_files() == expected
+  expect live_files() == expected.filter((path, _) => not deleted.has(path))
   expect outlook_in(samples.saved_report(finished.stdout)) == outlook_in(preview)
 
   @bad.remove_all(Set.of(batch))
@@ -314,11 +308,11 @@ fn World.have_an_incident(edit self, edit rng: random.Rng, may_delete: Bool) {
 }
 
 // Corrects some of the bad files. The stages may then run, which has to bring back what's owed.
-fn World.correct_some(edit self, edit rng: random.Rng) {
+fn World.correct_some(edit self, edit rng: random.Rng, may_delete: Bool) {
   batch = @bad.keys().filter(_ => rng.below(3) > 0)
   if batch.is_empty() { return }
   @choose_options(edit rng)
-  owed = @correct(batch, :stopped(rng.below(3)), edit rng)
+  owed = @correct(batch, :stopped(rng.below(3), may_delete), edit rng)
   if rng.below(2) == 0 { return }
 
   @run_stages(edit rng)
@@ -329,7 +323,7 @@ fn World.correct_some(edit self, edit rng: random.Rng) {
 fn World.play(edit self, edit rng: random.Rng, rounds: Int, may_delete: Bool) {
   for _ in 0..rounds {
     @have_an_incident(edit rng, may_delete)
-    @correct_some(edit rng)
+    @correct_some(edit rng, may_delete)
   }
 }
 
@@ -394,5 +388,62 @@ test "corrections with gaps survive a kill, a power cut or a failing disk" (seed
     world.have_an_incident(edit rng, may_delete: true)
     world.allow_gaps = true
     if not world.bad.is_empty() { _ = world.correct(world.bad.keys(), :any_fault, edit rng) }
+  })
+}
+
+// Deletes every copy of some of the inputs that a report counts on, apart from the corrections.
+fn lose_some_inputs(report: Str, batch: [Text], edit rng: random.Rng) {
+  for input in counters.filter(path => not batch.has(path) and report.contains(path)) {
+    if rng.below(2) == 0 { continue }
+    for path, _ in all_files() {
+      if path.ends_with(input) and not path.contains("/withdrawn/") { remove_file("p/{path}") }
+    }
+  }
+}
+
+test "whatever is lost meanwhile, finishing destroys nothing and accounts for every result" (
+  seed: u32,
+) with scenarios {
+  set_time_limit(120s)
+  scenarios.run(program.main, autostart: false, () => {
+    var rng = random.new(seed), world = make_world(edit rng)
+    world.have_an_incident(edit rng, may_delete: false)
+    if world.bad.is_empty() { return }
+    for path in world.bad {
+      samples.resend(path.trim_prefix("raw/"), "{path}, corrected")
+    }
+
+    correct = "--corrected resent{each("", " --allow-gaps")}"
+    before = live_files()
+    preview = run_command("plan p {correct}").stdout
+    for _ in 0..2 {
+      if not samples.stop_partway(correct, edit rng) { break }
+      _ = samples.delete_some_inputs(preview, edit rng)
+      lose_some_inputs(preview, world.bad.keys(), edit rng)
+    }
+
+    left =
+      all_files().filter((path, _) => not path.contains(".json") and not path.ends_with(".txt"))
+    finished = run_command("apply p {correct}")
+    expect finished.exit_code == 0
+    expect Set.of(all_files().values()).has_all(Set.of(left.values()))
+
+    report = finished.stdout
+    files = live_files()
+    sent = world.sent_lines(world.results.keys())
+    world.run_stages(edit rng)
+    for path in listed(preview, "For the pipeline to rebuild").filter(path => before.has(path)) {
+      if listed(report, "For the pipeline to rebuild").has(path) {
+        expect is_live(path)
+      } else if files.has(path) {
+        // It stays as it was, with its marker and its waiting copies.
+        expect before.all(
+          (name, contents) => not name.contains(path) or files.get(name) == contents
+        )
+      } else {
+        expect listed(report, "Can't be rebuilt").has(path)
+        expect sent.all(line => not line.starts_with("{path}:") or report.contains(line))
+      }
+    }
   })
 }

@@ -440,3 +440,25 @@ test "so does a recall with gaps" (seed: u32, choice: Choice) with scenarios {
     expect_survives_a_fault(make_world(seed, choice, allow_gaps: true))
   })
 }
+
+test "inputs that are deleted while a recall is cut short change nothing else" (
+  seed: u32,
+  choice: Choice,
+) with scenarios {
+  set_time_limit(120s)
+  scenarios.run(program.main, autostart: false, () => {
+    world = make_world(seed, choice, allow_gaps: seed % 2 == 0)
+    expected = world.recall(live_files())
+    preview = run_command("plan p {world.arguments}").stdout
+    selection = world.command().replace("apply p ", "")
+    var rng = random.new(seed), deleted = List<Text>()
+    for _ in 0..2 {
+      expect samples.stop_partway(selection, edit rng)
+      deleted += samples.delete_some_inputs(preview, edit rng)
+    }
+
+    report = run_command("apply p {selection}").stdout
+    expect live_files() == expected.files.filter((path, _) => not deleted.has(path))
+    expect listed(report, "Can't be rebuilt") == expected.unrebuildable
+  })
+}

@@ -1,8 +1,10 @@
 // A small pipeline on a simulated machine, for the tests that run the whole program.
 import json
+import random
 import server/scenarios {
   CommandResult, main_host, read_file, remove_file, run_command, write_file,
 }
+import ./plan { Withdrawal }
 
 pub const bad_file = "raw/A20270107.0600+0000-0615+0000_n1.xml"
 pub const incident = "--node n1 --from 2027-01-07T06:00:00Z --to 2027-01-07T12:00:00Z"
@@ -62,6 +64,30 @@ pub fn cut_short_at(path: Str, selection: Str = incident) {
   failed = run_command("apply p {selection}")
   expect failed.exit_code == 1 and failed.stderr.contains("The recall isn't finished.")
   main_host().edit_disk(disk => disk.denied = [])
+}
+
+// Runs a recall until it comes to a random one of the files that it withdraws, if there are any.
+pub fn stop_partway(selection: Str, edit rng: random.Rng) -> Bool {
+  preview = run_command("plan p {selection}").stdout
+  moves = Withdrawal.all
+    .filter(kind => preview.contains(kind.title))
+    .flat_map(kind => listed(preview, kind.title))
+  path = rng.choice(moves) else return false
+  number = all_files().count((name, _) => name.ends_with("/journal.json")) + 1
+  cut_short_at(".recall/{number}/withdrawn/{path}", selection)
+  true
+}
+
+// Deletes about half of the inputs that a report requeues from their own folders, and returns those.
+pub fn delete_some_inputs(report: Str, edit rng: random.Rng) -> List<Text> {
+  inputs = listed(report, "Requeue healthy inputs")
+    .filter_map(entry => entry.trim_prefix("q/").cut('/').1.map(input => "{input}"))
+  deleted = Set.of(inputs).keys().filter(input => {
+    read_file("p/{input}") is not none and rng.below(2) == 0
+  })
+
+  for input in deleted { remove_file("p/{input}") }
+  deleted
 }
 
 // Every file in the pipeline's folder, hidden or not, with its contents.

@@ -15,8 +15,9 @@ import ./refusal { Refusal }
 import ./report
 import ./request { Request }
 
-// What a recall saves for the runs that follow it.
+// What passes between a run and those before and after it.
 data Handover {
+  is_resumed: Bool,  // whether it takes over from a run that was cut short
   damaged_notes: Map<Text, Note>,
   saved_notes: Map<Text, Note>,
   outstanding: Outstanding,
@@ -152,7 +153,7 @@ fn carry_out(
   }
 
   // Nothing is requeued until every kind of file has been withdrawn.
-  claim before moves.requeue(_, _) {
+  claim before moves.requeue(_, _, _) {
     every kind: Withdrawal { has_withdrawn(kind) }
   }
 
@@ -171,19 +172,19 @@ fn carry_out(
     identical(sources, plan.corrections) and every kind: Withdrawal { has_withdrawn(kind) }
   }
 
-  claim before moves.requeue(_, _) { moves.put_in_place returned _ }
+  claim before moves.requeue(_, _, _) { moves.put_in_place returned _ }
 
   // Each step works from this plan, and none is left out.
-  claim before moves.stage_copies(_, deliveries, sources) {
-    deliveries == plan.deliveries and identical(sources, plan.corrections)
+  claim before moves.stage_copies(_, given, is_resumed) {
+    identical(given, plan) and is_resumed == handover.is_resumed
   }
 
   claim before moves.withdraw(_, given, _, _) { identical(given, plan) }
-  claim before moves.requeue(_, entries) { entries == plan.deliveries.map(each => each.entry) }
+  claim before moves.requeue(_, entries, _) { entries == plan.deliveries.map(each => each.entry) }
   claim if succeeds { moves.requeue returned _ }
 
   // Copying comes first, so that a full disk or an unreadable input shows before anything moves.
-  moves.stage_copies(root, plan.deliveries, plan.corrections)
+  moves.stage_copies(root, plan, handover.is_resumed)
   records.save_report(root, number, report.describe(plan, recipients))
   records.save_outstanding(root, number, handover.outstanding)
   records.save_notes(root, number, handover.saved_notes)
@@ -199,7 +200,7 @@ fn carry_out(
 }
 
 fn finish(root: io.Folder, number: Int, request: Request, entries: [Text]) {
-  moves.requeue(root, entries)
+  moves.requeue(root, entries, records.unused_of(number))
   records.save_progress(root, number, request, :finished)
 }
 
@@ -223,7 +224,11 @@ fn find_work(root: io.Folder, request: Request, allow_gaps: Bool, latest: Record
 
   // Planning again, and not replaying the old plan, also catches what the stages made meanwhile.
   var pipeline = survey(root, latest)
-  if remembered is some(notes) { pipeline.remember(notes) }
+  if remembered is some(notes) {
+    pipeline.remember(notes)
+    pipeline.staged = moves.find_staged(root, pipeline)
+  }
+
   plan = match request {
     :withdraw(fault) => Plan.of(pipeline, fault, is_rerun, allow_gaps)
     :correct(folder) => plan_corrections(root, edit pipeline, folder, begun, allow_gaps)
@@ -243,13 +248,15 @@ fn find_work(root: io.Folder, request: Request, allow_gaps: Bool, latest: Record
     fail Refusal { reason }
   }
 
-  :recall((latest?.number else 0) + 1, plan, recipients, Handover.of(plan, pipeline))
+  handover = Handover.of(plan, pipeline, is_resumed: remembered is not none)
+  :recall((latest?.number else 0) + 1, plan, recipients, handover)
 }
 
-fn Handover.of(plan: Plan, pipeline: Pipeline) -> Handover {
+fn Handover.of(plan: Plan, pipeline: Pipeline, is_resumed: Bool) -> Handover {
   // A healthy result that's made again gets a new note, which needn't give the old recipients.
   sent = plan.remade.filter(path => not pipeline.notes[path].sent_to.is_empty())
   Handover {
+    is_resumed,
     damaged_notes: Map.of(plan.damaged, each => (each.path, pipeline.notes[each.path])),
     saved_notes: Map.of(sent, path => (path, pipeline.notes[path])),
     outstanding: Outstanding.after(plan, pipeline),

@@ -1,5 +1,5 @@
 // Finishing a recall that was cut short while it was withdrawing.
-import server/scenarios { read_file, remove_file, run_command }
+import server/scenarios { read_file, remove_file, run_command, write_file }
 import ./main as program
 import ./samples { add_file, add_result, apply, cut_short_at, expect_prints, live_files, rebuild }
 
@@ -130,6 +130,37 @@ test "so is one that's deleted before a recall of bad files is" with scenarios {
     cut_short_at(".recall/2/withdrawn/raw")
     expect run_command("apply p {samples.incident}").stdout.contains("Can't be rebuilt (0)")
     expect read_file("p/q/hour/raw/a") == "raw/a" and read_file("p/q/day/hour/2") == "hour/2"
+  })
+}
+
+test "a prepared copy isn't requeued once it's damaged, and isn't destroyed either" with scenarios {
+  scenarios.run(program.main, autostart: false, () => {
+    samples.make_sample()
+    cut_short_at(".recall/1/withdrawn/raw")
+    add_result("hour/2", ["raw/b", samples.bad_file])
+    remove_file("p/hour/2")
+    apply(samples.incident)
+    expect read_file("p/q/day/hour/2") is none and read_file("p/q/hour/raw/b") == "raw/b"
+    expect read_file("p/.recall/2/unused/q/day/hour/2") == "hour/2"
+  })
+}
+
+test "an input that has changed since it was copied is copied again" with scenarios {
+  stopped_at("hour/h", () => {
+    contents = each("raw/B", "longer than it was")
+    write_file("p/raw/b", contents)
+    apply(correct)
+    expect read_file("p/q/hour/raw/b") == contents
+  })
+}
+
+test "an input's last copy survives a kill, a power cut or a failing disk" with scenarios {
+  set_time_limit(120s)
+  stopped_at("day/d.note.json", () => {
+    remove_file("p/raw/b")
+    _ = simulate(() => run_command("apply p {correct}"))
+    apply(correct)
+    expect read_file("p/q/hour/raw/b") == "raw/b" and read_file("p/q/hour/raw/a") == "corrected"
   })
 }
 

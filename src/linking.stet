@@ -31,7 +31,7 @@ pub spec fn has_path(files: [File], path: Str) -> Bool {
 // Whether `file` is as the folders and the fault say, and has just the inputs that its note gives.
 pub spec fn is_true_to(pipeline: Pipeline, fault: Fault, files: [File], file: File) -> Bool {
   file.stage == pipeline.layout.maker_of(file.path)
-    and file.is_present == pipeline.files.has(file.path)
+    and file.is_present == pipeline.can_copy(file.path)
     and are_last_holders(pipeline, file.path, file.survives_for)
     and file.is_bad == (file.stage is none and fault.covers(file.path))
     and match pipeline.notes.get(file.path) {
@@ -97,7 +97,7 @@ pub fn link(
       path,
       stage,
       inputs: pipeline.inputs_of(path).map(input => numbers[input]),
-      is_present: pipeline.files.has(path),
+      is_present: pipeline.can_copy(path),
       is_bad: stage is none and fault.judge(path) is :bad,
       is_redone: redone.has(path),
       survives_for: last_holders(pipeline, path),

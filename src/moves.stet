@@ -1,42 +1,88 @@
 // Moves a pipeline's files. Each function's work is on the disk when it returns, so the order of
 // the calls holds even if the power fails.
 import io
+import ./pipeline { Pipeline, is_hidden }
 import ./plan { Delivery, Plan, Withdrawal }
 
 // Copies of the inputs wait here, under the paths that they'll have in the queues.
 const staging = ".recall/staged"
+const piece_size = 1 << 20
 
-spec fn is_copy_for(delivery: Delivery, corrections: Map<Text, Text>, from: Str, to: Str) -> Bool {
-  from == (corrections.get(delivery.input) else delivery.input)
-    and to == "{staging}/{delivery.entry}"
-}
-
-// Copies each input to where one rename can put it in its queue. A correction isn't in place yet,
-// so it's copied from where `corrections` says it is.
-pub fn stage_copies(root: io.Folder, deliveries: [Delivery], corrections: Map<Text, Text>) {
-  // Each staged copy is of its own input, and none is left out.
-  claim before io.Folder.copy_file(_, from, to, _) {
-    any delivery in deliveries { is_copy_for(delivery, corrections, from, to) }
-  }
-
-  claim if succeeds {
-    every delivery in deliveries {
-      any io.Folder.copy_file(_, from, to, _) returned _ {
-        is_copy_for(delivery, corrections, from, to)
+// Returns where the copies are that a recall prepared, by input, if they're gone from their
+// folders.
+pub fn find_staged(root: io.Folder, pipeline: Pipeline) -> Map<Text, Text> {
+  var copies = Map<Text, Text>()
+  for entry in staged_entries(root) {
+    for stage in pipeline.layout.stages {
+      if entry.strip_prefix("{stage.queue}/") is some(input) and not pipeline.files.has(input) {
+        copies[input] = "{staging}/{entry}"
       }
     }
   }
 
-  root.remove_tree(staging)
-  if deliveries.is_empty() { return }
+  copies
+}
 
-  make_parents(root, deliveries.map(delivery => "{staging}/{delivery.entry}"))
-  for delivery in deliveries {
-    source = corrections.get(delivery.input) else delivery.input
-    root.copy_file(source, "{staging}/{delivery.entry}", durable: false)
+// A copy that a kill cut short has a hidden name.
+fn staged_entries(root: io.Folder) -> List<Text> {
+  if not root.exists(staging) { return [] }
+  root
+    .walk(staging, _ => true)
+    .filter(entry => entry.stat.kind is :file and not is_hidden(entry.name))
+    .map(entry => entry.name)
+}
+
+spec fn is_copy_for(plan: Plan, delivery: Delivery, from: Str, to: Str) -> Bool {
+  from == plan.source_of(delivery.input) and to == "{staging}/{delivery.entry}"
+}
+
+// Copies each input to where one rename can put it in its queue. `is_resumed` is set if an earlier
+// run has done so and was cut short. Its copies may be the last, so they stay.
+pub fn stage_copies(root: io.Folder, plan: Plan, is_resumed: Bool) {
+  // Each staged copy is of its own input, and none is left out.
+  claim before io.Folder.copy_file(_, from, to, _) {
+    any delivery in plan.deliveries { is_copy_for(plan, delivery, from, to) }
+  }
+
+  claim if succeeds {
+    every delivery in plan.deliveries {
+      (any io.Folder.copy_file(_, from, to, _) returned _ { is_copy_for(plan, delivery, from, to) })
+        or any is_copy_of(_, from, to) returned true { is_copy_for(plan, delivery, from, to) }
+    }
+  }
+
+  // No earlier copy is thrown away, and no power cut can leave half of a new one among them.
+  claim if is_resumed { io.Folder.remove_tree never called }
+  claim before io.Folder.copy_file(_, _, _, durable) { durable or not is_resumed }
+
+  if not is_resumed { root.remove_tree(staging) }
+  if plan.deliveries.is_empty() { return }
+
+  make_parents(root, plan.deliveries.map(delivery => "{staging}/{delivery.entry}"))
+  for delivery in plan.deliveries {
+    source = plan.source_of(delivery.input)
+    staged = "{staging}/{delivery.entry}"
+    if is_resumed and is_copy_of(root, source, staged) { continue }
+    root.copy_file(source, staged, durable: is_resumed)
   }
 
   root.sync_tree(staging)
+}
+
+// Comparing two files is far quicker than syncing a new copy.
+fn is_copy_of(root: io.Folder, original: Str, path: Str) -> Bool {
+  if not root.exists(path) { return false }
+  first = root.open(original)
+  second = root.open(path)
+  size = first.size()
+  if second.size() != size { return false }
+
+  for at in 0..size by piece_size {
+    piece = min(piece_size, size - at)
+    if first.read_exact(at, piece) != second.read_exact(at, piece) { return false }
+  }
+
+  true
 }
 
 // Moves one kind of the plan's files out of the pipeline, to the same paths below `archive`.
@@ -120,8 +166,9 @@ spec fn is_settled(entry: Str) -> Bool {
 }
 
 // Moves the staged copies into the queues, in order. A copy that's no longer staged was delivered
-// by an earlier run, so none is delivered twice, even if a stage has consumed it since.
-pub fn requeue(root: io.Folder, entries: [Text]) {
+// by an earlier run, so none is delivered twice, even if a stage has consumed it since. Any
+// other copy was prepared by a run whose plan has changed, and is moved below `unused`.
+pub fn requeue(root: io.Folder, entries: [Text], unused: Str) {
   // Only an entry's own staged copy is moved to it.
   claim before io.Folder.rename_new(_, from, to, _, _) {
     entries.has(to) and from == "{staging}/{to}"
@@ -131,6 +178,8 @@ pub fn requeue(root: io.Folder, entries: [Text]) {
   claim before io.Folder.remove_tree(_, _, _) {
     every entry in entries { is_settled(entry) }
   }
+
+  claim before io.Folder.remove_tree(_, _, _) { set_aside returned _ }
 
   claim if succeeds {
     every entry in entries { is_settled(entry) }
@@ -153,7 +202,16 @@ pub fn requeue(root: io.Folder, entries: [Text]) {
 
   // Until both ends are synced, a power cut could bring back a staged copy that was delivered.
   sync_parents(root, entries + entries.map(entry => "{staging}/{entry}"))
+  set_aside(root, Set.of(entries), unused)
   root.remove_tree(staging)
+}
+
+fn set_aside(root: io.Folder, entries: Set<Text>, unused: Str) {
+  others = staged_entries(root).filter(entry => not entries.has(entry))
+  places = others.map(entry => "{unused}/{entry}")
+  make_parents(root, places)
+  for at, entry in others { root.rename("{staging}/{entry}", places[at], durable: false) }
+  sync_parents(root, places)
 }
 
 fn make_parents(root: io.Folder, paths: [Text]) {

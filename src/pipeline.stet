@@ -19,6 +19,8 @@ pub data Pipeline {
   note_files: Set<Text> = Set(),   // a remembered note may no longer have one
   markers: Set<Text> = Set(),
   queued: Set<Queued> = Set(),
+  // Where an unfinished recall has a copy of each input that's gone from its folder since.
+  staged: Map<Text, Text> = Map(),
 }
 
 // Reads the names of all the files, and the notes. It fails on anything that it can't read, since
@@ -53,6 +55,9 @@ pub fn Pipeline.survey(root: io.Folder) -> Pipeline {
 
   pipeline
 }
+
+// Whether there's a file to copy, if a stage needs this input.
+pub fn Pipeline.can_copy(self, path: Text) -> Bool { @files.has(path) or @staged.has(path) }
 
 pub fn Pipeline.inputs_of(self, path: Str) -> [Text] {
   note = @notes.get(path) else return []
@@ -174,7 +179,7 @@ pub fn list_files(root: io.Folder, folder: Str) -> List<Text> {
   names
 }
 
-fn is_hidden(path: Str) -> Bool { path.starts_with(".") or path.contains("/.") }
+pub fn is_hidden(path: Str) -> Bool { path.starts_with(".") or path.contains("/.") }
 
 // A recall moves files by renaming them, which can't cross disks.
 fn on_another_disk(folder: Str) -> Refusal {

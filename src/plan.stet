@@ -48,6 +48,7 @@ pub data Plan {
   counter_files: List<Text>,
   deliveries: List<Delivery>,
   already_waiting: List<Delivery>,
+  staged: Map<Text, Text>,               // where the last copies are of inputs that were deleted
   corrections: Map<Text, Text> = Map(),  // where each one is, by the path that it corrects
   kept: List<DamagedResult> = [],        // the results that would be redone, but can't be rebuilt
 }
@@ -60,6 +61,11 @@ pub fn Plan.to_withdraw(self, kind: Withdrawal) -> [Text] {
     :notes => @notes
     :counter_files => @counter_files
   }
+}
+
+// Where an input is copied from. A correction isn't in place yet.
+pub fn Plan.source_of(self, input: Text) -> Text {
+  @corrections.get(input) else @staged.get(input) else input
 }
 
 // The healthy inputs that results are rebuilt without, by the path of the result.
@@ -326,6 +332,7 @@ fn plan_for_lineage(pipeline: Pipeline, lineage: Lineage, take untraced: List<Un
     counter_files: bad_files.filter(path => pipeline.files.has(path)),
     deliveries: needed.filter(delivery => not delivery.is_waiting(pipeline)),
     already_waiting: needed.filter(delivery => delivery.is_waiting(pipeline)),
+    staged: pipeline.staged,
   }
 }
 

@@ -293,7 +293,7 @@ pub spec fn withdraws_nothing_unrelated(plan: Plan, pipeline: Pipeline, fault: F
 
 pub spec fn requeues_nothing_bad(plan: Plan, pipeline: Pipeline, fault: Fault) -> Bool {
   every delivery in plan.deliveries {
-    pipeline.files.has(delivery.input) and not is_recalled(plan, pipeline, fault, delivery.input)
+    pipeline.can_copy(delivery.input) and not is_recalled(plan, pipeline, fault, delivery.input)
   }
 }
 
@@ -313,8 +313,7 @@ pub spec fn trusts_no_result_without_a_note(plan: Plan, pipeline: Pipeline) -> B
   }
 }
 
-// Whether `input` is healthy, and is in its own folder or in the queue of the stage that makes
-// `path`.
+// Whether `input` is healthy, and can be copied or is in the queue of the stage that makes `path`.
 pub spec fn can_go_into(
   plan: Plan,
   pipeline: Pipeline,
@@ -323,7 +322,7 @@ pub spec fn can_go_into(
   path: Str,
 ) -> Bool {
   not is_recalled(plan, pipeline, fault, input)
-    and (pipeline.files.has(input)
+    and (pipeline.can_copy(input)
       or (pipeline.layout.maker_of(path) is some(stage)
         and pipeline.queued.has(Queued { stage, input })))
 }
@@ -400,7 +399,7 @@ pub spec fn returns_whats_unmerged(plan: Plan, pipeline: Pipeline, history: Hist
 pub spec fn counts_on_nothing_redone(plan: Plan, redo: Redo) -> Bool {
   (every delivery in plan.deliveries {
     if redo.pipeline.lists(delivery.stage, delivery.input) {
-      redo.pipeline.files.has(delivery.input) and not redo.redone.has(delivery.input)
+      redo.pipeline.can_copy(delivery.input) and not redo.redone.has(delivery.input)
     }
   })
     and every delivery in plan.already_waiting {

@@ -48,6 +48,7 @@ SavedNotes is Json { is_saved = true }
 
 fn folder_of(number: Int) -> Text { "{records}/{number}" }
 pub fn archive_of(number: Int) -> Text { "{folder_of(number)}/withdrawn" }
+pub fn unused_of(number: Int) -> Text { "{folder_of(number)}/unused" }
 pub fn report_of(number: Int) -> Text { "{folder_of(number)}/report.txt" }
 fn journal_of(number: Int) -> Text { "{folder_of(number)}/journal.json" }
 fn outstanding_of(number: Int) -> Text { "{folder_of(number)}/outstanding.json" }

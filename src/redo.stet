@@ -27,7 +27,7 @@ data Corrected { now: Set<Text>, earlier: Set<Text> }
 
 // Whether an input is there for the stage that makes `path`, or is among `others`.
 pub spec fn can_reach(pipeline: Pipeline, others: Set<Text>, input: Text, path: Str) -> Bool {
-  pipeline.files.has(input)
+  pipeline.can_copy(input)
     or others.has(input)
     or (pipeline.layout.maker_of(path) is some(stage)
       and pipeline.queued.has(Queued { stage, input }))
@@ -161,7 +161,7 @@ fn Redo.own_inputs(self, history: History, path: Text) -> List<PlainPath> {
 }
 
 fn Redo.is_there_without_a_note(self, path: Text) -> Bool {
-  not @pipeline.notes.has(path) and (@pipeline.files.has(path) or @pipeline.is_queued(path))
+  not @pipeline.notes.has(path) and (@pipeline.can_copy(path) or @pipeline.is_queued(path))
 }
 
 fn Redo.redo_or_keep(edit self, path: Str, take note: Note, had: Set<Text>) {
@@ -194,7 +194,7 @@ fn Redo.leave(edit self, path: Str) {
 
 // Whether the stage that makes `path` can get this input.
 fn Redo.can_supply(self, input: Text, path: Str) -> Bool {
-  @pipeline.files.has(input)
+  @pipeline.can_copy(input)
     or @can_be_made.has(input)
     or (@pipeline.layout.maker_of(path) is some(stage)
       and @pipeline.queued.has(Queued { stage, input }))
@@ -205,7 +205,7 @@ fn surviving_results(pipeline: Pipeline) -> Set<Text> {
   claim has_all_that_survives(pipeline, result)
 
   var surviving = pipeline.files.filter(path => not pipeline.layout.is_counter(path))
-  waiting = pipeline.queued.map(queued => queued.input)
+  waiting = pipeline.queued.map(queued => queued.input) + pipeline.staged.keys()
   surviving.extend(waiting.filter(path => not pipeline.layout.is_counter(path)))
 
   var unvisited = surviving.keys()

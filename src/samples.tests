@@ -78,13 +78,14 @@ pub fn stop_partway(selection: Str, edit rng: random.Rng) -> Bool {
   true
 }
 
-// Deletes about half of the inputs that a report requeues from their own folders, and returns those.
+// Deletes about half of the inputs that a report requeues from their own folders, and returns
+// those.
 pub fn delete_some_inputs(report: Str, edit rng: random.Rng) -> List<Text> {
   inputs = listed(report, "Requeue healthy inputs")
     .filter_map(entry => entry.trim_prefix("q/").cut('/').1.map(input => "{input}"))
-  deleted = Set.of(inputs).keys().filter(input => {
-    read_file("p/{input}") is not none and rng.below(2) == 0
-  })
+  deleted = Set.of(inputs)
+    .keys()
+    .filter(input => { read_file("p/{input}") is not none and rng.below(2) == 0 })
 
   for input in deleted { remove_file("p/{input}") }
   deleted

@@ -33,7 +33,8 @@
 14. Every healthy input that a recall leaves out is named in its report.
 15. Without `--allow-gaps`, a recall leaves out no healthy input.
 16. While `.recall` is kept whole, no recall makes a later one forget a recipient.
-17. Finishing a recall that was cut short destroys no input.
+17. Finishing a recall that was cut short destroys no input, and names every withdrawn result that
+    won't be rebuilt.
 
 ## Other rules
 - A FILE that isn't a known counter file, or a node and time that match none, is refused. Repeating

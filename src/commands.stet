@@ -243,7 +243,7 @@ fn find_work(root: io.Folder, request: Request, allow_gaps: Bool, latest: Record
     check_matches(plan, request)
   }
 
-  recipients = Recipients.read(root, pipeline.layout, plan.damaged.map(each => each.path))
+  recipients = Recipients.read(root, pipeline.layout, plan.recalled().map(each => each.path))
   if request is :correct(_) and recipients.problems.first() is some(reason) {
     fail Refusal { reason }
   }

@@ -184,3 +184,40 @@ test "if an input is really lost, the withdrawn results are listed with their re
       """)
   })
 }
+
+test "a withdrawn result is rebuilt from one that has to stay" with scenarios {
+  stopped_at("hour/h", () => {
+    lose_b()
+    expect run_command("apply p {each(correct, correct_with_gaps)}").stdout.contains("""
+      For the pipeline to rebuild (1)
+        day/d
+
+      Can't be rebuilt (1)
+        hour/h: it needs raw/b (gone)
+
+      Already sent elsewhere (1)
+        day/d: sent to billing
+      """)
+    expect read_file("p/hour/h") == "hour/h" and read_file("p/q/day/hour/h") == "hour/h"
+  })
+}
+
+test "with gaps allowed, the withdrawn results are rebuilt without what's lost" with scenarios {
+  stopped_at("hour/h.note.json", () => {
+    lose_b()
+    expect samples.short_of_data(run_command("apply p {correct_with_gaps}").stdout)
+      == ["day/d: hour/h (short)", "hour/h: raw/b (left out)"]
+  })
+}
+
+test "a result that was given up is still named, however often the finishing is cut short"
+    with scenarios {
+  set_time_limit(120s)
+  stopped_at("hour/h.note.json", () => {
+    lose_b()
+    _ = simulate(only: [:crash], () => run_command("apply p {correct}"))
+    report = samples.saved_report(run_command("apply p {correct}").stdout)
+    expect samples.listed(report, "Can't be rebuilt") == ["day/d", "hour/h"]
+    expect report.contains("day/d: sent to billing")
+  })
+}

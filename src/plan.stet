@@ -51,6 +51,12 @@ pub data Plan {
   staged: Map<Text, Text>,               // where the last copies are of inputs that were deleted
   corrections: Map<Text, Text> = Map(),  // where each one is, by the path that it corrects
   kept: List<DamagedResult> = [],        // the results that would be redone, but can't be rebuilt
+  given_up: List<DamagedResult> = [],    // the same, if an interrupted run has taken them out
+}
+
+// The results whose recipients have to be told.
+pub fn Plan.recalled(self) -> List<DamagedResult> {
+  (@damaged + @given_up).sorted_by(each => each.path[..])
 }
 
 pub fn Plan.to_withdraw(self, kind: Withdrawal) -> [Text] {
@@ -82,7 +88,9 @@ pub fn Plan.of(pipeline: Pipeline, fault: Fault, is_rerun: Bool, allow_gaps: Boo
     succeeds and result.untraced == linking.find_untraced(pipeline, fault, lineage, is_rerun)
   }
 
-  claim if succeeds { result.corrections.is_empty() and result.kept.is_empty() }
+  claim if succeeds {
+    result.corrections.is_empty() and result.kept.is_empty() and result.given_up.is_empty()
+  }
 
   // The harms that must never happen, in terms of the folders and notes alone.
   claim if succeeds { rules.leaves_no_damage(result, pipeline, fault) }
@@ -161,6 +169,7 @@ pub fn Plan.of_corrections(
   claim if succeeds { rules.returns_whats_unmerged(result, redo.pipeline, history) }
   claim if succeeds { rules.leaves_nothing_out_silently(result, redo.pipeline) }
   claim if succeeds { redo.allow_gaps or result.short.is_empty() }
+  claim if succeeds { rules.names_whats_given_up(result, redo, history) }
   claim if succeeds {
     identical(result.corrections, corrections) and result.untraced == untraced
   }
@@ -172,7 +181,11 @@ pub fn Plan.of_corrections(
   plan.already_waiting =
     along_with(plan.already_waiting, pipeline, unmerged.intersection(pipeline.queued))
   plan.corrections = corrections
-  plan.kept = kept_results(redo)
+  unrebuildable = unrebuildable_results(redo)
+  plan.kept =
+    unrebuildable.filter(each => not history.unfinished.has_taken_out(pipeline, each.path))
+  plan.given_up =
+    unrebuildable.filter(each => history.unfinished.has_taken_out(pipeline, each.path))
   plan
 }
 
@@ -265,14 +278,17 @@ proof fn nothing_redone_is_lost(redo: Redo, lineage: Lineage, number: Size) {
   }
 }
 
-// Their recipients aren't given, since there will be no new version to send.
-fn kept_results(redo: Redo) -> List<DamagedResult> {
-  kept = redo.kept.map((path, lacked) => {
+fn unrebuildable_results(redo: Redo) -> List<DamagedResult> {
+  results = redo.kept.map((path, lacked) => {
     gaps = lacked.map(input => Gap { input, is_damaged: redo.kept.has(input) })
-    DamagedResult { path, outlook: :lacks(gaps), sent_to: [] }
+    DamagedResult {
+      path,
+      outlook: :lacks(gaps),
+      sent_to: redo.pipeline.notes.get(path)?.sent_to else [],
+    }
   })
 
-  kept.sorted_by(each => each.path[..])
+  results.sorted_by(each => each.path[..])
 }
 
 spec fn names_an_intact_file(lineage: Lineage, path: Str) -> Bool {
@@ -286,7 +302,7 @@ fn plan_for_lineage(pipeline: Pipeline, lineage: Lineage, take untraced: List<Un
   }
 
   claim result.untraced == untraced
-  claim result.corrections.is_empty() and result.kept.is_empty()
+  claim result.corrections.is_empty() and result.kept.is_empty() and result.given_up.is_empty()
   claim rules.withdraws_just_the_damage(result, pipeline, lineage)
   claim rules.requeues_just_whats_needed(result, pipeline, lineage)
   claim rules.lists_whats_waiting(result, pipeline, lineage)

@@ -378,6 +378,15 @@ pub spec fn costs_no_result(plan: Plan, redo: Redo) -> Bool {
   }
 }
 
+// A result that an interrupted run took out, and that can't be rebuilt any more, is listed.
+pub spec fn names_whats_given_up(plan: Plan, redo: Redo, history: History) -> Bool {
+  every path, _ in redo.kept {
+    if history.unfinished.has_taken_out(redo.pipeline, path) {
+      any listed in plan.given_up { listed.path == path and listed.outlook is not :rebuilt }
+    }
+  }
+}
+
 pub spec fn delivers_nothing_twice(plan: Plan, pipeline: Pipeline) -> Bool {
   delivers_each_once(plan.deliveries) and every delivery in plan.deliveries {
     not pipeline.queued.has(Queued { stage: delivery.stage, input: delivery.input })

@@ -108,11 +108,16 @@ pub fn Redo.of(
   redo
 }
 
-// The note that a result would be redone by, or none if this run's corrections don't reach it.
+// The note that a result would be redone by, or none if this run's corrections don't reach it. One
+// that an interrupted run has taken out has to be redone, even if they no longer do.
 fn Redo.new_note(self, history: History, corrected: Corrected, path: Text) -> Note? {
   proved require every input in corrected.now { @can_supply(input, path) }
-  claim if result is some(note) {
+  claim if result is some(note) and not history.unfinished.has_taken_out(@pipeline, path) {
     any input in note.inputs { corrected.now.has(input) }
+  }
+
+  claim if history.unfinished.has_taken_out(@pipeline, path) and @pipeline.notes.has(path) {
+    result is not none
   }
 
   // Whatever corrected data a withdrawn note lists goes in, unless the result can't be traced.
@@ -126,9 +131,8 @@ fn Redo.new_note(self, history: History, corrected: Corrected, path: Text) -> No
 
   unwritten = Note { inputs: [] }
   former = history.notes.get(path)?.merged else unwritten
-  if not (@pipeline.inputs_of(path) + former.inputs).any(input => corrected.now.has(input)) {
-    return none
-  }
+  is_reached = (@pipeline.inputs_of(path) + former.inputs).any(input => corrected.now.has(input))
+  if not is_reached and not history.unfinished.has_taken_out(@pipeline, path) { return none }
 
   // Without its note, there's no telling what healthy data would be withdrawn with it.
   if @is_there_without_a_note(path) { return none }

@@ -156,35 +156,36 @@ fn why_short(short: ShortResult) -> Text {
 }
 
 fn unrebuildable_lines(plan: Plan) -> List<Text> {
-  claim every each in plan.damaged + plan.kept {
+  claim every each in plan.damaged + plan.given_up + plan.kept {
     if each.outlook is not :rebuilt {
       any line in result { names(line, each) }
     }
   }
 
   claim every line in result {
-    any each in plan.damaged + plan.kept { each.outlook is not :rebuilt and names(line, each) }
+    any each in plan.damaged + plan.given_up + plan.kept { each.outlook is not :rebuilt and names(line, each) }
   }
 
-  (plan.damaged + plan.kept).filter_map(each => why_not_rebuilt(each))
+  (plan.recalled() + plan.kept).sorted_by(each => each.path[..]).filter_map(each => why_not_rebuilt(each))
 }
 
 spec fn was_sent(damaged: DamagedResult, recipients: Recipients) -> Bool {
   damaged.sent_to.size > 0 or any name: Text { recipients.had_a_version(damaged.path, name) }
 }
 
+// A result that's kept isn't listed, since there will be no new version to send.
 fn sent_lines(plan: Plan, recipients: Recipients) -> List<Text> {
-  claim every each in plan.damaged {
+  claim every each in plan.damaged + plan.given_up {
     if was_sent(each, recipients) {
       any line in result { names(line, each) }
     }
   }
 
   claim every line in result {
-    any each in plan.damaged { was_sent(each, recipients) and names(line, each) }
+    any each in plan.damaged + plan.given_up { was_sent(each, recipients) and names(line, each) }
   }
 
-  plan.damaged.filter_map(each => where_sent(each, recipients))
+  plan.recalled().filter_map(each => where_sent(each, recipients))
 }
 
 fn why_not_rebuilt(damaged: DamagedResult) -> Text? {

@@ -28,3 +28,8 @@ pub fn Unfinished.inputs_of(self, path: Str) -> [PlainPath] {
   note = @notes.get(path) else return []
   note.inputs
 }
+
+// Whether a result was being redone, and no version of it is left.
+pub fn Unfinished.has_taken_out(self, pipeline: Pipeline, path: Text) -> Bool {
+  @notes.has(path) and not pipeline.files.has(path) and not pipeline.is_queued(path)
+}

@@ -193,6 +193,7 @@ fn carry_out(
   records.save_progress(root, number, request, :withdrawing(handover.damaged_notes))
   for kind in Withdrawal.all { moves.withdraw(root, plan, kind, records.archive_of(number)) }
   moves.put_in_place(root, plan.corrections)
+  moves.put_back(root, plan.put_back)
 
   entries = plan.deliveries.map(delivery => delivery.entry)
   records.save_progress(root, number, request, :requeueing(entries))

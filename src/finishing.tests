@@ -1,5 +1,5 @@
 // Finishing a recall that was cut short while it was withdrawing.
-import server/scenarios { read_file, remove_file, run_command, write_file }
+import server/scenarios { power_loss, read_file, remove_file, run_command, write_file }
 import ./main as program
 import ./samples { add_file, add_result, apply, cut_short_at, expect_prints, live_files, rebuild }
 
@@ -219,5 +219,35 @@ test "a result that was given up is still named, however often the finishing is 
     report = samples.saved_report(run_command("apply p {correct}").stdout)
     expect samples.listed(report, "Can't be rebuilt") == ["day/d", "hour/h"]
     expect report.contains("day/d: sent to billing")
+  })
+}
+
+test "results that have to stay get their markers and waiting copies back" with scenarios {
+  set_time_limit(120s)
+  scenarios.run(program.main, autostart: false, () => {
+    samples.make_the_usual_start()
+    add_file("q/day/hour/h")
+    var expected = live_files().filter((path, _) => path != "raw/b" and path != "resent/a")
+    expected["raw/a"] = "corrected"
+
+    cut_short_at(".recall/2/withdrawn/day/d", correct)
+    lose_b()
+    expect run_command("plan p {correct}").stdout.contains("""
+      Put back, for results that now stay (3)
+        ok/day/d.done
+        ok/hour/h.done
+        q/day/hour/h
+
+      For the pipeline to rebuild (0)
+
+      Can't be rebuilt (1)
+        hour/h: it needs raw/b (gone)
+
+      Already sent elsewhere (0)
+      """)
+    _ = simulate(() => run_command("apply p {correct}"))
+    apply(correct)
+    power_loss()
+    expect live_files() == expected
   })
 }

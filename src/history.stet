@@ -27,7 +27,7 @@ pub data History {
 }
 
 pub fn History.read(root: io.Folder, folders: Layout) -> History {
-  var history = History {}
+  var history = History { unfinished: Unfinished.read(root) }
   for number in records.numbers(root) {
     record = records.read(root, number) else continue
     for name in report.all_bad_names(root.read_text(records.report_of(number))) {
@@ -39,12 +39,6 @@ pub fn History.read(root: io.Folder, folders: Layout) -> History {
     if record.journal.progress is :finished {
       history.corrected.extend(record.read_corrections(root))
       for path, inputs in record.read_left_out(root) { history.leave_out(path, inputs) }
-    }
-  }
-
-  for record in records.unfinished(root) {
-    if record.journal.progress is :withdrawing(notes) {
-      history.unfinished.add_run(notes, record.read_left_out(root))
     }
   }
 

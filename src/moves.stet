@@ -110,6 +110,15 @@ pub fn withdraw(root: io.Folder, plan: Plan, kind: Withdrawal, archive: Str) {
   sync_parents(root, archived + paths)
 }
 
+// Moves files that an interrupted run took out back to their places.
+pub fn put_back(root: io.Folder, archived: Map<Text, Text>) {
+  claim never uses files except [io.Folder.rename_new, io.Folder.make_folders, io.Folder.sync_all]
+
+  make_parents(root, archived.keys())
+  for place, path in archived { root.rename_new(path, place, durable: false) }
+  sync_parents(root, archived.keys() + archived.values())
+}
+
 spec fn were_read_alike(path: Str, other: Str) -> Bool {
   any io.Folder.read(_, first, _) returned contents {
     first == path

@@ -52,6 +52,7 @@ pub data Plan {
   corrections: Map<Text, Text> = Map(),  // where each one is, by the path that it corrects
   kept: List<DamagedResult> = [],        // the results that would be redone, but can't be rebuilt
   given_up: List<DamagedResult> = [],    // the same, if an interrupted run has taken them out
+  put_back: Map<Text, Text> = Map(),  // where each file is that it needn't have, by its old path
 }
 
 // The results whose recipients have to be told.
@@ -88,9 +89,7 @@ pub fn Plan.of(pipeline: Pipeline, fault: Fault, is_rerun: Bool, allow_gaps: Boo
     succeeds and result.untraced == linking.find_untraced(pipeline, fault, lineage, is_rerun)
   }
 
-  claim if succeeds {
-    result.corrections.is_empty() and result.kept.is_empty() and result.given_up.is_empty()
-  }
+  claim if succeeds { rules.is_for_bad_files(result) }
 
   // The harms that must never happen, in terms of the folders and notes alone.
   claim if succeeds { rules.leaves_no_damage(result, pipeline, fault) }
@@ -181,6 +180,9 @@ pub fn Plan.of_corrections(
   plan.already_waiting =
     along_with(plan.already_waiting, pipeline, unmerged.intersection(pipeline.queued))
   plan.corrections = corrections
+  requeued = Set.of(plan.deliveries.map(delivery => delivery.entry))
+  plan.put_back =
+    history.unfinished.to_put_back(pipeline, redo.redone).filter((place, _) => not requeued.has(place))
   unrebuildable = unrebuildable_results(redo)
   plan.kept =
     unrebuildable.filter(each => not history.unfinished.has_taken_out(pipeline, each.path))
@@ -302,7 +304,7 @@ fn plan_for_lineage(pipeline: Pipeline, lineage: Lineage, take untraced: List<Un
   }
 
   claim result.untraced == untraced
-  claim result.corrections.is_empty() and result.kept.is_empty() and result.given_up.is_empty()
+  claim rules.is_for_bad_files(result)
   claim rules.withdraws_just_the_damage(result, pipeline, lineage)
   claim rules.requeues_just_whats_needed(result, pipeline, lineage)
   claim rules.lists_whats_waiting(result, pipeline, lineage)

@@ -78,17 +78,6 @@ pub fn latest(root: io.Folder) -> Record? {
   none
 }
 
-// The latest recall, if it was cut short while withdrawing, and then those that it took over from.
-pub fn unfinished(root: io.Folder) -> List<Record> {
-  var runs = List<Record>(), next = latest(root)
-  while next is some(record) and record.journal.progress is :withdrawing(_) {
-    runs.push(record)
-    next = read(root, record.number - 1)
-  }
-
-  runs
-}
-
 // A recall that an earlier version made has no such file.
 pub fn Record.read_outstanding(self, root: io.Folder) -> Outstanding {
   path = outstanding_of(@number)

@@ -52,6 +52,10 @@ pub fn describe(plan: Plan, recipients: Recipients) -> Text {
     add_section(edit text, "Needed, but already in the queue", waiting)
   }
 
+  if not plan.put_back.is_empty() {
+    add_section(edit text, "Put back, for results that now stay", plan.put_back.keys())
+  }
+
   rebuilt = plan.damaged.filter(each => each.outlook is :rebuilt).map(each => each.path)
   remade = plan.remade.map(path => "{path}: healthy, but gone, and a rebuild needs it")
   add_section(edit text, "For the pipeline to rebuild", rebuilt + remade)

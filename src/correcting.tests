@@ -324,3 +324,15 @@ test "two runs with the same corrections act as if one ran after the other" with
     check_concurrent("apply p --corrected resent", "apply p --corrected resent")
   })
 }
+
+test "the results of a stage that's been dropped aren't redone" with scenarios {
+  scenarios.run(program.main, autostart: false, () => {
+    samples.make_sample()
+    if each(false, true) { samples.cut_short_at(".recall/1/withdrawn/hour", "raw/a") }
+    apply("raw/a")
+    samples.make_pipeline(["hour"])
+    resend("a")
+    report = run_command("apply p --corrected resent").stdout
+    expect report.contains("For the pipeline to rebuild (1)\n  hour/1\n")
+  })
+}

@@ -120,14 +120,16 @@ fn cross_off(edit entries: Set<Queued>, maker: Size?, inputs: [Text]) {
       == ((old entries).has(queued) and not (maker == queued.stage and inputs.has(queued.input)))
   }
 
-  stage = maker else return  // An old journal may have the notes of a stage that's been dropped.
+  stage = maker else return
   for input in inputs { _ = entries.swap_remove(Queued { stage, input }) }
 }
 
 fn History.add_withdrawn(edit self, root: io.Folder, folders: Layout, record: Record) {
   // A stage may have overwritten one of these before the recall was finished.
   if record.journal.progress is :withdrawing(notes) {
-    for path, note in notes { @add_note(path, note, record.number) }
+    for path, note in notes {
+      if folders.maker_of(path) is not none { @add_note(path, note, record.number) }
+    }
   }
 
   archive = records.archive_of(record.number)

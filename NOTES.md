@@ -89,5 +89,6 @@
   recall's journal, report or notes can't be read. A recall of bad files passes over what it can't
   read of those without a word, apart from the latest journal.
 - A run with corrections that's cut short before it requeues takes in any that have been added to
-  FOLDER since. It's refused while one of its own is in neither FOLDER nor the counters folder. Once
-  it only has its requeueing left, new ones wait for the next run.
+  FOLDER since. It's refused while one of its own is in neither FOLDER nor the counters folder, and
+  it has no prepared copy of it. Once it only has its requeueing left, new ones wait for the next
+  run.

@@ -332,7 +332,7 @@ test "corrections aren't finished without one of them, or with a bad copy in its
   with_corrections(() => {
     cut_short_at(".recall/2/withdrawn/hour", correct)
     if each(true, false) {
-      remove_file("p/resent/a")
+      for path in ["resent/a", ".recall/staged/q/hour/raw/a"] { remove_file("p/{path}") }
     } else {
       samples.resend("a", contents: "raw/a")
     }

@@ -26,7 +26,8 @@ pub fn folder_named(given: Str) -> Text {
 }
 
 // Returns where each correction is, by the path that it corrects, in the order of those paths.
-// `begun` has the corrections of a run that was cut short, which may be in place already.
+// `begun` has the corrections of a run that was cut short, which may be in place already, or may
+// only be left as the copies that it prepared.
 pub fn find(
   root: io.Folder,
   pipeline: Pipeline,
@@ -56,7 +57,7 @@ pub fn find(
 
   // Results may have been withdrawn on the strength of these.
   for path in begun {
-    if not waiting.has(path) and not pipeline.files.has(path) {
+    if not waiting.has(path) and not pipeline.can_copy(path) {
       fail Refusal {
         reason: "the recall can't be finished until {folder} has the correction of {path} again",
       }
@@ -64,7 +65,7 @@ pub fn find(
   }
 
   paths = Set.of(waiting.keys() + begun.keys()).keys().sorted()
-  sources = Map.of(paths, path => (path, waiting.get(path) else path))
+  sources = Map.of(paths, path => (path, waiting.get(path) else pipeline.staged.get(path) else path))
   listed = listed_names(pipeline, history, paths)
   for path, source in sources {
     correction = Correction { path, source }

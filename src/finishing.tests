@@ -133,6 +133,14 @@ test "so is one that's deleted before a recall of bad files is" with scenarios {
   })
 }
 
+test "so is a correction, which is put in place too" with scenarios {
+  stopped_at("hour/h.note.json", () => {
+    remove_file("p/resent/a")
+    apply(correct)
+    expect read_file("p/q/hour/raw/a") == "corrected" and read_file("p/raw/a") == "corrected"
+  })
+}
+
 test "a prepared copy isn't requeued once it's damaged, and isn't destroyed either" with scenarios {
   scenarios.run(program.main, autostart: false, () => {
     samples.make_sample()
@@ -157,10 +165,11 @@ test "an input that has changed since it was copied is copied again" with scenar
 test "an input's last copy survives a kill, a power cut or a failing disk" with scenarios {
   set_time_limit(120s)
   stopped_at("day/d.note.json", () => {
-    remove_file("p/raw/b")
+    for path in ["raw/b", "resent/a"] { remove_file("p/{path}") }
     _ = simulate(() => run_command("apply p {correct}"))
     apply(correct)
     expect read_file("p/q/hour/raw/b") == "raw/b" and read_file("p/q/hour/raw/a") == "corrected"
+    expect read_file("p/raw/a") == "corrected"
   })
 }
 

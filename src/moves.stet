@@ -126,10 +126,15 @@ spec fn were_read_alike(path: Str, other: Str) -> Bool {
   }
 }
 
-// Moves each correction to the path that it corrects.
+// Moves each correction to the path that it corrects. If its staged copy is all that's left, that's
+// copied instead, since it still has to be requeued.
 pub fn put_in_place(root: io.Folder, corrections: Map<Text, Text>) {
   claim before io.Folder.rename_new(_, from, to, _, _) {
     corrections.get(to) is some(source) and source == from
+  }
+
+  claim before io.Folder.copy_file(_, from, to, _) {
+    corrections.get(to) is some(source) and source == from and io.Folder.exists(path: to) returned false
   }
 
   // A correction is only deleted if its place holds the same bytes, and nothing is overwritten.
@@ -142,6 +147,7 @@ pub fn put_in_place(root: io.Folder, corrections: Map<Text, Text>) {
   claim never uses files except [
     files.read,
     io.Folder.rename_new,
+    io.Folder.copy_file,
     io.Folder.remove,
     io.Folder.make_folders,
     io.Folder.sync_all,
@@ -151,6 +157,7 @@ pub fn put_in_place(root: io.Folder, corrections: Map<Text, Text>) {
     every path, source in corrections {
       source == path
         or io.Folder.rename_new(from: source) returned _
+        or io.Folder.copy_file(from: source) returned _
         or io.Folder.remove(path: source) returned _
     }
   }
@@ -158,6 +165,12 @@ pub fn put_in_place(root: io.Folder, corrections: Map<Text, Text>) {
   make_parents(root, corrections.keys())
   for path, source in corrections {
     if source == path { continue }
+    if source.starts_with("{staging}/") {
+      if root.exists(path) { fail root.error(path, :exists) }
+      root.copy_file(source, path)
+      continue
+    }
+
     root.rename_new(source, path, durable: false) catch io.Error { reason: :exists, .. } {
       // A power cut can leave a moved file under both of its names.
       if root.read(path) != root.read(source) { fail root.error(path, :exists) }

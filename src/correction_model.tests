@@ -447,3 +447,39 @@ test "whatever is lost meanwhile, finishing destroys nothing and accounts for ev
     }
   })
 }
+
+test "whichever withdrawn results and notes are deleted, a correction is right or is refused" (
+  seed: u32,
+) with scenarios {
+  set_time_limit(120s)
+  scenarios.run(program.main, autostart: false, () => {
+    var rng = random.new(seed), world = make_world(edit rng)
+    world.play(edit rng, rounds: 2, may_delete: false)
+    world.have_an_incident(edit rng, may_delete: false)
+    if world.bad.is_empty() { return }
+
+    deleted = all_files().keys().filter(path => {
+      stages.any(stage => path.contains("/withdrawn/{stage}/"))
+        and rng.below(if path.ends_with(".note.json") { 16 } else { 2 }) == 0
+    })
+
+    for path in deleted { remove_file("p/{path}") }
+    notes = deleted.filter(path => path.ends_with(".note.json"))
+    if notes.is_empty() {
+      _ = world.correct(world.bad.keys(), :undisturbed, edit rng)
+      return
+    }
+
+    for path in world.bad {
+      samples.resend(path.trim_prefix("raw/"), "{path}, corrected")
+    }
+
+    before = all_files()
+    refused = run_command("apply p --corrected resent")
+    expect refused.exit_code == 1 and notes.any(note => refused.stderr.contains(note))
+    expect all_files() == before
+    if counters.first_where(path => is_live(path)) is some(path) {
+      samples.apply("{path} --allow-untraced")
+    }
+  })
+}

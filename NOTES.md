@@ -11,6 +11,9 @@
 - Is an earlier correction that only a result's withdrawn note lists, and that's gone for good, a
   healthy input that's left out? It's taken not to be an input any more, since no report calls it
   gone. It's neither added nor named.
+- Should a missing withdrawn note stop a correction that was cut short from being finished? The
+  ticket refuses corrections, but rules 7 and 13 win, and otherwise no recall of bad files could start
+  either. So those that were begun are finished from their journal, and only new ones are refused.
 
 ## Rules that must always hold
 1. Every result that descends from a bad file is withdrawn, however many stages away it is.
@@ -71,9 +74,8 @@
   except after a power cut that left a moved file under both of its names.
 - If a folder is in the place of an input in its queue, the recall stops unfinished until that's
   removed.
-- `.recall` is never tidied. It may be deleted when no recall is unfinished, but later recalls then
-  don't know the results that are still to be rebuilt, and the files that were bad can't be
-  corrected.
+- A note that an interrupted recall withdrew only counts as missing if the run that took over found
+  it in `.recall`, and that run's folder is still there.
 - `resent`, `./resent` and `resent/` are the same FOLDER. One that begins with a slash is refused.
 - A correction only goes back to a queue that held it under that very name, and not a compressed
   one.

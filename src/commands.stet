@@ -249,7 +249,11 @@ fn find_work(root: io.Folder, request: Request, allow_gaps: Bool, latest: Record
     fail Refusal { reason }
   }
 
-  handover = Handover.of(plan, pipeline, is_resumed: remembered is not none)
+  var handover = Handover.of(plan, pipeline, is_resumed: remembered is not none)
+  if latest is some(record) {
+    for path, note in record.deleted_notes(root, pipeline) { handover.saved_notes[path] = note }
+  }
+
   :recall((latest?.number else 0) + 1, plan, recipients, handover)
 }
 

@@ -44,6 +44,10 @@ pub fn find(
     }
   }
 
+  claim if succeeds and not history.missing_notes.is_empty() {
+    every path, _ in result { begun.has(path) }
+  }
+
   for other in pipeline.layout.folders() + [records.records] {
     if layout.overlap(folder, other) {
       fail Refusal { reason: "the folders {other} and {folder} overlap" }
@@ -65,7 +69,15 @@ pub fn find(
   }
 
   paths = Set.of(waiting.keys() + begun.keys()).keys().sorted()
-  sources = Map.of(paths, path => (path, waiting.get(path) else pipeline.staged.get(path) else path))
+
+  // Those that were begun can be finished even so, since the journal has the results that they
+  // redo.
+  if history.missing_notes.first() is some(note) and paths.any(path => not begun.has(path)) {
+    fail Refusal { reason: "{note} is missing, so there's no telling what the corrections reach" }
+  }
+
+  sources =
+    Map.of(paths, path => (path, waiting.get(path) else pipeline.staged.get(path) else path))
   listed = listed_names(pipeline, history, paths)
   for path, source in sources {
     correction = Correction { path, source }

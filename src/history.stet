@@ -23,6 +23,7 @@ pub data History {
   corrected: Set<Text> = Set(),              // the corrections that haven't been recalled since
   // The last recall to call each file bad, or made from bad data alone, by its name in the report.
   last_all_bad: Map<Text, Int> = Map(),
+  missing_notes: List<Text> = [],  // where each withdrawn note was that's no longer there
   unfinished: Unfinished = Unfinished {},
 }
 
@@ -30,11 +31,12 @@ pub fn History.read(root: io.Folder, folders: Layout) -> History {
   var history = History { unfinished: Unfinished.read(root) }
   for number in records.numbers(root) {
     record = records.read(root, number) else continue
-    for name in report.all_bad_names(root.read_text(records.report_of(number))) {
-      history.last_all_bad[name] = number
-    }
+    saved_report = root.read_text(records.report_of(number))
+    for name in report.all_bad_names(saved_report) { history.last_all_bad[name] = number }
 
-    history.add_withdrawn(root, folders, record)
+    archived = record.list_archive(root)
+    history.add_withdrawn(root, folders, record, archived)
+    history.missing_notes += find_missing_notes(root, record, saved_report, archived)
     history.corrected.retain(path => record.journal.fault.judge(path) is not :bad)
     if record.journal.progress is :finished {
       history.corrected.extend(record.read_corrections(root))
@@ -124,7 +126,13 @@ fn cross_off(edit entries: Set<Queued>, maker: Size?, inputs: [Text]) {
   for input in inputs { _ = entries.swap_remove(Queued { stage, input }) }
 }
 
-fn History.add_withdrawn(edit self, root: io.Folder, folders: Layout, record: Record) {
+fn History.add_withdrawn(
+  edit self,
+  root: io.Folder,
+  folders: Layout,
+  record: Record,
+  archived: [Text],
+) {
   // A stage may have overwritten one of these before the recall was finished.
   if record.journal.progress is :withdrawing(notes) {
     for path, note in notes {
@@ -132,26 +140,55 @@ fn History.add_withdrawn(edit self, root: io.Folder, folders: Layout, record: Re
     }
   }
 
-  archive = records.archive_of(record.number)
-  if not root.exists(archive) { return }
-  for entry in root.walk(archive, _ => true) {
-    if entry.stat.kind is :folder { continue }
-    path = "{archive}/{entry.name}"
-    if folders.is_counter(entry.name) { @copies.get_or_insert(entry.name, []).push(path) }
+  for name in archived {
+    path = "{records.archive_of(record.number)}/{name}"
+    if folders.is_counter(name) { @copies.get_or_insert(name, []).push(path) }
 
-    if entry.name.strip_suffix(layout.note_suffix) is some(result_path)
+    if name.strip_suffix(layout.note_suffix) is some(result_path)
         and folders.maker_of(result_path) is not none {
       note = json.decode<Note>(root.read(path)) catch e { fail Refusal { reason: "{path}: {e}" } }
       @add_note(result_path, note, record.number)
     }
 
     for number, stage in folders.stages {
-      if entry.name.strip_prefix("{stage.queue}/") is some(input) and folders.is_counter(input) {
+      if name.strip_prefix("{stage.queue}/") is some(input) and folders.is_counter(input) {
         @copies.get_or_insert(input, []).push(path)
         _ = @pulled.add(Queued { stage: number, input })
       }
     }
   }
+}
+
+fn find_missing_notes(
+  root: io.Folder,
+  record: Record,
+  saved_report: Str,
+  archived: [Text],
+) -> List<Text> {
+  found = Set.of(archived.map(path => report.name_of(path)))
+  var missing = report.note_names(saved_report).filter(name => not found.has(name))
+  if record.journal.progress is :withdrawing(_) and not missing.is_empty() {
+    withdrawn = notes_gone_before(root, record.number + 1)
+    missing.retain(name => withdrawn.has(name))
+  }
+
+  missing.map(name => "{records.archive_of(record.number)}/{name}")
+}
+
+// A run that's cut short doesn't say how far it got, but the one that takes over shows which notes
+// it no longer found. It saves a copy of any that had been deleted and not withdrawn.
+fn notes_gone_before(root: io.Folder, number: Int) -> Set<Text> {
+  record = records.read(root, number) else return Set()
+  saved_report = root.read_text(records.report_of(number))
+  results = record.read_outstanding(root).notes.keys() + report.all_bad_names(saved_report)
+  saved = records.read_saved_notes(root, number).keys()
+  names_of_notes(results)
+    .difference(names_of_notes(saved))
+    .difference(Set.of(report.note_names(saved_report)))
+}
+
+fn names_of_notes(results: [Text]) -> Set<Text> {
+  Set.of(results.map(path => report.name_of(layout.note_of(path))))
 }
 
 fn History.add_note(edit self, path: Str, note: Note, number: Int) {

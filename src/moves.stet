@@ -134,7 +134,9 @@ pub fn put_in_place(root: io.Folder, corrections: Map<Text, Text>) {
   }
 
   claim before io.Folder.copy_file(_, from, to, _) {
-    corrections.get(to) is some(source) and source == from and io.Folder.exists(path: to) returned false
+    corrections.get(to) is some(source)
+      and source == from
+      and io.Folder.exists(path: to) returned false
   }
 
   // A correction is only deleted if its place holds the same bytes, and nothing is overwritten.

@@ -52,7 +52,7 @@ pub data Plan {
   corrections: Map<Text, Text> = Map(),  // where each one is, by the path that it corrects
   kept: List<DamagedResult> = [],        // the results that would be redone, but can't be rebuilt
   given_up: List<DamagedResult> = [],    // the same, if an interrupted run has taken them out
-  put_back: Map<Text, Text> = Map(),  // where each file is that it needn't have, by its old path
+  put_back: Map<Text, Text> = Map(),     // where each file is that it needn't have, by its old path
 }
 
 // The results whose recipients have to be told.
@@ -181,8 +181,8 @@ pub fn Plan.of_corrections(
     along_with(plan.already_waiting, pipeline, unmerged.intersection(pipeline.queued))
   plan.corrections = corrections
   requeued = Set.of(plan.deliveries.map(delivery => delivery.entry))
-  plan.put_back =
-    history.unfinished.to_put_back(pipeline, redo.redone).filter((place, _) => not requeued.has(place))
+  plan.put_back = history.unfinished.to_put_back(pipeline, redo.redone)
+    .filter((place, _) => not requeued.has(place))
   unrebuildable = unrebuildable_results(redo)
   plan.kept =
     unrebuildable.filter(each => not history.unfinished.has_taken_out(pipeline, each.path))

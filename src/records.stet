@@ -3,8 +3,9 @@
 import io
 import json { Json }
 import ./fault { Fault }
+import ./layout
 import ./outstanding { Outstanding }
-import ./pipeline { Note }
+import ./pipeline { Note, Pipeline }
 import ./refusal { Refusal }
 import ./request { Request }
 
@@ -102,6 +103,27 @@ pub fn Record.read_left_out(self, root: io.Folder) -> Map<Text, Set<Text>> {
   contents = root.read(path) catch io.Error { reason: :missing, .. } { return Map() }
   saved = json.decode_saved<LeftOut>(contents) catch e { fail Refusal { reason: "{path}: {e}" } }
   saved.inputs
+}
+
+// Returns the paths that the withdrawn files had in the pipeline.
+pub fn Record.list_archive(self, root: io.Folder) -> List<Text> {
+  archive = archive_of(@number)
+  if not root.exists(archive) { return [] }
+  root
+    .walk(archive, _ => true)
+    .filter(entry => entry.stat.kind is not :folder)
+    .map(entry => entry.name)
+}
+
+// The notes that an unfinished recall had, and that are in neither the pipeline nor its archive.
+pub fn Record.deleted_notes(self, root: io.Folder, pipeline: Pipeline) -> Map<Text, Note> {
+  :withdrawing(notes) = @journal.progress else return Map()
+
+  // An archive that can't be read mustn't stop a recall of bad files.
+  archived = Set.of(@list_archive(root) catch _ { [] })
+  notes.filter(
+    (path, _) => not pipeline.has_note_file(path) and not archived.has(layout.note_of(path))
+  )
 }
 
 // A recall that had none to save has no such file.

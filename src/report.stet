@@ -167,10 +167,14 @@ fn unrebuildable_lines(plan: Plan) -> List<Text> {
   }
 
   claim every line in result {
-    any each in plan.damaged + plan.given_up + plan.kept { each.outlook is not :rebuilt and names(line, each) }
+    any each in plan.damaged + plan.given_up + plan.kept {
+      each.outlook is not :rebuilt and names(line, each)
+    }
   }
 
-  (plan.recalled() + plan.kept).sorted_by(each => each.path[..]).filter_map(each => why_not_rebuilt(each))
+  (plan.recalled() + plan.kept)
+    .sorted_by(each => each.path[..])
+    .filter_map(each => why_not_rebuilt(each))
 }
 
 spec fn was_sent(damaged: DamagedResult, recipients: Recipients) -> Bool {
@@ -220,22 +224,27 @@ fn where_sent(damaged: DamagedResult, recipients: Recipients) -> Text? {
 pub fn name_of(path: Str) -> Text { printf.replace_control_chars(path) }
 
 // Reads back the bad counter files that a saved report lists, and the results that were made from
-// those alone. Nothing else records the ones that were already gone. The words are spelled out
-// again here, since they have to go on matching the reports that earlier versions saved.
+// those alone. Nothing else records the ones that were already gone.
 pub fn all_bad_names(report: Str) -> List<Text> {
-  var names = List<Text>(), heading = report[..0]
-  for line in report.split('\n') {
-    item = line.strip_prefix("  ") else {
-      heading = line
-      continue
-    }
+  results = lines_under(report, "Can't be rebuilt").filter_map(
+    line => line.strip_suffix(": it was made from bad data alone").map(name => "{name}")
+  )
+  lines_under(report, "Bad counter files") + results
+}
 
-    if heading.starts_with("Bad counter files (") { names.push(item) }
-    if heading.starts_with("Can't be rebuilt (")
-        and item.strip_suffix(": it was made from bad data alone") is some(name) {
-      names.push(name)
+// Reads back the notes that a saved report was going to withdraw.
+pub fn note_names(report: Str) -> List<Text> { lines_under(report, "Step 4. Withdraw their notes") }
+
+// The callers spell the words out again, since they have to go on matching the reports that earlier
+// versions saved.
+fn lines_under(report: Str, title: Str) -> List<Text> {
+  var lines = List<Text>(), is_under_it = false
+  for line in report.split('\n') {
+    match line.strip_prefix("  ") {
+      some(item) => if is_under_it { lines.push(item) }
+      none => is_under_it = line.starts_with("{title} (")
     }
   }
 
-  names
+  lines
 }

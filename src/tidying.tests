@@ -1,7 +1,7 @@
 // What deleting a part of .recall does to later runs.
-import server/scenarios { remove_file, run_command }
+import server/scenarios { remove_file, run_command, write_file }
 import ./main as program
-import ./samples { add_file, all_files, apply, listed }
+import ./samples { add_file, add_result, all_files, apply, cut_short_at, listed, rebuild }
 
 const correct = "--corrected resent"
 
@@ -52,7 +52,77 @@ test "it's refused until a missing note is back, but doesn't need the results" w
     add_file("{note}.gz")
     expect_refused_for(note)
 
-    scenarios.write_file("p/{note}", contents)
+    write_file("p/{note}", contents)
     expect_redoes_both()
+  })
+}
+
+// The usual start, except that its recall withdrew day/d's note, and was cut short before hour/h's.
+fn after_an_interrupted_recall(meanwhile: fn(), scene: fn()) {
+  scenarios.run(program.main, autostart: false, () => {
+    samples.make_pipeline(["hour", "day"])
+    for path in ["raw/a", "raw/b"] { add_file(path) }
+    add_result("hour/h", ["raw/a", "raw/b"])
+    add_result("day/d", ["hour/h"])
+    cut_short_at(".recall/1/withdrawn/hour/h.note.json", "raw/a")
+    meanwhile()
+    apply("raw/a")
+    rebuild("hour/h", ["raw/b"])
+    rebuild("day/d", ["hour/h"], sent_to: ["billing"])
+    samples.resend("a")
+    scene()
+  })
+}
+
+test "a note that an interrupted recall never withdrew isn't missing" with scenarios {
+  after_an_interrupted_recall(
+    () => if each(false, true) { delete("hour/h.note.json") },
+    () => expect_redoes_both(),
+  )
+}
+
+test "one that it did withdraw is, as is one that the next run did" with scenarios {
+  after_an_interrupted_recall(
+    () => {},
+    () => {
+      note = each(".recall/1/withdrawn/day/d.note.json", ".recall/2/withdrawn/hour/h.note.json")
+      delete(note)
+      expect_refused_for(note)
+    },
+  )
+}
+
+test "an old recall's whole folder may be deleted" with scenarios {
+  after_an_interrupted_recall(
+    () => {},
+    () => {
+      delete(".recall/1")
+      expect_redoes_both()
+    },
+  )
+}
+
+test "a correction that was begun is finished without a note, but takes in no more" with scenarios {
+  after_the_usual_start(() => {
+    cut_short_at(".recall/2/withdrawn/hour/h", correct)
+    delete(".recall/1/withdrawn")
+    samples.resend("b")
+    expect_refused_for(".recall/1/withdrawn/day/d.note.json")
+
+    delete("resent/b")
+    expect_redoes_both()
+    expect run_command("apply p {correct}").stdout.starts_with("Recall 3 has already")
+  })
+}
+
+test "a recall of bad files gives the recipients that are still known" with scenarios {
+  after_the_usual_start(() => {
+    apply(correct)
+    rebuild("hour/h", ["raw/a", "raw/b"])
+    rebuild("day/d", ["hour/h"], sent_to: ["press"])
+    (deleted, known) = each(("1", "billing, press"), ("2", "press"))
+    delete(".recall/{deleted}/withdrawn")
+    applied = run_command("apply p raw/b")
+    expect applied.exit_code == 0 and applied.stdout.contains("day/d: sent to {known}\n")
   })
 }

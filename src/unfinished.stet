@@ -8,7 +8,7 @@ import ./records { Record }
 pub data Unfinished {
   notes: Map<Text, Note> = Map(),          // those that results were being redone by
   left_out: Map<Text, Set<Text>> = Map(),  // the inputs in those that they were to do without
-  archived: Map<Text, Text> = Map(),  // where each file is that they took out
+  archived: Map<Text, Text> = Map(),       // where each file is that they took out
 }
 
 pub fn Unfinished.read(root: io.Folder) -> Unfinished {
@@ -27,10 +27,8 @@ fn Unfinished.add_run(edit self, root: io.Folder, record: Record, notes: Map<Tex
     @left_out.get_or_insert(path, Set()).add_all(inputs)
   }
 
-  archive = records.archive_of(record.number)
-  if not root.exists(archive) { return }
-  for entry in root.walk(archive, _ => true) {
-    if entry.stat.kind is :file { _ = @archived.get_or_insert(entry.name, "{archive}/{entry.name}") }
+  for path in record.list_archive(root) {
+    _ = @archived.get_or_insert(path, "{records.archive_of(record.number)}/{path}")
   }
 }
 

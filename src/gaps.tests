@@ -2,7 +2,8 @@
 import server/scenarios { remove_file, run_command }
 import ./main as program
 import ./samples {
-  add_file, add_result, all_files, apply, cut_short_at, expect_prints, listed, resend,
+  add_file, add_result, all_files, apply, cut_short_at, expect_prints, lines_under, listed, rebuild,
+  resend,
 }
 
 // raw/b is gone, and went into hour/h and day/d.
@@ -347,5 +348,97 @@ test "the option can be added until the requeueing, when it makes no difference"
     apply(each("raw/a", "raw/a --allow-gaps"))
     files = all_files()
     expect files.has("q/hour/raw/c") and files[".recall/2/report.txt"].contains("raw/b (left out)")
+  })
+}
+
+// hour/h couldn't take the correction of raw/a, which has since been deleted. raw/b is resent.
+fn with_a_gone_correction(scene: fn()) {
+  scenarios.run(program.main, autostart: false, () => {
+    samples.make_pipeline(["hour", "day"])
+    for name in ["a", "b", "c", "e"] { add_file("raw/{name}") }
+    add_result("hour/h", ["raw/a", "raw/b", "raw/c", "raw/e"])
+    add_result("day/d", ["hour/h"], sent_to: ["billing"])
+    apply("raw/a raw/b raw/e")
+    rebuild("hour/h", ["raw/c"])
+    rebuild("day/d", ["hour/h"], sent_to: ["billing"])
+    correct_a_in_vain("first")
+    resend("b")
+    scene()
+  })
+}
+
+fn correct_a_in_vain(contents: Str) {
+  remove_file("p/raw/c")
+  resend("a", contents)
+  apply("--corrected resent")
+  add_file("raw/c")
+  remove_file("p/raw/a")
+}
+
+test "an earlier correction that's gone counts as gone, and is left out with the option"
+    with scenarios {
+  with_a_gone_correction(() => {
+    expect_prints(
+      "plan p --corrected resent",
+      """
+        Corrected counter files (1)
+          raw/b
+
+        Step 1. Pull from the queues (0)
+
+        Step 2. Clear completion markers (0)
+
+        Step 3. Withdraw results (0)
+
+        Step 4. Withdraw their notes (0)
+
+        Step 5. Put corrected files in place (1)
+          raw/b
+
+        Step 6. Requeue healthy inputs (0)
+
+        For the pipeline to rebuild (0)
+
+        Can't be rebuilt (1)
+          hour/h: it needs raw/a (gone)
+
+        Already sent elsewhere (0)
+
+        This is a preview. Nothing was changed.
+        """,
+    )
+
+    expect run_command("apply p --corrected resent --allow-gaps").stdout.contains("""
+      Step 6. Requeue healthy inputs (2)
+        q/hour/raw/b
+        q/hour/raw/c
+
+      For the pipeline to rebuild (2)
+        day/d
+        hour/h
+
+      Short of data (2)
+        day/d: hour/h (short)
+        hour/h: raw/a (left out)
+
+      Can't be rebuilt (0)
+
+      Already sent elsewhere (1)
+        day/d: sent to billing
+      """)
+  })
+}
+
+test "once it's left out, it isn't asked for again unless it's corrected anew" with scenarios {
+  with_a_gone_correction(() => {
+    apply("--corrected resent --allow-gaps")
+    rebuild("hour/h", ["raw/b", "raw/c"])
+    rebuild("day/d", ["hour/h"])
+    is_corrected_anew = each(false, true)
+    if is_corrected_anew { correct_a_in_vain("second") }
+
+    resend("e")
+    expect lines_under(run_command("plan p --corrected resent").stdout, "Can't be rebuilt")
+      == if is_corrected_anew { ["hour/h: it needs raw/a (gone)"] } else { [] }
   })
 }

@@ -11,16 +11,17 @@ const stages: List<Text> = ["hour", "region", "day"]
 const counters: List<Text> = ["raw/0", "raw/1", "raw/x/2", "raw/x/3", "raw/4"]
 
 data Item {
-  recipe: List<Text>,           // what its stage merges, if that's in the queue
-  inputs: List<Text> = [],      // those of its present note, or its healthy ones if it's withdrawn
-  withdrawn: List<Text> = [],   // those of its withdrawn notes
+  recipe: List<Text>,  // what its stage merges, if that's in the queue
+  inputs: List<Text> = [],  // those of its present note, or its healthy ones if it's withdrawn
+  withdrawn: List<Text> = [],  // those of its withdrawn notes
   recipients: List<Text> = [],  // those of all its versions, oldest first
+  left_out: Map<Text, Int> = Map(),  // how many batches there had been when each was last left out
 }
 
 data World {
   results: Map<Text, Item> = Map(),
   bad: Set<Text> = Set(),
-  corrected: Set<Text> = Set(),
+  corrected: Map<Text, Int> = Map(),  // the batch that each correction came in
   pulled: Set<Text> = Set(),
   batches: Int = 0,
   has_gaps: Bool = false,    // whether some of the commands get --allow-gaps
@@ -132,6 +133,7 @@ fn World.recall(edit self, culprit: Str) {
     if @allow_gaps and item.inputs.any(input => recall.can_get(input, path)) {
       left_out[path] = item.inputs.filter(input => not recall.can_get(input, path))
       item.inputs.retain(input => recall.can_get(input, path))
+      for input in left_out[path] { item.left_out[input] = @batches }
     }
   }
 
@@ -161,8 +163,9 @@ fn Run.can_get(self, input: Str, path: Str) -> Bool { @is_at_hand(input, path) o
 
 fn Run.can_make(self, path: Str) -> Bool {
   inputs = @inputs(path)
-  if @world.allow_gaps and @is_reached(path) and not @survives(path) {
+  if @world.allow_gaps and @is_reached(path) {
     return inputs.any(input => @can_get(input, path))
+      and (not @survives(path) or @world.results[path].inputs.all(input => @can_get(input, path)))
   }
 
   not inputs.is_empty() and inputs.all(input => @can_get(input, path))
@@ -189,8 +192,22 @@ fn Run.inputs(self, path: Str) -> List<Text> {
     @batch.has(input)
       or @is_redone(input)
       or (@world.origins(input).any(origin => @world.corrected.has(origin))
-        and @can_get(input, path))
+        and (@can_get(input, path) or @is_asked_for(input, item)))
   })
+}
+
+// What was left out is only asked for again if a new correction reaches it.
+fn Run.is_asked_for(self, input: Str, item: Item) -> Bool {
+  batches = item.left_out.get(input) else return true
+  sources = match @world.results.get(input) {
+    some(made) => made.inputs + made.withdrawn
+    none => ["{input}"]
+  }
+
+  @is_reached(input)
+    or sources
+      .flat_map(source => @world.origins(source))
+      .any(origin => @world.corrected.get(origin) is some(batch) and batch > batches)
 }
 
 fn Run.ask_for(self, path: Str, edit files: Map<Text, Text>) {
@@ -278,7 +295,7 @@ fn World.correct(
   expect outlook_in(samples.saved_report(finished.stdout)) == outlook_in(preview)
 
   @bad.remove_all(Set.of(batch))
-  @corrected.extend(batch)
+  for path in batch { @corrected[path] = @batches }
   var owed = Map<Text, List<Text>>(), left_out = Map<Text, List<Text>>()
   for path in redone {
     edit item = @results[path]
@@ -286,6 +303,7 @@ fn World.correct(
     inputs = Set.of(run.inputs(path)).keys()
     item.inputs = inputs.filter(input => run.can_get(input, path))
     left_out[path] = inputs.filter(input => not run.can_get(input, path))
+    for input in left_out[path] { item.left_out[input] = @batches }
     owed[path] = item.inputs.filter(input => batch.has(input)).map(input => expected[input])
     if run.files.get(path) is some(held) { owed[path] += held.lines().map(line => "{line}") }
   }
@@ -318,6 +336,22 @@ fn World.correct_some(edit self, edit rng: random.Rng, may_delete: Bool) {
   @run_stages(edit rng)
   files = live_files()
   for path, lines in owed { expect lines.all(line => files[path].lines().has(line)) }
+}
+
+// Corrects one file while the others are away, so that some results can't take the correction. It
+// may then be deleted.
+fn World.correct_one_in_vain(edit self, edit rng: random.Rng) {
+  path = copy rng.choice(@bad.keys()) else return
+  away = live_files().filter((name, _) => counters.any(counter => name.ends_with(counter)))
+  for name, _ in away { remove_file("p/{name}") }
+  @allow_gaps = false
+  _ = @correct([path], :undisturbed, edit rng)
+  for name, contents in away { write_file("p/{name}", contents) }
+
+  if rng.below(4) == 0 { return }
+  for name, _ in live_files() {
+    if name.ends_with(path) { remove_file("p/{name}") }
+  }
 }
 
 fn World.play(edit self, edit rng: random.Rng, rounds: Int, may_delete: Bool) {
@@ -481,5 +515,26 @@ test "whichever withdrawn results and notes are deleted, a correction is right o
     if counters.first_where(path => is_live(path)) is some(path) {
       samples.apply("{path} --allow-untraced")
     }
+  })
+}
+
+test "a redone result gets each earlier correction that it missed, or the report names it" (
+  seed: u32,
+) with scenarios {
+  set_time_limit(120s)
+  scenarios.run(program.main, autostart: false, () => {
+    var rng = random.new(seed), world = make_world(edit rng)
+    world.has_gaps = true
+    for path in counters.filter(_ => rng.below(4) > 0) { world.recall(path) }
+    world.run_stages(edit rng)
+    for _ in 0..2 {
+      world.correct_one_in_vain(edit rng)
+      path = copy rng.choice(world.bad.keys()) else return
+      world.choose_options(edit rng)
+      _ = world.correct([path], :stopped(rng.below(2), false), edit rng)
+      if rng.below(2) == 0 { world.run_stages(edit rng) }
+    }
+
+    world.play(edit rng, rounds: 1, may_delete: true)
   })
 }

@@ -3,14 +3,11 @@
 ## Open questions about the spec
 - Should `--corrected --allow-gaps` replace a result that's still there with one that lacks some of
   its healthy data? The option is "for every kind of recall", but its ticket doesn't name rule 11,
-  so that rule wins. A correction only leaves inputs out of a result that isn't in its folder, in a
-  queue or merged into a result that is. Any other stays under "Can't be rebuilt".
+  so that rule wins. A correction only leaves out inputs that a result had if it isn't in its folder,
+  in a queue or merged into a result that is. Any other stays under "Can't be rebuilt".
 - Were the gone inputs of a result with nothing left "left out" too? It's taken that only those
   marked "(left out)" were. So a correction that reaches such a result asks for them again, and
   needs `--allow-gaps` to do without them.
-- Is an earlier correction that only a result's withdrawn note lists, and that's gone for good, a
-  healthy input that's left out? It's taken not to be an input any more, since no report calls it
-  gone. It's neither added nor named.
 - Should a missing withdrawn note stop a correction that was cut short from being finished? The
   ticket refuses corrections, but rules 7 and 13 win, and otherwise no recall of bad files could start
   either. So those that were begun are finished from their journal, and only new ones are refused.
@@ -38,6 +35,7 @@
 16. While `.recall` is kept whole, no recall makes a later one forget a recipient.
 17. Finishing a recall that was cut short destroys no input, and names every withdrawn result that
     won't be rebuilt.
+18. A redone result gets all of its corrected data, or a report names what it lacks.
 
 ## Other rules
 - A FILE that isn't a known counter file, or a node and time that match none, is refused. Repeating
@@ -81,7 +79,10 @@
   one.
 - A bad file with no correction is an ordinary input if a result's present note lists it.
 - What was left out of a result is no longer its input, even if it's restored or turns out bad. It's
-  only added again when the result is redone, and if it holds corrected data by then.
+  only added again when the result is redone, and if it holds corrected data by then. If it's gone,
+  it only counts against the result if a new correction has reached it since it was left out.
+- A result that was deleted with its note is taken to have held the corrections that its withdrawn
+  notes list, unless a recall has found it made from bad data alone since.
 - "Short of data" is about one run. It doesn't repeat what an earlier recall left out.
 - A result that's there or in a queue with no note isn't redone, even with `--allow-untraced`, since
   there's no telling what it holds.

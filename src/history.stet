@@ -20,9 +20,12 @@ pub data History {
   notes: Map<Text, WithdrawnNotes> = Map(),  // by the path of the result
   copies: Map<Text, List<Text>> = Map(),     // where each counter file's withdrawn copies are
   pulled: Set<Queued> = Set(),               // the counter files that were pulled from queues
-  corrected: Set<Text> = Set(),              // the corrections that haven't been recalled since
+  // The recall that made each correction, unless that's been recalled since.
+  corrected: Map<Text, Int> = Map(),
   // The last recall to call each file bad, or made from bad data alone, by its name in the report.
   last_all_bad: Map<Text, Int> = Map(),
+  // The last recall to leave an input out, by the paths of the result and the input.
+  last_left_out: Map<(Text, Text), Int> = Map(),
   missing_notes: List<Text> = [],  // where each withdrawn note was that's no longer there
   unfinished: Unfinished = Unfinished {},
 }
@@ -37,10 +40,10 @@ pub fn History.read(root: io.Folder, folders: Layout) -> History {
     archived = record.list_archive(root)
     history.add_withdrawn(root, folders, record, archived)
     history.missing_notes += find_missing_notes(root, record, saved_report, archived)
-    history.corrected.retain(path => record.journal.fault.judge(path) is not :bad)
+    history.corrected.retain((path, _) => record.journal.fault.judge(path) is not :bad)
     if record.journal.progress is :finished {
-      history.corrected.extend(record.read_corrections(root))
-      for path, inputs in record.read_left_out(root) { history.leave_out(path, inputs) }
+      for path in record.read_corrections(root) { history.corrected[path] = number }
+      for path, inputs in record.read_left_out(root) { history.leave_out(path, inputs, number) }
     }
   }
 
@@ -49,12 +52,20 @@ pub fn History.read(root: io.Folder, folders: Layout) -> History {
 
 pub fn History.was_bad(self, path: Str) -> Bool { @last_all_bad.has(report.name_of(path)) }
 
+// Whether that recall, or a later one, called a file bad or made from bad data alone.
+pub fn History.was_bad_since(self, path: Str, number: Int) -> Bool {
+  @last_all_bad.get(report.name_of(path)) is some(last) and last >= number
+}
+
+// The inputs of all of a result's withdrawn notes.
+pub fn History.inputs_of(self, path: Str) -> [Text] {
+  withdrawn = @notes.get(path) else return []
+  withdrawn.merged.inputs
+}
+
 // The inputs of a result's last withdrawn note that haven't been found bad, then or since.
 pub fn History.healthy_inputs(self, withdrawn: WithdrawnNotes) -> List<layout.PlainPath> {
-  withdrawn.last.inputs.filter(input => {
-    not (@last_all_bad.get(report.name_of(input)) is some(number)
-      and number >= withdrawn.last_recall)
-  })
+  withdrawn.last.inputs.filter(input => not @was_bad_since(input, withdrawn.last_recall))
 }
 
 // Passes on each result with each input of its notes, present or withdrawn.
@@ -197,7 +208,8 @@ fn History.add_note(edit self, path: Str, note: Note, number: Int) {
   @notes[path] = WithdrawnNotes { merged, last: note, last_recall: number }
 }
 
-fn History.leave_out(edit self, path: Str, inputs: Set<Text>) {
+fn History.leave_out(edit self, path: Str, inputs: Set<Text>, number: Int) {
+  for input in inputs { @last_left_out[(path, input)] = number }
   if edit @notes.get(path) is some(withdrawn) {
     withdrawn.last.inputs.retain(input => not inputs.has(input))
   }

@@ -23,7 +23,14 @@ pub fn Redo.may_lack(self, path: Text, input: Text) -> Bool {
 }
 
 // The files that hold corrected data.
-data Corrected { now: Set<Text>, earlier: Set<Text> }
+data Corrected {
+  now: Set<Text>,
+  earlier: Map<Text, Int>,  // with the latest recall that any of it came from
+}
+
+fn Corrected.latest_in(self, paths: [Text]) -> Int? {
+  paths.filter_map(path => @earlier.get(path)).max()
+}
 
 // Whether an input is there for the stage that makes `path`, or is among `others`.
 pub spec fn can_reach(pipeline: Pipeline, others: Set<Text>, input: Text, path: Str) -> Bool {
@@ -86,15 +93,11 @@ pub fn Redo.of(
   var corrected = Corrected { now: Set.of(corrections), earlier: history.corrected }
   for path in results {
     invariant redo.is_feasible()
-    invariant every input in corrected.now {
-      redo.pipeline.files.has(input) or redo.redone.has(input)
-    }
-
     invariant every known, note in old pipeline.notes { includes(redo.pipeline.notes, known, note) }
     invariant every gain in redo.gains { not (old pipeline).inputs_of(gain.path).has(gain.input) }
 
-    if redo.pipeline.inputs_of(path).any(input => corrected.earlier.has(input)) {
-      _ = corrected.earlier.add(path)
+    if redo.latest_correction_in(history, corrected, path) is some(number) {
+      corrected.earlier[path] = number
     }
 
     match take redo.new_note(history, corrected, path) {
@@ -108,10 +111,19 @@ pub fn Redo.of(
   redo
 }
 
+// The latest of the earlier recalls whose corrections a result holds, or held until it was deleted.
+fn Redo.latest_correction_in(self, history: History, corrected: Corrected, path: Text) -> Int? {
+  if not @has_lost_its_note(path) or @is_there(path) {
+    return corrected.latest_in(@pipeline.inputs_of(path))
+  }
+
+  number = try corrected.latest_in(history.inputs_of(path))
+  if history.was_bad_since(path, number) { none } else { number }
+}
+
 // The note that a result would be redone by, or none if this run's corrections don't reach it. One
 // that an interrupted run has taken out has to be redone, even if they no longer do.
 fn Redo.new_note(self, history: History, corrected: Corrected, path: Text) -> Note? {
-  proved require every input in corrected.now { @can_supply(input, path) }
   claim if result is some(note) and not history.unfinished.has_taken_out(@pipeline, path) {
     any input in note.inputs { corrected.now.has(input) }
   }
@@ -127,6 +139,15 @@ fn Redo.new_note(self, history: History, corrected: Corrected, path: Text) -> No
     }
   }
 
+  // So does that of an earlier correction, even if it's gone, unless it has been left out.
+  claim if result is some(note) and history.notes.get(path) is some(withdrawn) {
+    every input in withdrawn.merged.inputs {
+      if corrected.earlier.has(input) and not history.last_left_out.has((path, input)) {
+        note.inputs.has(input)
+      }
+    }
+  }
+
   claim if result is some(note) and @pipeline.notes.get(path) is some(had) { note.includes(had) }
 
   unwritten = Note { inputs: [] }
@@ -139,7 +160,9 @@ fn Redo.new_note(self, history: History, corrected: Corrected, path: Text) -> No
 
   present = @pipeline.notes.get(path) else unwritten
   added = former.inputs.filter(input => {
-    (corrected.now.has(input) or corrected.earlier.has(input)) and @can_supply(input, path)
+    corrected.now.has(input)
+      or (corrected.earlier.has(input)
+        and (@can_supply(input, path) or @asks_for(history, corrected, input, path)))
   })
 
   Note {
@@ -148,24 +171,34 @@ fn Redo.new_note(self, history: History, corrected: Corrected, path: Text) -> No
   }
 }
 
+// Once an input has been left out of a result, it's only asked for if a new correction reaches it.
+fn Redo.asks_for(self, history: History, corrected: Corrected, input: Text, path: Text) -> Bool {
+  left_out = history.last_left_out.get((path, input)) else return true
+  @kept.has(input)
+    or (corrected.latest_in([input] + history.inputs_of(input)) is some(number)
+      and number > left_out)
+}
+
 // The inputs that a result has before it's redone.
 fn Redo.own_inputs(self, history: History, path: Text) -> List<PlainPath> {
   claim every input in @pipeline.inputs_of(path) { result.has(input) }
 
-  present = @pipeline.notes.get(path)?.inputs else []
-
-  // No note is handed on for a result of bad data alone, or for one that's deleted with its note.
-  if present.is_empty()
-      and not @pipeline.has_note_file(path)
-      and history.notes.get(path) is some(withdrawn) {
+  if @has_lost_its_note(path) and history.notes.get(path) is some(withdrawn) {
     return history.healthy_inputs(withdrawn)
   }
 
-  present
+  @pipeline.notes.get(path)?.inputs else []
 }
 
+// No note is handed on for a result of bad data alone, or for one that's deleted with its note.
+fn Redo.has_lost_its_note(self, path: Text) -> Bool {
+  @pipeline.inputs_of(path).is_empty() and not @pipeline.has_note_file(path)
+}
+
+fn Redo.is_there(self, path: Text) -> Bool { @pipeline.can_copy(path) or @pipeline.is_queued(path) }
+
 fn Redo.is_there_without_a_note(self, path: Text) -> Bool {
-  not @pipeline.notes.has(path) and (@pipeline.can_copy(path) or @pipeline.is_queued(path))
+  not @pipeline.notes.has(path) and @is_there(path)
 }
 
 fn Redo.redo_or_keep(edit self, path: Str, take note: Note, had: Set<Text>) {

@@ -74,17 +74,39 @@ test "a result that can't be rebuilt is kept, and nothing is redone on its accou
   expect scene.correct("raw/a").redone.size == 2
 }
 
-test "an earlier correction's data is added too, unless it's gone for good" {
+test "an earlier correction's data is added too, and is missed if it's gone for good" {
   var scene = recalled()
-  _ = scene.history.corrected.add("raw/c")
+  scene.history.corrected["raw/c"] = 2
   scene.make("hour/g", ["raw/c"])
   expect scene.correct("raw/a").summary().has("day/d: hour/h hour/g")
 
   _ = scene.pipeline.files.swap_remove("hour/g")
-  expect scene.correct("raw/a").summary().has("day/d: hour/h")
+  expect scene.correct("raw/a").kept.into_list() == [("day/d", ["hour/g"])]
 
   _ = scene.pipeline.files.add("raw/c")
   expect scene.correct("raw/a").summary().has("day/d: hour/h hour/g")
+}
+
+test "a result that was deleted with its note is missed too, unless it had nothing but bad data" {
+  var scene = recalled()
+  scene.history.corrected["raw/c"] = 2
+  expect scene.correct("raw/a").kept.into_list() == [("day/d", ["hour/g"])]
+
+  scene.history.last_all_bad["hour/g"] = 3
+  expect scene.correct("raw/a").summary().has("day/d: hour/h")
+}
+
+test "a result that was left out is only missed if a new correction reaches it" {
+  var scene = recalled()
+  scene.history.corrected["raw/c"] = 2
+  scene.pipeline.notes["hour/g"] = Note { inputs: ["raw/c"] }
+  scene.history.last_left_out[("day/d", "hour/g")] = 3
+  expect scene.correct("raw/a").summary().has("day/d: hour/h")
+
+  (source, number) = each(("raw/a", 2), ("raw/e", 4))
+  scene.withdraw("hour/g", Note { inputs: ["raw/c", source] })
+  scene.history.corrected["raw/e"] = number
+  expect scene.correct("raw/a").kept["day/d"] == ["hour/g"]
 }
 
 test "a bad file that was put back by hand isn't a correction" {

@@ -249,6 +249,9 @@ fn plan_for_redo(redo: Redo, take untraced: List<Untraced>) -> Plan {
           or redo.may_lack(file.path, lineage.files[input].path)
       }
     }
+  } by {
+    rebuild.every_input_has_a_fate(lineage, number)
+    only_what_may_be_lacked_is_lost(redo, lineage, number)
   }
 
   prove every number, file in lineage.files {
@@ -277,6 +280,23 @@ proof fn nothing_redone_is_lost(redo: Redo, lineage: Lineage, number: Size) {
       and not (redo.can_be_made.has(lineage.files[input].path) and is_lost(lineage, input))
   } by {
     nothing_redone_is_lost(redo, lineage, input)
+  }
+}
+
+proof fn only_what_may_be_lacked_is_lost(redo: Redo, lineage: Lineage, number: Size) {
+  require redo.is_feasible(), number < lineage.files.size
+  require every at, file in lineage.files {
+    linking.is_true_to(redo.pipeline, Fault {}, lineage.files, file)
+      and lineage.is_damaged(at) == redo.redone.has(file.path)
+      and not (redo.can_be_made.has(file.path) and is_lost(lineage, at))
+  }
+
+  claim if lineage.is_damaged(number) {
+    every input in lineage.files[number].inputs {
+      not is_lost(lineage, input)
+        or is_at_hand(lineage, input, lineage.files[number].stage)
+        or redo.may_lack(lineage.files[number].path, lineage.files[input].path)
+    }
   }
 }
 

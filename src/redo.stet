@@ -181,7 +181,9 @@ fn Redo.asks_for(self, history: History, corrected: Corrected, input: Text, path
 
 // The inputs that a result has before it's redone.
 fn Redo.own_inputs(self, history: History, path: Text) -> List<PlainPath> {
-  claim every input in @pipeline.inputs_of(path) { result.has(input) }
+  claim if @pipeline.notes.get(path) is some(note) {
+    every input in note.inputs { result.has(input) }
+  }
 
   if @has_lost_its_note(path) and history.notes.get(path) is some(withdrawn) {
     return history.healthy_inputs(withdrawn)

@@ -37,6 +37,16 @@ pub fn describe(plan: Plan, recipients: Recipients) -> Text {
   }
 
   for at, kind in Withdrawal.all {
+    invariant every earlier, done in Withdrawal.all[..at] {
+      if done is :counter_files and not plan.corrections.is_empty() {
+        text.contains(
+          section("Step {earlier + 1}. Put corrected files in place", plan.corrections.keys())
+        )
+      } else {
+        text.contains(section("Step {earlier + 1}. {done.title}", plan.to_withdraw(done)))
+      }
+    }
+
     if kind is :counter_files and not plan.corrections.is_empty() {
       add_section(edit text, "Step {at + 1}. Put corrected files in place", plan.corrections.keys())
     } else {
@@ -46,6 +56,19 @@ pub fn describe(plan: Plan, recipients: Recipients) -> Text {
 
   requeued = plan.deliveries.map(delivery => delivery.entry)
   add_section(edit text, "Step {Withdrawal.all.size + 1}. Requeue healthy inputs", requeued)
+
+  add_outlook(edit text, plan, recipients)
+  text
+}
+
+// Adds what becomes of the results.
+fn add_outlook(edit text: Text, plan: Plan, recipients: Recipients) {
+  claim text.contains(section("Can't be rebuilt", unrebuildable_lines(plan)))
+  claim text.contains(section("Already sent elsewhere", sent_lines(plan, recipients)))
+  claim plan.short.is_empty() or text.contains(section("Short of data", short_lines(plan)))
+  claim every part: Text {
+    if (old text).contains(part) { text.contains(part) }
+  }
 
   waiting = plan.already_waiting.map(delivery => delivery.entry)
   if not waiting.is_empty() {
@@ -63,8 +86,6 @@ pub fn describe(plan: Plan, recipients: Recipients) -> Text {
   add_section(edit text, "Can't be rebuilt", unrebuildable_lines(plan))
   add_section(edit text, "Already sent elsewhere", sent_lines(plan, recipients))
   if not plan.untraced.is_empty() { add_untraced(edit text, plan.untraced) }
-
-  text
 }
 
 // Words a recall that's run again, and finds no more bad files or corrections.

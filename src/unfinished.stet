@@ -58,15 +58,22 @@ pub fn Unfinished.has_taken_out(self, pipeline: Pipeline, path: Text) -> Bool {
 pub fn Unfinished.to_put_back(self, pipeline: Pipeline, redone: Set<Text>) -> Map<Text, Text> {
   var places = List<Text>()
   for path, _ in @notes {
-    if redone.has(path) or @archived.has(path) or @has_taken_out(pipeline, path) { continue }
+    if redone.has(path) or @has_taken_out(pipeline, path) { continue }
+    maker = pipeline.layout.maker_of(path) else panic("add_to refuses any other path")
+    marker = pipeline.layout.stages[maker].marker_of(path)
+    if not pipeline.markers.has(marker) {
+      places.push(marker)
+    } else if @archived.has(path) {
+      continue  // A stage has made it again, and passed that version on.
+    }
+
     for number, stage in pipeline.layout.stages {
-      if pipeline.layout.maker_of(path) == number { places.push(stage.marker_of(path)) }
       if not pipeline.queued.has(Queued { stage: number, input: path }) {
         places.push(stage.queue_entry_of(path))
       }
     }
   }
 
-  places.retain(place => @archived.has(place) and not pipeline.markers.has(place))
+  places.retain(place => @archived.has(place))
   Map.of(places.sorted(), place => (place, @archived[place]))
 }

@@ -117,6 +117,15 @@ test "old records that can't be read don't stop a recall of bad files" with scen
   })
 }
 
+test "nor does a withdrawn note that's out of reach stop one from being finished" with scenarios {
+  after_a_correction(() => {
+    cut_short_at(".recall/3/withdrawn/raw", "raw/b")
+    main_host().edit_disk(disk => disk.denied = ["p/.recall/1/withdrawn/day/d.note.json"])
+    applied = run_command("apply p raw/b")
+    expect applied.stderr == "" and applied.stdout.contains("day/d: sent to billing\n")
+  })
+}
+
 test "saved notes that can't be read stop a correction" with scenarios {
   scenarios.run(program.main, autostart: false, () => {
     samples.make_the_usual_start()

@@ -249,21 +249,26 @@ fn find_work(root: io.Folder, request: Request, allow_gaps: Bool, latest: Record
     fail Refusal { reason }
   }
 
-  var handover = Handover.of(plan, pipeline, is_resumed: remembered is not none)
-  if latest is some(record) {
-    for path, note in record.deleted_notes(root, pipeline) { handover.saved_notes[path] = note }
-  }
-
-  :recall((latest?.number else 0) + 1, plan, recipients, handover)
+  :recall((latest?.number else 0) + 1, plan, recipients, Handover.of(root, latest, plan, pipeline))
 }
 
-fn Handover.of(plan: Plan, pipeline: Pipeline, is_resumed: Bool) -> Handover {
+fn Handover.of(root: io.Folder, latest: Record?, plan: Plan, pipeline: Pipeline) -> Handover {
+  // Without a copy, a note that was deleted meanwhile would pass for one that .recall has lost.
+  var saved_notes = if latest is some(record) {
+    record.deleted_notes(root, pipeline)
+  } else {
+    Map()
+  }
+
   // A healthy result that's made again gets a new note, which needn't give the old recipients.
-  sent = plan.remade.filter(path => not pipeline.notes[path].sent_to.is_empty())
+  for path in plan.remade {
+    if not pipeline.notes[path].sent_to.is_empty() { saved_notes[path] = pipeline.notes[path] }
+  }
+
   Handover {
-    is_resumed,
+    is_resumed: latest?.journal.progress is some(:withdrawing(_)),
     damaged_notes: Map.of(plan.damaged, each => (each.path, pipeline.notes[each.path])),
-    saved_notes: Map.of(sent, path => (path, pipeline.notes[path])),
+    saved_notes,
     outstanding: Outstanding.after(plan, pipeline),
   }
 }

@@ -70,8 +70,7 @@ pub fn find(
 
   paths = Set.of(waiting.keys() + begun.keys()).keys().sorted()
 
-  // Those that were begun can be finished even so, since the journal has the results that they
-  // redo.
+  // Those that were begun need no withdrawn note, since the journal has the results that they redo.
   if history.missing_notes.first() is some(note) and paths.any(path => not begun.has(path)) {
     fail Refusal { reason: "{note} is missing, so there's no telling what the corrections reach" }
   }

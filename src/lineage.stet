@@ -8,7 +8,7 @@ pub data File {
   path: Text,
   stage: Size? = none,            // the stage that makes it, or none for a counter file
   inputs: List<Size> = [],        // the numbers of the files that it was made from
-  is_present: Bool = true,        // false if it's only known from a note or a queue
+  is_present: Bool = true,        // false if it's gone, and a recall has no copy ready
   is_bad: Bool = false,           // one of the faulty counter files
   is_redone: Bool = false,        // a result that's to be made again with corrected data
   survives_for: List<Size> = [],  // if it's gone, the stages whose queues still hold a copy

@@ -52,7 +52,8 @@ pub data Plan {
   corrections: Map<Text, Text> = Map(),  // where each one is, by the path that it corrects
   kept: List<DamagedResult> = [],        // the results that would be redone, but can't be rebuilt
   given_up: List<DamagedResult> = [],    // the same, if an interrupted run has taken them out
-  put_back: Map<Text, Text> = Map(),     // where each file is that it needn't have, by its old path
+  // Where each marker or waiting copy is that such a run took from a result that now stays.
+  put_back: Map<Text, Text> = Map(),
 }
 
 // The results whose recipients have to be told.

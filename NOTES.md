@@ -3,14 +3,15 @@
 ## Open questions about the spec
 - Should `--corrected --allow-gaps` replace a result that's still there with one that lacks some of
   its healthy data? The option is "for every kind of recall", but its ticket doesn't name rule 11,
-  so that rule wins. A correction only leaves out inputs that a result had if it isn't in its folder,
-  in a queue or merged into a result that is. Any other stays under "Can't be rebuilt".
+  so that rule wins. A correction only leaves out inputs that a result had if it isn't in its
+  folder, in a queue or merged into a result that is. Any other stays under "Can't be rebuilt".
 - Were the gone inputs of a result with nothing left "left out" too? It's taken that only those
   marked "(left out)" were. So a correction that reaches such a result asks for them again, and
   needs `--allow-gaps` to do without them.
 - Should a missing withdrawn note stop a correction that was cut short from being finished? The
-  ticket refuses corrections, but rules 7 and 13 win, and otherwise no recall of bad files could start
-  either. So those that were begun are finished from their journal, and only new ones are refused.
+  ticket refuses corrections, but rules 7 and 13 win, and otherwise no recall of bad files could
+  start either. So those that were begun are finished from their journal, and only new ones are
+  refused.
 
 ## Rules that must always hold
 1. Every result that descends from a bad file is withdrawn, however many stages away it is.
@@ -70,6 +71,10 @@
   refused.
 - If stages run before an interrupted recall is finished, finishing it still delivers nothing twice,
   except after a power cut that left a moved file under both of its names.
+- A prepared copy is at hand for any stage that needs it. If it's deleted once only the requeueing
+  is left, it's taken to have been delivered.
+- A result that an interrupted correction withdrew is rebuilt even if the corrections no longer
+  reach it. If it can't be, a note that it still has stays in its folder.
 - If a folder is in the place of an input in its queue, the recall stops unfinished until that's
   removed.
 - A note that an interrupted recall withdrew only counts as missing if the run that took over found

@@ -60,6 +60,84 @@ test "a preview shows each step, and changes nothing" with scenarios {
   })
 }
 
+// Of these, only the last is from north1 and within the hour from 06:00 UTC.
+const around_an_incident: List<Text> = [
+  "raw/A20270107.0545+0000-0600+0000_north1.csv",
+  "raw/A20270107.0600+0000-0615+0000_north10.csv",
+  "raw/A20270107.0700+0000-0715+0000_north1.csv",
+  "raw/A20270107.0745+0100-0800+0100_north1.csv",
+]
+
+const north1_report = """
+  Bad counter files (1)
+    raw/A20270107.0745+0100-0800+0100_north1.csv
+
+  Step 1. Pull from the queues (0)
+
+  Step 2. Clear completion markers (2)
+    done/daily/d.done
+    done/hourly/h.done
+
+  Step 3. Withdraw results (2)
+    out/daily/d
+    out/hourly/h
+
+  Step 4. Withdraw their notes (2)
+    out/daily/d.note.json
+    out/hourly/h.note.json
+
+  Step 5. Withdraw bad counter files (1)
+    raw/A20270107.0745+0100-0800+0100_north1.csv
+
+  Step 6. Requeue healthy inputs (4)
+    queue/daily/out/hourly/k
+    queue/hourly/raw/A20270107.0545+0000-0600+0000_north1.csv
+    queue/hourly/raw/A20270107.0600+0000-0615+0000_north10.csv
+    queue/hourly/raw/A20270107.0700+0000-0715+0000_north1.csv
+
+  For the pipeline to rebuild (2)
+    out/daily/d
+    out/hourly/h
+
+  Can't be rebuilt (0)
+
+  Already sent elsewhere (1)
+    out/daily/d: sent to billing
+  """
+
+test "a node and an hour select just its files, unless there's a doubt or a cycle" with scenarios {
+  scenarios.run(main, autostart: false, () => {
+    samples.make_demo_pipeline()
+    for path in around_an_incident + ["raw/e"] { add_file(path) }
+    for path in ["hourly/h", "hourly/k", "daily/d"] {
+      for file in ["out/{path}", "done/{path}.done"] { add_file(file) }
+    }
+
+    samples.add_note("out/hourly/h", around_an_incident)
+    samples.add_note("out/hourly/k", ["raw/e"])
+    samples.add_note("out/daily/d", ["out/hourly/h", "out/hourly/k"], sent_to: ["billing"])
+    selection = "--node north1 --from 2027-01-07T06:00:00Z --to 2027-01-07T07:00:00Z"
+    samples.expect_prints(
+      "plan p {selection}",
+      "{north1_report}\n\nThis is a preview. Nothing was changed.",
+    )
+
+    for path in ["out/daily/bare", "queue/hourly/stray.csv"] { add_file(path) }
+    before = all_files()
+    refused = run_command("apply p {selection}")
+    expect refused.exit_code == 1 and refused.stderr.contains("--allow-untraced")
+    expect refused.stdout
+      == "{north1_report}\n\nCan't be traced (2)\n"
+        + "  out/daily/bare: it has no note\n"
+        + "  queue/hourly/stray.csv: it isn't named after a counter file or a result\n\n"
+    expect all_files() == before
+
+    samples.add_note("out/hourly/k", ["raw/e", "out/daily/d"])
+    cyclic = run_command("plan p raw/e")
+    expect cyclic.exit_code == 1 and cyclic.stdout == "" and cyclic.stderr.contains("itself")
+  })
+}
+
 test "a preview says why a result can't be rebuilt" with scenarios {
   with_sample(() => {
     remove_file("p/raw/a")

@@ -27,12 +27,32 @@ pub fn make_pipeline(stages: [Text]) {
   }
 }
 
+// Makes the empty pipeline p, with the stages and folders of the one in demo/.
+pub fn make_demo_pipeline() {
+  entries = ["hourly", "regional", "daily"].map(name => {
+    for folder in ["queue", "out", "done"] { write_file("p/{folder}/{name}/.keep", "") }
+    json.object()
+      .put("name", name)
+      .put("queue", "queue/{name}")
+      .put("results", "out/{name}")
+      .put("markers", "done/{name}")
+      .finish()
+  })
+
+  write_file("p/pipeline.json", `{"counters": "raw", "stages": [` + entries.join(",") + `]}`)
+  write_file("p/raw/.keep", "")
+}
+
 // Each file holds its own path, so a test can tell where a copy came from.
 pub fn add_file(path: Str) { write_file("p/{path}", path) }
 
 pub fn add_result(path: Str, inputs: List<Text>, sent_to: List<Text> = []) {
   add_file(path)
   add_file("ok/{path}.done")
+  add_note(path, inputs, sent_to)
+}
+
+pub fn add_note(path: Str, inputs: List<Text>, sent_to: List<Text> = []) {
   write_file(
     "p/{path}.note.json",
     "\{\"inputs\": {json.encode(inputs)}, \"sent_to\": {json.encode(sent_to)}}",

@@ -14,6 +14,11 @@ import ./redo { Redo }
 import ./refusal { Refusal }
 import ./report
 import ./request { Request }
+import ./unfinished { Unfinished, check_resumes }
+
+// A plan, and the pipeline that it goes by. For corrections, that has them in place, and has the
+// notes that results are redone by.
+data Planned { plan: Plan, pipeline: Pipeline }
 
 // What passes between a run and those before and after it.
 data Handover {
@@ -51,7 +56,7 @@ spec fn was_planned_for(plan: Plan, request: Request, allow_gaps: Bool) -> Bool 
       identical(given, fault) and gaps == allow_gaps and identical(planned, plan)
     }
     :correct(folder) => any plan_corrections(folder: given, allow_gaps: gaps) returned planned {
-      given == folder and gaps == allow_gaps and identical(planned, plan)
+      given == folder and gaps == allow_gaps and identical(planned.plan, plan)
     }
   }
 }
@@ -68,7 +73,7 @@ pub fn apply(folder: Path, request: Request, allow_untraced: Bool, allow_gaps: B
   }
 
   claim if succeeds {
-    every plan_corrections returned planned { allow_untraced or planned.untraced.is_empty() }
+    every plan_corrections returned planned { allow_untraced or planned.plan.untraced.is_empty() }
   }
 
   // The operator has been shown that very plan.
@@ -206,59 +211,73 @@ fn finish(root: io.Folder, number: Int, request: Request, entries: [Text]) {
 }
 
 fn find_work(root: io.Folder, request: Request, allow_gaps: Bool, latest: Record?) -> Work {
-  is_rerun = latest?.journal.request() == request
-  var remembered: Map<Text, Note>? = none, begun = Set<Text>()
-  if latest is some(record) {
-    Record { number, journal } = record
-    if journal.progress is not :finished { check_resumes(root, record, is_rerun, allow_gaps) }
+  if latest is some(record) { check_resumes(root, record, request, allow_gaps) }
 
-    match journal.progress {
-      :withdrawing(notes) => {
-        remembered = notes
-        begun.extend(record.read_corrections(root))
-      }
-      :requeueing(entries) =>
-        return :requeue(number, entries, doubtful_counters(survey(root, latest), journal.fault))
-      :finished => {}
-    }
-  }
-
-  // Planning again, and not replaying the old plan, also catches what the stages made meanwhile.
   var pipeline = survey(root, latest)
-  if remembered is some(notes) {
-    pipeline.remember(notes)
-    pipeline.staged = moves.find_staged(root, pipeline)
+  if latest is some(Record { number, journal }) and journal.progress is :requeueing(entries) {
+    return :requeue(number, entries, doubtful_counters(pipeline, journal.fault))
   }
 
-  plan = match request {
-    :withdraw(fault) => Plan.of(pipeline, fault, is_rerun, allow_gaps)
-    :correct(folder) => plan_corrections(root, edit pipeline, folder, begun, allow_gaps)
+  unfinished = Unfinished.read(root, latest, pipeline)
+  unfinished.add_to(edit pipeline)
+  is_rerun = latest?.journal.request() == request
+  planned = match request {
+    :withdraw(fault) => Planned { plan: Plan.of(pipeline, fault, is_rerun, allow_gaps), pipeline }
+    :correct(folder) => plan_corrections(root, pipeline, unfinished, folder, allow_gaps)
   }
 
-  if latest is some(record) and is_rerun {
-    // This request matched when it was first made, and its files may be gone since.
-    if remembered is none and plan.bad_files.is_empty() and plan.corrections.is_empty() {
-      return :nothing(record.number, plan.untraced)
-    }
-  } else {
-    check_matches(plan, request)
-  }
+  Planned { plan, pipeline: as_planned } = take planned
+  last_number = latest?.number else 0
+  if is_rerun and is_repeat(plan, unfinished) { return :nothing(last_number, plan.untraced) }
 
+  // A rerun's request matched when it was first made, and its files may be gone since.
+  if not is_rerun { check_matches(plan, request) }
+
+  recipients = read_recipients(root, as_planned, plan, request)
+  :recall(last_number + 1, plan, recipients, Handover.of(plan, as_planned, unfinished))
+}
+
+fn plan_corrections(
+  root: io.Folder,
+  take pipeline: Pipeline,
+  unfinished: Unfinished,
+  folder: Str,
+  allow_gaps: Bool,
+) -> Planned {
+  claim if succeeds { allow_gaps or result.plan.short.is_empty() }
+
+  history = History.read(root, pipeline.layout)
+  found = corrections.find(root, pipeline, history, folder, unfinished.corrections)
+  untraced =
+    linking.find_untraced(pipeline, Fault {}, linking.link(pipeline, Fault {}), is_rerun: false)
+  redo = Redo.of(pipeline, history, unfinished, found.keys(), allow_gaps)
+  plan = Plan.of_corrections(found, redo, history, unfinished, untraced)
+  Planned { plan, pipeline: redo.pipeline }
+}
+
+// Whether running the latest recall again finds nothing left to do.
+fn is_repeat(plan: Plan, unfinished: Unfinished) -> Bool {
+  not unfinished.is_resumed and plan.bad_files.is_empty() and plan.corrections.is_empty()
+}
+
+// Old notes that can't be read stop corrections, but never keep bad data in.
+fn read_recipients(
+  root: io.Folder,
+  pipeline: Pipeline,
+  plan: Plan,
+  request: Request,
+) -> Recipients {
   recipients = Recipients.read(root, pipeline.layout, plan.recalled().map(each => each.path))
   if request is :correct(_) and recipients.problems.first() is some(reason) {
     fail Refusal { reason }
   }
 
-  :recall((latest?.number else 0) + 1, plan, recipients, Handover.of(root, latest, plan, pipeline))
+  recipients
 }
 
-fn Handover.of(root: io.Folder, latest: Record?, plan: Plan, pipeline: Pipeline) -> Handover {
+fn Handover.of(plan: Plan, pipeline: Pipeline, unfinished: Unfinished) -> Handover {
   // Without a copy, a note that was deleted meanwhile would pass for one that .recall has lost.
-  var saved_notes = if latest is some(record) {
-    record.deleted_notes(root, pipeline)
-  } else {
-    Map()
-  }
+  var saved_notes = copy unfinished.deleted_notes
 
   // A healthy result that's made again gets a new note, which needn't give the old recipients.
   for path in plan.remade {
@@ -266,42 +285,11 @@ fn Handover.of(root: io.Folder, latest: Record?, plan: Plan, pipeline: Pipeline)
   }
 
   Handover {
-    is_resumed: latest?.journal.progress is some(:withdrawing(_)),
+    is_resumed: unfinished.is_resumed,
     damaged_notes: Map.of(plan.damaged, each => (each.path, pipeline.notes[each.path])),
     saved_notes,
     outstanding: Outstanding.after(plan, pipeline),
   }
-}
-
-// Planning a recall again without its gaps could give up results that it has already withdrawn.
-fn check_resumes(root: io.Folder, record: Record, is_rerun: Bool, allow_gaps: Bool) {
-  Record { number, journal } = record
-  needs_gaps = journal.progress is :withdrawing(_) and not record.read_left_out(root).is_empty()
-  if is_rerun and (allow_gaps or not needs_gaps) { return }
-
-  arguments = "{journal.request().arguments()}{if needs_gaps { " --allow-gaps" } else { "" }}"
-  fail Refusal { reason: "recall {number} was cut short. To finish it, apply {arguments}" }
-}
-
-// This leaves the pipeline with the corrections in place, and the notes that results are redone by.
-fn plan_corrections(
-  root: io.Folder,
-  edit pipeline: Pipeline,
-  folder: Str,
-  begun: Set<Text>,
-  allow_gaps: Bool,
-) -> Plan {
-  claim if succeeds { allow_gaps or result.short.is_empty() }
-
-  history = History.read(root, pipeline.layout)
-  history.unfinished.add_to(edit pipeline)
-  found = corrections.find(root, pipeline, history, folder, begun)
-  untraced =
-    linking.find_untraced(pipeline, Fault {}, linking.link(pipeline, Fault {}), is_rerun: false)
-  redo = Redo.of(pipeline, history, found.keys(), allow_gaps)
-  plan = Plan.of_corrections(found, redo, history, untraced)
-  pipeline = redo.pipeline
-  plan
 }
 
 fn survey(root: io.Folder, latest: Record?) -> Pipeline {

@@ -7,7 +7,6 @@ import ./pipeline { Note, Pipeline, Queued }
 import ./records { Record }
 import ./refusal { Refusal }
 import ./report
-import ./unfinished { Unfinished }
 
 // The notes of one result that recalls have withdrawn.
 pub data WithdrawnNotes {
@@ -27,11 +26,10 @@ pub data History {
   // The last recall to leave an input out, by the paths of the result and the input.
   last_left_out: Map<(Text, Text), Int> = Map(),
   missing_notes: List<Text> = [],  // where each withdrawn note was that's no longer there
-  unfinished: Unfinished = Unfinished {},
 }
 
 pub fn History.read(root: io.Folder, folders: Layout) -> History {
-  var history = History { unfinished: Unfinished.read(root) }
+  var history = History {}
   for number in records.numbers(root) {
     record = records.read(root, number) else continue
     saved_report = root.read_text(records.report_of(number))

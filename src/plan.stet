@@ -11,6 +11,7 @@ import ./rebuild {
   is_short_of_data, is_to_rebuild,
 }
 import ./redo { Redo }
+import ./unfinished { Unfinished }
 
 // What's taken out of the pipeline, in the safe order. Waiting copies go first, so that the damage
 // stops spreading. No marker outlasts its result, and no result is left without its note.
@@ -159,6 +160,7 @@ pub fn Plan.of_corrections(
   corrections: Map<Text, Text>,
   redo: Redo,
   history: History,
+  unfinished: Unfinished,
   take untraced: List<Untraced>,
 ) -> Plan {
   proved require redo.is_feasible()
@@ -169,7 +171,7 @@ pub fn Plan.of_corrections(
   claim if succeeds { rules.returns_whats_unmerged(result, redo.pipeline, history) }
   claim if succeeds { rules.leaves_nothing_out_silently(result, redo.pipeline) }
   claim if succeeds { redo.allow_gaps or result.short.is_empty() }
-  claim if succeeds { rules.names_whats_given_up(result, redo, history) }
+  claim if succeeds { rules.names_whats_given_up(result, redo, unfinished) }
   claim if succeeds {
     identical(result.corrections, corrections) and result.untraced == untraced
   }
@@ -182,13 +184,11 @@ pub fn Plan.of_corrections(
     along_with(plan.already_waiting, pipeline, unmerged.intersection(pipeline.queued))
   plan.corrections = corrections
   requeued = Set.of(plan.deliveries.map(delivery => delivery.entry))
-  plan.put_back = history.unfinished.to_put_back(pipeline, redo.redone)
-    .filter((place, _) => not requeued.has(place))
+  plan.put_back =
+    unfinished.to_put_back(pipeline, redo.redone).filter((place, _) => not requeued.has(place))
   unrebuildable = unrebuildable_results(redo)
-  plan.kept =
-    unrebuildable.filter(each => not history.unfinished.has_taken_out(pipeline, each.path))
-  plan.given_up =
-    unrebuildable.filter(each => history.unfinished.has_taken_out(pipeline, each.path))
+  plan.kept = unrebuildable.filter(each => not unfinished.has_taken_out(pipeline, each.path))
+  plan.given_up = unrebuildable.filter(each => unfinished.has_taken_out(pipeline, each.path))
   plan
 }
 

@@ -111,7 +111,8 @@ fn correction_plan(pipeline: Pipeline, results: [Text]) -> Plan {
   }
 
   corrections = Map.of(["early", "new"], name => ("raw/{name}", "resent/{name}"))
-  Plan.of_corrections(corrections, Redo.of(pipeline, history, corrections.keys()), history, [])
+  redo = Redo.of(pipeline, history, Unfinished {}, corrections.keys())
+  Plan.of_corrections(corrections, redo, history, Unfinished {}, [])
 }
 
 test "redone results are withdrawn, and the corrections are requeued among their other inputs" {

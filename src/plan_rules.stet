@@ -7,6 +7,7 @@ import ./pipeline { Pipeline, Queued }
 import ./plan { DamagedResult, Delivery, Gap, Outlook, Plan, ShortResult }
 import ./rebuild { is_all_bad, is_at_hand, is_lost, is_short_of_data, is_to_rebuild }
 import ./redo { Redo }
+import ./unfinished { Unfinished }
 
 pub spec fn is_right(plan: Plan, pipeline: Pipeline, lineage: Lineage) -> Bool {
   withdraws_just_the_damage(plan, pipeline, lineage)
@@ -387,9 +388,9 @@ pub spec fn costs_no_result(plan: Plan, redo: Redo) -> Bool {
 }
 
 // A result that an interrupted run took out, and that can't be rebuilt any more, is listed.
-pub spec fn names_whats_given_up(plan: Plan, redo: Redo, history: History) -> Bool {
+pub spec fn names_whats_given_up(plan: Plan, redo: Redo, unfinished: Unfinished) -> Bool {
   every path, _ in redo.kept {
-    if history.unfinished.has_taken_out(redo.pipeline, path) {
+    if unfinished.has_taken_out(redo.pipeline, path) {
       any listed in plan.given_up { listed.path == path and listed.outlook is not :rebuilt }
     }
   }

@@ -3,9 +3,8 @@
 import io
 import json { Json }
 import ./fault { Fault }
-import ./layout
 import ./outstanding { Outstanding }
-import ./pipeline { Note, Pipeline }
+import ./pipeline { Note }
 import ./refusal { Refusal }
 import ./request { Request }
 
@@ -113,17 +112,6 @@ pub fn Record.list_archive(self, root: io.Folder) -> List<Text> {
     .walk(archive, _ => true)
     .filter(entry => entry.stat.kind is not :folder)
     .map(entry => entry.name)
-}
-
-// The notes that an unfinished recall had, and that are in neither the pipeline nor its archive.
-pub fn Record.deleted_notes(self, root: io.Folder, pipeline: Pipeline) -> Map<Text, Note> {
-  :withdrawing(notes) = @journal.progress else return Map()
-
-  // An archive that can't be read mustn't stop a recall of bad files.
-  archived = Set.of(@list_archive(root) catch _ { [] })
-  notes.filter(
-    (path, _) => not pipeline.has_note_file(path) and not archived.has(layout.note_of(path))
-  )
 }
 
 // A recall that had none to save has no such file.

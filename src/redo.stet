@@ -3,6 +3,7 @@ import ./history { History }
 import ./layout { PlainPath }
 import ./linking
 import ./pipeline { Note, Pipeline, Queued, includes }
+import ./unfinished { Unfinished }
 
 // An input that a result would be redone with, and that it didn't have.
 pub data Gain { path: Text, input: Text }
@@ -71,6 +72,7 @@ pub spec fn has_the_sources_of(pipeline: Pipeline, results: Set<Text>, path: Str
 pub fn Redo.of(
   take pipeline: Pipeline,
   history: History,
+  unfinished: Unfinished,
   corrections: [Text],
   allow_gaps: Bool = false,
 ) -> Redo {
@@ -100,7 +102,7 @@ pub fn Redo.of(
       corrected.earlier[path] = number
     }
 
-    match take redo.new_note(history, corrected, path) {
+    match take redo.new_note(history, unfinished, corrected, path) {
       some(note) => redo.redo_or_keep(path, note, had: Set.of(redo.own_inputs(history, path)))
       none => redo.leave(path)
     }
@@ -123,12 +125,18 @@ fn Redo.latest_correction_in(self, history: History, corrected: Corrected, path:
 
 // The note that a result would be redone by, or none if this run's corrections don't reach it. One
 // that an interrupted run has taken out has to be redone, even if they no longer do.
-fn Redo.new_note(self, history: History, corrected: Corrected, path: Text) -> Note? {
-  claim if result is some(note) and not history.unfinished.has_taken_out(@pipeline, path) {
+fn Redo.new_note(
+  self,
+  history: History,
+  unfinished: Unfinished,
+  corrected: Corrected,
+  path: Text,
+) -> Note? {
+  claim if result is some(note) and not unfinished.has_taken_out(@pipeline, path) {
     any input in note.inputs { corrected.now.has(input) }
   }
 
-  claim if history.unfinished.has_taken_out(@pipeline, path) and @pipeline.notes.has(path) {
+  claim if unfinished.has_taken_out(@pipeline, path) and @pipeline.notes.has(path) {
     result is not none
   }
 
@@ -153,7 +161,7 @@ fn Redo.new_note(self, history: History, corrected: Corrected, path: Text) -> No
   unwritten = Note { inputs: [] }
   former = history.notes.get(path)?.merged else unwritten
   is_reached = (@pipeline.inputs_of(path) + former.inputs).any(input => corrected.now.has(input))
-  if not is_reached and not history.unfinished.has_taken_out(@pipeline, path) { return none }
+  if not is_reached and not unfinished.has_taken_out(@pipeline, path) { return none }
 
   // Without its note, there's no telling what healthy data would be withdrawn with it.
   if @is_there_without_a_note(path) { return none }
@@ -166,7 +174,7 @@ fn Redo.new_note(self, history: History, corrected: Corrected, path: Text) -> No
   })
 
   Note {
-    inputs: Set.of(@own_inputs(history, path) + added + history.unfinished.inputs_of(path)).keys(),
+    inputs: Set.of(@own_inputs(history, path) + added + unfinished.inputs_of(path)).keys(),
     sent_to: Set.of(former.sent_to + present.sent_to).keys(),
   }
 }

@@ -36,7 +36,7 @@ fn Scene.make(edit self, path: Str, inputs: List<PlainPath>, sent_to: List<Text>
   @pipeline.notes[path] = Note { inputs, sent_to }
 }
 
-fn Scene.correct(self, path: Text) -> Redo { Redo.of(@pipeline, @history, [path]) }
+fn Scene.correct(self, path: Text) -> Redo { Redo.of(@pipeline, @history, Unfinished {}, [path]) }
 
 // Each redone result, with its new inputs.
 fn Redo.summary(self) -> List<Text> {

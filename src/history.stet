@@ -1,10 +1,9 @@
 // What the recalls so far have found bad and taken out, as their folders below .recall tell it.
 // Only corrections need all this, so other recalls don't have to read it.
 import io
-import json
 import ./layout { Layout }
 import ./pipeline { Note, Pipeline, Queued }
-import ./records { Record }
+import ./records { OldNotes, Record }
 import ./refusal { Refusal }
 import ./report
 
@@ -36,7 +35,8 @@ pub fn History.read(root: io.Folder, folders: Layout) -> History {
     for name in report.all_bad_names(saved_report) { history.last_all_bad[name] = number }
 
     archived = record.list_archive(root)
-    history.add_withdrawn(root, folders, record, archived)
+    history.add_notes(root, folders, record, archived)
+    history.add_copies(folders, number, archived)
     history.missing_notes += find_missing_notes(root, record, saved_report, archived)
     history.corrected.retain((path, _) => record.journal.fault.judge(path) is not :bad)
     if record.journal.progress is :finished {
@@ -135,34 +135,34 @@ fn cross_off(edit entries: Set<Queued>, maker: Size?, inputs: [Text]) {
   for input in inputs { _ = entries.swap_remove(Queued { stage, input }) }
 }
 
-fn History.add_withdrawn(
+fn History.add_notes(
   edit self,
   root: io.Folder,
   folders: Layout,
   record: Record,
   archived: [Text],
 ) {
-  // A stage may have overwritten one of these before the recall was finished.
-  if record.journal.progress is :withdrawing(notes) {
-    for path, note in notes {
-      if folders.maker_of(path) is not none { @add_note(path, note, record.number) }
-    }
-  }
+  Record { number, journal } = record
+  found = OldNotes.read(root, number, journal, archived, path => folders.maker_of(path) is not none)
+  if found.problems.first() is some(reason) { fail Refusal { reason } }
 
+  for (path, note) in take found.versions {
+    var merged = copy note
+    if @notes.get(path) is some(earlier) { merged.merge(earlier.merged) }
+    @notes[path] = WithdrawnNotes { merged, last: note, last_recall: number }
+  }
+}
+
+// Adds the counter files that a recall withdrew, from their folder or from a queue.
+fn History.add_copies(edit self, folders: Layout, number: Int, archived: [Text]) {
   for name in archived {
-    path = "{records.archive_of(record.number)}/{name}"
+    path = "{records.archive_of(number)}/{name}"
     if folders.is_counter(name) { @copies.get_or_insert(name, []).push(path) }
 
-    if name.strip_suffix(layout.note_suffix) is some(result_path)
-        and folders.maker_of(result_path) is not none {
-      note = json.decode<Note>(root.read(path)) catch e { fail Refusal { reason: "{path}: {e}" } }
-      @add_note(result_path, note, record.number)
-    }
-
-    for number, stage in folders.stages {
+    for at, stage in folders.stages {
       if name.strip_prefix("{stage.queue}/") is some(input) and folders.is_counter(input) {
         @copies.get_or_insert(input, []).push(path)
-        _ = @pulled.add(Queued { stage: number, input })
+        _ = @pulled.add(Queued { stage: at, input })
       }
     }
   }
@@ -198,12 +198,6 @@ fn notes_gone_before(root: io.Folder, number: Int) -> Set<Text> {
 
 fn names_of_notes(results: [Text]) -> Set<Text> {
   Set.of(results.map(path => report.name_of(layout.note_of(path))))
-}
-
-fn History.add_note(edit self, path: Str, note: Note, number: Int) {
-  var merged = copy note
-  if @notes.get(path) is some(earlier) { merged.merge(earlier.merged) }
-  @notes[path] = WithdrawnNotes { merged, last: note, last_recall: number }
 }
 
 fn History.leave_out(edit self, path: Str, inputs: Set<Text>, number: Int) {

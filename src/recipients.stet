@@ -1,9 +1,7 @@
 // Who has the earlier versions of some results, as the notes below .recall tell it.
 import io
-import json
 import ./layout { Layout }
-import ./pipeline { Note }
-import ./records
+import ./records { OldNotes }
 
 pub data Recipients {
   earlier: Map<Text, Set<Text>> = Map(),  // by the path of the result, oldest first
@@ -14,14 +12,7 @@ pub data Recipients {
 // opens the withdrawn notes of these results.
 pub fn Recipients.read(root: io.Folder, folders: Layout, results: [Text]) -> Recipients {
   var recipients = Recipients { earlier: Map.of(results, path => (path, Set<Text>())) }
-  for number in records.numbers(root) {
-    recipients.add_journal(root, number) catch e { recipients.problems.push("{e}") }
-    recipients.add_archive(root, folders, number) catch e { recipients.problems.push("{e}") }
-    recipients.add_all(records.read_saved_notes(root, number)) catch e {
-      recipients.problems.push("{e}")
-    }
-  }
-
+  for number in records.numbers(root) { recipients.add_recall(root, folders, number) }
   recipients
 }
 
@@ -42,36 +33,44 @@ pub spec fn Recipients.had_a_version(self, path: Str, name: Text) -> Bool {
   @earlier.get(path) is some(names) and names.has(name)
 }
 
-// A stage may have overwritten one of these notes before the recall was finished.
-fn Recipients.add_journal(edit self, root: io.Folder, number: Int) {
-  record = records.read(root, number) else return
-  if record.journal.progress is :withdrawing(notes) { @add_all(notes) }
+fn Recipients.add_recall(edit self, root: io.Folder, folders: Layout, number: Int) {
+  record = records.read(root, number) catch e {
+    @problems.push("{e}")
+    none
+  }
+
+  archived = @list_withdrawn_results(root, folders, number) catch e {
+    @problems.push("{e}")
+    []
+  }
+
+  found = OldNotes.read(root, number, record?.journal, archived, path => @earlier.has(path))
+  @problems += found.problems
+  saved = records.read_saved_notes(root, number) catch e {
+    @problems.push("{e}")
+    Map()
+  }
+
+  for (path, note) in found.versions + saved.into_list() {
+    if edit @earlier.get(path) is some(names) { names.extend(note.sent_to) }
+  }
 }
 
-fn Recipients.add_archive(edit self, root: io.Folder, folders: Layout, number: Int) {
+// This passes over the counter files, which are most of an archive, and any folder that it can't
+// read.
+fn Recipients.list_withdrawn_results(
+  edit self,
+  root: io.Folder,
+  folders: Layout,
+  number: Int,
+) -> List<Text> {
   archive = records.archive_of(number)
-  if not root.exists(archive) { return }
+  if not root.exists(archive) { return [] }
   entries = root.walk(
     archive,
     below => folders.stages.any(stage => layout.overlap(below, stage.results)),
     on_failure: (_, failure) => @problems.push("{failure}"),
   )
 
-  for entry in entries {
-    result_path = entry.name.strip_suffix(layout.note_suffix) else continue
-    if entry.stat.kind is not :file or not @earlier.has(result_path) { continue }
-    path = "{archive}/{entry.name}"
-    note = json.decode<Note>(root.read(path)) catch e {
-      @problems.push("{path}: {e}")
-      continue
-    }
-
-    @earlier[result_path].extend(note.sent_to)
-  }
-}
-
-fn Recipients.add_all(edit self, notes: Map<Text, Note>) {
-  for path, note in notes {
-    if edit @earlier.get(path) is some(names) { names.extend(note.sent_to) }
-  }
+  entries.filter(entry => entry.stat.kind is :file).map(entry => entry.name)
 }

@@ -3,6 +3,7 @@
 import io
 import json { Json }
 import ./fault { Fault }
+import ./layout
 import ./outstanding { Outstanding }
 import ./pipeline { Note }
 import ./refusal { Refusal }
@@ -62,11 +63,20 @@ pub fn numbers(root: io.Folder) -> List<Int> {
   names.filter_map(name => name.to_int()).sorted()
 }
 
+// Returns none if there's no such file.
+fn read_file<T: Owned>(root: io.Folder, path: Str, decode: fn([u8]) -> T fails json.Error) -> T? {
+  contents = root.read(path) catch io.Error { reason: :missing, .. } { return none }
+  decode(contents) catch e { fail Refusal { reason: "{path}: {e}" } }
+}
+
+// This refuses a field that it doesn't know, which a newer version may have saved.
+fn read_saved<T: Json + Owned>(root: io.Folder, path: Str) -> T? {
+  read_file(root, path, contents => json.decode_saved<T>(contents))
+}
+
 // A recall that has no journal moved nothing, so it's passed over.
 pub fn read(root: io.Folder, number: Int) -> Record? {
-  path = journal_of(number)
-  contents = root.read(path) catch io.Error { reason: :missing, .. } { return none }
-  journal = json.decode<Journal>(contents) catch e { fail Refusal { reason: "{path}: {e}" } }
+  journal = try read_file(root, journal_of(number), contents => json.decode<Journal>(contents))
   Record { number, journal }
 }
 
@@ -80,28 +90,18 @@ pub fn latest(root: io.Folder) -> Record? {
 
 // A recall that an earlier version made has no such file.
 pub fn Record.read_outstanding(self, root: io.Folder) -> Outstanding {
-  path = outstanding_of(@number)
-  contents = root.read(path) catch io.Error { reason: :missing, .. } { return Outstanding {} }
-  json.decode_saved<Outstanding>(contents) catch e { fail Refusal { reason: "{path}: {e}" } }
+  read_saved<Outstanding>(root, outstanding_of(@number)) else Outstanding {}
 }
 
 pub fn Record.read_corrections(self, root: io.Folder) -> List<Text> {
   if @journal.corrected is none { return [] }
   path = corrections_of(@number)
-  contents = root.read(path)
-  saved = json.decode_saved<Corrections>(contents) catch e {
-    fail Refusal { reason: "{path}: {e}" }
-  }
-
-  saved.paths
+  read_saved<Corrections>(root, path)?.paths else fail root.error(path, :missing)
 }
 
 // A recall that left nothing out has no such file.
 pub fn Record.read_left_out(self, root: io.Folder) -> Map<Text, Set<Text>> {
-  path = left_out_of(@number)
-  contents = root.read(path) catch io.Error { reason: :missing, .. } { return Map() }
-  saved = json.decode_saved<LeftOut>(contents) catch e { fail Refusal { reason: "{path}: {e}" } }
-  saved.inputs
+  read_saved<LeftOut>(root, left_out_of(@number))?.inputs else Map()
 }
 
 // Returns the paths that the withdrawn files had in the pipeline.
@@ -114,12 +114,46 @@ pub fn Record.list_archive(self, root: io.Folder) -> List<Text> {
     .map(entry => entry.name)
 }
 
+// The notes that one recall withdrew, by the paths of their results. Its journal's come first if it
+// was cut short, since a stage may have overwritten those before they were withdrawn.
+pub data OldNotes {
+  versions: List<(Text, Note)> = [],
+  problems: List<Text> = [],  // why the rest couldn't be read
+}
+
+// Reads the notes of just the wanted results. `archived` has the paths of the withdrawn files.
+pub fn OldNotes.read(
+  root: io.Folder,
+  number: Int,
+  journal: Journal?,
+  archived: [Text],
+  is_wanted: fn(Str) -> Bool,
+) -> OldNotes {
+  var found = OldNotes {}
+  if journal?.progress is some(:withdrawing(notes)) {
+    for result_path, note in notes {
+      if is_wanted(result_path) { found.versions.push((result_path, note)) }
+    }
+  }
+
+  for name in archived {
+    result_path = name.strip_suffix(layout.note_suffix) else continue
+    if not is_wanted(result_path) { continue }
+    path = "{archive_of(number)}/{name}"
+    note = json.decode<Note>(root.read(path)) catch e {
+      found.problems.push("{path}: {e}")
+      continue
+    }
+
+    found.versions.push((result_path, note))
+  }
+
+  found
+}
+
 // A recall that had none to save has no such file.
 pub fn read_saved_notes(root: io.Folder, number: Int) -> Map<Text, Note> {
-  path = saved_notes_of(number)
-  contents = root.read(path) catch io.Error { reason: :missing, .. } { return Map() }
-  saved = json.decode_saved<SavedNotes>(contents) catch e { fail Refusal { reason: "{path}: {e}" } }
-  saved.notes
+  read_saved<SavedNotes>(root, saved_notes_of(number))?.notes else Map()
 }
 
 // A run that was killed may have left changes that look done, but aren't on the disk yet.

@@ -9,7 +9,7 @@ import ./outstanding { Outstanding }
 import ./pipeline { Note, Pipeline }
 import ./plan { Plan, Withdrawal }
 import ./recipients { Recipients }
-import ./records { Record }
+import ./records { NoteCopies, Record }
 import ./redo { Redo }
 import ./refusal { Refusal }
 import ./report
@@ -24,7 +24,7 @@ data Planned { plan: Plan, pipeline: Pipeline }
 data Handover {
   is_resumed: Bool,  // whether it takes over from a run that was cut short
   damaged_notes: Map<Text, Note>,
-  saved_notes: Map<Text, Note>,
+  copies: NoteCopies,
   outstanding: Outstanding,
 }
 
@@ -192,7 +192,7 @@ fn carry_out(
   moves.stage_copies(root, plan, handover.is_resumed)
   records.save_report(root, number, report.describe(plan, recipients))
   records.save_outstanding(root, number, handover.outstanding)
-  records.save_notes(root, number, handover.saved_notes)
+  records.save_notes(root, number, handover.copies)
   records.save_corrections(root, number, plan.corrections.keys())
   records.save_left_out(root, number, plan.left_out())
   records.save_progress(root, number, request, :withdrawing(handover.damaged_notes))
@@ -276,18 +276,13 @@ fn read_recipients(
 }
 
 fn Handover.of(plan: Plan, pipeline: Pipeline, unfinished: Unfinished) -> Handover {
-  // Without a copy, a note that was deleted meanwhile would pass for one that .recall has lost.
-  var saved_notes = copy unfinished.deleted_notes
-
-  // A healthy result that's made again gets a new note, which needn't give the old recipients.
-  for path in plan.remade {
-    if not pipeline.notes[path].sent_to.is_empty() { saved_notes[path] = pipeline.notes[path] }
-  }
-
   Handover {
     is_resumed: unfinished.is_resumed,
     damaged_notes: Map.of(plan.damaged, each => (each.path, pipeline.notes[each.path])),
-    saved_notes,
+    copies: NoteCopies {
+      deleted: unfinished.deleted_notes,
+      remade: recipients.notes_to_save(pipeline, plan.remade),
+    },
     outstanding: Outstanding.after(plan, pipeline),
   }
 }

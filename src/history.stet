@@ -2,6 +2,7 @@
 // Only corrections need all this, so other recalls don't have to read it.
 import io
 import ./layout { Layout }
+import ./missing_notes
 import ./pipeline { Note, Pipeline, Queued }
 import ./records { OldNotes, Record }
 import ./refusal { Refusal }
@@ -31,13 +32,13 @@ pub fn History.read(root: io.Folder, folders: Layout) -> History {
   var history = History {}
   for number in records.numbers(root) {
     record = records.read(root, number) else continue
-    saved_report = root.read_text(records.report_of(number))
+    saved_report = record.read_report(root)
     for name in report.all_bad_names(saved_report) { history.last_all_bad[name] = number }
 
     archived = record.list_archive(root)
     history.add_notes(root, folders, record, archived)
     history.add_copies(folders, number, archived)
-    history.missing_notes += find_missing_notes(root, record, saved_report, archived)
+    history.missing_notes += missing_notes.find(root, record, saved_report, archived)
     history.corrected.retain((path, _) => record.journal.fault.judge(path) is not :bad)
     if record.journal.progress is :finished {
       for path in record.read_corrections(root) { history.corrected[path] = number }
@@ -166,38 +167,6 @@ fn History.add_copies(edit self, folders: Layout, number: Int, archived: [Text])
       }
     }
   }
-}
-
-fn find_missing_notes(
-  root: io.Folder,
-  record: Record,
-  saved_report: Str,
-  archived: [Text],
-) -> List<Text> {
-  found = Set.of(archived.map(path => report.name_of(path)))
-  var missing = report.note_names(saved_report).filter(name => not found.has(name))
-  if record.journal.progress is :withdrawing(_) and not missing.is_empty() {
-    withdrawn = notes_gone_before(root, record.number + 1)
-    missing.retain(name => withdrawn.has(name))
-  }
-
-  missing.map(name => "{records.archive_of(record.number)}/{name}")
-}
-
-// A run that's cut short doesn't say how far it got, but the one that takes over shows which notes
-// it no longer found. It saves a copy of any that had been deleted and not withdrawn.
-fn notes_gone_before(root: io.Folder, number: Int) -> Set<Text> {
-  record = records.read(root, number) else return Set()
-  saved_report = root.read_text(records.report_of(number))
-  results = record.read_outstanding(root).notes.keys() + report.all_bad_names(saved_report)
-  saved = records.read_saved_notes(root, number).keys()
-  names_of_notes(results)
-    .difference(names_of_notes(saved))
-    .difference(Set.of(report.note_names(saved_report)))
-}
-
-fn names_of_notes(results: [Text]) -> Set<Text> {
-  Set.of(results.map(path => report.name_of(layout.note_of(path))))
 }
 
 fn History.leave_out(edit self, path: Str, inputs: Set<Text>, number: Int) {

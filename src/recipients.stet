@@ -1,6 +1,7 @@
 // Who has the earlier versions of some results, as the notes below .recall tell it.
 import io
 import ./layout { Layout }
+import ./pipeline { Note, Pipeline }
 import ./records { OldNotes }
 
 pub data Recipients {
@@ -73,4 +74,11 @@ fn Recipients.list_withdrawn_results(
   )
 
   entries.filter(entry => entry.stat.kind is :file).map(entry => entry.name)
+}
+
+// A healthy result that's made again gets a new note, which needn't give the old recipients. This
+// returns the present notes of those that have any.
+pub fn notes_to_save(pipeline: Pipeline, remade: [Text]) -> Map<Text, Note> {
+  sent = remade.filter(path => not pipeline.notes[path].sent_to.is_empty())
+  Map.of(sent, path => (path, pipeline.notes[path]))
 }

@@ -42,7 +42,13 @@ data LeftOut { inputs: Map<Text, Set<Text>> }
 
 LeftOut is Json { is_saved = true }
 
-// Copies of the notes that a recall doesn't withdraw, but that would otherwise be lost.
+// The copies that a recall keeps of notes that it doesn't withdraw.
+pub data NoteCopies {
+  deleted: Map<Text, Note>,  // so that these aren't later taken for notes that .recall has lost
+  remade: Map<Text, Note>,   // so that these results' recipients aren't forgotten
+}
+
+// Both kinds are stored as one map, which doesn't say which is which.
 data SavedNotes { notes: Map<Text, Note> }
 
 SavedNotes is Json { is_saved = true }
@@ -87,6 +93,8 @@ pub fn latest(root: io.Folder) -> Record? {
 
   none
 }
+
+pub fn Record.read_report(self, root: io.Folder) -> Text { root.read_text(report_of(@number)) }
 
 // A recall that an earlier version made has no such file.
 pub fn Record.read_outstanding(self, root: io.Folder) -> Outstanding {
@@ -185,7 +193,9 @@ pub fn save_left_out(root: io.Folder, number: Int, take inputs: Map<Text, Set<Te
   }
 }
 
-pub fn save_notes(root: io.Folder, number: Int, notes: Map<Text, Note>) {
+pub fn save_notes(root: io.Folder, number: Int, copies: NoteCopies) {
+  var notes = copy copies.deleted
+  for path, note in copies.remade { notes[path] = note }
   if notes.is_empty() {
     root.remove(saved_notes_of(number))  // A run that died before its journal may have left one.
   } else {

@@ -252,7 +252,9 @@ fn plan_corrections(
     linking.find_untraced(pipeline, Fault {}, linking.link(pipeline, Fault {}), is_rerun: false)
   redo = Redo.of(pipeline, history, unfinished, found.keys(), allow_gaps)
   plan = Plan.of_corrections(found, redo, history, unfinished, untraced)
-  Planned { plan, pipeline: redo.pipeline }
+  var planned = Planned { plan, pipeline: take redo.pipeline }
+  recipients.carry_over(edit planned.pipeline, history, redo.redone)
+  planned
 }
 
 // Whether running the latest recall again finds nothing left to do.

@@ -1,7 +1,9 @@
-// Who has the earlier versions of some results, as the notes below .recall tell it.
+// Who has the earlier versions of some results, as the notes below .recall tell it, and what a
+// recall keeps so that later ones still know.
 import io
+import ./history { History }
 import ./layout { Layout }
-import ./pipeline { Note, Pipeline }
+import ./pipeline { Note, Pipeline, includes }
 import ./records { OldNotes }
 
 pub data Recipients {
@@ -81,4 +83,16 @@ fn Recipients.list_withdrawn_results(
 pub fn notes_to_save(pipeline: Pipeline, remade: [Text]) -> Map<Text, Note> {
   sent = remade.filter(path => not pipeline.notes[path].sent_to.is_empty())
   Map.of(sent, path => (path, pipeline.notes[path]))
+}
+
+// Adds the recipients of their withdrawn notes to the new notes of these results. Those are handed
+// on until the rebuild, so a recall names them even if an older one's folder has been deleted.
+pub fn carry_over(edit pipeline: Pipeline, history: History, redone: Set<Text>) {
+  claim every path, note in old pipeline.notes { includes(pipeline.notes, path, note) }
+
+  for path in redone {
+    earlier = history.notes.get(path)?.merged.sent_to else []
+    edit note = pipeline.notes[path]
+    note.sent_to = Set.of(earlier + note.sent_to).keys()
+  }
 }

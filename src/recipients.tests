@@ -85,6 +85,28 @@ test "a healthy result that's made again keeps its recipients, oldest first" wit
   })
 }
 
+test "a redone result's recipients are handed on, and outlast the recall that withdrew their note"
+    with scenarios {
+  scenarios.run(program.main, autostart: false, () => {
+    samples.make_pipeline(["hour"])
+    for path in ["raw/a", "raw/b"] { add_file(path) }
+    add_result("hour/h", ["raw/a", "raw/b"], sent_to: ["noc", "tax"])
+    apply("raw/a")
+    rebuild("hour/h", ["raw/b"], sent_to: ["billing", "noc"])
+    samples.resend("a")
+    apply("--corrected resent")
+    expect samples.all_files()[".recall/2/outstanding.json"]
+      .contains(`"sent_to":["noc","tax","billing"]`)
+
+    for path, _ in samples.all_files() {
+      if path.starts_with(".recall/1/") { remove_file("p/{path}") }
+    }
+
+    expect lines_under(run_command("plan p raw/b").stdout, "Already sent elsewhere")
+      == ["hour/h: sent to billing, noc, tax"]
+  })
+}
+
 test "a note that's overwritten while a recall is cut short keeps its recipients" with scenarios {
   after_a_correction(() => {
     add_result("day/d", ["hour/h"], sent_to: ["tax"])

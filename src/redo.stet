@@ -175,7 +175,7 @@ fn Redo.new_note(
 
   Note {
     inputs: Set.of(@own_inputs(history, path) + added + unfinished.inputs_of(path)).keys(),
-    sent_to: Set.of(former.sent_to + present.sent_to).keys(),
+    sent_to: present.sent_to,
   }
 }
 

@@ -53,7 +53,7 @@ test "a result that was given up is redone, and joins the result that was rebuil
   scene.make("day/d", ["hour/h"], sent_to: ["billing", "noc"])
   redo = scene.correct("raw/c")
   expect redo.summary() == ["hour/g: raw/c", "day/d: hour/h hour/g"]
-  expect redo.pipeline.notes["day/d"].sent_to == ["noc", "tax", "billing"]
+  expect redo.pipeline.notes["day/d"].sent_to == ["billing", "noc"]
 }
 
 test "a healthy input that the present note has dropped isn't brought back" {

@@ -57,7 +57,7 @@ pub fn History.was_bad_since(self, path: Str, number: Int) -> Bool {
 }
 
 // The inputs of all of a result's withdrawn notes.
-pub fn History.inputs_of(self, path: Str) -> [Text] {
+pub fn History.inputs_of(self, path: Str) -> [layout.PlainPath] {
   withdrawn = @notes.get(path) else return []
   withdrawn.merged.inputs
 }

@@ -55,7 +55,7 @@ pub fn Outstanding.add_to(self, edit pipeline: Pipeline) {
     // An input that has since been deleted along with its note is gone for good, and hides nothing.
     for input in note.inputs {
       if pipeline.layout.maker_of(input) is not none and not mentioned.has(input) {
-        _ = pipeline.notes.get_or_insert(input, Note { inputs: [] })
+        pipeline.mark_note_as_lost(input)
       }
     }
   }

@@ -75,6 +75,28 @@ pub spec fn Pipeline.lists(self, stage: Size, input: Str) -> Bool {
 
 pub fn Pipeline.has_note_file(self, path: Str) -> Bool { @note_files.has(layout.note_of(path)) }
 
+// Says that a result was deleted along with its note, unless its inputs are known. It gets a note
+// with none, so that it counts as gone for good and not as one that can't be traced. That's also
+// how a recall hands it on to the next.
+pub fn Pipeline.mark_note_as_lost(edit self, path: Text) {
+  claim if not (old @notes).has(path) and not @has_note_file(path) { @has_lost_its_note(path) }
+
+  _ = @notes.get_or_insert(path, Note { inputs: [] })
+}
+
+// Whether nothing here gives a result's inputs. Either its note was marked as lost, or none was
+// handed on, as for a result of bad data alone. A note file that lists no inputs is believed.
+pub fn Pipeline.has_lost_its_note(self, path: Str) -> Bool {
+  @inputs_of(path).is_empty() and not @has_note_file(path)
+}
+
+// Whether a file is in its folder, in a queue or among an unfinished recall's copies.
+pub fn Pipeline.holds(self, path: Text) -> Bool { @can_copy(path) or @is_queued(path) }
+
+pub fn Pipeline.holds_without_a_note(self, path: Text) -> Bool {
+  not @notes.has(path) and @holds(path)
+}
+
 pub fn Pipeline.is_queued(self, input: Text) -> Bool {
   for stage, _ in @layout.stages {
     if @queued.has(Queued { stage, input }) { return true }

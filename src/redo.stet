@@ -1,8 +1,8 @@
-// Works forward from the corrections, to choose the results that are redone and their new inputs.
+// Works forward from the corrections, to find the results that can be redone and those that stay.
 import ./history { History }
-import ./layout { PlainPath }
 import ./linking
 import ./pipeline { Note, Pipeline, Queued, includes }
+import ./redo_inputs { Chooser, Inputs }
 import ./unfinished { Unfinished }
 
 // An input that a result would be redone with, and that it didn't have.
@@ -21,16 +21,6 @@ pub data Redo {
 // Even with gaps allowed, a correction never costs a result any data that it still has.
 pub fn Redo.may_lack(self, path: Text, input: Text) -> Bool {
   @allow_gaps and (not @surviving.has(path) or @gains.has(Gain { path, input }))
-}
-
-// The files that hold corrected data.
-data Corrected {
-  now: Set<Text>,
-  earlier: Map<Text, Int>,  // with the latest recall that any of it came from
-}
-
-fn Corrected.latest_in(self, paths: [Text]) -> Int? {
-  paths.filter_map(path => @earlier.get(path)).max()
 }
 
 // Whether an input is there for the stage that makes `path`, or is among `others`.
@@ -92,137 +82,36 @@ pub fn Redo.of(
   surviving = if allow_gaps { surviving_results(pipeline) } else { Set() }
   pipeline.files.extend(corrections)
   var redo = Redo { pipeline, allow_gaps, surviving }
-  var corrected = Corrected { now: Set.of(corrections), earlier: history.corrected }
+  var chooser = Chooser.new(history, unfinished, corrections)
   for path in results {
     invariant redo.is_feasible()
     invariant every known, note in old pipeline.notes { includes(redo.pipeline.notes, known, note) }
     invariant every gain in redo.gains { not (old pipeline).inputs_of(gain.path).has(gain.input) }
 
-    if redo.latest_correction_in(history, corrected, path) is some(number) {
-      corrected.earlier[path] = number
-    }
-
-    match take redo.new_note(history, unfinished, corrected, path) {
-      some(note) => redo.redo_or_keep(path, note, had: Set.of(redo.own_inputs(history, path)))
+    chooser.trace_earlier_corrections(redo.pipeline, path)
+    match take chooser.choose(redo, path) {
+      some(inputs) => redo.redo_or_keep(path, inputs)
       none => redo.leave(path)
     }
 
-    if redo.redone.has(path) { _ = corrected.now.add(path) }
+    if redo.redone.has(path) { _ = chooser.corrected_now.add(path) }
   }
 
   redo
 }
 
-// The latest of the earlier recalls whose corrections a result holds, or held until it was deleted.
-fn Redo.latest_correction_in(self, history: History, corrected: Corrected, path: Text) -> Int? {
-  if not @has_lost_its_note(path) or @is_there(path) {
-    return corrected.latest_in(@pipeline.inputs_of(path))
-  }
-
-  number = try corrected.latest_in(history.inputs_of(path))
-  if history.was_bad_since(path, number) { none } else { number }
-}
-
-// The note that a result would be redone by, or none if this run's corrections don't reach it. One
-// that an interrupted run has taken out has to be redone, even if they no longer do.
-fn Redo.new_note(
-  self,
-  history: History,
-  unfinished: Unfinished,
-  corrected: Corrected,
-  path: Text,
-) -> Note? {
-  claim if result is some(note) and not unfinished.has_taken_out(@pipeline, path) {
-    any input in note.inputs { corrected.now.has(input) }
-  }
-
-  claim if unfinished.has_taken_out(@pipeline, path) and @pipeline.notes.has(path) {
-    result is not none
-  }
-
-  // Whatever corrected data a withdrawn note lists goes in, unless the result can't be traced.
-  claim if history.notes.get(path) is some(withdrawn) and not @is_there_without_a_note(path) {
-    every input in withdrawn.merged.inputs {
-      if corrected.now.has(input) { result is some(note) and note.inputs.has(input) }
-    }
-  }
-
-  // So does that of an earlier correction, even if it's gone, unless it has been left out.
-  claim if result is some(note) and history.notes.get(path) is some(withdrawn) {
-    every input in withdrawn.merged.inputs {
-      if corrected.earlier.has(input) and not history.last_left_out.has((path, input)) {
-        note.inputs.has(input)
-      }
-    }
-  }
-
-  claim if result is some(note) and @pipeline.notes.get(path) is some(had) { note.includes(had) }
-
-  unwritten = Note { inputs: [] }
-  former = history.notes.get(path)?.merged else unwritten
-  is_reached = (@pipeline.inputs_of(path) + former.inputs).any(input => corrected.now.has(input))
-  if not is_reached and not unfinished.has_taken_out(@pipeline, path) { return none }
-
-  // Without its note, there's no telling what healthy data would be withdrawn with it.
-  if @is_there_without_a_note(path) { return none }
-
-  present = @pipeline.notes.get(path) else unwritten
-  added = former.inputs.filter(input => {
-    corrected.now.has(input)
-      or (corrected.earlier.has(input)
-        and (@can_supply(input, path) or @asks_for(history, corrected, input, path)))
-  })
-
-  Note {
-    inputs: Set.of(@own_inputs(history, path) + added + unfinished.inputs_of(path)).keys(),
-    sent_to: present.sent_to,
-  }
-}
-
-// Once an input has been left out of a result, it's only asked for if a new correction reaches it.
-fn Redo.asks_for(self, history: History, corrected: Corrected, input: Text, path: Text) -> Bool {
-  left_out = history.last_left_out.get((path, input)) else return true
-  @kept.has(input)
-    or (corrected.latest_in([input] + history.inputs_of(input)) is some(number)
-      and number > left_out)
-}
-
-// The inputs that a result has before it's redone.
-fn Redo.own_inputs(self, history: History, path: Text) -> List<PlainPath> {
-  claim if @pipeline.notes.get(path) is some(note) {
-    every input in note.inputs { result.has(input) }
-  }
-
-  if @has_lost_its_note(path) and history.notes.get(path) is some(withdrawn) {
-    return history.healthy_inputs(withdrawn)
-  }
-
-  @pipeline.notes.get(path)?.inputs else []
-}
-
-// No note is handed on for a result of bad data alone, or for one that's deleted with its note.
-fn Redo.has_lost_its_note(self, path: Text) -> Bool {
-  @pipeline.inputs_of(path).is_empty() and not @pipeline.has_note_file(path)
-}
-
-fn Redo.is_there(self, path: Text) -> Bool { @pipeline.can_copy(path) or @pipeline.is_queued(path) }
-
-fn Redo.is_there_without_a_note(self, path: Text) -> Bool {
-  not @pipeline.notes.has(path) and @is_there(path)
-}
-
-fn Redo.redo_or_keep(edit self, path: Str, take note: Note, had: Set<Text>) {
+fn Redo.redo_or_keep(edit self, path: Str, take chosen: Inputs) {
   claim if (old self).is_feasible() { @is_feasible() }
   claim every gain in @gains {
-    (old @gains).has(gain) or (gain.path == path and not had.has(gain.input))
+    (old @gains).has(gain) or (gain.path == path and (old chosen).gained.has(gain.input))
   }
 
-  gained = note.inputs.filter(input => not had.has(input))
-  @gains.extend(gained.map(input => Gain { path, input }))
-  gaps = note.inputs.filter(input => not @can_supply(input, path))
-  if note.inputs.any(input => @can_supply(input, path))
-      and gaps.all(input => @may_lack(path, input)) {
-    @pipeline.notes[path] = note
+  @gains.extend(chosen.gained.map(input => Gain { path, input }))
+  inputs = chosen.own + chosen.gained
+  gaps = inputs.filter(input => not @can_supply(input, path))
+  if inputs.any(input => @can_supply(input, path)) and gaps.all(input => @may_lack(path, input)) {
+    sent_to = @pipeline.notes.get(path)?.sent_to else []
+    @pipeline.notes[path] = Note { inputs, sent_to }
     _ = @redone.add(path)
     _ = @can_be_made.add(path)
   } else {
@@ -240,7 +129,7 @@ fn Redo.leave(edit self, path: Str) {
 }
 
 // Whether the stage that makes `path` can get this input.
-fn Redo.can_supply(self, input: Text, path: Str) -> Bool {
+pub fn Redo.can_supply(self, input: Text, path: Str) -> Bool {
   @pipeline.can_copy(input)
     or @can_be_made.has(input)
     or (@pipeline.layout.maker_of(path) is some(stage)

@@ -1,5 +1,5 @@
 import ./history { WithdrawnNotes }
-import ./layout { Layout, Stage }
+import ./layout { Layout, PlainPath, Stage }
 import ./refusal { Refusal }
 
 data Scene { pipeline: Pipeline, history: History }
@@ -119,7 +119,7 @@ test "a bad file that was put back by hand isn't a correction" {
 test "a result that was deleted with its note keeps its healthy inputs" {
   var scene = recalled()
   _ = scene.pipeline.notes.swap_remove("hour/h")
-  if each(true, false) { scene.pipeline.notes["hour/h"] = Note { inputs: [] } }
+  if each(true, false) { scene.pipeline.mark_note_as_lost("hour/h") }
   expect scene.correct("raw/a").summary().has("hour/h: raw/b raw/a")
 }
 

@@ -1,5 +1,7 @@
 // What each command does with a pipeline's folder.
 import io
+import ./bad_file_planner
+import ./correction_planner
 import ./corrections
 import ./fault { Fault }
 import ./history { History }
@@ -52,7 +54,7 @@ pub fn preview(folder: Path, request: Request, allow_gaps: Bool) {
 
 spec fn was_planned_for(plan: Plan, request: Request, allow_gaps: Bool) -> Bool {
   match request {
-    :withdraw(fault) => any Plan.of(_, given, _, gaps) returned planned {
+    :withdraw(fault) => any bad_file_planner.plan_for(_, given, _, gaps) returned planned {
       identical(given, fault) and gaps == allow_gaps and identical(planned, plan)
     }
     :correct(folder) => any plan_corrections(folder: given, allow_gaps: gaps) returned planned {
@@ -69,7 +71,9 @@ pub fn apply(folder: Path, request: Request, allow_untraced: Bool, allow_gaps: B
 
   // Nor does it succeed in spite of a doubt when there's nothing to withdraw.
   claim if succeeds {
-    every Plan.of(_, _, _, _) returned planned { allow_untraced or planned.untraced.is_empty() }
+    every bad_file_planner.plan_for(_, _, _, _) returned planned {
+      allow_untraced or planned.untraced.is_empty()
+    }
   }
 
   claim if succeeds {
@@ -222,7 +226,10 @@ fn find_work(root: io.Folder, request: Request, allow_gaps: Bool, latest: Record
   unfinished.add_to(edit pipeline)
   is_rerun = latest?.journal.request() == request
   planned = match request {
-    :withdraw(fault) => Planned { plan: Plan.of(pipeline, fault, is_rerun, allow_gaps), pipeline }
+    :withdraw(fault) => Planned {
+      plan: bad_file_planner.plan_for(pipeline, fault, is_rerun, allow_gaps),
+      pipeline,
+    }
     :correct(folder) => plan_corrections(root, pipeline, unfinished, folder, allow_gaps)
   }
 
@@ -251,7 +258,7 @@ fn plan_corrections(
   untraced =
     linking.find_untraced(pipeline, Fault {}, linking.link(pipeline, Fault {}), is_rerun: false)
   redo = Redo.of(pipeline, history, unfinished, found.keys(), allow_gaps)
-  plan = Plan.of_corrections(found, redo, history, unfinished, untraced)
+  plan = correction_planner.plan_for(found, redo, history, unfinished, untraced)
   var planned = Planned { plan, pipeline: take redo.pipeline }
   recipients.carry_over(edit planned.pipeline, history, redo.redone)
   planned

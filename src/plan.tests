@@ -1,8 +1,13 @@
+import ./bad_file_planner
+import ./correction_planner
+import ./fault { Fault }
 import ./history { History, WithdrawnNotes }
 import ./layout { Layout, Stage }
 import ./pipeline { Note }
 import ./recipients { Recipients }
+import ./redo { Redo }
 import ./report
+import ./unfinished { Unfinished }
 
 // raw/bad and raw/a make hour/1, raw/b makes hour/2, and those two make day/1, which was sent on.
 fn sample() -> Pipeline {
@@ -27,7 +32,12 @@ fn sample() -> Pipeline {
 }
 
 fn plan_for(pipeline: Pipeline, allow_gaps: Bool = false) -> Plan {
-  Plan.of(pipeline, Fault { files: Set.of(["raw/bad"]) }, is_rerun: false, allow_gaps: allow_gaps)
+  bad_file_planner.plan_for(
+    pipeline,
+    Fault { files: Set.of(["raw/bad"]) },
+    is_rerun: false,
+    allow_gaps: allow_gaps,
+  )
 }
 
 fn Plan.entries(self) -> List<Text> { @deliveries.map(delivery => delivery.entry) }
@@ -112,7 +122,7 @@ fn correction_plan(pipeline: Pipeline, results: [Text]) -> Plan {
 
   corrections = Map.of(["early", "new"], name => ("raw/{name}", "resent/{name}"))
   redo = Redo.of(pipeline, history, Unfinished {}, corrections.keys())
-  Plan.of_corrections(corrections, redo, history, Unfinished {}, [])
+  correction_planner.plan_for(corrections, redo, history, Unfinished {}, [])
 }
 
 test "redone results are withdrawn, and the corrections are requeued among their other inputs" {

@@ -1,13 +1,9 @@
-// What makes a plan right, for claims to use. None of this is built.
-import ./fault { Fault }
-import ./history { History }
+// What makes either kind of plan right for its lineage, for claims to use. None of this is built.
+// bad_file_rules and correction_rules have the harms that each kind must never do.
 import ./lineage { File, Lineage }
-import ./linking { Untraced }
 import ./pipeline { Pipeline, Queued }
 import ./plan { DamagedResult, Delivery, Gap, Outlook, Plan, ShortResult }
 import ./rebuild { is_all_bad, is_at_hand, is_lost, is_short_of_data, is_to_rebuild }
-import ./redo { Redo }
-import ./unfinished { Unfinished }
 
 pub spec fn is_right(plan: Plan, pipeline: Pipeline, lineage: Lineage) -> Bool {
   withdraws_just_the_damage(plan, pipeline, lineage)
@@ -263,169 +259,12 @@ pub spec fn clears_just_their_markers(plan: Plan, pipeline: Pipeline, lineage: L
     }
 }
 
-// The rest are about harm. They don't mention the lineage, so a mistake in it can't hide from them.
-
-pub spec fn is_faulty(pipeline: Pipeline, fault: Fault, path: Str) -> Bool {
-  pipeline.layout.maker_of(path) is none and fault.covers(path)
-}
-
-pub spec fn is_recalled(plan: Plan, pipeline: Pipeline, fault: Fault, path: Str) -> Bool {
-  is_faulty(pipeline, fault, path) or any listed in plan.damaged { listed.path == path }
-}
-
-// Whatever was made from a recalled file is recalled too, and nothing that's recalled stays.
-pub spec fn leaves_no_damage(plan: Plan, pipeline: Pipeline, fault: Fault) -> Bool {
-  (every path, note in pipeline.notes {
-    every input in note.inputs {
-      if is_recalled(plan, pipeline, fault, input) { is_recalled(plan, pipeline, fault, path) }
-    }
-  })
-    and every path in pipeline.files {
-      if is_recalled(plan, pipeline, fault, path) {
-        plan.results.has(path) or plan.counter_files.has(path)
-      }
-    }
-}
-
-pub spec fn has_a_recalled_input(plan: Plan, pipeline: Pipeline, fault: Fault, path: Str) -> Bool {
-  pipeline.notes.get(path) is some(note)
-    and any input in note.inputs { is_recalled(plan, pipeline, fault, input) }
-}
-
-pub spec fn withdraws_nothing_unrelated(plan: Plan, pipeline: Pipeline, fault: Fault) -> Bool {
-  (every path in plan.counter_files { is_faulty(pipeline, fault, path) })
-    and (every path in plan.results {
-      any listed in plan.damaged { listed.path == path }
-    })
-    and every listed in plan.damaged { has_a_recalled_input(plan, pipeline, fault, listed.path) }
-}
-
-pub spec fn requeues_nothing_bad(plan: Plan, pipeline: Pipeline, fault: Fault) -> Bool {
-  every delivery in plan.deliveries {
-    pipeline.can_copy(delivery.input) and not is_recalled(plan, pipeline, fault, delivery.input)
-  }
-}
-
-pub spec fn leaves_no_stale_marker(plan: Plan, pipeline: Pipeline) -> Bool {
-  every path in plan.results {
-    every marker in pipeline.markers {
-      if is_marker_of(pipeline, path, marker) { plan.markers.has(marker) }
-    }
-  }
-}
-
-pub spec fn trusts_no_result_without_a_note(plan: Plan, pipeline: Pipeline) -> Bool {
-  every path in pipeline.files {
-    if pipeline.layout.maker_of(path) is not none and not pipeline.notes.has(path) {
-      plan.untraced.has(Untraced { path, doubt: :no_note })
-    }
-  }
-}
-
-// Whether `input` is healthy, and can be copied or is in the queue of the stage that makes `path`.
-pub spec fn can_go_into(
-  plan: Plan,
-  pipeline: Pipeline,
-  fault: Fault,
-  input: Text,
-  path: Str,
-) -> Bool {
-  not is_recalled(plan, pipeline, fault, input)
-    and (pipeline.can_copy(input)
-      or (pipeline.layout.maker_of(path) is some(stage)
-        and pipeline.queued.has(Queued { stage, input })))
-}
-
-pub spec fn lacks_nothing_at_hand(plan: Plan, pipeline: Pipeline, fault: Fault) -> Bool {
-  every listed in plan.damaged {
-    if listed.outlook is :lacks(gaps) {
-      every gap in gaps {
-        not can_go_into(plan, pipeline, fault, gap.input, listed.path)
-      }
-    }
-  }
-}
-
-pub spec fn counts_on_no_bad_copy(plan: Plan, pipeline: Pipeline, fault: Fault) -> Bool {
-  every delivery in plan.already_waiting {
-    pipeline.queued.has(Queued { stage: delivery.stage, input: delivery.input })
-      and not is_recalled(plan, pipeline, fault, delivery.input)
-  }
-}
-
-// A run with corrections withdraws the redone results, and no other result or counter file.
-pub spec fn withdraws_just_whats_redone(plan: Plan, redo: Redo) -> Bool {
-  (every path in plan.results { redo.redone.has(path) })
-    and (every path in redo.redone {
-      if redo.pipeline.files.has(path) { plan.results.has(path) }
-    })
-    and every path: Text { not plan.counter_files.has(path) }
-}
+// The rest build up the one harm that's ruled out for both kinds of plan, which is to leave an
+// input out silently. They don't mention the lineage, so a mistake in it can't hide from them.
 
 pub spec fn will_be_made(plan: Plan, path: Text) -> Bool {
   plan.remade.has(path)
     or any listed in plan.damaged { listed.path == path and listed.outlook is :rebuilt }
-}
-
-// Whether each input in a result's note is requeued or waiting for its stage, or will be made too,
-// apart from those that it may lack.
-pub spec fn is_supplied(plan: Plan, redo: Redo, path: Text) -> Bool {
-  if redo.pipeline.layout.maker_of(path) is some(stage)
-      and redo.pipeline.notes.get(path) is some(note) {
-    every input in note.inputs {
-      delivers(plan.deliveries, stage, input)
-        or delivers(plan.already_waiting, stage, input)
-        or will_be_made(plan, input)
-        or redo.may_lack(path, input)
-    }
-  }
-}
-
-pub spec fn costs_no_result(plan: Plan, redo: Redo) -> Bool {
-  (every path in plan.results { will_be_made(plan, path) }) and every path: Text {
-    if will_be_made(plan, path) { is_supplied(plan, redo, path) }
-  }
-}
-
-// A result that an interrupted run took out, and that can't be rebuilt any more, is listed.
-pub spec fn names_whats_given_up(plan: Plan, redo: Redo, unfinished: Unfinished) -> Bool {
-  every path, _ in redo.kept {
-    if unfinished.has_taken_out(redo.pipeline, path) {
-      any listed in plan.given_up { listed.path == path and listed.outlook is not :rebuilt }
-    }
-  }
-}
-
-pub spec fn delivers_nothing_twice(plan: Plan, pipeline: Pipeline) -> Bool {
-  delivers_each_once(plan.deliveries) and every delivery in plan.deliveries {
-    not pipeline.queued.has(Queued { stage: delivery.stage, input: delivery.input })
-  }
-}
-
-// A correction goes back to each queue that it was pulled from, unless that stage has merged it.
-pub spec fn returns_whats_unmerged(plan: Plan, pipeline: Pipeline, history: History) -> Bool {
-  every queued in history.pulled {
-    if plan.corrections.has(queued.input)
-        and not pipeline.lists(queued.stage, queued.input)
-        and not history.lists(pipeline.layout, queued.stage, queued.input) {
-      delivers(plan.deliveries, queued.stage, queued.input) or pipeline.queued.has(queued)
-    }
-  }
-}
-
-// An input that's copied is there, one that's counted as waiting is, and neither is withdrawn.
-pub spec fn counts_on_nothing_redone(plan: Plan, redo: Redo) -> Bool {
-  (every delivery in plan.deliveries {
-    if redo.pipeline.lists(delivery.stage, delivery.input) {
-      redo.pipeline.can_copy(delivery.input) and not redo.redone.has(delivery.input)
-    }
-  })
-    and every delivery in plan.already_waiting {
-      if redo.pipeline.lists(delivery.stage, delivery.input) {
-        redo.pipeline.queued.has(Queued { stage: delivery.stage, input: delivery.input })
-          and not redo.redone.has(delivery.input)
-      }
-    }
 }
 
 pub spec fn lists_as_all_bad(plan: Plan, path: Text) -> Bool {
@@ -451,11 +290,5 @@ pub spec fn leaves_nothing_out_silently(plan: Plan, pipeline: Pipeline) -> Bool 
     if will_be_made(plan, path) and pipeline.layout.maker_of(path) is some(stage) {
       every input in note.inputs { accounts_for(plan, stage, input, path) }
     }
-  }
-}
-
-pub spec fn leaves_out_nothing_at_hand(plan: Plan, pipeline: Pipeline, fault: Fault) -> Bool {
-  every listed in plan.short {
-    every input in listed.left_out { not can_go_into(plan, pipeline, fault, input, listed.path) }
   }
 }

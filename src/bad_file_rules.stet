@@ -11,7 +11,7 @@ pub spec fn is_faulty(pipeline: Pipeline, fault: Fault, path: Str) -> Bool {
 }
 
 pub spec fn is_recalled(plan: Plan, pipeline: Pipeline, fault: Fault, path: Str) -> Bool {
-  is_faulty(pipeline, fault, path) or any listed in plan.damaged { listed.path == path }
+  is_faulty(pipeline, fault, path) or any listed in plan.affected { listed.path == path }
 }
 
 // Whatever was made from a recalled file is recalled too, and nothing that's recalled stays.
@@ -36,9 +36,9 @@ pub spec fn has_a_recalled_input(plan: Plan, pipeline: Pipeline, fault: Fault, p
 pub spec fn withdraws_nothing_unrelated(plan: Plan, pipeline: Pipeline, fault: Fault) -> Bool {
   (every path in plan.counter_files { is_faulty(pipeline, fault, path) })
     and (every path in plan.results {
-      any listed in plan.damaged { listed.path == path }
+      any listed in plan.affected { listed.path == path }
     })
-    and every listed in plan.damaged { has_a_recalled_input(plan, pipeline, fault, listed.path) }
+    and every listed in plan.affected { has_a_recalled_input(plan, pipeline, fault, listed.path) }
 }
 
 pub spec fn requeues_nothing_bad(plan: Plan, pipeline: Pipeline, fault: Fault) -> Bool {
@@ -78,7 +78,7 @@ pub spec fn can_go_into(
 }
 
 pub spec fn lacks_nothing_at_hand(plan: Plan, pipeline: Pipeline, fault: Fault) -> Bool {
-  every listed in plan.damaged {
+  every listed in plan.affected {
     if listed.outlook is :lacks(gaps) {
       every gap in gaps {
         not can_go_into(plan, pipeline, fault, gap.input, listed.path)

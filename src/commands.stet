@@ -25,7 +25,7 @@ data Planned { plan: Plan, pipeline: Pipeline }
 // What passes between a run and those before and after it.
 data Handover {
   is_resumed: Bool,  // whether it takes over from a run that was cut short
-  damaged_notes: Map<Text, Note>,
+  affected_notes: Map<Text, Note>,
   copies: NoteCopies,
   outstanding: Outstanding,
 }
@@ -199,7 +199,7 @@ fn carry_out(
   records.save_notes(root, number, handover.copies)
   records.save_corrections(root, number, plan.corrections.keys())
   records.save_left_out(root, number, plan.left_out())
-  records.save_progress(root, number, request, :withdrawing(handover.damaged_notes))
+  records.save_progress(root, number, request, :withdrawing(handover.affected_notes))
   for kind in Withdrawal.all { moves.withdraw(root, plan, kind, records.archive_of(number)) }
   moves.put_in_place(root, plan.corrections)
   moves.put_back(root, plan.put_back)
@@ -287,7 +287,7 @@ fn read_recipients(
 fn Handover.of(plan: Plan, pipeline: Pipeline, unfinished: Unfinished) -> Handover {
   Handover {
     is_resumed: unfinished.is_resumed,
-    damaged_notes: Map.of(plan.damaged, each => (each.path, pipeline.notes[each.path])),
+    affected_notes: Map.of(plan.affected, each => (each.path, pipeline.notes[each.path])),
     copies: NoteCopies {
       deleted: unfinished.deleted_notes,
       remade: recipients.notes_to_save(pipeline, plan.remade),

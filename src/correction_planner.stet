@@ -6,7 +6,7 @@ import ./lineage { Lineage }
 import ./lineage_planner
 import ./linking { Untraced }
 import ./pipeline { Pipeline, Queued }
-import ./plan { DamagedResult, Delivery, Gap, Plan, in_delivery_order }
+import ./plan { AffectedResult, Delivery, Gap, Plan, in_delivery_order }
 import ./plan_rules
 import ./rebuild { is_all_bad, is_at_hand, is_lost, is_to_rebuild }
 import ./redo { Redo }
@@ -165,10 +165,10 @@ proof fn only_what_may_be_lacked_is_lost(redo: Redo, lineage: Lineage, number: S
   }
 }
 
-fn unrebuildable_results(redo: Redo) -> List<DamagedResult> {
+fn unrebuildable_results(redo: Redo) -> List<AffectedResult> {
   results = redo.kept.map((path, lacked) => {
     gaps = lacked.map(input => Gap { input, is_damaged: redo.kept.has(input) })
-    DamagedResult {
+    AffectedResult {
       path,
       outlook: :lacks(gaps),
       sent_to: redo.pipeline.notes.get(path)?.sent_to else [],

@@ -4,7 +4,7 @@ import ./layout
 import ./lineage { File, Lineage }
 import ./linking { Untraced }
 import ./pipeline { Pipeline, Queued }
-import ./plan { DamagedResult, Delivery, Gap, Outlook, Plan, ShortResult, in_delivery_order }
+import ./plan { AffectedResult, Delivery, Gap, Outlook, Plan, ShortResult, in_delivery_order }
 import ./plan_rules as rules
 import ./rebuild {
   Rebuild, Requeue, can_use, is_asked_for, is_at_hand, is_intact, is_short_of_data, is_to_rebuild,
@@ -25,7 +25,7 @@ pub fn plan_for(pipeline: Pipeline, lineage: Lineage, take untraced: List<Untrac
   claim rules.withdraws_just_the_damage(result, pipeline, lineage)
   claim rules.requeues_just_whats_needed(result, pipeline, lineage)
   claim rules.lists_whats_waiting(result, pipeline, lineage)
-  claim rules.lists_the_damage(result.damaged, pipeline, lineage)
+  claim rules.lists_the_damage(result.affected, pipeline, lineage)
   claim rules.lists_whats_short(result.short, lineage)
   claim lineage.allow_gaps or result.short.is_empty()
   claim rules.withdraws_the_bad_files(result, pipeline, lineage)
@@ -56,7 +56,7 @@ pub fn plan_for(pipeline: Pipeline, lineage: Lineage, take untraced: List<Untrac
 
   Plan {
     bad_files,
-    damaged,
+    affected: damaged,
     remade,
     short: short_results(lineage, rebuild),
     untraced,
@@ -92,7 +92,7 @@ pub proof fn every_input_is_accounted_for(
   }
 }
 
-fn damaged_results(pipeline: Pipeline, lineage: Lineage, rebuild: Rebuild) -> List<DamagedResult> {
+fn damaged_results(pipeline: Pipeline, lineage: Lineage, rebuild: Rebuild) -> List<AffectedResult> {
   proved require rebuild.is_right_for(lineage)
   claim rules.lists_the_damage(result, pipeline, lineage)
   claim every each in result { rules.names_a_damaged_result(lineage, each.path) }
@@ -102,7 +102,7 @@ fn damaged_results(pipeline: Pipeline, lineage: Lineage, rebuild: Rebuild) -> Li
     }
   }
 
-  var damaged = List<DamagedResult>()
+  var damaged = List<AffectedResult>()
   for number, file in lineage.files {
     invariant every earlier in 0..number {
       if rules.is_damaged_result(lineage, earlier) {
@@ -118,7 +118,7 @@ fn damaged_results(pipeline: Pipeline, lineage: Lineage, rebuild: Rebuild) -> Li
     if rebuild.is_damaged[number] and not file.is_bad {
       note = pipeline.notes.get(file.path) else panic("damage is only traced through notes")
       outlook = outlook_of(lineage, rebuild, number)
-      damaged.push(DamagedResult { path: file.path, outlook, sent_to: note.sent_to })
+      damaged.push(AffectedResult { path: file.path, outlook, sent_to: note.sent_to })
     }
   }
 

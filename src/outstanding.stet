@@ -13,14 +13,14 @@ pub Outstanding is Json { is_saved = true }
 
 // What will be outstanding once the plan has been carried out.
 pub fn Outstanding.after(plan: Plan, pipeline: Pipeline) -> Outstanding {
-  damaged = Set.of(plan.damaged.map(each => each.path))
+  affected = Set.of(plan.affected.map(each => each.path))
   all_bad = Set.of(
-    plan.bad_files + plan.damaged.filter(each => each.outlook is :all_bad).map(each => each.path)
+    plan.bad_files + plan.affected.filter(each => each.outlook is :all_bad).map(each => each.path)
   )
 
   var notes = Map<Text, Note>()
   for path, note in pipeline.notes {
-    keeps_its_note = pipeline.has_note_file(path) and not damaged.has(path)
+    keeps_its_note = pipeline.has_note_file(path) and not affected.has(path)
     if keeps_its_note or all_bad.has(path) { continue }
     notes[path] = Note { ..note, inputs: note.inputs.filter(input => not all_bad.has(input)) }
   }
@@ -36,7 +36,7 @@ pub fn Outstanding.after(plan: Plan, pipeline: Pipeline) -> Outstanding {
     if not pipeline.has_note_file(path) { continue }
     still_listed.extend(
       note.inputs.filter(
-        input => notes.has(input) and not (damaged.has(path) and damaged.has(input))
+        input => notes.has(input) and not (affected.has(path) and affected.has(input))
       )
     )
   }

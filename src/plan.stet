@@ -21,15 +21,16 @@ pub data Gap { input: Text, is_damaged: Bool }
 
 pub type Outlook = rebuilt | all_bad | lacks(List<Gap>)
 
-pub data DamagedResult { path: Text, outlook: Outlook, sent_to: List<Text> }
+// A result that's damaged, or that a correction reaches.
+pub data AffectedResult { path: Text, outlook: Outlook, sent_to: List<Text> }
 
 // A result that's rebuilt without some healthy inputs, or from others that are.
 pub data ShortResult { path: Text, left_out: List<Text>, short_inputs: List<Text> }
 
 pub data Plan {
   bad_files: List<Text>,
-  damaged: List<DamagedResult>,
-  remade: List<Text>,  // healthy results that are gone, and that a rebuild needs
+  affected: List<AffectedResult>,  // the damaged or redone results, even if they're gone
+  remade: List<Text>,              // healthy results that are gone, and that a rebuild needs
   short: List<ShortResult>,
   untraced: List<Untraced>,
   queued_copies: List<Text>,
@@ -41,15 +42,15 @@ pub data Plan {
   already_waiting: List<Delivery>,
   staged: Map<Text, Text>,               // where the last copies are of inputs that were deleted
   corrections: Map<Text, Text> = Map(),  // where each one is, by the path that it corrects
-  kept: List<DamagedResult> = [],        // the results that would be redone, but can't be rebuilt
-  given_up: List<DamagedResult> = [],    // the same, if an interrupted run has taken them out
+  kept: List<AffectedResult> = [],       // the results that would be redone, but can't be rebuilt
+  given_up: List<AffectedResult> = [],   // the same, if an interrupted run has taken them out
   // Where each marker or waiting copy is that such a run took from a result that now stays.
   put_back: Map<Text, Text> = Map(),
 }
 
 // The results whose recipients have to be told.
-pub fn Plan.recalled(self) -> List<DamagedResult> {
-  (@damaged + @given_up).sorted_by(each => each.path[..])
+pub fn Plan.recalled(self) -> List<AffectedResult> {
+  (@affected + @given_up).sorted_by(each => each.path[..])
 }
 
 pub fn Plan.to_withdraw(self, kind: Withdrawal) -> [Text] {

@@ -49,9 +49,9 @@ test "the damage is withdrawn, and the last stage's inputs are requeued first" {
   expect plan.notes == ["day/1.note.json", "hour/1.note.json"]
   expect plan.counter_files == ["raw/bad"]
   expect plan.entries() == ["q/day/hour/2", "q/hour/raw/a"]
-  expect plan.damaged == [
-    DamagedResult { path: "day/1", outlook: :rebuilt, sent_to: ["billing"] },
-    DamagedResult { path: "hour/1", outlook: :rebuilt, sent_to: [] },
+  expect plan.affected == [
+    AffectedResult { path: "day/1", outlook: :rebuilt, sent_to: ["billing"] },
+    AffectedResult { path: "hour/1", outlook: :rebuilt, sent_to: [] },
   ]
 }
 
@@ -84,8 +84,8 @@ test "a result that can't be rebuilt is still withdrawn, and says what it lacks"
   plan = plan_for(pipeline)
   expect plan.results == ["day/1", "hour/1"]
   expect plan.deliveries.is_empty()
-  expect plan.damaged[0].outlook == :lacks([Gap { input: "hour/1", is_damaged: true }])
-  expect plan.damaged[1].outlook == :lacks([Gap { input: "raw/a", is_damaged: false }])
+  expect plan.affected[0].outlook == :lacks([Gap { input: "hour/1", is_damaged: true }])
+  expect plan.affected[1].outlook == :lacks([Gap { input: "raw/a", is_damaged: false }])
 }
 
 test "short results and their inputs are listed in the order of their paths, each once" {

@@ -2,14 +2,14 @@
 // bad_file_rules and correction_rules have the harms that each kind must never do.
 import ./lineage { File, Lineage }
 import ./pipeline { Pipeline, Queued }
-import ./plan { DamagedResult, Delivery, Gap, Outlook, Plan, ShortResult }
+import ./plan { AffectedResult, Delivery, Gap, Outlook, Plan, ShortResult }
 import ./rebuild { is_all_bad, is_at_hand, is_lost, is_short_of_data, is_to_rebuild }
 
 pub spec fn is_right(plan: Plan, pipeline: Pipeline, lineage: Lineage) -> Bool {
   withdraws_just_the_damage(plan, pipeline, lineage)
     and requeues_just_whats_needed(plan, pipeline, lineage)
     and lists_whats_waiting(plan, pipeline, lineage)
-    and lists_the_damage(plan.damaged, pipeline, lineage)
+    and lists_the_damage(plan.affected, pipeline, lineage)
     and lists_whats_short(plan.short, lineage)
     and withdraws_the_bad_files(plan, pipeline, lineage)
     and withdraws_their_notes(plan, pipeline, lineage)
@@ -127,7 +127,7 @@ pub spec fn describes(
   pipeline: Pipeline,
   lineage: Lineage,
   number: Int,
-  listed: DamagedResult,
+  listed: AffectedResult,
 ) -> Bool {
   is_damaged_result(lineage, number)
     and listed.path == lineage.files[number].path
@@ -138,7 +138,7 @@ pub spec fn describes(
 
 // Every damaged result is listed truly, even if it's gone, and nothing else is.
 pub spec fn lists_the_damage(
-  damaged: [DamagedResult],
+  damaged: [AffectedResult],
   pipeline: Pipeline,
   lineage: Lineage,
 ) -> Bool {
@@ -264,12 +264,12 @@ pub spec fn clears_just_their_markers(plan: Plan, pipeline: Pipeline, lineage: L
 
 pub spec fn will_be_made(plan: Plan, path: Text) -> Bool {
   plan.remade.has(path)
-    or any listed in plan.damaged { listed.path == path and listed.outlook is :rebuilt }
+    or any listed in plan.affected { listed.path == path and listed.outlook is :rebuilt }
 }
 
 pub spec fn lists_as_all_bad(plan: Plan, path: Text) -> Bool {
   plan.bad_files.has(path)
-    or any listed in plan.damaged { listed.path == path and listed.outlook is :all_bad }
+    or any listed in plan.affected { listed.path == path and listed.outlook is :all_bad }
 }
 
 pub spec fn lists_as_left_out(plan: Plan, input: Text, path: Str) -> Bool {

@@ -2,7 +2,7 @@
 // requeued files can't push it off the screen.
 import printf
 import ./linking { Untraced }
-import ./plan { DamagedResult, Gap, Plan, ShortResult, Withdrawal }
+import ./plan { AffectedResult, Gap, Plan, ShortResult, Withdrawal }
 import ./recipients { Recipients }
 import ./request { Request }
 
@@ -79,7 +79,7 @@ fn add_outlook(edit text: Text, plan: Plan, recipients: Recipients) {
     add_section(edit text, "Put back, for results that now stay", plan.put_back.keys())
   }
 
-  rebuilt = plan.damaged.filter(each => each.outlook is :rebuilt).map(each => each.path)
+  rebuilt = plan.affected.filter(each => each.outlook is :rebuilt).map(each => each.path)
   remade = plan.remade.map(path => "{path}: healthy, but gone, and a rebuild needs it")
   add_section(edit text, "For the pipeline to rebuild", rebuilt + remade)
   if not plan.short.is_empty() { add_section(edit text, "Short of data", short_lines(plan)) }
@@ -147,7 +147,7 @@ fn append(edit text: Text, more: Str) {
   text.add(more)
 }
 
-spec fn names(line: Str, damaged: DamagedResult) -> Bool { line.starts_with("{damaged.path}: ") }
+spec fn names(line: Str, affected: AffectedResult) -> Bool { line.starts_with("{affected.path}: ") }
 
 spec fn explains(line: Str, short: ShortResult) -> Bool {
   line.starts_with("{short.path}: ")
@@ -181,14 +181,14 @@ fn why_short(short: ShortResult) -> Text {
 }
 
 fn unrebuildable_lines(plan: Plan) -> List<Text> {
-  claim every each in plan.damaged + plan.given_up + plan.kept {
+  claim every each in plan.affected + plan.given_up + plan.kept {
     if each.outlook is not :rebuilt {
       any line in result { names(line, each) }
     }
   }
 
   claim every line in result {
-    any each in plan.damaged + plan.given_up + plan.kept {
+    any each in plan.affected + plan.given_up + plan.kept {
       each.outlook is not :rebuilt and names(line, each)
     }
   }
@@ -198,33 +198,33 @@ fn unrebuildable_lines(plan: Plan) -> List<Text> {
     .filter_map(each => why_not_rebuilt(each))
 }
 
-spec fn was_sent(damaged: DamagedResult, recipients: Recipients) -> Bool {
-  damaged.sent_to.size > 0 or any name: Text { recipients.had_a_version(damaged.path, name) }
+spec fn was_sent(affected: AffectedResult, recipients: Recipients) -> Bool {
+  affected.sent_to.size > 0 or any name: Text { recipients.had_a_version(affected.path, name) }
 }
 
 // A result that's kept isn't listed, since there will be no new version to send.
 fn sent_lines(plan: Plan, recipients: Recipients) -> List<Text> {
-  claim every each in plan.damaged + plan.given_up {
+  claim every each in plan.affected + plan.given_up {
     if was_sent(each, recipients) {
       any line in result { names(line, each) }
     }
   }
 
   claim every line in result {
-    any each in plan.damaged + plan.given_up { was_sent(each, recipients) and names(line, each) }
+    any each in plan.affected + plan.given_up { was_sent(each, recipients) and names(line, each) }
   }
 
   plan.recalled().filter_map(each => where_sent(each, recipients))
 }
 
-fn why_not_rebuilt(damaged: DamagedResult) -> Text? {
-  claim (result is none) == (damaged.outlook is :rebuilt)
-  claim if result is some(line) { names(line, damaged) }
+fn why_not_rebuilt(affected: AffectedResult) -> Text? {
+  claim (result is none) == (affected.outlook is :rebuilt)
+  claim if result is some(line) { names(line, affected) }
 
-  match damaged.outlook {
+  match affected.outlook {
     :rebuilt => none
-    :all_bad => "{damaged.path}: it was made from bad data alone"
-    :lacks(gaps) => "{damaged.path}: it needs {gaps.map(gap => describe_gap(gap)).join(", ")}"
+    :all_bad => "{affected.path}: it was made from bad data alone"
+    :lacks(gaps) => "{affected.path}: it needs {gaps.map(gap => describe_gap(gap)).join(", ")}"
   }
 }
 
@@ -232,13 +232,13 @@ fn describe_gap(gap: Gap) -> Text {
   "{gap.input} ({if gap.is_damaged { "can't be rebuilt" } else { "gone" }})"
 }
 
-fn where_sent(damaged: DamagedResult, recipients: Recipients) -> Text? {
-  claim (result is not none) == was_sent(damaged, recipients)
-  claim if result is some(line) { names(line, damaged) }
+fn where_sent(affected: AffectedResult, recipients: Recipients) -> Text? {
+  claim (result is not none) == was_sent(affected, recipients)
+  claim if result is some(line) { names(line, affected) }
 
-  sent_to = recipients.of(damaged.path, damaged.sent_to)
+  sent_to = recipients.of(affected.path, affected.sent_to)
   if sent_to.is_empty() { return none }
-  "{damaged.path}: sent to {sent_to.join(", ")}"
+  "{affected.path}: sent to {sent_to.join(", ")}"
 }
 
 // A file's name as a report shows it.

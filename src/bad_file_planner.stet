@@ -17,7 +17,7 @@ pub fn plan_for(pipeline: Pipeline, fault: Fault, is_rerun: Bool, allow_gaps: Bo
     succeeds and result.untraced == linking.find_untraced(pipeline, fault, lineage, is_rerun)
   }
 
-  claim if succeeds { plan_rules.is_for_bad_files(result) }
+  claim if succeeds { result.kind is :bad_files }
 
   // The harms that must never happen, in terms of the folders and notes alone.
   claim if succeeds { rules.leaves_no_damage(result, pipeline, fault) }

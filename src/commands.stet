@@ -173,15 +173,18 @@ fn carry_out(
 
   // Corrections are recorded before the journal, and are put in place between those two phases.
   claim before records.save_progress(_, _, _, progress) {
-    records.save_corrections returned _
-      and (progress is :withdrawing(_) or moves.put_in_place returned _)
+    plan.kind is :bad_files
+      or (records.save_corrections returned _
+        and (progress is :withdrawing(_) or moves.put_in_place returned _))
   }
 
   claim before moves.put_in_place(_, sources) {
-    identical(sources, plan.corrections) and every kind: Withdrawal { has_withdrawn(kind) }
+    plan.kind is :corrections(parts)
+      and identical(sources, parts.sources)
+      and every kind: Withdrawal { has_withdrawn(kind) }
   }
 
-  claim before moves.requeue(_, _, _) { moves.put_in_place returned _ }
+  claim before moves.requeue(_, _, _) { plan.kind is :bad_files or moves.put_in_place returned _ }
 
   // Each step works from this plan, and none is left out.
   claim before moves.stage_copies(_, given, is_resumed) {
@@ -197,12 +200,17 @@ fn carry_out(
   records.save_report(root, number, report.describe(plan, recipients))
   records.save_outstanding(root, number, handover.outstanding)
   records.save_notes(root, number, handover.copies)
-  records.save_corrections(root, number, plan.corrections.keys())
+  if plan.kind is :corrections(parts) {
+    records.save_corrections(root, number, parts.sources.keys())
+  }
+
   records.save_left_out(root, number, plan.left_out())
   records.save_progress(root, number, request, :withdrawing(handover.affected_notes))
   for kind in Withdrawal.all { moves.withdraw(root, plan, kind, records.archive_of(number)) }
-  moves.put_in_place(root, plan.corrections)
-  moves.put_back(root, plan.put_back)
+  if plan.kind is :corrections(parts) {
+    moves.put_in_place(root, parts.sources)
+    moves.put_back(root, parts.put_back)
+  }
 
   entries = plan.deliveries.map(delivery => delivery.entry)
   records.save_progress(root, number, request, :requeueing(entries))
@@ -266,7 +274,7 @@ fn plan_corrections(
 
 // Whether running the latest recall again finds nothing left to do.
 fn is_repeat(plan: Plan, unfinished: Unfinished) -> Bool {
-  not unfinished.is_resumed and plan.bad_files.is_empty() and plan.corrections.is_empty()
+  not unfinished.is_resumed and plan.matches_nothing()
 }
 
 // Old notes that can't be read stop corrections, but never keep bad data in.
@@ -318,7 +326,7 @@ fn describe(work: Work, request: Request) -> Text {
 
 // A mistyped name mustn't pass for a recall that found no damage.
 fn check_matches(plan: Plan, request: Request) {
-  if request is :correct(folder) and plan.corrections.is_empty() {
+  if request is :correct(folder) and plan.matches_nothing() {
     fail Refusal { reason: "{folder} is empty" }
   }
 

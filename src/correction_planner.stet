@@ -6,7 +6,7 @@ import ./lineage { Lineage }
 import ./lineage_planner
 import ./linking { Untraced }
 import ./pipeline { Pipeline, Queued }
-import ./plan { AffectedResult, Delivery, Gap, Plan, in_delivery_order }
+import ./plan { AffectedResult, Corrections, Delivery, Gap, Plan, in_delivery_order }
 import ./plan_rules
 import ./rebuild { is_all_bad, is_at_hand, is_lost, is_to_rebuild }
 import ./redo { Redo }
@@ -32,7 +32,9 @@ pub fn plan_for(
   claim if succeeds { redo.allow_gaps or result.short.is_empty() }
   claim if succeeds { rules.names_whats_given_up(result, redo, unfinished) }
   claim if succeeds {
-    identical(result.corrections, corrections) and result.untraced == untraced
+    result.kind is :corrections(parts)
+      and identical(parts.sources, corrections)
+      and result.untraced == untraced
   }
 
   pipeline = redo.pipeline
@@ -41,13 +43,16 @@ pub fn plan_for(
   plan.deliveries = along_with(plan.deliveries, pipeline, unmerged.difference(pipeline.queued))
   plan.already_waiting =
     along_with(plan.already_waiting, pipeline, unmerged.intersection(pipeline.queued))
-  plan.corrections = corrections
   requeued = Set.of(plan.deliveries.map(delivery => delivery.entry))
-  plan.put_back =
-    unfinished.to_put_back(pipeline, redo.redone).filter((place, _) => not requeued.has(place))
   unrebuildable = unrebuildable_results(redo)
-  plan.kept = unrebuildable.filter(each => not unfinished.has_taken_out(pipeline, each.path))
-  plan.given_up = unrebuildable.filter(each => unfinished.has_taken_out(pipeline, each.path))
+  plan.kind = :corrections(Corrections {
+    sources: corrections,
+    kept: unrebuildable.filter(each => not unfinished.has_taken_out(pipeline, each.path)),
+    given_up: unrebuildable.filter(each => unfinished.has_taken_out(pipeline, each.path)),
+    put_back: unfinished.to_put_back(pipeline, redo.redone)
+      .filter((place, _) => not requeued.has(place)),
+  })
+
   plan
 }
 

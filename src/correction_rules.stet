@@ -40,7 +40,9 @@ pub spec fn costs_no_result(plan: Plan, redo: Redo) -> Bool {
 pub spec fn names_whats_given_up(plan: Plan, redo: Redo, unfinished: Unfinished) -> Bool {
   every path, _ in redo.kept {
     if unfinished.has_taken_out(redo.pipeline, path) {
-      any listed in plan.given_up { listed.path == path and listed.outlook is not :rebuilt }
+      plan.kind is :corrections(corrections) and any listed in corrections.given_up {
+        listed.path == path and listed.outlook is not :rebuilt
+      }
     }
   }
 }
@@ -54,7 +56,8 @@ pub spec fn delivers_nothing_twice(plan: Plan, pipeline: Pipeline) -> Bool {
 // A correction goes back to each queue that it was pulled from, unless that stage has merged it.
 pub spec fn returns_whats_unmerged(plan: Plan, pipeline: Pipeline, history: History) -> Bool {
   every queued in history.pulled {
-    if plan.corrections.has(queued.input)
+    if plan.kind is :corrections(corrections)
+        and corrections.sources.has(queued.input)
         and not pipeline.lists(queued.stage, queued.input)
         and not history.lists(pipeline.layout, queued.stage, queued.input) {
       delivers(plan.deliveries, queued.stage, queued.input) or pipeline.queued.has(queued)

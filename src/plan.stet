@@ -27,7 +27,19 @@ pub data AffectedResult { path: Text, outlook: Outlook, sent_to: List<Text> }
 // A result that's rebuilt without some healthy inputs, or from others that are.
 pub data ShortResult { path: Text, left_out: List<Text>, short_inputs: List<Text> }
 
+// What only a plan for corrections has.
+pub data Corrections {
+  sources: Map<Text, Text>,        // where each one is, by the path that it corrects
+  kept: List<AffectedResult>,      // the results that would be redone, but can't be rebuilt
+  given_up: List<AffectedResult>,  // the same, if an interrupted run has taken them out
+  // Where each marker or waiting copy is that such a run took from a result that now stays.
+  put_back: Map<Text, Text>,
+}
+
+pub type Kind = bad_files | corrections(Corrections)
+
 pub data Plan {
+  kind: Kind = :bad_files,
   bad_files: List<Text>,
   affected: List<AffectedResult>,  // the damaged or redone results, even if they're gone
   remade: List<Text>,              // healthy results that are gone, and that a rebuild needs
@@ -40,17 +52,40 @@ pub data Plan {
   counter_files: List<Text>,
   deliveries: List<Delivery>,
   already_waiting: List<Delivery>,
-  staged: Map<Text, Text>,               // where the last copies are of inputs that were deleted
-  corrections: Map<Text, Text> = Map(),  // where each one is, by the path that it corrects
-  kept: List<AffectedResult> = [],       // the results that would be redone, but can't be rebuilt
-  given_up: List<AffectedResult> = [],   // the same, if an interrupted run has taken them out
-  // Where each marker or waiting copy is that such a run took from a result that now stays.
-  put_back: Map<Text, Text> = Map(),
+  staged: Map<Text, Text>,  // where the last copies are of inputs that were deleted
 }
 
-// The results whose recipients have to be told.
+// Whether it found no bad file, or no correction.
+pub fn Plan.matches_nothing(self) -> Bool {
+  match @kind {
+    :bad_files => @bad_files.is_empty()
+    :corrections(corrections) => corrections.sources.is_empty()
+  }
+}
+
+// The results whose recipients have to be told. One that's kept will have no new version to send.
 pub fn Plan.recalled(self) -> List<AffectedResult> {
-  (@affected + @given_up).sorted_by(each => each.path[..])
+  claim every each: AffectedResult {
+    result.has(each)
+      == (@affected.has(each) or (@kind is :corrections(parts) and parts.given_up.has(each)))
+  }
+
+  results = match @kind {
+    :bad_files => copy @affected
+    :corrections(corrections) => @affected + corrections.given_up
+  }
+
+  results.sorted_by(each => each.path[..])
+}
+
+// The results that stay as they are, because they can't be redone.
+pub fn Plan.kept(self) -> [AffectedResult] {
+  claim every each: AffectedResult {
+    result.has(each) == (@kind is :corrections(parts) and parts.kept.has(each))
+  }
+
+  :corrections(corrections) = @kind else return []
+  corrections.kept
 }
 
 pub fn Plan.to_withdraw(self, kind: Withdrawal) -> [Text] {
@@ -65,7 +100,11 @@ pub fn Plan.to_withdraw(self, kind: Withdrawal) -> [Text] {
 
 // Where an input is copied from. A correction isn't in place yet.
 pub fn Plan.source_of(self, input: Text) -> Text {
-  @corrections.get(input) else @staged.get(input) else input
+  if @kind is :corrections(corrections) and corrections.sources.get(input) is some(source) {
+    return source
+  }
+
+  @staged.get(input) else input
 }
 
 // The healthy inputs that results are rebuilt without, by the path of the result.

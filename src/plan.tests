@@ -139,11 +139,11 @@ test "a result that can't be redone stays, and serves as a healthy input" {
   _ = pipeline.files.swap_remove("raw/a")
   plan = correction_plan(pipeline, ["hour/1", "hour/2"])
   expect plan.markers == ["ok/day/1.done", "ok/hour/2.done"] and plan.entries().has("q/day/hour/1")
-  expect plan.kept.map(each => (each.path, each.outlook))
+  expect plan.kept().map(each => (each.path, each.outlook))
     == [("hour/1", :lacks([Gap { input: "raw/a", is_damaged: false }]))]
 
   _ = pipeline.files.swap_remove("hour/1")
   without = correction_plan(pipeline, ["hour/1", "hour/2"])
   expect without.results == ["hour/2"]
-  expect without.kept[0].outlook == :lacks([Gap { input: "hour/1", is_damaged: true }])
+  expect without.kept()[0].outlook == :lacks([Gap { input: "hour/1", is_damaged: true }])
 }

@@ -17,14 +17,6 @@ pub spec fn is_right(plan: Plan, pipeline: Pipeline, lineage: Lineage) -> Bool {
     and clears_just_their_markers(plan, pipeline, lineage)
 }
 
-// Whether it has none of the parts that only a plan for corrections may have.
-pub spec fn is_for_bad_files(plan: Plan) -> Bool {
-  plan.corrections.is_empty()
-    and plan.kept.is_empty()
-    and plan.given_up.is_empty()
-    and plan.put_back.is_empty()
-}
-
 pub spec fn is_damaged_result(lineage: Lineage, number: Int) -> Bool {
   lineage.is_damaged(number) and not lineage.files[number].is_bad
 }

@@ -12,15 +12,7 @@ pub fn describe(plan: Plan, recipients: Recipients) -> Text {
   claim plan.short.is_empty() or result.contains(section("Short of data", short_lines(plan)))
 
   // It shows every file that will be moved, under its step.
-  claim every at, kind in Withdrawal.all {
-    if kind is :counter_files and not plan.corrections.is_empty() {
-      result.contains(
-        section("Step {at + 1}. Put corrected files in place", plan.corrections.keys())
-      )
-    } else {
-      result.contains(section("Step {at + 1}. {kind.title}", plan.to_withdraw(kind)))
-    }
-  }
+  claim every at, kind in Withdrawal.all { result.contains(step_section(plan, at + 1, kind)) }
 
   claim result.contains(
     section(
@@ -30,28 +22,18 @@ pub fn describe(plan: Plan, recipients: Recipients) -> Text {
   )
 
   var text = ""
-  if plan.corrections.is_empty() {
-    add_section(edit text, "Bad counter files", plan.bad_files)
-  } else {
-    add_section(edit text, "Corrected counter files", plan.corrections.keys())
+  match plan.kind {
+    :bad_files => add_section(edit text, "Bad counter files", plan.bad_files)
+    :corrections(parts) => add_section(edit text, "Corrected counter files", parts.sources.keys())
   }
 
   for at, kind in Withdrawal.all {
     invariant every earlier, done in Withdrawal.all[..at] {
-      if done is :counter_files and not plan.corrections.is_empty() {
-        text.contains(
-          section("Step {earlier + 1}. Put corrected files in place", plan.corrections.keys())
-        )
-      } else {
-        text.contains(section("Step {earlier + 1}. {done.title}", plan.to_withdraw(done)))
-      }
+      text.contains(step_section(plan, earlier + 1, done))
     }
 
-    if kind is :counter_files and not plan.corrections.is_empty() {
-      add_section(edit text, "Step {at + 1}. Put corrected files in place", plan.corrections.keys())
-    } else {
-      add_section(edit text, "Step {at + 1}. {kind.title}", plan.to_withdraw(kind))
-    }
+    append(edit text, "\n")
+    append(edit text, step_section(plan, at + 1, kind))
   }
 
   requeued = plan.deliveries.map(delivery => delivery.entry)
@@ -59,6 +41,21 @@ pub fn describe(plan: Plan, recipients: Recipients) -> Text {
 
   add_outlook(edit text, plan, recipients)
   text
+}
+
+// Corrections are put in place at the step where bad counter files would be withdrawn.
+fn step_section(plan: Plan, number: Int, kind: Withdrawal) -> Text {
+  claim if kind is :counter_files and plan.kind is :corrections(parts) {
+    result == section("Step {number}. Put corrected files in place", parts.sources.keys())
+  } else {
+    result == section("Step {number}. {kind.title}", plan.to_withdraw(kind))
+  }
+
+  match (kind, plan.kind) {
+    (:counter_files, :corrections(parts)) =>
+      section("Step {number}. Put corrected files in place", parts.sources.keys())
+    else => section("Step {number}. {kind.title}", plan.to_withdraw(kind))
+  }
 }
 
 // Adds what becomes of the results.
@@ -75,8 +72,8 @@ fn add_outlook(edit text: Text, plan: Plan, recipients: Recipients) {
     add_section(edit text, "Needed, but already in the queue", waiting)
   }
 
-  if not plan.put_back.is_empty() {
-    add_section(edit text, "Put back, for results that now stay", plan.put_back.keys())
+  if plan.kind is :corrections(parts) and not parts.put_back.is_empty() {
+    add_section(edit text, "Put back, for results that now stay", parts.put_back.keys())
   }
 
   rebuilt = plan.affected.filter(each => each.outlook is :rebuilt).map(each => each.path)
@@ -181,19 +178,17 @@ fn why_short(short: ShortResult) -> Text {
 }
 
 fn unrebuildable_lines(plan: Plan) -> List<Text> {
-  claim every each in plan.affected + plan.given_up + plan.kept {
+  claim every each in plan.recalled() + plan.kept() {
     if each.outlook is not :rebuilt {
       any line in result { names(line, each) }
     }
   }
 
   claim every line in result {
-    any each in plan.affected + plan.given_up + plan.kept {
-      each.outlook is not :rebuilt and names(line, each)
-    }
+    any each in plan.recalled() + plan.kept() { each.outlook is not :rebuilt and names(line, each) }
   }
 
-  (plan.recalled() + plan.kept)
+  (plan.recalled() + plan.kept())
     .sorted_by(each => each.path[..])
     .filter_map(each => why_not_rebuilt(each))
 }
@@ -202,16 +197,15 @@ spec fn was_sent(affected: AffectedResult, recipients: Recipients) -> Bool {
   affected.sent_to.size > 0 or any name: Text { recipients.had_a_version(affected.path, name) }
 }
 
-// A result that's kept isn't listed, since there will be no new version to send.
 fn sent_lines(plan: Plan, recipients: Recipients) -> List<Text> {
-  claim every each in plan.affected + plan.given_up {
+  claim every each in plan.recalled() {
     if was_sent(each, recipients) {
       any line in result { names(line, each) }
     }
   }
 
   claim every line in result {
-    any each in plan.affected + plan.given_up { was_sent(each, recipients) and names(line, each) }
+    any each in plan.recalled() { was_sent(each, recipients) and names(line, each) }
   }
 
   plan.recalled().filter_map(each => where_sent(each, recipients))

@@ -102,6 +102,10 @@ pub fn Redo.of(
 
 fn Redo.redo_or_keep(edit self, path: Str, take chosen: Inputs) {
   claim if (old self).is_feasible() { @is_feasible() }
+  claim if (old chosen).keeps_the_inputs_of(old @pipeline, path) {
+    every known, note in old @pipeline.notes { includes(@pipeline.notes, known, note) }
+  }
+
   claim every gain in @gains {
     (old @gains).has(gain) or (gain.path == path and (old chosen).gained.has(gain.input))
   }

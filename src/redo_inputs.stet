@@ -8,7 +8,24 @@ import ./unfinished { Unfinished }
 
 pub data Inputs { own: List<PlainPath>, gained: List<PlainPath> }
 
-pub spec fn Inputs.has(self, input: Text) -> Bool { @own.has(input) or @gained.has(input) }
+pub spec fn Inputs.has(self, input: PlainPath) -> Bool { @own.has(input) or @gained.has(input) }
+
+// Whether each input of a result's present note stays, and none of those passes for a gain.
+pub spec fn Inputs.keeps_the_inputs_of(self, pipeline: Pipeline, path: Str) -> Bool {
+  if pipeline.notes.get(path) is some(note) {
+    every input in note.inputs { @own.has(input) and not @gained.has(input) }
+  }
+}
+
+fn Inputs.of(own: [PlainPath], wanted: [PlainPath]) -> Inputs {
+  claim every input: PlainPath {
+    result.own.has(input) == own.has(input)
+      and result.gained.has(input) == (wanted.has(input) and not own.has(input))
+  }
+
+  distinct = Set.of(own)
+  Inputs { own: distinct.keys(), gained: Set.of(wanted).difference(distinct).keys() }
+}
 
 // Follows the corrected data from file to file, so it has to be given each result after its inputs.
 pub data Chooser {
@@ -33,7 +50,7 @@ pub fn Chooser.new(history: History, unfinished: Unfinished, corrections: [Text]
 pub fn Chooser.choose(self, redo: Redo, path: Text) -> Inputs? {
   // Only this run's corrections start a redo, but one that an interrupted run began always goes on.
   claim if result is some(inputs) and not @unfinished.has_taken_out(redo.pipeline, path) {
-    any input in @corrected_now { inputs.has(input) }
+    any input in inputs.own + inputs.gained { @corrected_now.has(input) }
   }
 
   claim if @unfinished.has_taken_out(redo.pipeline, path) and redo.pipeline.notes.has(path) {
@@ -57,16 +74,13 @@ pub fn Chooser.choose(self, redo: Redo, path: Text) -> Inputs? {
     }
   }
 
-  // Each input of its present note stays, and none of those passes for a gain.
-  claim if result is some(inputs) and redo.pipeline.notes.get(path) is some(note) {
-    every input in note.inputs { inputs.own.has(input) and not inputs.gained.has(input) }
-  }
+  claim if result is some(inputs) { inputs.keeps_the_inputs_of(redo.pipeline, path) }
 
   if not @must_redo(redo.pipeline, path) { return none }
-  own = Set.of(@own_inputs(redo.pipeline, path))
+  own = @own_inputs(redo.pipeline, path)
   wanted = @history.inputs_of(path).filter(input => @should_gain(redo, path, input))
     + @unfinished.inputs_of(path)
-  Inputs { own: own.keys(), gained: Set.of(wanted).difference(own).keys() }
+  Inputs.of(own, wanted)
 }
 
 fn Chooser.must_redo(self, pipeline: Pipeline, path: Text) -> Bool {

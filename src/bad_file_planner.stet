@@ -18,6 +18,7 @@ pub fn plan_for(pipeline: Pipeline, fault: Fault, is_rerun: Bool, allow_gaps: Bo
   }
 
   claim if succeeds { result.kind is :bad_files }
+  claim if succeeds { identical(result.staged, pipeline.staged) }
 
   // The harms that must never happen, in terms of the folders and notes alone.
   claim if succeeds { rules.leaves_no_damage(result, pipeline, fault) }

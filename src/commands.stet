@@ -223,6 +223,11 @@ fn finish(root: io.Folder, number: Int, request: Request, entries: [Text]) {
 }
 
 fn find_work(root: io.Folder, request: Request, allow_gaps: Bool, latest: Record?) -> Work {
+  // A plan only copies from the prepared copies that were found, each under its own input.
+  claim if succeeds and result is :recall(_, plan, _, _) {
+    plan.staged.is_empty() or any moves.find_staged returned found { identical(plan.staged, found) }
+  }
+
   if latest is some(record) { check_resumes(root, record, request, allow_gaps) }
 
   var pipeline = survey(root, latest)
@@ -260,6 +265,7 @@ fn plan_corrections(
   allow_gaps: Bool,
 ) -> Planned {
   claim if succeeds { allow_gaps or result.plan.short.is_empty() }
+  claim if succeeds { identical(result.plan.staged, old pipeline.staged) }
 
   history = History.read(root, pipeline.layout)
   found = corrections.find(root, pipeline, history, folder, unfinished.corrections)

@@ -30,6 +30,7 @@ pub fn plan_for(
   }
 
   claim if succeeds { redo.allow_gaps or result.short.is_empty() }
+  claim if succeeds { identical(result.staged, redo.pipeline.staged) }
   claim if succeeds { rules.names_whats_given_up(result, redo, unfinished) }
   claim if succeeds {
     result.kind is :corrections(parts)
@@ -86,6 +87,7 @@ fn plan_for_redo(redo: Redo, take untraced: List<Untraced>) -> Plan {
   }
 
   claim if succeeds { redo.allow_gaps or result.short.is_empty() }
+  claim if succeeds { identical(result.staged, redo.pipeline.staged) }
   claim if succeeds {
     every delivery in result.deliveries { redo.pipeline.lists(delivery.stage, delivery.input) }
   }

@@ -22,6 +22,7 @@ pub fn plan_for(pipeline: Pipeline, lineage: Lineage, take untraced: List<Untrac
 
   claim result.untraced == untraced
   claim result.kind is :bad_files
+  claim identical(result.staged, pipeline.staged)
   claim rules.withdraws_just_the_damage(result, pipeline, lineage)
   claim rules.requeues_just_whats_needed(result, pipeline, lineage)
   claim rules.lists_whats_waiting(result, pipeline, lineage)

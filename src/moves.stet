@@ -11,6 +11,13 @@ const piece_size = 1 << 20
 // Returns where the copies are that a recall prepared, by input, if they're gone from their
 // folders.
 pub fn find_staged(root: io.Folder, pipeline: Pipeline) -> Map<Text, Text> {
+  // Each one was prepared as that very input's entry in some queue.
+  claim if succeeds {
+    every input, place in result {
+      any stage in pipeline.layout.stages { place == "{staging}/{stage.queue}/{input}" }
+    }
+  }
+
   var copies = Map<Text, Text>()
   for entry in staged_entries(root) {
     for stage in pipeline.layout.stages {
@@ -32,8 +39,15 @@ fn staged_entries(root: io.Folder) -> List<Text> {
     .map(entry => entry.name)
 }
 
+// Whether a copy is from the correction that's about to become that input, or else from an earlier
+// copy of it, or else from the input itself.
 spec fn is_copy_for(plan: Plan, delivery: Delivery, from: Str, to: Str) -> Bool {
-  from == plan.source_of(delivery.input) and to == "{staging}/{delivery.entry}"
+  to == "{staging}/{delivery.entry}"
+    and if plan.kind is :corrections(parts) and parts.sources.get(delivery.input) is some(source) {
+      from == source
+    } else {
+      from == (plan.staged.get(delivery.input) else delivery.input)
+    }
 }
 
 // Copies each input to where one rename can put it in its queue. `is_resumed` is set if an earlier

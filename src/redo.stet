@@ -67,6 +67,7 @@ pub fn Redo.of(
   allow_gaps: Bool = false,
 ) -> Redo {
   claim if succeeds { result.is_feasible() and result.allow_gaps == allow_gaps }
+  claim if succeeds { identical(result.pipeline.staged, old pipeline.staged) }
   claim if succeeds and allow_gaps { has_all_that_survives(old pipeline, result.surviving) }
 
   claim if succeeds {

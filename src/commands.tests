@@ -1,19 +1,12 @@
 // Recalls that are cut short, by the real main on a simulated machine.
 import server/scenarios { main_host, power_loss, read_file, remove_file, run_command, write_file }
-import ./main as program
-import ./samples { add_file, add_result, all_files, bad_file, cut_short_at, incident, live_files }
+import ./samples {
+  add_file, add_result, all_files, bad_file, correct, cut_short_at, incident, is_live, live_files,
+  with_sample,
+}
 
 const damaged: List<Text> = ["q/day/hour/1", "hour/1", "day/1", bad_file]
 const requeued: List<Text> = ["q/day/hour/2", "q/hour/raw/a"]
-
-fn with_sample(scene: fn()) {
-  scenarios.run(program.main, autostart: false, () => {
-    samples.make_sample()
-    scene()
-  })
-}
-
-fn is_live(path: Str) -> Bool { read_file("p/{path}") is not none }
 
 // Checks what has to hold at every moment of a recall.
 fn expect_safe(before: Map<Text, Text>) {
@@ -239,8 +232,6 @@ test "a recall isn't resumed from a damaged journal, or in another layout" with 
     expect all_files() == before
   })
 }
-
-const correct = "--corrected resent"
 
 // The sample was rebuilt without raw/a or raw/late/c, and both have been resent.
 fn with_corrections(scene: fn()) {

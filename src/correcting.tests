@@ -1,20 +1,10 @@
 // Whole runs with --corrected, by the real main on a simulated machine.
 import server/scenarios { check_concurrent, read_file, run_command }
 import ./main as program
-import ./samples { add_file, add_result, all_files, apply, expect_prints, resend }
-
-fn expect_refused(folder: Str, complaint: Str) {
-  before = all_files()
-  for command in ["plan", "apply", "apply --allow-untraced"] {
-    refused = run_command("{command} p --corrected {folder}")
-    expect refused.exit_code == 1 and refused.stdout == "" and refused.stderr.contains(complaint)
-  }
-
-  expect all_files() == before
-}
+import ./samples { add_file, add_result, all_files, apply, expect_prints, expect_refused, resend }
 
 // raw/a and raw/c were bad, so hour/g was given up, and hour/h and day/d are still to be rebuilt.
-fn after_a_recall(scene: fn()) {
+fn after_recalling_a_and_c(scene: fn()) {
   scenarios.run(program.main, autostart: false, () => {
     samples.make_pipeline(["hour", "day"])
     for name in ["a", "b", "c", "e"] { add_file("raw/{name}") }
@@ -28,7 +18,7 @@ fn after_a_recall(scene: fn()) {
 }
 
 test "corrections come before and after the rebuild, and can be recalled in turn" with scenarios {
-  after_a_recall(() => {
+  after_recalling_a_and_c(() => {
     resend("a", contents: "raw/a")
     expect_refused("resent", "resent/a can't correct raw/a: it has the same bytes")
 
@@ -237,7 +227,7 @@ test "a correction goes back to a stage that hasn't merged it, though another ha
 }
 
 test "a correction is moved into place, and a copy of it is queued" with scenarios {
-  after_a_recall(() => {
+  after_recalling_a_and_c(() => {
     resend("a", contents: "mended")
     apply("--corrected resent")
     expect read_file("p/raw/a") == "mended" and read_file("p/q/hour/raw/a") == "mended"
@@ -246,7 +236,7 @@ test "a correction is moved into place, and a copy of it is queued" with scenari
 }
 
 test "an empty FOLDER is refused, unless the latest recall emptied it" with scenarios {
-  after_a_recall(() => {
+  after_recalling_a_and_c(() => {
     expect_refused("resent", "no such file or folder")
     for folder in ["resent", "other"] { add_file("{folder}/.keep") }
     expect_refused("resent", "resent is empty")
@@ -269,7 +259,7 @@ test "an empty FOLDER is refused, unless the latest recall emptied it" with scen
 
 test "a correction that's recalled can be corrected again, but not by either bad version"
     with scenarios {
-  after_a_recall(() => {
+  after_recalling_a_and_c(() => {
     resend("c", contents: "second")
     apply("--corrected resent")
     apply("raw/c")
@@ -287,7 +277,7 @@ test "a correction that's recalled can be corrected again, but not by either bad
 
 test "an earlier correction that the stage left out is requeued again, unless it was recalled"
     with scenarios {
-  after_a_recall(() => {
+  after_recalling_a_and_c(() => {
     apply("raw/b")
     resend("a")
     apply("--corrected resent")
@@ -304,7 +294,7 @@ test "an earlier correction that the stage left out is requeued again, unless it
 }
 
 test "a file that can't be traced stops corrections, and their repeat" with scenarios {
-  after_a_recall(() => {
+  after_recalling_a_and_c(() => {
     add_file("day/bare")
     resend("a")
     for _ in 0..2 {
@@ -319,7 +309,7 @@ test "a file that can't be traced stops corrections, and their repeat" with scen
 
 test "two runs with the same corrections act as if one ran after the other" with scenarios {
   set_time_limit(120s)
-  after_a_recall(() => {
+  after_recalling_a_and_c(() => {
     resend("a")
     check_concurrent("apply p --corrected resent", "apply p --corrected resent")
   })

@@ -5,7 +5,7 @@
 import random
 import server/scenarios { power_loss, read_file, remove_file, run_command, write_file }
 import ./main as program
-import ./samples { add_result, all_files, lines_under, listed, live_files, short_of_data }
+import ./samples { add_result, all_files, is_live, lines_under, listed, live_files, short_of_data }
 
 const stages: List<Text> = ["hour", "region", "day"]
 const counters: List<Text> = ["raw/0", "raw/1", "raw/x/2", "raw/x/3", "raw/4"]
@@ -37,7 +37,6 @@ fn World.options(self) -> Str {
 }
 
 fn entry_for(input: Str, path: Str) -> Text { "q/{path.cut('/').0}/{input}" }
-fn is_live(path: Str) -> Bool { read_file("p/{path}") is not none }
 
 fn make_world(edit rng: random.Rng) -> World {
   samples.make_pipeline(stages)
@@ -270,8 +269,8 @@ fn World.correct(
   redone = reached.filter(path => run.is_redone(path))
   expected = run.outcome(redone)
 
-  correct = "--corrected resent{@options()}"
-  preview = run_command("plan p {correct}").stdout
+  selection = "--corrected resent{@options()}"
+  preview = run_command("plan p {selection}").stdout
   expect listed(preview, "Can't be rebuilt") == reached.filter(path => not redone.has(path))
   expect lines_under(preview, "Already sent elsewhere") == @sent_lines(redone)
   expect listed(preview, "Requeue healthy inputs").sorted()
@@ -281,14 +280,14 @@ fn World.correct(
   match upset {
     :undisturbed => {}
     :stopped(times, may_delete) => for _ in 0..times {
-      if samples.stop_partway(correct, edit rng) and may_delete {
+      if samples.stop_partway(selection, edit rng) and may_delete {
         deleted += samples.delete_some_inputs(preview, edit rng)
       }
     }
-    :any_fault => _ = simulate(() => run_command("apply p {correct}"))
+    :any_fault => _ = simulate(() => run_command("apply p {selection}"))
   }
 
-  finished = run_command("apply p {correct}")
+  finished = run_command("apply p {selection}")
   expect finished.exit_code == 0
   if upset is :any_fault { power_loss() }
   expect live_files() == expected.filter((path, _) => not deleted.has(path))
@@ -447,18 +446,18 @@ test "whatever is lost meanwhile, finishing destroys nothing and accounts for ev
       samples.resend(path.trim_prefix("raw/"), "{path}, corrected")
     }
 
-    correct = "--corrected resent{each("", " --allow-gaps")}"
+    selection = "--corrected resent{each("", " --allow-gaps")}"
     before = live_files()
-    preview = run_command("plan p {correct}").stdout
+    preview = run_command("plan p {selection}").stdout
     for _ in 0..2 {
-      if not samples.stop_partway(correct, edit rng) { break }
+      if not samples.stop_partway(selection, edit rng) { break }
       _ = samples.delete_some_inputs(preview, edit rng)
       lose_some_inputs(preview, world.bad.keys(), edit rng)
     }
 
     left =
       all_files().filter((path, _) => not path.contains(".json") and not path.ends_with(".txt"))
-    finished = run_command("apply p {correct}")
+    finished = run_command("apply p {selection}")
     expect finished.exit_code == 0
     expect Set.of(all_files().values()).has_all(Set.of(left.values()))
 

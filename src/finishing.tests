@@ -1,9 +1,10 @@
 // Finishing a recall that was cut short while it was withdrawing.
 import server/scenarios { power_loss, read_file, remove_file, run_command, write_file }
 import ./main as program
-import ./samples { add_file, add_result, apply, cut_short_at, expect_prints, live_files, rebuild }
+import ./samples {
+  add_file, add_result, apply, correct, cut_short_at, expect_prints, live_files, rebuild,
+}
 
-const correct = "--corrected resent"
 const correct_with_gaps = "--corrected resent --allow-gaps"
 
 // hour/g was given up, since raw/b is gone. The rest was rebuilt without it, and raw/a is resent.

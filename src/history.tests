@@ -1,16 +1,6 @@
 // What's read back from the folders that real recalls leave.
-import server/scenarios { main_host, remove_file, run_command, write_file }
-import ./main as program
-import ./samples { add_file, add_result, bad_file, incident }
-
-fn with_sample(scene: fn()) {
-  scenarios.run(program.main, autostart: false, () => {
-    samples.make_sample()
-    scene()
-  })
-}
-
-fn recall(selection: Str) { expect run_command("apply p {selection}").exit_code == 0 }
+import server/scenarios { main_host, remove_file, write_file }
+import ./samples { add_file, add_result, apply, bad_file, incident, with_sample }
 
 fn read_history() -> History {
   var disk = main_host().edit_disk(disk => copy disk)
@@ -24,8 +14,8 @@ test "a file was bad if any recall listed it, even one that was already gone" wi
   with_sample(() => {
     odd = "raw/two\n\nlines"
     add_result("hour/3", [odd])
-    recall(incident)
-    recall("'{odd}'")
+    apply(incident)
+    apply("'{odd}'")
     history = read_history()
     expect [bad_file, odd, "raw/a", "raw/two"].map(path => history.was_bad(path))
       == [true, true, false, false]
@@ -35,9 +25,9 @@ test "a file was bad if any recall listed it, even one that was already gone" wi
 test "every withdrawn copy of a counter file is found, with the queues that held one"
     with scenarios {
   with_sample(() => {
-    recall(incident)
+    apply(incident)
     add_file("q/day/{bad_file}")
-    recall(incident)
+    apply(incident)
     history = read_history()
     expect history.copies.keys() == [bad_file]
     expect history.copies[bad_file]
@@ -49,10 +39,10 @@ test "every withdrawn copy of a counter file is found, with the queues that held
 test "a result's notes are merged oldest first, and the last gives its healthy inputs"
     with scenarios {
   with_sample(() => {
-    recall("raw/b")
+    apply("raw/b")
     add_result("hour/3", [bad_file])
     add_result("day/1", ["hour/3", "hour/1", bad_file], sent_to: ["press", "billing"])
-    recall(incident)
+    apply(incident)
     history = read_history()
     expect history.notes["day/1"].merged == Note {
       inputs: ["hour/1", "hour/2", "hour/3", bad_file],
@@ -65,8 +55,8 @@ test "a result's notes are merged oldest first, and the last gives its healthy i
 
 test "a record that can't be read isn't passed over" with scenarios {
   with_sample(() => {
-    recall(incident)
-    recall("raw/b")
+    apply(incident)
+    apply("raw/b")
     match each("report.txt", "journal.json", "withdrawn/day/1.note.json") {
       "report.txt" => remove_file("p/.recall/1/report.txt")
       name => write_file("p/.recall/1/{name}", "[")

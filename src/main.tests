@@ -2,14 +2,7 @@
 import server/scenarios {
   CommandResult, check_concurrent, main_host, read_file, remove_file, run_command, write_file,
 }
-import ./samples { add_file, add_result, all_files, bad_file, incident, live_files }
-
-fn with_sample(scene: fn()) {
-  scenarios.run(main, autostart: false, () => {
-    samples.make_sample()
-    scene()
-  })
-}
+import ./samples { add_file, add_result, all_files, bad_file, incident, live_files, with_sample }
 
 fn refusal(reason: Str) -> CommandResult {
   CommandResult { exit_code: 1, stderr: "recall: {reason}\n" }

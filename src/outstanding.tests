@@ -1,18 +1,16 @@
 // What a later recall makes of the results that the sample's recall withdrew.
 import server/scenarios { main_host, remove_file, run_command }
-import ./main as program
-import ./samples { add_file, add_result, bad_file, incident }
+import ./samples { add_file, add_result, bad_file, incident, with_sample }
 
-fn after_a_recall(scene: fn()) {
-  scenarios.run(program.main, autostart: false, () => {
-    samples.make_sample()
-    expect run_command("apply p {incident}").exit_code == 0
+fn after_the_samples_recall(scene: fn()) {
+  with_sample(() => {
+    samples.apply(incident)
     scene()
   })
 }
 
 test "a result that's been rebuilt is traced by its new note" with scenarios {
-  after_a_recall(() => {
+  after_the_samples_recall(() => {
     add_file("raw/c")
     add_result("hour/1", ["raw/c"])
     expect not run_command("plan p raw/a").stdout.contains("day/1")
@@ -22,7 +20,7 @@ test "a result that's been rebuilt is traced by its new note" with scenarios {
 
 test "a withdrawn result that turns up again without a note isn't taken for healthy"
     with scenarios {
-  after_a_recall(() => {
+  after_the_samples_recall(() => {
     match each("hour/1", "q/day/hour/1", "day/late") {
       "day/late" => add_result("day/late", ["hour/1"])
       path => add_file(path)
@@ -34,7 +32,7 @@ test "a withdrawn result that turns up again without a note isn't taken for heal
 }
 
 test "an input that's deleted with its note is gone, but doesn't stop a recall" with scenarios {
-  after_a_recall(() => {
+  after_the_samples_recall(() => {
     for path in ["hour/2", "hour/2.note.json", "q/day/hour/2"] { remove_file("p/{path}") }
     second = run_command("apply p raw/a")
     expect second.exit_code == 0 and second.stdout.contains("day/1: it needs hour/2 (gone)")
@@ -42,7 +40,7 @@ test "an input that's deleted with its note is gone, but doesn't stop a recall" 
 }
 
 test "the results of a stage that's been dropped are forgotten" with scenarios {
-  after_a_recall(() => {
+  after_the_samples_recall(() => {
     samples.make_pipeline(["hour"])
     second = run_command("apply p raw/a")
     expect second.exit_code == 0 and not second.stdout.contains("day/1")
@@ -50,7 +48,7 @@ test "the results of a stage that's been dropped are forgotten" with scenarios {
 }
 
 test "a recall can follow one that an earlier version made" with scenarios {
-  after_a_recall(() => {
+  after_the_samples_recall(() => {
     remove_file("p/.recall/1/outstanding.json")
     expect run_command("apply p raw/a").exit_code == 0
   })
@@ -58,7 +56,7 @@ test "a recall can follow one that an earlier version made" with scenarios {
 
 test "a recall that's cut short still hands on what it didn't touch" with scenarios {
   set_time_limit(120s)
-  after_a_recall(() => {
+  after_the_samples_recall(() => {
     _ = simulate(() => run_command("apply p raw/b"))
     expect run_command("apply p raw/b").exit_code == 0
     expect run_command("plan p raw/a").stdout.contains("""
@@ -79,7 +77,7 @@ fn redo_under_a_kept_result() {
 }
 
 test "damage is traced through a redone result that a kept one still lists" with scenarios {
-  after_a_recall(() => {
+  after_the_samples_recall(() => {
     redo_under_a_kept_result()
     add_file("q/hour/raw/unrelated")
     expect run_command("apply p raw/unrelated").exit_code == 0
@@ -90,7 +88,7 @@ test "damage is traced through a redone result that a kept one still lists" with
 }
 
 test "a recall of the kept result still knows the redone one after it's cut short" with scenarios {
-  after_a_recall(() => {
+  after_the_samples_recall(() => {
     redo_under_a_kept_result()
     main_host().edit_disk(disk => disk.denied = ["p/.recall/3/withdrawn/day"])
     expect run_command("apply p raw/gone").exit_code == 1

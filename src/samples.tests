@@ -4,10 +4,12 @@ import random
 import server/scenarios {
   CommandResult, main_host, read_file, remove_file, run_command, write_file,
 }
+import ./main as program
 import ./plan { Withdrawal }
 
 pub const bad_file = "raw/A20270107.0600+0000-0615+0000_n1.xml"
 pub const incident = "--node n1 --from 2027-01-07T06:00:00Z --to 2027-01-07T12:00:00Z"
+pub const correct = "--corrected resent"
 
 // Makes the empty pipeline p, whose stage s has the folders q/s, s and ok/s.
 pub fn make_pipeline(stages: [Text]) {
@@ -72,10 +74,35 @@ pub fn make_sample() {
   add_result("day/1", ["hour/1", "hour/2"], sent_to: ["billing", "regulator"])
 }
 
+pub fn with_sample(scene: fn()) {
+  scenarios.run(program.main, autostart: false, () => {
+    make_sample()
+    scene()
+  })
+}
+
+pub fn is_live(path: Str) -> Bool { read_file("p/{path}") is not none }
+
 pub fn apply(arguments: Str) { expect run_command("apply p {arguments}").exit_code == 0 }
 
 pub fn expect_prints(command: Str, report: Str) {
   expect run_command(command) == CommandResult { stdout: "{report}\n" }
+}
+
+// Checks that the corrections in `folder` are refused whatever the options, and change nothing.
+pub fn expect_refused(folder: Str, complaint: Str) {
+  before = all_files()
+  for command in [
+    "plan",
+    "apply",
+    "apply --allow-untraced",
+    "apply --allow-gaps --allow-untraced",
+  ] {
+    refused = run_command("{command} p --corrected {folder}")
+    expect refused.exit_code == 1 and refused.stdout == "" and refused.stderr.contains(complaint)
+  }
+
+  expect all_files() == before
 }
 
 // Runs a recall, which fails when it reaches `path`.

@@ -1,9 +1,9 @@
 // What deleting a part of .recall does to later runs.
 import server/scenarios { remove_file, run_command, write_file }
 import ./main as program
-import ./samples { add_file, add_result, all_files, apply, cut_short_at, listed, rebuild }
-
-const correct = "--corrected resent"
+import ./samples {
+  add_file, add_result, all_files, apply, correct, cut_short_at, expect_refused, listed, rebuild,
+}
 
 fn after_the_usual_start(scene: fn()) {
   scenarios.run(program.main, autostart: false, () => {
@@ -19,16 +19,6 @@ fn delete(path: Str) {
   }
 }
 
-fn expect_refused_for(note: Str) {
-  before = all_files()
-  for command in ["plan", "apply", "apply --allow-gaps --allow-untraced"] {
-    refused = run_command("{command} p {correct}")
-    expect refused.exit_code == 1 and refused.stdout == "" and refused.stderr.contains(note)
-  }
-
-  expect all_files() == before
-}
-
 fn expect_redoes_both() {
   applied = run_command("apply p {correct}")
   expect applied.exit_code == 0
@@ -39,7 +29,7 @@ fn expect_redoes_both() {
 test "a correction is refused if what an earlier recall withdrew has been deleted" with scenarios {
   after_the_usual_start(() => {
     delete(".recall/1/withdrawn")
-    expect_refused_for(".recall/1/withdrawn/day/d.note.json")
+    expect_refused("resent", ".recall/1/withdrawn/day/d.note.json")
     apply("raw/b")
   })
 }
@@ -50,7 +40,7 @@ test "it's refused until a missing note is back, but doesn't need the results" w
     contents = all_files()[note]
     for path in [note, ".recall/1/withdrawn/hour/h", ".recall/1/withdrawn/day/d"] { delete(path) }
     add_file("{note}.gz")
-    expect_refused_for(note)
+    expect_refused("resent", note)
 
     write_file("p/{note}", contents)
     expect_redoes_both()
@@ -87,7 +77,7 @@ test "one that it did withdraw is, as is one that the next run did" with scenari
     () => {
       note = each(".recall/1/withdrawn/day/d.note.json", ".recall/2/withdrawn/hour/h.note.json")
       delete(note)
-      expect_refused_for(note)
+      expect_refused("resent", note)
     },
   )
 }
@@ -107,7 +97,7 @@ test "a correction that was begun is finished without a note, but takes in no mo
     cut_short_at(".recall/2/withdrawn/hour/h", correct)
     delete(".recall/1/withdrawn")
     samples.resend("b")
-    expect_refused_for(".recall/1/withdrawn/day/d.note.json")
+    expect_refused("resent", ".recall/1/withdrawn/day/d.note.json")
 
     delete("resent/b")
     expect_redoes_both()

@@ -1,13 +1,10 @@
 #!/bin/sh
 # Recalls six hours of one node's counters from the demo pipeline, and applies their corrections.
 set -eu
+. "$(dirname "$0")/helpers.sh"
 
 sh "$(dirname "$0")/../demo/make-pipeline.sh" p
 "$PROGRAM" apply p --node north1 --from 2027-01-07T06:00:00Z --to 2027-01-07T12:00:00Z > report
-
-expect_line() {
-  grep -qxF -- "$1" report || { echo "expected the line '$1' in:"; cat report; exit 1; }
-}
 
 expect_refused() {
   code=0

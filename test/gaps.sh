@@ -1,15 +1,12 @@
 #!/bin/sh
 # Recalls from a day of 1,000 nodes, when the counter files of 100 healthy ones are gone.
 set -eu
+. "$(dirname "$0")/helpers.sh"
 
 sh "$(dirname "$0")/../demo/make-pipeline.sh" p 500
 rm p/raw/*_north2??.csv
 "$PROGRAM" apply p --node north1 --from 2027-01-07T06:00:00Z --to 2027-01-07T12:00:00Z \
   --allow-gaps > report
-
-expect_line() {
-  grep -qxF -- "$1" report || { echo "expected the line '$1' in the report"; exit 1; }
-}
 
 expect_line 'Short of data (8)'
 expect_line '  out/daily/2027-01-07.csv: out/regional/north.csv (short)'

@@ -4,4 +4,4 @@ stet 55 sha384:26ddffcae810c9e652173bd82c143449b901fbec22662ef3d37be99e9c436ea6b
 limits src/main.stet
   may edit $1
   only src/commands, src/moves, src/pipeline, src/records may use files except files.read
-  only src/commands, src/corrections, src/history, src/moves, src/pipeline, src/recipients, src/records, src/unfinished may use files.read
+  only src/commands, src/correction_folder, src/history, src/moves, src/pipeline, src/recipients, src/records, src/unfinished may use files.read

@@ -2,7 +2,7 @@
 import io
 import ./bad_file_planner
 import ./correction_planner
-import ./corrections
+import ./correction_folder
 import ./fault { Fault }
 import ./history { History }
 import ./linking { Untraced }
@@ -268,7 +268,7 @@ fn plan_corrections(
   claim if succeeds { identical(result.plan.staged, old pipeline.staged) }
 
   history = History.read(root, pipeline.layout)
-  found = corrections.find(root, pipeline, history, folder, unfinished.corrections)
+  found = correction_folder.find(root, pipeline, history, folder, unfinished.corrections)
   untraced =
     linking.find_untraced(pipeline, Fault {}, linking.link(pipeline, Fault {}), is_rerun: false)
   redo = Redo.of(pipeline, history, unfinished, found.keys(), allow_gaps)

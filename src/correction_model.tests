@@ -1,7 +1,7 @@
-// Plays random runs of recalls, corrections, rebuilds and deletions, and compares each run with
-// corrections with a slow model that's written from the ticket. Each version of a counter file
-// holds a line of its own, and a result holds its inputs' lines, so the tests can follow the data
-// itself.
+// Plays random runs of recalls, corrections, rebuilds and deletions, and compares each with a slow
+// model of the rules in README.md and NOTES.md. The model shares no code with the program. Each
+// version of a counter file holds a line of its own, and a result holds its inputs' lines, so the
+// tests can follow the data itself.
 import random
 import server/scenarios { power_loss, read_file, remove_file, run_command, write_file }
 import ./main as program

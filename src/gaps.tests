@@ -1,21 +1,10 @@
-// Whole runs with --allow-gaps, by the real main on a simulated machine.
+// Whole runs with --allow-gaps, by the real main on a simulated machine. Those that are cut short
+// are in the interrupted_ files.
 import server/scenarios { remove_file, run_command }
 import ./main as program
 import ./samples {
-  add_file, add_result, all_files, apply, cut_short_at, expect_prints, lines_under, listed, rebuild,
-  resend,
-}
-
-// raw/b is gone, and went into hour/h and day/d.
-fn with_a_gone_input(scene: fn()) {
-  scenarios.run(program.main, autostart: false, () => {
-    samples.make_pipeline(["hour", "day", "alarm"])
-    for name in ["a", "c", "e", "f"] { add_file("raw/{name}") }
-    add_result("hour/h", ["raw/a", "raw/b", "raw/c"])
-    add_result("hour/k", ["raw/e", "raw/f"])
-    add_result("day/d", ["hour/h", "hour/k"], sent_to: ["billing"])
-    scene()
-  })
+  add_file, add_result, all_files, apply, expect_prints, lines_under, listed, rebuild, resend,
+  with_a_gone_input,
 }
 
 test "an input that's gone is only left out with the option, and isn't asked for again"
@@ -301,53 +290,6 @@ test "a correction doesn't ask for what was left out, though a withdrawn note li
     report = run_command("plan p --corrected resent{each("", " --allow-gaps")}").stdout
     expect listed(report, "For the pipeline to rebuild").has("hour/h")
       and not report.contains("raw/b")
-  })
-}
-
-test "a run that was cut short left nothing out, if the input was restored to finish it"
-    with scenarios {
-  with_a_gone_input(() => {
-    cut_short_at(".recall/1/withdrawn/raw", "raw/a --allow-gaps")
-    add_file("raw/b")
-    apply("raw/a --allow-gaps")
-    add_result("hour/h", ["raw/b", "raw/c"])
-    apply("raw/e")
-    for path in ["hour/h", "hour/h.note.json", "q/day/hour/h"] { remove_file("p/{path}") }
-
-    resend("a")
-    expect run_command("plan p --corrected resent").stdout.contains("q/hour/raw/b")
-  })
-}
-
-test "a run that died before its journal leaves nothing out of the one that takes its number"
-    with scenarios {
-  with_a_gone_input(() => {
-    cut_short_at(".recall/1/withdrawn/ok", "raw/a --allow-gaps")
-    remove_file("p/.recall/1/journal.json")
-    apply("raw/a")
-    expect not all_files().has(".recall/1/left-out.json")
-  })
-}
-
-test "a run that's cut short while it leaves inputs out is only finished with the option"
-    with scenarios {
-  with_a_gone_input(() => {
-    cut_short_at(".recall/1/withdrawn/raw", "raw/a --allow-gaps")
-    before = all_files()
-    expect run_command("apply p {each("raw/a", "raw/e --allow-gaps")}").stderr
-      == "recall: recall 1 was cut short. To finish it, apply raw/a --allow-gaps\n"
-    expect all_files() == before
-    expect run_command("apply p raw/a --allow-gaps").stdout.contains("hour/h: raw/b (left out)\n")
-  })
-}
-
-test "the option can be added until the requeueing, when it makes no difference" with scenarios {
-  with_a_gone_input(() => {
-    cut_short_at(".recall/1/withdrawn/raw", "raw/a")
-    cut_short_at("q/hour/raw", "raw/a --allow-gaps")
-    apply(each("raw/a", "raw/a --allow-gaps"))
-    files = all_files()
-    expect files.has("q/hour/raw/c") and files[".recall/2/report.txt"].contains("raw/b (left out)")
   })
 }
 

@@ -3,7 +3,7 @@ import cli
 import io
 import system
 import ./commands
-import ./corrections
+import ./correction_folder
 import ./fault { Fault, Incident }
 import ./request { Request }
 
@@ -48,7 +48,7 @@ fn Selection.incident(self) -> Incident? {
 }
 
 fn Selection.request(self) -> Request {
-  if @corrected is some(folder) { return :correct(corrections.folder_named(folder)) }
+  if @corrected is some(folder) { return :correct(correction_folder.folder_named(folder)) }
   :withdraw(Fault { incident: @incident(), files: Set.of(@files) })
 }
 

@@ -198,3 +198,15 @@ pub fn make_the_usual_start() {
   rebuild("day/d", ["hour/h"], sent_to: ["billing"])
   resend("a")
 }
+
+// raw/b is gone, and went into hour/h and day/d.
+pub fn with_a_gone_input(scene: fn()) {
+  scenarios.run(program.main, autostart: false, () => {
+    make_pipeline(["hour", "day", "alarm"])
+    for name in ["a", "c", "e", "f"] { add_file("raw/{name}") }
+    add_result("hour/h", ["raw/a", "raw/b", "raw/c"])
+    add_result("hour/k", ["raw/e", "raw/f"])
+    add_result("day/d", ["hour/h", "hour/k"], sent_to: ["billing"])
+    scene()
+  })
+}

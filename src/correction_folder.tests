@@ -1,3 +1,4 @@
+// Which files a FOLDER of corrections gives, and which are refused.
 import system { FakeDisk }
 
 // Recall 1 withdrew raw/07/a, which had other bytes in a queue, and found raw/b compressed.

@@ -1,8 +1,8 @@
 // What each command does with a pipeline's folder.
 import io
 import ./bad_file_planner
-import ./correction_planner
 import ./correction_folder
+import ./correction_planner
 import ./fault { Fault }
 import ./history { History }
 import ./linking { Untraced }

@@ -107,6 +107,11 @@ fn Redo.redo_or_keep(edit self, path: Str, take chosen: Inputs) {
     every known, note in old @pipeline.notes { includes(@pipeline.notes, known, note) }
   }
 
+  claim if @redone.has(path) and not (old @redone).has(path) {
+    @pipeline.notes.get(path) is some(note)
+      and note.inputs == (old chosen).own + (old chosen).gained
+  }
+
   claim every gain in @gains {
     (old @gains).has(gain) or (gain.path == path and (old chosen).gained.has(gain.input))
   }
